@@ -1,0 +1,16 @@
+# Notes
+
+## Open questions
+- **Do readings come at a steady rate?** The spec gives them no times, so we assume so. Every time is a count of readings, called ticks.
+- **Can a reading count down?** We assume that it rises toward the target. For a loss-in-weight feeder or a move backward, the caller negates the readings and the target.
+- **Where should a fill aim if its tolerances are uneven?** At the target, as the spec says. With no tolerance above it, many fills will be over.
+- **Is a disturbed run "finished"?** We say yes: it's topped up and classed, and marked as disturbed. An aborted run isn't finished, and gets no class.
+
+## Rules that must always hold
+1. A fill never goes back a phase: fast, slow, settling, topping up, done.
+2. No top-up starts before the reading has settled.
+3. No top-up starts once the reading is within tolerance, or over it.
+4. An aborted or disturbed run never changes what was learned.
+5. Each finished run is classed exactly once, as under, good or over, by its settled reading.
+6. The feed is never on at or past the target, or once a run has ended.
+7. On a steady machine, fills come to land within tolerance without top-ups.
