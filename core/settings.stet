@@ -11,4 +11,6 @@ pub data Settings {
   noise: Amount = 2,
   // The reading has settled once this many in a row are within `noise` of each other.
   settle_ticks: Ticks = 20,
+  // The present flow is the mean over this many ticks. More is steadier, and slower to follow.
+  flow_ticks: Ticks = 16,
 }
