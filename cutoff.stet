@@ -5,11 +5,20 @@ pub module
 // A panic could leave the caller's valve open.
 must only panic explicitly
 
-import ./core/settings as config
-import ./core/target as targets
+import ./core/material
+import ./core/settings
+import ./core/speed
+import ./core/target
 
-pub type Amount = targets.Amount
-pub type Target = targets.Target
-pub type Grade = targets.Grade
-pub type Ticks = config.Ticks
-pub type Settings = config.Settings
+pub type Target = target.Target
+pub type Amount = target.Amount
+pub type Grade = target.Grade
+
+pub type Settings = settings.Settings
+pub type Ticks = settings.Ticks
+pub type SpeedRatio = settings.SpeedRatio
+
+pub type Material = material.Material
+pub type Speed = speed.Speed
+pub type Flow = speed.Flow
+pub type Lag = speed.Lag

@@ -1,9 +1,12 @@
 // What the package has to be told about a machine and its sensor.
 
+import ./speed { Lag }
 import ./target { Amount }
 
 // A length of time, counted in readings.
 pub type Ticks = Int where it >= 1
+
+pub type SpeedRatio = F64 where 1.0 <= it <= speed.largest
 
 // The defaults suit a sensor that's read 10 to 100 times a second, and flickers by one either way.
 pub data Settings {
@@ -13,4 +16,9 @@ pub data Settings {
   settle_ticks: Ticks = 20,
   // The present flow is the mean over this many ticks. More is steadier, and slower to follow.
   flow_ticks: Ticks = 16,
+  // How long a command takes to show in the reading, until that's been learned. If it's too high, a
+  // material's first run needs a top-up, and if it's too low, that run goes over.
+  lag_guess: Lag = 30.0,
+  // How many times the slow flow the fast one is, until that's been learned. Too high is safer.
+  speed_ratio_guess: SpeedRatio = 30.0,
 }

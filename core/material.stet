@@ -1,0 +1,46 @@
+// What's been learned about one material, and the switch points that follow from it.
+
+import ./settings { Settings }
+import ./speed { Leg, Speed }
+
+// Each field is none until a run has measured it, so `Material {}` is a new material.
+pub data Material { fast: Speed? = none, slow: Speed? = none }
+
+// Whether one more fast tick would leave the slow phase too little of the `remaining` distance.
+internal fn Material.should_slow(self, fast: Leg, remaining: F64, settings: Settings) -> Bool {
+  // A new material's first run is all slow. With nothing known, a fast feed could put many times a
+  // small target in the air before the reading moved.
+  slow = @slow else return true
+
+  forecast = @fast_or_guess(settings).forecast_from_rest(fast, settings)
+  remaining <= forecast.overrun + forecast.flow + slow.room_to_steady(settings)
+}
+
+// Whether stopping now would land nearer the target than stopping a tick later.
+internal fn Material.should_stop(
+  self,
+  fast: Leg,
+  slow: Leg,
+  remaining: F64,
+  settings: Settings,
+) -> Bool {
+  known = @slow_or_guess(settings)
+  forecast = if fast.ticks == 0 {
+    known.forecast_from_rest(slow, settings)
+  } else {
+    known.forecast_after_fast(slow, settings)
+  }
+
+  remaining <= forecast.overrun + forecast.flow / 2.0
+}
+
+internal fn Material.slow_or_guess(self, settings: Settings) -> Speed {
+  @slow else Speed { flow: 0.0, lag: settings.lag_guess }
+}
+
+fn Material.fast_or_guess(self, settings: Settings) -> Speed {
+  slow = @slow_or_guess(settings)
+  flow = min(slow.flow * settings.speed_ratio_guess, speed.largest)
+  prove 0.0 <= flow <= speed.largest
+  @fast else Speed { flow, lag: slow.lag }
+}

@@ -1,0 +1,44 @@
+const usual = Settings { flow_ticks: 10 }
+
+const rice = Material {
+  fast: Speed { flow: 20.0, lag: 12.0 },
+  slow: Speed { flow: 2.0, lag: 10.0 },
+}
+
+fn steady_at(flow: F64) -> Leg { Leg { ticks: 100, flow } }
+
+// The farthest from the target at which a switch is made.
+fn switch_point(switches: fn(F64) -> Bool) -> Int {
+  var remaining = 10_000
+  while not switches(F64(remaining)) { remaining -= 1 }
+  remaining
+}
+
+fn slow_point(fast: Leg) -> Int {
+  switch_point(remaining => rice.should_slow(fast, remaining, usual))
+}
+
+fn stop_point(fast: Leg, slow: Leg) -> Int {
+  switch_point(remaining => rice.should_stop(fast, slow, remaining, usual))
+}
+
+test "the stop point follows the present flow" {
+  expect stop_point(steady_at(20.0), steady_at(2.0)) == 21
+  expect stop_point(steady_at(20.0), steady_at(4.0)) == 42
+}
+
+test "the slow point follows the present flow, and leaves room for the slow phase" {
+  expect slow_point(steady_at(20.0)) == 240 + 20 + 100
+  expect slow_point(steady_at(30.0)) == 360 + 30 + 100
+}
+
+test "fast flow that's still arriving isn't taken for slow flow" {
+  expect stop_point(steady_at(20.0), Leg { ticks: 5, flow: 20.0 }) == 21
+}
+
+test "what's in the air counts before the reading has moved" {
+  expect stop_point(Leg {}, Leg { ticks: 6 }) == 13
+  expect slow_point(Leg { ticks: 6 }) == 120 + 20 + 100
+}
+
+test "a new material isn't fed fast" { expect Material {}.should_slow(Leg {}, 1e9, usual) }

@@ -1,0 +1,50 @@
+// The model of one speed of the feed: its overrun is its flow times its lag.
+
+import ./settings { Settings }
+import ./target { rise }
+
+// No count of ticks or distance between readings is as large as this.
+internal const largest = 2e19
+
+// Rise per tick.
+pub type Flow = F64 where 0.0 <= it <= largest
+
+// How many ticks' worth of flow still arrive after the command to stop.
+pub type Lag = F64 where 0.0 <= it <= largest
+
+pub data Speed { flow: Flow, lag: Lag }
+
+// The part of a run that's fed at one speed. It has been on for `ticks`, in which the reading went
+// from `from` to `to`, and `flow` was measured at `to`.
+internal data Leg { ticks: Int = 0, from: Int = 0, to: Int = 0, flow: F64 = 0.0 }
+
+// What would still arrive if a leg ended now, and how much each further tick would add to that.
+internal data Forecast { overrun: F64, flow: F64 }
+
+// The forecast for a leg that started with the feed off.
+internal fn Speed.forecast_from_rest(self, leg: Leg, settings: Settings) -> Forecast {
+  if is_steady(leg, @lag, settings) { return @forecast_at(leg.flow) }
+
+  // The measured flow is still building up, so count what was sent, less what has arrived.
+  flow = max(@flow, leg.flow)
+  Forecast { overrun: max(flow * F64(leg.ticks) - F64(rise(leg.from, leg.to)), 0.0), flow }
+}
+
+// The forecast for a leg that followed a faster one. At first the measured flow is the faster
+// leg's, and going by that would stop far too early.
+internal fn Speed.forecast_after_fast(self, leg: Leg, settings: Settings) -> Forecast {
+  @forecast_at(if is_steady(leg, @lag, settings) { leg.flow } else { @flow })
+}
+
+fn Speed.forecast_at(self, flow: F64) -> Forecast { Forecast { overrun: flow * @lag, flow } }
+
+// Whether the measured flow is this leg's own. One lag would do for a pure delay, but a machine
+// with inertia is only two thirds of the way to its new speed by then.
+fn is_steady(leg: Leg, lag: F64, settings: Settings) -> Bool {
+  F64(leg.ticks) >= 2.0 * lag + F64(settings.flow_ticks)
+}
+
+// How much a leg should be given to deliver, for it to be steady with time to spare.
+internal fn Speed.room_to_steady(self, settings: Settings) -> F64 {
+  @flow * (3.0 * @lag + 2.0 * F64(settings.flow_ticks))
+}
