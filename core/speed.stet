@@ -48,3 +48,30 @@ fn is_steady(leg: Leg, lag: F64, settings: Settings) -> Bool {
 internal fn Speed.room_to_steady(self, settings: Settings) -> F64 {
   @flow * (3.0 * @lag + 2.0 * F64(settings.flow_ticks))
 }
+
+// What a leg showed about its speed, given its `overrun`, or none if it fed too little to tell.
+// `mean_flow` is an estimate that doesn't rely on the flow meter.
+internal fn Speed.observed(
+  self,
+  leg: Leg,
+  overrun: F64,
+  mean_flow: F64,
+  settings: Settings,
+) -> Speed? {
+  if leg.ticks == 0 or mean_flow * F64(leg.ticks) <= F64(settings.noise) { return none }
+
+  // This judges the leg by its own overrun and not by the learned lag. If that were too short, fast
+  // flow would pass for slow flow, and the next lag would come out too short again.
+  lag = lag_of(leg, overrun, mean_flow)
+  if leg.flow > 0.0 and is_steady(leg, lag, settings) {
+    return Speed { flow: try Flow.of(leg.flow), lag: try Lag.of(lag_of(leg, overrun, leg.flow)) }
+  }
+
+  // A short leg never filled the whole way to the sensor, so the true lag may be longer.
+  Speed { flow: try Flow.of(mean_flow), lag: try Lag.of(max(lag, @lag)) }
+}
+
+// No more can have been on its way than the leg sent, and no less than nothing.
+fn lag_of(leg: Leg, overrun: F64, flow: F64) -> F64 {
+  min(max(overrun / flow, 0.0), F64(leg.ticks))
+}

@@ -1,0 +1,54 @@
+const usual = Settings { flow_ticks: 10, lag_guess: 30.0 }
+const slowly = Speed { flow: 2.0, lag: 10.0 }
+const quickly = Speed { flow: 20.0, lag: 12.0 }
+const rice = Material { fast: quickly, slow: slowly }
+
+test "a slow run shows its flow and its lag" {
+  slow = Leg { ticks: 100, from: 0, to: 180, flow: 2.0 }
+  expect lesson_of(Material {}, Leg {}, slow, 200, usual) == Lesson { fast: none, slow: slowly }
+}
+
+test "a run at two speeds shows both" {
+  fast = Leg { ticks: 50, from: 0, to: 760, flow: 20.0 }
+  slow = Leg { ticks: 50, from: 760, to: 1080, flow: 2.0 }
+  lesson = lesson_of(Material { slow: slowly }, fast, slow, 1100, usual)
+  expect lesson == Lesson { fast: quickly, slow: slowly }
+}
+
+test "a leg that ends before anything arrives shows its flow, and doesn't shorten the lag" {
+  lesson = lesson_of(rice, Leg {}, Leg { ticks: 4 }, 12, usual)
+  expect lesson.slow == Speed { flow: 3.0, lag: 10.0 }
+}
+
+test "a slow leg that fast flow swamped doesn't teach that flow, and lengthens the lag" {
+  fast = Leg { ticks: 200, from: 0, to: 2800, flow: 20.0 }
+  slow = Leg { ticks: 40, from: 2800, to: 3600, flow: 20.0 }
+  lesson = lesson_of(rice, fast, slow, 4080, usual)
+  expect lesson.slow == Speed { flow: 2.0, lag: 40.0 }
+  expect lesson.fast == Speed { flow: 20.0, lag: 60.0 }
+}
+
+test "a rise within the noise shows nothing" {
+  lesson = lesson_of(rice, Leg {}, Leg { ticks: each(0, 1, 50) }, each(-5..=2), usual)
+  expect lesson == Lesson { fast: none, slow: none }
+}
+
+test "a reading that falls back after the stop shows no lag" {
+  slow = Leg { ticks: 100, from: 0, to: 200, flow: 2.0 }
+  expect lesson_of(rice, Leg {}, slow, 197, usual).slow == Speed { flow: 2.0, lag: 0.0 }
+}
+
+test "the first lesson is taken whole, and later ones by a quarter" {
+  var known = Material {}
+  learn(edit known, Lesson { fast: quickly, slow: slowly })
+  expect known == rice
+
+  learn(edit known, Lesson { fast: none, slow: Speed { flow: 6.0, lag: 2.0 } })
+  expect known == Material { fast: quickly, slow: Speed { flow: 3.0, lag: 8.0 } }
+}
+
+test "the fast speed's figures rise at once, and fall by a quarter" {
+  var known = rice
+  learn(edit known, Lesson { fast: Speed { flow: 40.0, lag: 8.0 }, slow: none })
+  expect known.fast == Speed { flow: 40.0, lag: 11.0 }
+}
