@@ -18,6 +18,12 @@ pub data Speed { flow: Flow, lag: Lag }
 // from `from` to `to`, and `flow` was measured at `to`.
 internal data Leg { ticks: Int = 0, from: Int = 0, to: Int = 0, flow: F64 = 0.0 }
 
+internal fn Leg.observe(edit self, reading: Int, flow: F64) {
+  if @ticks == 0 { @from = reading }
+  @to = reading
+  @flow = flow
+}
+
 // What would still arrive if a leg ended now, and how much each further tick would add to that.
 internal data Forecast { overrun: F64, flow: F64 }
 

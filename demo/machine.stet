@@ -1,0 +1,48 @@
+// A simulated filler, for the demo and the tests. It shares no arithmetic with the package.
+
+import cutoff { Drive }
+import random
+
+pub data Build {
+  // How much leaves the hopper in a tick.
+  fast: F64 = 20.0,
+  slow: F64 = 2.0,
+  // How many ticks it takes to fall.
+  delay: Size = 12,
+  // How gradually the flow changes, in ticks. It's large for a winder, or a filtered scale.
+  inertia: F64 = 3.0,
+  // How many ticks the valve takes to open.
+  sticking: Size = 0,
+  // A reading is off by up to this much either way.
+  flicker: Size = 1,
+}
+
+pub type Machine {
+  pub build: Build,
+  // What's really on the scale.
+  pub level: F64 = 0.0,
+  rng: random.Rng,
+  falling: Deque<F64> = Deque(),
+  flow: F64 = 0.0,
+  open_ticks: Int = 0,
+}
+
+pub fn Machine.new(build: Build, seed: Int = 1) -> Machine {
+  Machine { build, rng: random.new(seed) }
+}
+
+pub fn Machine.read(edit self) -> Int {
+  @level.round().to_int_clamped() + @rng.below(2 * @build.flicker + 1) - @build.flicker
+}
+
+// Sets the valve, and lets one tick pass.
+pub fn Machine.drive(edit self, drive: Drive) {
+  @open_ticks = if drive == :off { 0 } else { @open_ticks + 1 }
+  rate = if drive == :fast { @build.fast } else { @build.slow }
+  ripple = 0.95 + 0.1 * @rng.float()
+  @falling.push_back(if @open_ticks > @build.sticking { rate * ripple } else { 0.0 })
+
+  landing = if @falling.size > @build.delay { @falling.remove(0) } else { 0.0 }
+  @flow += (landing - @flow) / (1.0 + @build.inertia)
+  @level += @flow
+}

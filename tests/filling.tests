@@ -1,0 +1,81 @@
+import cutoff { AlreadyRunning, Controller, Material, Settings, Step, Tally, Target }
+import ../demo/machine { Build }
+import ./rig { bag, fill, fill_while, practice }
+
+test "the first run is slow, and the next goes fast, then slow, then off" {
+  var controller = Controller.new()
+  first = fill(edit controller)
+  expect first.ticks_at(:fast) == 0
+
+  var second = fill(edit controller)
+  expect second.outcome().grade == :good
+  expect second.drives.size * 6 < first.drives.size
+  second.drives.dedup()
+  expect second.drives == [:fast, :slow, :off]
+}
+
+// With flicker, the stop tends to come on a high reading, so the best lag is a little under the
+// real one.
+test "with a quiet sensor, what's learned is the machine's real flow and lag" {
+  var controller = Controller.new(Settings { lag_guess: each(0.0, 30.0, 200.0) })
+  practice(edit controller, 10, Build {
+    fast: 20.0,
+    slow: 2.0,
+    delay: 12,
+    inertia: 3.0,
+    flicker: 0,
+  })
+
+  Material { fast: some(fast), slow: some(slow), .. } = controller.material() else panic("untaught")
+  expect (fast.flow - 20.0).abs() < 0.5 and (fast.lag - 15.0).abs() < 1.0
+  expect (slow.flow - 2.0).abs() < 0.1 and (slow.lag - 15.0).abs() < 1.0
+}
+
+test "fills stay good though the flow differs by a fifth from one to the next" {
+  var controller = Controller.new()
+  practice(edit controller, 5)
+  for scale in [1.2, 1.0, 0.8, 1.0, 1.2, 0.8] {
+    expect fill(edit controller, Build { fast: 20.0 * scale, slow: 2.0 * scale }).outcome().grade
+      == :good
+  }
+}
+
+test "what was learned on one target serves for others, even those that are all in the air at once" {
+  var controller = Controller.new()
+  practice(edit controller, 5)
+  target = Target { ..bag, value: each(12, 25, 80, 200, 400, 1000, 100_000) }
+  expect fill(edit controller, target: target).outcome().grade == :good
+}
+
+test "a run that begins with enough feeds nothing, and learns nothing" {
+  var controller = Controller.new()
+  level = each(4994, 5006, 5007)
+  record = fill_while(
+    edit controller,
+    Build { flicker: 0 },
+    bag,
+    (_, _, filler) => filler.level = F64(level),
+  )
+  expect record.drives.all(drive => drive == :off)
+  expect record.outcome().grade == if level == 5007 { :over } else { :good }
+  expect controller.material() == Material {}
+}
+
+test "a run's ending is reported and counted once" {
+  var controller = Controller.new(Settings { lag_guess: 0.0 })
+  expect fill(edit controller).outcome().grade == :over
+  for _ in 0..100 {
+    expect controller.step(0) == Step { drive: :off, ending: none }
+  }
+
+  expect controller.tally() == Tally { over: 1 }
+  expect controller.phase() == :done
+}
+
+test "a run can't be started over another" {
+  var controller = Controller.new()
+  controller.start(bag)
+  expect controller.step(0).drive == :slow
+  expect controller.start(bag) fails AlreadyRunning {}
+  expect controller.phase() == :slow
+}

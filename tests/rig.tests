@@ -1,0 +1,49 @@
+// Connects a Controller to a simulated machine.
+
+import cutoff { Controller, Drive, Ending, Outcome, Target }
+import ../demo/machine { Build, Machine }
+
+pub const bag = Target { value: 5000, minus: 6, plus: 6 }
+
+pub data Record { drives: List<Drive>, ending: Ending }
+
+pub fn Record.ticks_at(self, drive: Drive) -> Int { @drives.count(each => each == drive) }
+
+pub fn Record.outcome(self) -> Outcome {
+  :finished(outcome) = @ending
+  outcome
+}
+
+// Makes one run, and lets `meddle` act before each tick's reading.
+pub fn fill_while(
+  edit controller: Controller,
+  build: Build,
+  target: Target,
+  meddle: fn(Int, edit Controller, edit Machine),
+) -> Record {
+  tally = controller.tally()
+  var filler = Machine.new(build, tally.under + tally.good + tally.over), drives = List<Drive>()
+  controller.start(target)
+  for tick in 0..100_000 {
+    meddle(tick, edit controller, edit filler)
+    step = controller.step(filler.read())
+    filler.drive(step.drive)
+    drives.push(step.drive)
+    if step.ending is some(ending) { return Record { drives, ending } }
+  }
+
+  panic("the run didn't end")
+}
+
+pub fn fill(edit controller: Controller, build: Build = Build {}, target: Target = bag) -> Record {
+  fill_while(edit controller, build, target, (_, _, _) => {})
+}
+
+pub fn practice(
+  edit controller: Controller,
+  runs: Int,
+  build: Build = Build {},
+  target: Target = bag,
+) {
+  for _ in 0..runs { _ = fill(edit controller, build, target) }
+}
