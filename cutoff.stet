@@ -25,6 +25,7 @@ pub type Material = material.Material
 pub type Speed = speed.Speed
 pub type Flow = speed.Flow
 pub type Lag = speed.Lag
+pub type PulseLag = material.PulseLag
 
 pub type Drive = run.Drive
 pub type Phase = run.Phase

@@ -7,17 +7,17 @@ pub type FlowMeter { window: Ticks, readings: Deque<Int> }
 
 pub fn FlowMeter.new(window: Ticks) -> FlowMeter { FlowMeter { window, readings: Deque() } }
 
-// Takes the next reading, and returns the mean rise per tick over the window, or over as much of it
-// as there has been.
+// Takes the next reading, and returns the rise per tick over the window, or over as much of it as
+// there has been.
 pub fn FlowMeter.measure(edit self, reading: Int) -> F64 {
-  ticks = @readings.size
-  flow = if @readings.first() is some(oldest) {
-    F64(rise(oldest, reading)) / F64(ticks)
-  } else {
-    0.0
-  }
-
-  if ticks == @window { @readings.pop_front() }
+  if @readings.size > @window { @readings.pop_front() }
   @readings.push_back(reading)
-  flow
+  if @readings.size == 1 { return 0.0 }
+
+  // This is the least-squares slope, which flicker upsets less than a slope between the two ends.
+  count = F64(@readings.size)
+  middle = (count - 1.0) / 2.0
+  var moment = 0.0
+  for tick, past in @readings { moment += (F64(tick) - middle) * F64(rise(reading, past)) }
+  12.0 * moment / (count * (count * count - 1.0))
 }

@@ -1,9 +1,10 @@
 // Refines a material from a settled result.
 
-import ./material { Material }
+import ./material { Material, PulseLag }
 import ./settings { Settings }
 import ./speed { Leg, Speed }
 import ./target { rise }
+import ./top_up { Pulse }
 
 // What one result showed about each speed.
 internal data Lesson { fast: Speed?, slow: Speed? }
@@ -38,6 +39,13 @@ internal fn learn(edit known: Material, lesson: Lesson) {
     usual = blended(known.fast else seen, seen)
     known.fast = Speed { flow: max(usual.flow, seen.flow), lag: max(usual.lag, seen.lag) }
   }
+}
+
+internal fn learn_from_pulse(edit known: Material, pulse: Pulse, settled: Int, settings: Settings) {
+  // A pulse that delivered nothing may have met a blockage, which says nothing about the next run.
+  if rise(pulse.from, settled) <= settings.noise { return }
+  seen = pulse.observed_lag(settled) else return
+  known.pulse_lag = blend(known.pulse_lag else seen, seen)
 }
 
 fn blended(known: Speed, seen: Speed) -> Speed {

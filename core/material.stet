@@ -3,8 +3,12 @@
 import ./settings { Settings }
 import ./speed { Leg, Speed }
 
+// How many ticks' worth of slow flow a pulse delivers beyond its length. It's negative for a valve
+// that's slower to open than to close.
+pub type PulseLag = F64 where -speed.largest <= it <= speed.largest
+
 // Each field is none until a run has measured it, so `Material {}` is a new material.
-pub data Material { fast: Speed? = none, slow: Speed? = none }
+pub data Material { fast: Speed? = none, slow: Speed? = none, pulse_lag: PulseLag? = none }
 
 // Whether one more fast tick would leave the slow phase too little of the `remaining` distance.
 internal fn Material.should_slow(self, fast: Leg, remaining: F64, settings: Settings) -> Bool {
@@ -12,8 +16,9 @@ internal fn Material.should_slow(self, fast: Leg, remaining: F64, settings: Sett
   // small target in the air before the reading moved.
   slow = @slow else return true
 
-  forecast = @fast_or_guess(settings).forecast_from_rest(fast, settings)
-  remaining <= forecast.overrun + forecast.flow + slow.room_to_steady(settings)
+  known = @fast_or_guess(settings)
+  forecast = known.forecast_from_rest(fast, settings)
+  remaining <= forecast.overrun + forecast.flow + slow.room_after_fast(known, settings)
 }
 
 // Whether stopping now would land nearer the target than stopping a tick later.
@@ -28,7 +33,7 @@ internal fn Material.should_stop(
   forecast = if fast.ticks == 0 {
     known.forecast_from_rest(slow, settings)
   } else {
-    known.forecast_after_fast(slow, settings)
+    known.forecast_after_fast(@fast_or_guess(settings), slow, settings)
   }
 
   remaining <= forecast.overrun + forecast.flow / 2.0

@@ -7,12 +7,13 @@ import ./settings { Settings }
 import ./settling { Settling }
 import ./speed { Leg }
 import ./target { Grade, Target, rise }
+import ./top_up { Pulse }
 
 // What the feed should do until the next reading.
 pub type Drive = fast | slow | off
 
 // A run goes through these in order, and may skip some.
-pub type Phase = fast | slow | settling | done
+pub type Phase = fast | slow | settling | topping_up | done
 
 // The result of a run that finished.
 pub data Outcome {
@@ -22,11 +23,18 @@ pub data Outcome {
   // The readings at which the fast and the slow phase ended.
   slowed_at: Int,
   stopped_at: Int,
+  top_ups: Int,
 }
 
 pub type Ending = finished(Outcome)
 
-type Stage = fast | slow | settling(Settling) | ended(Ending)
+type Stage =
+  | fast
+  | slow
+  | settling(Settling)
+  | pulsing(pulse: Pulse, ticks_left: Int)
+  | pausing(Pulse, Settling)
+  | ended(Ending)
 
 pub type Run {
   pub readonly target: Target,
@@ -37,10 +45,12 @@ pub type Run {
   stage: Stage = :fast,
   fast: Leg = Leg {},
   slow: Leg = Leg {},
+  top_ups: Int = 0,
 }
 
 pub fn Run.new(target: Target, material: Material, settings: Settings) -> Run {
-  Run { target, settings, material, meter: FlowMeter.new(settings.flow_ticks) }
+  window = speed.flow_window(material.slow_or_guess(settings).lag, settings)
+  Run { target, settings, material, meter: FlowMeter.new(window) }
 }
 
 pub fn Run.phase(self) -> Phase {
@@ -48,6 +58,7 @@ pub fn Run.phase(self) -> Phase {
     :fast => :fast
     :slow => :slow
     :settling(_) => :settling
+    :pulsing(_, _) | :pausing(_, _) => :topping_up
     :ended(_) => :done
   }
 }
@@ -55,8 +66,8 @@ pub fn Run.phase(self) -> Phase {
 pub fn Run.drive(self) -> Drive {
   match @stage {
     :fast => :fast
-    :slow => :slow
-    :settling(_) | :ended(_) => :off
+    :slow | :pulsing(_, _) => :slow
+    :settling(_) | :pausing(_, _) | :ended(_) => :off
   }
 }
 
@@ -70,6 +81,8 @@ pub fn Run.step(edit self, reading: Int) {
     :fast => @feed_fast(reading, flow)
     :slow => @feed_slowly(reading, flow)
     :settling(wait) => @settle(wait, reading)
+    :pulsing(pulse, ticks_left) => @continue_pulse(pulse, ticks_left, reading)
+    :pausing(pulse, wait) => @settle_pulse(pulse, wait, reading)
     :ended(_) => return
   }
 }
@@ -87,7 +100,7 @@ fn Run.feed_fast(edit self, reading: Int, flow: F64) -> Stage {
 fn Run.feed_slowly(edit self, reading: Int, flow: F64) -> Stage {
   @slow.observe(reading, flow)
   if @has_enough(reading) or @material.should_stop(@fast, @slow, @remaining(reading), @settings) {
-    return :settling(Settling.new(@material.slow_or_guess(@settings).lag))
+    return :settling(@begin_wait())
   }
 
   @slow.ticks += 1
@@ -103,15 +116,47 @@ fn Run.has_enough(self, reading: Int) -> Bool {
 
 fn Run.remaining(self, reading: Int) -> F64 { F64(rise(reading, @target.value)) }
 
+fn Run.begin_wait(self) -> Settling { Settling.new(@material.slow_or_guess(@settings).lag) }
+
 fn Run.settle(edit self, take wait: Settling, reading: Int) -> Stage {
   wait.observe(reading, @settings)
   if not wait.has_settled(@settings) { return :settling(wait) }
 
   lesson = learning.lesson_of(@material, @fast, @slow, reading, @settings)
   learning.learn(edit @material, lesson)
-  :ended(:finished(@outcome(reading)))
+  flow = (lesson.slow else @material.slow_or_guess(@settings)).flow
+  @top_up_or_finish(reading, flow, @material.pulse_lag)
+}
+
+fn Run.top_up_or_finish(edit self, settled: Int, flow: F64, pulse_lag: F64?) -> Stage {
+  if @target.grade(settled) != :under or @top_ups >= @settings.max_top_ups {
+    return :ended(:finished(@outcome(settled)))
+  }
+
+  pulse = Pulse.plan(settled, @remaining(settled), flow, pulse_lag else 0.0, @settings)
+  @top_ups += 1
+  :pulsing(pulse, pulse.ticks - 1)
+}
+
+fn Run.continue_pulse(self, pulse: Pulse, ticks_left: Int, reading: Int) -> Stage {
+  if ticks_left > 0 and reading < @target.value { return :pulsing(pulse, ticks_left - 1) }
+  :pausing(pulse, @begin_wait())
+}
+
+fn Run.settle_pulse(edit self, pulse: Pulse, take wait: Settling, reading: Int) -> Stage {
+  wait.observe(reading, @settings)
+  if not wait.has_settled(@settings) { return :pausing(pulse, wait) }
+
+  learning.learn_from_pulse(edit @material, pulse, reading, @settings)
+  @top_up_or_finish(reading, pulse.flow, pulse.observed_lag(reading))
 }
 
 fn Run.outcome(self, reading: Int) -> Outcome {
-  Outcome { grade: @target.grade(reading), reading, slowed_at: @fast.to, stopped_at: @slow.to }
+  Outcome {
+    grade: @target.grade(reading),
+    reading,
+    slowed_at: @fast.to,
+    stopped_at: @slow.to,
+    top_ups: @top_ups,
+  }
 }

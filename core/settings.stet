@@ -14,11 +14,14 @@ pub data Settings {
   noise: Amount = 2,
   // The reading has settled once this many in a row are within `noise` of each other.
   settle_ticks: Ticks = 20,
-  // The present flow is the mean over this many ticks. More is steadier, and slower to follow.
+  // The present flow is measured over this many ticks, or half the lag if that's longer.
   flow_ticks: Ticks = 16,
   // How long a command takes to show in the reading, until that's been learned. If it's too high, a
   // material's first run needs a top-up, and if it's too low, that run goes over.
   lag_guess: Lag = 30.0,
   // How many times the slow flow the fast one is, until that's been learned. Too high is safer.
   speed_ratio_guess: SpeedRatio = 30.0,
+  // A run that's still short after this many pulses is classed as under.
+  max_top_ups: Size = 8,
+  longest_pulse: Ticks = 25,
 }

@@ -1,6 +1,6 @@
 // The model of one speed of the feed: its overrun is its flow times its lag.
 
-import ./settings { Settings }
+import ./settings { Settings, Ticks }
 import ./target { rise }
 
 // No count of ticks or distance between readings is as large as this.
@@ -38,8 +38,14 @@ internal fn Speed.forecast_from_rest(self, leg: Leg, settings: Settings) -> Fore
 
 // The forecast for a leg that followed a faster one. At first the measured flow is the faster
 // leg's, and going by that would stop far too early.
-internal fn Speed.forecast_after_fast(self, leg: Leg, settings: Settings) -> Forecast {
-  @forecast_at(if is_steady(leg, @lag, settings) { leg.flow } else { @flow })
+internal fn Speed.forecast_after_fast(self, fast: Speed, leg: Leg, settings: Settings) -> Forecast {
+  @forecast_at(if is_steady(leg, max(@lag, fast.lag), settings) { leg.flow } else { @flow })
+}
+
+// How much such a leg should be given to deliver, for it to be steady with time to spare.
+internal fn Speed.room_after_fast(self, fast: Speed, settings: Settings) -> F64 {
+  lag = max(@lag, fast.lag)
+  @flow * (3.0 * lag + 2.0 * F64(flow_window(lag, settings)))
 }
 
 fn Speed.forecast_at(self, flow: F64) -> Forecast { Forecast { overrun: flow * @lag, flow } }
@@ -47,12 +53,13 @@ fn Speed.forecast_at(self, flow: F64) -> Forecast { Forecast { overrun: flow * @
 // Whether the measured flow is this leg's own. One lag would do for a pure delay, but a machine
 // with inertia is only two thirds of the way to its new speed by then.
 fn is_steady(leg: Leg, lag: F64, settings: Settings) -> Bool {
-  F64(leg.ticks) >= 2.0 * lag + F64(settings.flow_ticks)
+  F64(leg.ticks) >= 2.0 * lag + F64(flow_window(lag, settings))
 }
 
-// How much a leg should be given to deliver, for it to be steady with time to spare.
-internal fn Speed.room_to_steady(self, settings: Settings) -> F64 {
-  @flow * (3.0 * @lag + 2.0 * F64(settings.flow_ticks))
+// How many ticks the flow is measured over. The lag multiplies any error in the flow, so a long lag
+// needs a long window.
+internal fn flow_window(lag: F64, settings: Settings) -> Ticks {
+  max(settings.flow_ticks, (lag / 2.0).to_int_clamped())
 }
 
 // What a leg showed about its speed, given its `overrun`, or none if it fed too little to tell.

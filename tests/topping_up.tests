@@ -1,0 +1,103 @@
+import cutoff { Controller, Drive, Material, Settings, Speed, Tally, Target }
+import ../demo/machine { Build }
+import ./rig { bag, fill, practice }
+
+// The lengths of the pulses that followed the first stop.
+fn pulses(drives: [Drive]) -> List<Int> {
+  spells =
+    drives.split_where(drive => drive == :off).map(spell => spell.size).filter(size => size > 0)
+  copy spells[1..]
+}
+
+// Believes in a longer lag than the machine has, and so stops short.
+fn stopping_short(lag: F64, settings: Settings = Settings {}) -> Controller {
+  Controller.new(settings, Material { slow: Speed { flow: 2.0, lag } })
+}
+
+test "a run that stops short is topped up in one pulse" {
+  var controller = stopping_short(25.0)
+  record = fill(edit controller)
+  expect record.outcome().grade == :good and record.outcome().top_ups == 1
+  expect pulses(record.drives).size == 1
+}
+
+test "a large shortfall is made up in short pulses" {
+  var controller = stopping_short(50.0, Settings { longest_pulse: 10 })
+  record = fill(edit controller)
+  expect record.outcome().grade == :good
+  expect pulses(record.drives) is [10, 10, 10, 1..=10]
+}
+
+test "a run that's out of top-ups is under" {
+  max_top_ups = each(0, 2)
+  var controller = stopping_short(50.0, Settings { longest_pulse: 3, max_top_ups })
+  record = fill(edit controller)
+  expect record.outcome().top_ups == max_top_ups and pulses(record.drives).size == max_top_ups
+  expect controller.tally() == Tally { under: 1 }
+}
+
+test "pulses lengthen until they open a sticking valve, and that's remembered" {
+  var controller = stopping_short(20.0)
+  record = fill(edit controller, Build { sticking: 8 })
+  expect record.outcome().grade == :good and record.outcome().top_ups > 1
+  expect controller.material().pulse_lag is some(lag) and (lag + 8.0).abs() <= 1.0
+}
+
+test "a pulse is waited for, though it's in the air for longer than the settling time" {
+  var controller = stopping_short(70.0, Settings { settle_ticks: 10 })
+  outcome = fill(edit controller, Build { delay: 60, inertia: 0.0 }).outcome()
+  expect outcome.grade == :good and outcome.top_ups == 1
+}
+
+test "a pulse is cut short when the reading reaches the target" {
+  var controller = stopping_short(25.0)
+  controller.start(bag)
+  _ = controller.step(bag.value)
+  while controller.step(4900).drive == :off {}
+  expect controller.step(4999).drive == :slow
+  expect controller.step(5000).drive == :off
+}
+
+// Even a perfect forecast scatters: the stop can only be made on a tick, and flicker upsets both
+// the reading and the measured flow.
+fn fair_target(value: Int, build: Build) -> Target {
+  tolerance = (2.0 * build.slow).to_int_clamped() + 6
+  Target { value, minus: tolerance, plus: tolerance }
+}
+
+test "on all sorts of steady machines, fills come to be good without top-ups" {
+  slow = each(0.5, 2.0, 30.0)
+  build = Build {
+    slow,
+    fast: slow * each(3.0, 10.0, 40.0),
+    delay: each(0, 12, 40),
+    inertia: each(0.0, 3.0, 15.0),
+    sticking: each(0, 3),
+  }
+
+  target = fair_target((3000.0 * slow).to_int_clamped(), build)
+  var controller = Controller.new()
+  practice(edit controller, 6, build, target)
+  for _ in 0..10 {
+    outcome = fill(edit controller, build, target).outcome()
+    expect outcome.grade == :good and outcome.top_ups == 0
+  }
+}
+
+test "after the machine changes a great deal, it's learned again" {
+  var controller = Controller.new()
+  practice(edit controller, 5)
+  changed = each(
+    Build { delay: 50 },
+    Build { delay: 0, inertia: 0.0 },
+    Build { fast: 60.0, slow: 5.0 },
+    Build { fast: 6.0, slow: 0.6 },
+  )
+
+  target = fair_target(5000, changed)
+  practice(edit controller, 15, changed, target)
+  for _ in 0..5 {
+    outcome = fill(edit controller, changed, target).outcome()
+    expect outcome.grade == :good and outcome.top_ups == 0
+  }
+}
