@@ -31,12 +31,13 @@ pub type Drive = run.Drive
 pub type Phase = run.Phase
 pub type Ending = run.Ending
 pub type Outcome = run.Outcome
+pub type AbortReason = run.AbortReason
 
 // What the feed should do now. Each run has exactly one step with an `ending`, which is its last.
 pub data Step { drive: Drive, ending: Ending? = none }
 
 // How many runs have ended in each way.
-pub data Tally { under: Int = 0, good: Int = 0, over: Int = 0 }
+pub data Tally { under: Int = 0, good: Int = 0, over: Int = 0, aborted: Int = 0 }
 
 // A run can't start until the one before it has ended.
 pub data AlreadyRunning {}
@@ -74,8 +75,14 @@ export fn Controller.step(edit self, reading: Int) -> Step {
   current.step(reading)
   ending = current.ending() else return Step { drive: current.drive() }
 
-  @learned = current.material
+  if ending is :finished(_) { @learned = current.material }
   @end(ending)
+}
+
+// Ends the run in progress at once, if there is one. It needs no reading, since a dead sensor may
+// be the reason.
+export fn Controller.abort(edit self) -> Step {
+  if @current is none { Step { drive: :off } } else { @end(:aborted(:requested)) }
 }
 
 fn Controller.end(edit self, ending: Ending) -> Step {
@@ -83,6 +90,7 @@ fn Controller.end(edit self, ending: Ending) -> Step {
     :finished(Outcome { grade: :under, .. }) => @counts.under += 1
     :finished(Outcome { grade: :good, .. }) => @counts.good += 1
     :finished(Outcome { grade: :over, .. }) => @counts.over += 1
+    :aborted(_) => @counts.aborted += 1
   }
 
   @current = none

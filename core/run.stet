@@ -8,6 +8,7 @@ import ./settling { Settling }
 import ./speed { Leg }
 import ./target { Grade, Target, rise }
 import ./top_up { Pulse }
+import ./watch { Watch }
 
 // What the feed should do until the next reading.
 pub type Drive = fast | slow | off
@@ -26,7 +27,10 @@ pub data Outcome {
   top_ups: Int,
 }
 
-pub type Ending = finished(Outcome)
+// The caller asked, or the feed was on and nothing came, or the reading wouldn't come to rest.
+pub type AbortReason = requested | stalled | unsettled
+
+pub type Ending = finished(Outcome) | aborted(AbortReason)
 
 type Stage =
   | fast
@@ -42,6 +46,8 @@ pub type Run {
   // The run's own copy, which it refines as it goes.
   pub readonly material: Material,
   meter: FlowMeter,
+  // This is none until the first reading.
+  watch: Watch? = none,
   stage: Stage = :fast,
   fast: Leg = Leg {},
   slow: Leg = Leg {},
@@ -76,6 +82,7 @@ pub fn Run.ending(self) -> Ending? {
 }
 
 pub fn Run.step(edit self, reading: Int) {
+  @keep_watch(reading)
   flow = @meter.measure(reading)
   @stage = match @stage {
     :fast => @feed_fast(reading, flow)
@@ -84,6 +91,26 @@ pub fn Run.step(edit self, reading: Int) {
     :pulsing(pulse, ticks_left) => @continue_pulse(pulse, ticks_left, reading)
     :pausing(pulse, wait) => @settle_pulse(pulse, wait, reading)
     :ended(_) => return
+  }
+
+  if @fault() is some(reason) { @stage = :ended(:aborted(reason)) }
+}
+
+fn Run.keep_watch(edit self, reading: Int) {
+  was_feeding = @drive() != :off
+  edit watch = @watch else {
+    @watch = Watch.new(reading)
+    return
+  }
+
+  watch.observe(reading, was_feeding, @settings)
+}
+
+fn Run.fault(self) -> AbortReason? {
+  match @stage {
+    :fast | :slow | :pulsing(_, _) if @watch?.has_stalled(@settings) == true => :stalled
+    :settling(wait) | :pausing(_, wait) if wait.is_overdue(@settings) => :unsettled
+    else => none
   }
 }
 

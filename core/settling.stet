@@ -6,6 +6,7 @@ import ./target { rise }
 pub type Settling {
   // How many more readings to ignore.
   blind_ticks: Int,
+  watched_ticks: Int = 0,
   // The last `still_ticks` readings all lie between `low` and `high`.
   still_ticks: Int = 0,
   low: Int = 0,
@@ -31,8 +32,13 @@ pub fn Settling.observe(edit self, reading: Int, settings: Settings) {
   }
 
   @still_ticks += 1
+  @watched_ticks += 1
 }
 
 pub fn Settling.has_settled(self, settings: Settings) -> Bool {
   @still_ticks >= settings.settle_ticks
+}
+
+pub fn Settling.is_overdue(self, settings: Settings) -> Bool {
+  @watched_ticks >= i128(settings.settle_ticks) + settings.settle_timeout
 }

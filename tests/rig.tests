@@ -1,6 +1,6 @@
 // Connects a Controller to a simulated machine.
 
-import cutoff { Controller, Drive, Ending, Outcome, Target }
+import cutoff { Controller, Drive, Ending, Material, Outcome, Settings, Speed, Target }
 import ../demo/machine { Build, Machine }
 
 pub const bag = Target { value: 5000, minus: 6, plus: 6 }
@@ -10,7 +10,7 @@ pub data Record { drives: List<Drive>, ending: Ending }
 pub fn Record.ticks_at(self, drive: Drive) -> Int { @drives.count(each => each == drive) }
 
 pub fn Record.outcome(self) -> Outcome {
-  :finished(outcome) = @ending
+  :finished(outcome) = @ending else panic("the run was aborted")
   outcome
 }
 
@@ -46,4 +46,17 @@ pub fn practice(
   target: Target = bag,
 ) {
   for _ in 0..runs { _ = fill(edit controller, build, target) }
+}
+
+// A controller that knows the default machine.
+pub fn practiced(settings: Settings = Settings {}) -> Controller {
+  var controller = Controller.new(settings)
+  practice(edit controller, 5)
+  controller
+}
+
+// On the default machine this stops short, so its run goes through every phase.
+pub const cautious = Material {
+  fast: Speed { flow: 20.0, lag: 15.0 },
+  slow: Speed { flow: 2.0, lag: 50.0 },
 }
