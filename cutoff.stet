@@ -75,8 +75,14 @@ export fn Controller.step(edit self, reading: Int) -> Step {
   current.step(reading)
   ending = current.ending() else return Step { drive: current.drive() }
 
-  if ending is :finished(_) { @learned = current.material }
+  if ending is :finished(outcome) and not outcome.is_disturbed { @learned = current.material }
   @end(ending)
+}
+
+// Says that something upset the run in progress, such as a refill of the hopper. The run goes on
+// and is classed, but nothing is learned from it. Between runs, this does nothing.
+export fn Controller.disturb(edit self) {
+  if edit @current is some(current) { current.disturb() }
 }
 
 // Ends the run in progress at once, if there is one. It needs no reading, since a dead sensor may

@@ -5,7 +5,7 @@ import ./learning
 import ./material { Material }
 import ./settings { Settings }
 import ./settling { Settling }
-import ./speed { Leg }
+import ./speed { Leg, Speed }
 import ./target { Grade, Target, rise }
 import ./top_up { Pulse }
 import ./watch { Watch }
@@ -25,6 +25,8 @@ pub data Outcome {
   slowed_at: Int,
   stopped_at: Int,
   top_ups: Int,
+  // If so, nothing was learned from the run.
+  is_disturbed: Bool,
 }
 
 // The caller asked, or the feed was on and nothing came, or the reading wouldn't come to rest.
@@ -45,6 +47,7 @@ pub type Run {
   pub readonly settings: Settings,
   // The run's own copy, which it refines as it goes.
   pub readonly material: Material,
+  pub readonly is_disturbed: Bool = false,
   meter: FlowMeter,
   // This is none until the first reading.
   watch: Watch? = none,
@@ -81,6 +84,8 @@ pub fn Run.ending(self) -> Ending? {
   if @stage is :ended(ending) { ending } else { none }
 }
 
+pub fn Run.disturb(edit self) { @is_disturbed = true }
+
 pub fn Run.step(edit self, reading: Int) {
   @keep_watch(reading)
   flow = @meter.measure(reading)
@@ -103,6 +108,7 @@ fn Run.keep_watch(edit self, reading: Int) {
     return
   }
 
+  if watch.is_disturbance(reading, @settings) { @is_disturbed = true }
   watch.observe(reading, was_feeding, @settings)
 }
 
@@ -115,7 +121,7 @@ fn Run.fault(self) -> AbortReason? {
 }
 
 fn Run.feed_fast(edit self, reading: Int, flow: F64) -> Stage {
-  @fast.observe(reading, flow)
+  @fast.observe(reading, @safe_flow(flow, @material.fast))
   if @has_enough(reading) or @material.should_slow(@fast, @remaining(reading), @settings) {
     return @feed_slowly(reading, flow)
   }
@@ -125,13 +131,18 @@ fn Run.feed_fast(edit self, reading: Int, flow: F64) -> Stage {
 }
 
 fn Run.feed_slowly(edit self, reading: Int, flow: F64) -> Stage {
-  @slow.observe(reading, flow)
+  @slow.observe(reading, @safe_flow(flow, @material.slow))
   if @has_enough(reading) or @material.should_stop(@fast, @slow, @remaining(reading), @settings) {
     return :settling(@begin_wait())
   }
 
   @slow.ticks += 1
   :slow
+}
+
+// A knock can make the flow seem to have stopped, and believing that would overfill.
+fn Run.safe_flow(self, measured: F64, known: Speed?) -> F64 {
+  if @is_disturbed and known is some(usual) { max(measured, usual.flow) } else { measured }
 }
 
 // This overrides any forecast. A run that begins within tolerance feeds nothing, since even one
@@ -150,9 +161,16 @@ fn Run.settle(edit self, take wait: Settling, reading: Int) -> Stage {
   if not wait.has_settled(@settings) { return :settling(wait) }
 
   lesson = learning.lesson_of(@material, @fast, @slow, reading, @settings)
-  learning.learn(edit @material, lesson)
-  flow = (lesson.slow else @material.slow_or_guess(@settings)).flow
-  @top_up_or_finish(reading, flow, @material.pulse_lag)
+  if not @is_disturbed { learning.learn(edit @material, lesson) }
+
+  // Pulses go by the flow that this run showed, unless a disturbance may have spoiled that.
+  best = if @is_disturbed {
+    @material.slow else lesson.slow
+  } else {
+    lesson.slow else @material.slow
+  }
+
+  @top_up_or_finish(reading, best?.flow else 0.0, @material.pulse_lag)
 }
 
 fn Run.top_up_or_finish(edit self, settled: Int, flow: F64, pulse_lag: F64?) -> Stage {
@@ -185,5 +203,6 @@ fn Run.outcome(self, reading: Int) -> Outcome {
     slowed_at: @fast.to,
     stopped_at: @slow.to,
     top_ups: @top_ups,
+    is_disturbed: @is_disturbed,
   }
 }

@@ -1,0 +1,53 @@
+import cutoff { Controller, Settings, Tally }
+import ../demo/machine { Build }
+import ./rig { bag, cautious, fill, fill_while, practiced }
+
+test "a run that's said to be disturbed, in any phase, is classed and teaches nothing" {
+  var controller = Controller.new(material: cautious)
+  phase: cutoff.Phase = each(:fast, :slow, :settling, :topping_up)
+  record = fill_while(edit controller, Build {}, bag, (_, running, _) => {
+    if running.phase() == phase { running.disturb() }
+  })
+
+  expect record.outcome().is_disturbed and controller.tally() == Tally { good: 1 }
+  expect controller.material() == cautious
+
+  // Neither that call nor one between runs carries over.
+  controller.disturb()
+  expect not fill(edit controller).outcome().is_disturbed
+  expect controller.material() != cautious
+}
+
+test "a knock at any time is noticed, teaches nothing, and doesn't overfill" {
+  knock = each(-300.0, 300.0)
+  for at in 1..310 {
+    var controller = practiced()
+    before = controller.material()
+    record = fill_while(edit controller, Build {}, bag, (tick, _, filler) => {
+      if tick == at { filler.level += knock }
+      if tick == at + 1 { filler.level -= knock }
+    })
+
+    expect record.outcome().is_disturbed and record.outcome().grade != :over
+    expect controller.material() == before
+  }
+}
+
+test "a lump is noticed if max_rise is set" {
+  max_rise: Int? = each(none, some(40))
+  var controller = practiced(Settings { max_rise })
+  record = fill_while(edit controller, Build {}, bag, (tick, _, filler) => {
+    if tick == 100 { filler.level += 50.0 }
+  })
+
+  expect record.outcome().is_disturbed == (max_rise is not none)
+}
+
+test "the reading may fall back by the rebound and twice the noise, and no more" {
+  var controller = Controller.new(Settings { noise: 2, rebound: 10 })
+  controller.start(bag)
+  fall = each(14, 15)
+  var step = controller.step(bag.value + fall)
+  while step.ending is none { step = controller.step(bag.value) }
+  expect step.ending is some(:finished(outcome)) and outcome.is_disturbed == (fall == 15)
+}
