@@ -1,5 +1,6 @@
 // What's been learned about one material, and the switch points that follow from it.
 
+import json { Json }
 import ./settings { Settings }
 import ./speed { Leg, Speed }
 
@@ -9,6 +10,8 @@ pub type PulseLag = F64 where -speed.largest <= it <= speed.largest
 
 // Each field is none until a run has measured it, so `Material {}` is a new material.
 pub data Material { fast: Speed? = none, slow: Speed? = none, pulse_lag: PulseLag? = none }
+
+Material is Json
 
 // Whether one more fast tick would leave the slow phase too little of the `remaining` distance.
 internal fn Material.should_slow(self, fast: Leg, remaining: F64, settings: Settings) -> Bool {
