@@ -39,6 +39,15 @@ pub data Step { drive: Drive, ending: Ending? = none }
 // How many runs have ended in each way.
 pub data Tally { under: Int = 0, good: Int = 0, over: Int = 0, aborted: Int = 0 }
 
+fn Tally.count(edit self, ending: Ending) {
+  match ending {
+    :finished(Outcome { grade: :under, .. }) => @under += 1
+    :finished(Outcome { grade: :good, .. }) => @good += 1
+    :finished(Outcome { grade: :over, .. }) => @over += 1
+    :aborted(_) => @aborted += 1
+  }
+}
+
 // A run can't start until the one before it has ended.
 pub data AlreadyRunning {}
 
@@ -54,16 +63,33 @@ pub unique type Controller {
   counts: Tally = Tally {},
   current: Run? = none,
 }
+  claim if @current is some(current) { current.ending() is none }
+
+  claim every pub method except [step] { identical(@material(), (old self).material()) }
+  claim every pub method except [step, abort] { @tally() == (old self).tally() }
+
+  // Phases only move forward, and `start` is the only way out of `:done`.
+  claim every pub method except [start] { Int(@phase()) >= Int((old self).phase()) }
 
 export fn Controller.new(
   settings: Settings = Settings {},
   material: Material = Material {},
 ) -> Controller {
+  claim result.phase() == :done and result.tally() == Tally {}
+  claim identical(result.material(), material)
+
   Controller { settings, learned: material }
 }
 
 // Begins a run. The feed stays off until `step` has the first reading.
 export fn Controller.start(edit self, target: Target) fails AlreadyRunning {
+  claim fails == ((old self).phase() != :done)
+  claim if fails {
+    identical(self, old self)
+  } else {
+    @phase() == :fast and @target() == target and not @is_disturbed()
+  }
+
   if @current is not none { fail AlreadyRunning {} }
   @current = Run.new(target, @learned, @settings)
 }
@@ -71,42 +97,87 @@ export fn Controller.start(edit self, target: Target) fails AlreadyRunning {
 // Takes the next reading, and says what the feed should do until the one after. Between runs,
 // that's always `:off`.
 export fn Controller.step(edit self, reading: Int) -> Step {
+  spec before = old self
+
+  claim ends_once(before, self, result)
+  claim if result.ending is none { @target() == before.target() }
+
+  // The feed is fast only in the fast phase, and is off at the target and between runs.
+  claim (result.drive == :fast) == (@phase() == :fast)
+  claim if @phase() is :settling | :done { result.drive == :off }
+  claim if before.target() is some(goal) and reading >= goal.value { result.drive == :off }
+
+  claim if result.ending is some(:finished(outcome)) {
+    outcome.reading == reading and before.target()?.grade(reading) == outcome.grade
+  }
+
+  // Only a run that finishes undisturbed teaches, and a disturbance is never forgotten.
+  claim identical(@material(), before.material())
+    or (result.ending is some(:finished(outcome))
+      and not outcome.is_disturbed
+      and not before.is_disturbed())
+  claim if before.is_disturbed() and result.ending is none { @is_disturbed() }
+
   edit current = @current else return Step { drive: :off }
   current.step(reading)
   ending = current.ending() else return Step { drive: current.drive() }
 
   if ending is :finished(outcome) and not outcome.is_disturbed { @learned = current.material }
-  @end(ending)
+  @current = none
+  @counts.count(ending)
+  Step { drive: :off, ending }
 }
 
 // Says that something upset the run in progress, such as a refill of the hopper. The run goes on
 // and is classed, but nothing is learned from it. Between runs, this does nothing.
 export fn Controller.disturb(edit self) {
+  claim @phase() == (old self).phase() and @target() == (old self).target()
+  claim @is_disturbed() == (@phase() != :done)
+
   if edit @current is some(current) { current.disturb() }
 }
 
 // Ends the run in progress at once, if there is one. It needs no reading, since a dead sensor may
 // be the reason.
 export fn Controller.abort(edit self) -> Step {
-  if @current is none { Step { drive: :off } } else { @end(:aborted(:requested)) }
-}
+  claim ends_once(old self, self, result)
+  claim @phase() == :done
+    and result.drive == :off
+    and result.ending is none | some(:aborted(:requested))
 
-fn Controller.end(edit self, ending: Ending) -> Step {
-  match ending {
-    :finished(Outcome { grade: :under, .. }) => @counts.under += 1
-    :finished(Outcome { grade: :good, .. }) => @counts.good += 1
-    :finished(Outcome { grade: :over, .. }) => @counts.over += 1
-    :aborted(_) => @counts.aborted += 1
-  }
-
+  if @current is none { return Step { drive: :off } }
+  ending = Ending.aborted(:requested)
   @current = none
+  @counts.count(ending)
   Step { drive: :off, ending }
 }
 
 // The phase of the run in progress, or `:done` if there isn't one.
 export fn Controller.phase(self) -> Phase { @current?.phase() else :done }
 
+// The target of the run in progress.
+export fn Controller.target(self) -> Target? { @current?.target }
+
+// Whether the run in progress has been disturbed. Abort it if that could mean the container is
+// gone.
+export fn Controller.is_disturbed(self) -> Bool { @current?.is_disturbed else false }
+
 // What's been learned from the runs that have ended.
 export fn Controller.material(self) -> Material { @learned }
 
 export fn Controller.tally(self) -> Tally { @counts }
+
+// A step has an ending exactly when it ends a run, and the tally counts that ending and nothing
+// else.
+spec fn ends_once(before: Controller, after: Controller, step: Step) -> Bool {
+  grade: Grade? = if step.ending is some(:finished(outcome)) { outcome.grade } else { none }
+  (step.ending is not none) == (before.phase() != :done and after.phase() == :done)
+    and after.tally().under == before.tally().under + one_if(grade == :under)
+    and after.tally().good == before.tally().good + one_if(grade == :good)
+    and after.tally().over == before.tally().over + one_if(grade == :over)
+    and after.tally().aborted == before.tally().aborted + one_if(step.ending is some(:aborted(_)))
+}
+
+spec fn one_if(condition: Bool) -> Int {
+  if condition { 1 } else { 0 }
+}

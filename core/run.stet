@@ -87,6 +87,18 @@ pub fn Run.ending(self) -> Ending? {
 pub fn Run.disturb(edit self) { @is_disturbed = true }
 
 pub fn Run.step(edit self, reading: Int) {
+  proved require @ending() is none
+
+  claim @target == old @target and identical(@settings, old @settings)
+  claim Int(@phase()) >= Int((old self).phase())
+  claim if reading >= @target.value { @drive() == :off }
+  claim if old @is_disturbed { @is_disturbed }
+  claim if @ending() is some(:finished(outcome)) {
+    outcome.reading == reading
+      and outcome.grade == @target.grade(reading)
+      and outcome.is_disturbed == @is_disturbed
+  }
+
   @keep_watch(reading)
   flow = @meter.measure(reading)
   @stage = match @stage {
@@ -95,7 +107,7 @@ pub fn Run.step(edit self, reading: Int) {
     :settling(wait) => @settle(wait, reading)
     :pulsing(pulse, ticks_left) => @continue_pulse(pulse, ticks_left, reading)
     :pausing(pulse, wait) => @settle_pulse(pulse, wait, reading)
-    :ended(_) => return
+    :ended(_) => never
   }
 
   if @fault() is some(reason) { @stage = :ended(:aborted(reason)) }

@@ -7,6 +7,7 @@ test "a run that's said to be disturbed, in any phase, is classed and teaches no
   phase: cutoff.Phase = each(:fast, :slow, :settling, :topping_up)
   record = fill_while(edit controller, Build {}, bag, (_, running, _) => {
     if running.phase() == phase { running.disturb() }
+    expect running.is_disturbed() == (Int(running.phase()) >= Int(phase))
   })
 
   expect record.outcome().is_disturbed and controller.tally() == Tally { good: 1 }
