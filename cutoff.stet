@@ -62,9 +62,14 @@ pub unique type Controller {
   learned: Material,
   counts: Tally = Tally {},
   current: Run? = none,
+  // The readings of this run that were answered with `:off`, since the feed was last on.
+  quiet: ProofOnly<List<Int>> = proof_only([]),
 }
-  claim if @current is some(current) { current.ending() is none }
+  claim if @current is some(current) {
+    current.agrees_with(@quiet) and identical(current.settings, @settings)
+  }
 
+  claim every pub method { identical(@settings, old @settings) }
   claim every pub method except [step] { identical(@material(), (old self).material()) }
   claim every pub method except [step, abort] { @tally() == (old self).tally() }
 
@@ -76,7 +81,7 @@ export fn Controller.new(
   material: Material = Material {},
 ) -> Controller {
   claim result.phase() == :done and result.tally() == Tally {}
-  claim identical(result.material(), material)
+  claim identical(result.material(), material) and identical(result.settings, settings)
 
   Controller { settings, learned: material }
 }
@@ -87,11 +92,12 @@ export fn Controller.start(edit self, target: Target) fails AlreadyRunning {
   claim if fails {
     identical(self, old self)
   } else {
-    @phase() == :fast and @target() == target and not @is_disturbed()
+    @phase() == :fast and @target() == target and not @is_disturbed() and @quiet.size == 0
   }
 
   if @current is not none { fail AlreadyRunning {} }
   @current = Run.new(target, @learned, @settings)
+  @quiet = proof_only([])
 }
 
 // Takes the next reading, and says what the feed should do until the one after. Between runs,
@@ -107,8 +113,16 @@ export fn Controller.step(edit self, reading: Int) -> Step {
   claim if @phase() is :settling | :done { result.drive == :off }
   claim if before.target() is some(goal) and reading >= goal.value { result.drive == :off }
 
+  // Once the feed has been off, only a settled reading that's under tolerance turns it on again.
+  claim @quiet == if result.drive == :off { old @quiet + [reading] } else { [] }
+  claim if old @quiet.size > 0 and result.drive != :off {
+    has_settled(old @quiet + [reading], @settings) and before.target()?.grade(reading) == :under
+  }
+
   claim if result.ending is some(:finished(outcome)) {
-    outcome.reading == reading and before.target()?.grade(reading) == outcome.grade
+    has_settled(old @quiet + [reading], @settings)
+      and outcome.reading == reading
+      and before.target()?.grade(reading) == outcome.grade
   }
 
   // Only a run that finishes undisturbed teaches, and a disturbance is never forgotten.
@@ -118,8 +132,10 @@ export fn Controller.step(edit self, reading: Int) -> Step {
       and not before.is_disturbed())
   claim if before.is_disturbed() and result.ending is none { @is_disturbed() }
 
+  @quiet = proof_only(@quiet + [reading])
   edit current = @current else return Step { drive: :off }
   current.step(reading)
+  if current.drive() != :off { @quiet = proof_only([]) }
   ending = current.ending() else return Step { drive: current.drive() }
 
   if ending is :finished(outcome) and not outcome.is_disturbed { @learned = current.material }
@@ -166,6 +182,15 @@ export fn Controller.is_disturbed(self) -> Bool { @current?.is_disturbed else fa
 export fn Controller.material(self) -> Material { @learned }
 
 export fn Controller.tally(self) -> Tally { @counts }
+
+// The last `settle_ticks` readings were all taken with the feed off, and are within the noise of
+// each other. The first of `quiet` can't count, since the feed was on until then.
+spec fn has_settled(quiet: [Int], settings: Settings) -> Bool {
+  first = quiet.size - settings.settle_ticks
+  first >= 1 and every i in first..quiet.size {
+    every j in first..quiet.size { quiet[i] - quiet[j] <= settings.noise }
+  }
+}
 
 // A step has an ending exactly when it ends a run, and the tally counts that ending and nothing
 // else.

@@ -218,3 +218,13 @@ fn Run.outcome(self, reading: Int) -> Outcome {
     is_disturbed: @is_disturbed,
   }
 }
+
+// Whether the run's state fits `quiet`, the readings that it has answered with `:off` since the
+// feed was last on.
+pub spec fn Run.agrees_with(self, quiet: [Int]) -> Bool {
+  match @stage {
+    :fast | :slow | :pulsing(_, _) => quiet.size == 0
+    :settling(wait) | :pausing(_, wait) => wait.agrees_with(quiet, @settings)
+    :ended(_) => false
+  }
+}

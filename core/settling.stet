@@ -42,3 +42,12 @@ pub fn Settling.has_settled(self, settings: Settings) -> Bool {
 pub fn Settling.is_overdue(self, settings: Settings) -> Bool {
   @watched_ticks >= i128(settings.settle_ticks) + settings.settle_timeout
 }
+
+// Whether the count is borne out by the `quiet` readings, which begin with the one at which the
+// feed was turned off.
+pub spec fn Settling.agrees_with(self, quiet: [Int], settings: Settings) -> Bool {
+  0 <= @still_ticks < quiet.size
+    and (@blind_ticks <= 0 or @still_ticks == 0)
+    and @high - @low <= settings.noise
+    and every i in quiet.size - @still_ticks..quiet.size { @low <= quiet[i] <= @high }
+}
