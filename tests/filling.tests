@@ -79,3 +79,23 @@ test "a run can't be started over another" {
   expect controller.start(bag) fails AlreadyRunning {}
   expect controller.phase() == :slow
 }
+
+test "a machine that drifts over a long shift is followed" {
+  var controller = Controller.new()
+  practice(edit controller, 5)
+  for run in 0..1000 {
+    wear = F64(run) / 1000.0
+    build = Build { fast: 20.0 - 10.0 * wear, slow: 2.0 - wear, inertia: 3.0 + 12.0 * wear }
+    expect fill(edit controller, build).outcome().grade == :good
+  }
+}
+
+test "small and large targets can take turns" {
+  var controller = Controller.new()
+  practice(edit controller, 5)
+  for _ in 0..30 {
+    for value in [20, 5000, 150, 60, 300, 1000] {
+      expect fill(edit controller, target: Target { ..bag, value }).outcome().grade == :good
+    }
+  }
+}
