@@ -6,26 +6,27 @@ import ./speed { Leg, Speed }
 import ./target { rise }
 import ./top_up { Pulse }
 
+// How a run was fed. `handover` is the first part of `slow`, in which the fast flow died away.
+internal data Legs { fast: Leg = Leg {}, handover: Leg = Leg {}, slow: Leg = Leg {} }
+
 // What one result showed about each speed.
 internal data Lesson { fast: Speed?, slow: Speed? }
 
 // Shares out what arrived between the two legs, now that the reading has `settled`.
-internal fn lesson_of(
-  known: Material,
-  fast: Leg,
-  slow: Leg,
-  settled: Int,
-  settings: Settings,
-) -> Lesson {
+internal fn lesson_of(known: Material, legs: Legs, settled: Int, settings: Settings) -> Lesson {
+  Legs { fast, handover, slow } = legs
   known_slow = known.slow_or_guess(settings)
   since_slowing = F64(rise(slow.from, settled))
   slow_flow = if fast.ticks == 0 { since_slowing / F64(slow.ticks) } else { known_slow.flow }
   seen_slow = known_slow.observed(slow, F64(rise(slow.to, settled)), slow_flow, settings)
 
-  // Whatever the slow leg didn't send was the fast leg's overrun.
-  fast_overrun = since_slowing - (seen_slow else known_slow).flow * F64(slow.ticks)
+  // Whatever the slow leg didn't send was the fast leg's overrun. Only the handover is estimated
+  // from the flow, since over a long leg a small error in that would swamp the answer.
+  slow_sent =
+    (seen_slow else known_slow).flow * F64(handover.ticks) + F64(rise(handover.to, slow.to))
+  fast_overrun = since_slowing - slow_sent
   fast_flow = (F64(rise(fast.from, fast.to)) + fast_overrun) / F64(fast.ticks)
-  seen_fast = known.fast_or_guess(settings).observed(fast, fast_overrun, fast_flow, settings)
+  seen_fast = (known.fast else known_slow).observed(fast, fast_overrun, fast_flow, settings)
 
   Lesson { fast: seen_fast, slow: seen_slow }
 }

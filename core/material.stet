@@ -21,7 +21,15 @@ internal fn Material.should_slow(self, fast: Leg, remaining: F64, settings: Sett
 
   known = @fast_or_guess(settings)
   forecast = known.forecast_from_rest(fast, settings)
-  remaining <= forecast.overrun + forecast.flow + slow.room_after_fast(known, settings)
+
+  // If the two speeds are far apart, a forecast that's a little low uses up much of the slow phase.
+  // So this takes the higher of two estimates, and adds a tenth.
+  overrun = 1.1 * max(forecast.overrun, forecast.flow * min(known.lag, F64(fast.ticks)))
+  remaining <= overrun + forecast.flow + slow.flow * @planned_slow_ticks(settings)
+}
+
+internal fn Material.planned_slow_ticks(self, settings: Settings) -> F64 {
+  @slow_or_guess(settings).ticks_after_fast(@fast_or_guess(settings), settings)
 }
 
 // Whether stopping now would land nearer the target than stopping a tick later.
@@ -46,9 +54,11 @@ internal fn Material.slow_or_guess(self, settings: Settings) -> Speed {
   @slow else Speed { flow: 0.0, lag: settings.lag_guess }
 }
 
-internal fn Material.fast_or_guess(self, settings: Settings) -> Speed {
+fn Material.fast_or_guess(self, settings: Settings) -> Speed {
   slow = @slow_or_guess(settings)
   flow = min(slow.flow * settings.speed_ratio_guess, speed.largest)
   prove 0.0 <= flow <= speed.largest
-  @fast else Speed { flow, lag: slow.lag }
+
+  // One run's slow lag can be far too short on a noisy sensor, and fast flow would multiply that.
+  @fast else Speed { flow, lag: max(slow.lag, settings.lag_guess) }
 }

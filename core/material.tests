@@ -27,9 +27,10 @@ test "the stop point follows the present flow" {
   expect stop_point(steady_at(20.0), steady_at(4.0)) == 42
 }
 
+// The terms are the overrun, a tenth of it, one more tick, and the room for the slow phase.
 test "the slow point follows the present flow, and leaves room for the slow phase" {
-  expect slow_point(steady_at(20.0)) == 240 + 20 + 112
-  expect slow_point(steady_at(30.0)) == 360 + 30 + 112
+  expect slow_point(steady_at(20.0)) == 240 + 24 + 20 + 112
+  expect slow_point(steady_at(30.0)) == 360 + 36 + 30 + 112
 }
 
 test "fast flow that's still arriving isn't taken for slow flow" {
@@ -38,7 +39,7 @@ test "fast flow that's still arriving isn't taken for slow flow" {
 
 test "what's in the air counts before the reading has moved" {
   expect stop_point(Leg {}, Leg { ticks: 6 }) == 13
-  expect slow_point(Leg { ticks: 6 }) == 120 + 20 + 112
+  expect slow_point(Leg { ticks: 6 }) == 120 + 12 + 20 + 112
 }
 
 test "a new material isn't fed fast" { expect Material {}.should_slow(Leg {}, 1e9, usual) }

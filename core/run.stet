@@ -1,11 +1,11 @@
 // One run toward one target, as a state machine that takes a reading each tick.
 
 import ./flow { FlowMeter }
-import ./learning
+import ./learning { Legs }
 import ./material { Material }
 import ./settings { Settings }
 import ./settling { Settling }
-import ./speed { Leg, Speed }
+import ./speed { Speed }
 import ./target { Grade, Target, rise }
 import ./top_up { Pulse }
 import ./watch { Watch }
@@ -52,8 +52,7 @@ pub type Run {
   // This is none until the first reading.
   watch: Watch? = none,
   stage: Stage = :fast,
-  fast: Leg = Leg {},
-  slow: Leg = Leg {},
+  legs: Legs = Legs {},
   top_ups: Int = 0,
 }
 
@@ -133,22 +132,27 @@ fn Run.fault(self) -> AbortReason? {
 }
 
 fn Run.feed_fast(edit self, reading: Int, flow: F64) -> Stage {
-  @fast.observe(reading, @safe_flow(flow, @material.fast))
-  if @has_enough(reading) or @material.should_slow(@fast, @remaining(reading), @settings) {
+  @legs.fast.observe(reading, @safe_flow(flow, @material.fast))
+  if @has_enough(reading) or @material.should_slow(@legs.fast, @remaining(reading), @settings) {
     return @feed_slowly(reading, flow)
   }
 
-  @fast.ticks += 1
+  @legs.fast.ticks += 1
   :fast
 }
 
 fn Run.feed_slowly(edit self, reading: Int, flow: F64) -> Stage {
-  @slow.observe(reading, @safe_flow(flow, @material.slow))
-  if @has_enough(reading) or @material.should_stop(@fast, @slow, @remaining(reading), @settings) {
+  @legs.slow.observe(reading, @safe_flow(flow, @material.slow))
+  if F64(@legs.slow.ticks) <= @material.planned_slow_ticks(@settings) {
+    @legs.handover = @legs.slow
+  }
+
+  if @has_enough(reading)
+      or @material.should_stop(@legs.fast, @legs.slow, @remaining(reading), @settings) {
     return :settling(@begin_wait())
   }
 
-  @slow.ticks += 1
+  @legs.slow.ticks += 1
   :slow
 }
 
@@ -161,7 +165,7 @@ fn Run.safe_flow(self, measured: F64, known: Speed?) -> F64 {
 // tick might spoil it.
 fn Run.has_enough(self, reading: Int) -> Bool {
   reading >= @target.value
-    or (@fast.ticks == 0 and @slow.ticks == 0 and @target.grade(reading) != :under)
+    or (@legs.fast.ticks == 0 and @legs.slow.ticks == 0 and @target.grade(reading) != :under)
 }
 
 fn Run.remaining(self, reading: Int) -> F64 { F64(rise(reading, @target.value)) }
@@ -172,7 +176,7 @@ fn Run.settle(edit self, take wait: Settling, reading: Int) -> Stage {
   wait.observe(reading, @settings)
   if not wait.has_settled(@settings) { return :settling(wait) }
 
-  lesson = learning.lesson_of(@material, @fast, @slow, reading, @settings)
+  lesson = learning.lesson_of(@material, @legs, reading, @settings)
   if not @is_disturbed { learning.learn(edit @material, lesson) }
 
   // Pulses go by the flow that this run showed, unless a disturbance may have spoiled that.
@@ -212,8 +216,8 @@ fn Run.outcome(self, reading: Int) -> Outcome {
   Outcome {
     grade: @target.grade(reading),
     reading,
-    slowed_at: @fast.to,
-    stopped_at: @slow.to,
+    slowed_at: @legs.fast.to,
+    stopped_at: @legs.slow.to,
     top_ups: @top_ups,
     is_disturbed: @is_disturbed,
   }

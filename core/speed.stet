@@ -42,10 +42,10 @@ internal fn Speed.forecast_after_fast(self, fast: Speed, leg: Leg, settings: Set
   @forecast_at(if is_steady(leg, max(@lag, fast.lag), settings) { leg.flow } else { @flow })
 }
 
-// How much such a leg should be given to deliver, for it to be steady with time to spare.
-internal fn Speed.room_after_fast(self, fast: Speed, settings: Settings) -> F64 {
+// How long such a leg should last, for the faster flow to die away with time to spare.
+internal fn Speed.ticks_after_fast(self, fast: Speed, settings: Settings) -> F64 {
   lag = max(@lag, fast.lag)
-  @flow * (3.0 * lag + 2.0 * F64(flow_window(lag, settings)))
+  3.0 * lag + 2.0 * F64(flow_window(lag, settings))
 }
 
 fn Speed.forecast_at(self, flow: F64) -> Forecast { Forecast { overrun: flow * @lag, flow } }

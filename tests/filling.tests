@@ -9,9 +9,11 @@ test "the first run is slow, and the next goes fast, then slow, then off" {
 
   var second = fill(edit controller)
   expect second.outcome().grade == :good
-  expect second.drives.size * 6 < first.drives.size
   second.drives.dedup()
   expect second.drives == [:fast, :slow, :off]
+
+  // By the third, nothing is guessed.
+  expect fill(edit controller).drives.size * 6 < first.drives.size
 }
 
 // With flicker, the stop tends to come on a high reading, so the best lag is a little under the
@@ -98,4 +100,15 @@ test "small and large targets can take turns" {
       expect fill(edit controller, target: Target { ..bag, value }).outcome().grade == :good
     }
   }
+}
+
+test "a coarse sensor and a noisy one both do, given tolerances to match" {
+  (build, target) = each(
+    (Build { fast: 0.5, slow: 0.05 }, Target { value: 200, minus: 3, plus: 3 }),
+    (Build { flicker: 10 }, Target { value: 5000, minus: 30, plus: 30 }),
+  )
+
+  var controller = Controller.new(Settings { noise: 2 * build.flicker })
+  practice(edit controller, 50, build, target)
+  expect controller.tally() == Tally { good: 50 }
 }

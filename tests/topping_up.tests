@@ -38,7 +38,7 @@ test "a run that's out of top-ups is under" {
 
 test "pulses lengthen until they open a sticking valve, and that's remembered" {
   var controller = stopping_short(20.0)
-  record = fill(edit controller, Build { sticking: 8 })
+  record = fill(edit controller, Build { sticking: 8, flicker: 0 })
   expect record.outcome().grade == :good and record.outcome().top_ups > 1
   expect controller.material().pulse_lag is some(lag) and (lag + 8.0).abs() <= 1.0
 }
