@@ -70,7 +70,7 @@ Time is counted in readings, called *ticks*. The *lag* is how many ticks' worth 
 | `max_rise` | none | If set, a larger rise in one tick is a disturbance. |
 
 ## How it learns
-A material is a flow and a lag for each speed, and a lag for pulses. The overrun is the present flow times the learned lag, so the switch points follow the flow and carry over to other targets. **A new material's first run is all slow.** After that, the fast phase leaves room for a slow one of at least three lags. Each result moves the figures a quarter of the way, except that a rise in the fast ones is taken at once.
+A material is a flow and a lag for each speed, and a lag for pulses. The overrun is the present flow times the learned lag, so the switch points follow the flow and carry over to other targets. **A new material's first run is all slow,** and its second may slow very early. After that, the fast phase leaves room for a slow one of at least three lags. Each result moves the figures a quarter of the way, except that a rise in the fast ones is taken at once.
 
 A fill that's over within about two lags is timed mostly by the learned flow, so it's only as accurate as that flow is constant.
 
