@@ -15,6 +15,10 @@ pub data Build {
   sticking: Size = 0,
   // A reading is off by up to this much either way.
   flicker: Size = 1,
+  // What leaves the hopper in a tick is off by up to this fraction either way.
+  ripple: F64 = 0.05,
+  // The scale feels the falling stream, and reads high by this many times what has just landed.
+  force: F64 = 0.0,
 }
 
 pub type Machine {
@@ -32,14 +36,15 @@ pub fn Machine.new(build: Build, seed: Int = 1) -> Machine {
 }
 
 pub fn Machine.read(edit self) -> Int {
-  @level.round().to_int_clamped() + @rng.below(2 * @build.flicker + 1) - @build.flicker
+  felt = @level + @build.force * @flow
+  felt.round().to_int_clamped() + @rng.below(2 * @build.flicker + 1) - @build.flicker
 }
 
 // Sets the valve, and lets one tick pass.
 pub fn Machine.drive(edit self, drive: Drive) {
   @open_ticks = if drive == :off { 0 } else { @open_ticks + 1 }
   rate = if drive == :fast { @build.fast } else { @build.slow }
-  ripple = 0.95 + 0.1 * @rng.float()
+  ripple = 1.0 - @build.ripple + 2.0 * @build.ripple * @rng.float()
   @falling.push_back(if @open_ticks > @build.sticking { rate * ripple } else { 0.0 })
 
   landing = if @falling.size > @build.delay { @falling.remove(0) } else { 0.0 }

@@ -9,6 +9,9 @@ pub data Record { drives: List<Drive>, ending: Ending }
 
 pub fn Record.ticks_at(self, drive: Drive) -> Int { @drives.count(each => each == drive) }
 
+// A run's first reading is tick 0.
+pub fn Record.last_tick(self) -> Int { @drives.size - 1 }
+
 pub fn Record.outcome(self) -> Outcome {
   :finished(outcome) = @ending else panic("the run was aborted")
   outcome
@@ -59,4 +62,27 @@ pub fn practiced(settings: Settings = Settings {}) -> Controller {
 pub const cautious = Material {
   fast: Speed { flow: 20.0, lag: 15.0 },
   slow: Speed { flow: 2.0, lag: 50.0 },
+}
+
+// The README's pretend filler, which is perfectly steady, and its target.
+pub const pretend = Build { delay: 15, inertia: 0.0, flicker: 0, ripple: 0.0 }
+pub const pretend_bag = Target { value: 5000, minus: 5, plus: 5 }
+
+// Makes one run, in which `misread` turns each tick and its true reading into the one that's given.
+pub fn fill_misread(
+  edit controller: Controller,
+  build: Build,
+  target: Target,
+  misread: fn(Int, Int) -> Int,
+) -> Record {
+  var filler = Machine.new(build), drives = List<Drive>()
+  controller.start(target)
+  for tick in 0..100_000 {
+    step = controller.step(misread(tick, filler.read()))
+    filler.drive(step.drive)
+    drives.push(step.drive)
+    if step.ending is some(ending) { return Record { drives, ending } }
+  }
+
+  panic("the run didn't end")
 }
