@@ -1,4 +1,6 @@
-import cutoff { Controller, Material, Settings }
+import cutoff { Controller, Material, Settings, Target }
+import math { tau }
+import random
 import ../demo/machine { Build }
 import ./rig { fill, fill_misread, practice, pretend, pretend_bag }
 
@@ -64,4 +66,132 @@ test "a container that's taken away stalls the run" {
 
   expect record.ending == :aborted(:stalled) and record.last_tick() <= 199
   expect controller.material() == before
+}
+
+// These draw evenly from a seed, since generated numbers lean toward small ones.
+fn between(edit rng: random.Rng, low: Int, high: Int) -> Int { low + rng.below(high - low + 1) }
+
+data Knock { from: Int, ticks: Int, height: Int, is_ringing: Bool }
+
+fn Knock.draw(edit rng: random.Rng, lowest: Int, highest: Int) -> Knock {
+  Knock {
+    from: between(edit rng, 1, 600),
+    ticks: between(edit rng, 1, 25),
+    height: between(edit rng, lowest, highest),
+    is_ringing: false,
+  }
+}
+
+fn Knock.at(self, tick: Int) -> Int {
+  age = tick - @from
+  if not (0 <= age < @ticks) { return 0 }
+  if @is_ringing { @height / (-2).pow(age) } else { @height }
+}
+
+test "a run whose product keeps arriving isn't stalled, whatever it read earlier" (seed: Int) {
+  var rng = random.new(seed)
+  slow = each(0.1, 0.5, 2.0)
+  build = Build { slow, fast: 10.0 * slow, force: F64(rng.below(30)), flicker: rng.below(2) }
+  var controller = Controller.new(Settings { rebound: 700 })
+  practice(edit controller, rng.below(4), build, Target { ..pretend_bag, value: 1000 })
+
+  // One knock goes down or rings, and the others only go up. Someone may lean on the scale too.
+  var knocks = List.filled_by(rng.below(5), _ => Knock.draw(edit rng, 1, 1000))
+  knocks.push(Knock { ..Knock.draw(edit rng, -1000, 0), is_ringing: rng.below(2) == 0 })
+  knocks.push(Knock { ..Knock.draw(edit rng, 0, 1000), ticks: rng.below(50) })
+
+  record = fill_misread(edit controller, build, pretend_bag, (tick, reading) => {
+    reading + knocks.sum(knock => knock.at(tick))
+  })
+
+  expect record.ending is :finished(_)
+}
+
+// A knock that seems about to reach the target rightly stops the feed. None here comes near this.
+const far = Target { ..pretend_bag, value: 40_000 }
+
+test "a run isn't stalled by a weight that stays on the scale for any time" (seed: Int) {
+  var rng = random.new(seed), controller = Controller.new()
+  weight = Knock { ..Knock.draw(edit rng, 10, 1500), ticks: between(edit rng, 1, 1000) }
+  record =
+    fill_misread(edit controller, pretend, far, (tick, reading) => { reading + weight.at(tick) })
+
+  expect record.ending is :finished(outcome) and outcome.grade == :good and outcome.is_disturbed
+}
+
+test "a knocked run isn't stalled if its product comes in lumps, or its scale shakes" (seed: Int) {
+  var rng = random.new(seed), controller = Controller.new()
+  knock = Knock.draw(edit rng, 1, 3000)
+  lump = between(edit rng, 1, 100)
+  shake = rng.below(50)
+  record = fill_misread(edit controller, pretend, far, (tick, reading) => {
+    if reading > far.value - 1000 { return reading }
+    reading / lump * lump + knock.at(tick) + rng.below(shake + 1)
+  })
+
+  expect record.ending is :finished(outcome) and outcome.grade == :good
+}
+
+test "a reading that goes flat stalls the run, whatever it read earlier" (seed: Int) {
+  var rng = random.new(seed), controller = Controller.new()
+  knock = Knock.draw(edit rng, -3000, 3000)
+  last_rise = knock.from + knock.ticks + between(edit rng, 5, 300)
+  drop = each(0, between(edit rng, 1, 2000))
+  var flat = 0
+  record = fill_misread(edit controller, pretend, far, (tick, reading) => {
+    if tick > last_rise { return flat }
+    flat = reading - drop
+    reading + knock.at(tick)
+  })
+
+  expect record.ending == :aborted(:stalled) and last_rise < record.last_tick() <= last_rise + 100
+}
+
+test "a dip in a flat reading doesn't put off the stall" {
+  var controller = Controller.new()
+  dip = Knock { from: each(1..100), ticks: 3, height: -300, is_ringing: false }
+  record = fill_misread(edit controller, pretend, far, (tick, _) => dip.at(tick))
+  expect record.ending == :aborted(:stalled) and record.last_tick() == 100
+}
+
+type Sway = sine | square | rising_saw | falling_saw | spike
+
+// How high it is, from 0 to 1, at a `phase` from 0 to 1.
+fn Sway.at(self, phase: F64) -> F64 {
+  match self {
+    :sine => (1.0 + (tau * phase).sin()) / 2.0
+    :square => phase.round()
+    :rising_saw => phase
+    :falling_saw => 1.0 - phase
+    :spike => if phase == 0.0 { 1.0 } else { 0.0 }
+  }
+}
+
+test "no sway keeps the feed on once the hopper is dry" (seed: Int) {
+  var rng = random.new(seed)
+  sway = each(Sway.all)
+  for _ in 0..10 {
+    period = between(edit rng, 2, if rng.below(2) == 0 { 30 } else { 500 })
+    height = F64(between(edit rng, 1, 500))
+    knock = Knock.draw(edit rng, 0, 2000)
+    dry_at = rng.below(1000)
+    var controller = Controller.new(), level = 0
+    record = fill_misread(edit controller, pretend, far, (tick, reading) => {
+      if tick < dry_at {
+        level = reading
+        return level + knock.at(tick)
+      }
+
+      level + (height * sway.at(F64(tick % period) / F64(period))).to_int_clamped()
+    })
+
+    expect record.ending == :aborted(:stalled)
+    expect dry_at <= record.last_tick() <= dry_at + 200 + 3 * period
+  }
+}
+
+test "random shaking over a dry hopper stalls the run" {
+  var controller = Controller.new()
+  record = fill(edit controller, Build { fast: 0.0, slow: 0.0, flicker: each(2..100) })
+  expect record.ending == :aborted(:stalled) and record.last_tick() <= 1000
 }
