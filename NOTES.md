@@ -14,6 +14,8 @@
 5. Each finished run is classed exactly once, as under, good or over, by its settled reading.
 6. The feed is never on at or past the target, or once a run has ended.
 7. On a steady machine, fills come to land within tolerance without top-ups.
+8. A run whose product keeps arriving isn't aborted as stalled, whatever the reading peaked at earlier.
+9. A feed that delivers nothing is shut off as stalled, even if the scale shakes or sways.
 
 ## Other rules
 - A run that begins within tolerance, or over it, feeds nothing. It's still classed once it has settled, and is topped up if by then it's under.
@@ -22,4 +24,4 @@
 - A pulse is slow feed, and aims at the target. It's cut short if the reading gets there. A run that's under gets a pulse even if the shortest one may take it over.
 - Runs that finish under or over teach as good ones do. A phase or a pulse that delivered no more than the noise teaches nothing.
 - Once a run is disturbed, its flow is taken to be at least the learned one, so that it errs toward stopping early.
-- A container that's taken away only counts as a disturbance, and the feed goes on until the run stalls. A caller who can't have that aborts when `is_disturbed()`.
+- A container that's taken away only counts as a disturbance, and the feed goes on until the run stalls, which it doesn't if product piles up on the bare scale. A caller who can't have that aborts when `is_disturbed()`.

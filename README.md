@@ -64,7 +64,7 @@ Time is counted in readings, called *ticks*. The *lag* is how many ticks' worth 
 | `lag_guess` | 30.0 | The lag for a material's first run at each speed. Guess high: too low goes over. |
 | `speed_ratio_guess` | 30.0 | Fast flow divided by slow, for the first fast run. Guess high. |
 | `max_top_ups`, `longest_pulse` | 8, 25 | How many pulses a run gets, and how many ticks each may last. |
-| `stall_ticks` | 100 | Abort if the feed is on this long with no rise. It has to be longer than the lag. |
+| `stall_ticks` | 100 | Abort if the feed is on this long with no rise (see [Stalls](#stalls)). It has to be longer than the lag. |
 | `settle_timeout` | 1000 | Abort if settling takes this many extra ticks. |
 | `rebound` | 0 | A fall from the peak of more than this plus twice the noise is a disturbance. Raise it for a scale that rings, or nothing will be learned. |
 | `max_rise` | none | If set, a larger rise in one tick is a disturbance. |
@@ -73,6 +73,15 @@ Time is counted in readings, called *ticks*. The *lag* is how many ticks' worth 
 A material is a flow and a lag for each speed, and a lag for pulses. The overrun is the present flow times the learned lag, so the switch points follow the flow and carry over to other targets. **A new material's first run is all slow,** and its second may slow very early. After that, the fast phase leaves room for a slow one of at least three lags. Each result moves the figures a quarter of the way, except that a rise in the fast ones is taken at once.
 
 A fill that's over within about two lags is timed mostly by the learned flow, so it's only as accurate as that flow is constant.
+
+## Stalls
+A run is aborted as stalled once the feed has been on for `stall_ticks` with no rise of more than `noise`. If the reading has fallen, a rise counts from where it fell to, unless it only bounces straight back.
+
+Shaking is told from flow by the *floor*, which is the lowest of the last `stall_ticks` readings, measured afresh after each new peak. Product lifts the floor, and shaking doesn't. So **a run is also stalled if the reading is back within `noise` of a floor that has made no new high for `stall_ticks`.**
+
+That rule's limit is that the upswing of a sway looks like flow, and deep dips look like shaking:
+- A steady shake or sway over a dry hopper keeps the feed on for up to twice `stall_ticks` plus three of its periods. One that's random, growing or dying away can take longer, since each new peak or higher floor starts the wait again.
+- Flowing product can be taken for shaking if, while still below an earlier peak, the reading more than once loses all that it gained in the last `stall_ticks`. Raise `stall_ticks` if yours does.
 
 ## What's proved
 These hold for any settings, readings and order of calls:
@@ -87,5 +96,6 @@ These hold for any settings, readings and order of calls:
 On simulated machines, and not on real ones:
 - That fills land within tolerance, and come to need no top-ups, across flows, lags, targets and drift.
 - That knocks, lumps, stalls and restless readings are noticed, and that runs end.
+- That flowing product isn't taken for a stall, nor shaking for flow, within the limit above.
 - That material in the air is waited for, and that pulses keep to their limits.
 - That a material reads back from JSON. Its figures' ranges are checked as it's read.

@@ -1,5 +1,6 @@
 // Watches a run's readings for signs that something is wrong.
 
+import ./floor { Floor }
 import ./settings { Settings }
 import ./target { rise }
 
@@ -9,9 +10,15 @@ internal type Watch {
   // The reading at the last sign of progress, and how long the feed has been on since.
   mark: Int,
   fruitless_ticks: Int = 0,
+  // The lowest reading since one was last within the noise of the mark.
+  trough: Int,
+  // This covers the readings since the last new peak, or since the feed was last off.
+  floor: Floor,
 }
 
-internal fn Watch.new(first: Int) -> Watch { Watch { previous: first, peak: first, mark: first } }
+internal fn Watch.new(first: Int) -> Watch {
+  Watch { previous: first, peak: first, mark: first, trough: first, floor: Floor.new() }
+}
 
 // Whether the feed alone can't explain the next reading. A knock shows as a fall, if only on its
 // way back, but something that's left on the scale shows just as a jump.
@@ -22,19 +29,25 @@ internal fn Watch.is_disturbance(self, reading: Int, settings: Settings) -> Bool
 }
 
 internal fn Watch.observe(edit self, reading: Int, was_feeding: Bool, settings: Settings) {
+  if was_feeding and reading <= @peak { @floor.observe(reading, settings) } else { @floor.clear() }
   @previous = reading
   @peak = max(@peak, reading)
-  if rise(@mark, reading) > settings.noise {
+
+  // The mark may be a knock, or include the stream's force, so a climb that's below it is progress
+  // too. Bouncing straight back to it isn't.
+  @trough = if rise(reading, @mark) > settings.noise { min(@trough, reading) } else { reading }
+  if rise(min(@mark, @trough), reading) > settings.noise {
     @mark = reading
+    @trough = reading
     @fruitless_ticks = 0
   } else if was_feeding {
     @fruitless_ticks += 1
   } else {
-    // Otherwise top-ups would have to climb back to the height of a knock to show progress.
+    // A top-up's progress counts from where the reading came to rest.
     @mark = min(@mark, reading)
   }
 }
 
 internal fn Watch.has_stalled(self, settings: Settings) -> Bool {
-  @fruitless_ticks >= settings.stall_ticks
+  @fruitless_ticks >= settings.stall_ticks or @floor.is_stuck(settings)
 }
