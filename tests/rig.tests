@@ -1,6 +1,7 @@
 // Connects a Controller to a simulated machine.
 
 import cutoff { Controller, Drive, Ending, Material, Outcome, Settings, Speed, Target }
+import random
 import ../demo/machine { Build, Machine }
 
 pub const bag = Target { value: 5000, minus: 6, plus: 6 }
@@ -86,3 +87,6 @@ pub fn fill_misread(
 
   panic("the run didn't end")
 }
+
+// Tests draw evenly from a seed, since generated numbers lean toward small ones.
+pub fn between(edit rng: random.Rng, low: Int, high: Int) -> Int { low + rng.below(high - low + 1) }

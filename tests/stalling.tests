@@ -2,7 +2,7 @@ import cutoff { Controller, Material, Settings, Target }
 import math { tau }
 import random
 import ../demo/machine { Build }
-import ./rig { fill, fill_misread, practice, pretend, pretend_bag }
+import ./rig { between, fill, fill_misread, practice, pretend, pretend_bag }
 
 fn after_plain_runs(runs: Int) -> Controller {
   var controller = Controller.new()
@@ -67,9 +67,6 @@ test "a container that's taken away stalls the run" {
   expect record.ending == :aborted(:stalled) and record.last_tick() <= 199
   expect controller.material() == before
 }
-
-// These draw evenly from a seed, since generated numbers lean toward small ones.
-fn between(edit rng: random.Rng, low: Int, high: Int) -> Int { low + rng.below(high - low + 1) }
 
 data Knock { from: Int, ticks: Int, height: Int, is_ringing: Bool }
 

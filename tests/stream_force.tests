@@ -1,8 +1,10 @@
 // A scale that feels the falling stream reads high while product is landing.
 
-import cutoff { Controller, Settings }
+import cutoff { Controller, Material, Settings, Target }
+import json
+import random
 import ../demo/machine { Build }
-import ./rig { fill, pretend, pretend_bag }
+import ./rig { between, fill, practice, pretend, pretend_bag }
 
 test "with rebound set to cover the force, fills come to be fast and good without top-ups" {
   (fast, force, rebound) = each((20.0, 12.0, 240), (20.0, 10.0, 200), (50.0, 10.0, 500))
@@ -15,4 +17,79 @@ test "with rebound set to cover the force, fills come to be fast and good withou
       expect outcome.grade == :good and outcome.top_ups == 0 and record.ticks_at(:fast) > 0
     }
   }
+}
+
+fn covering(build: Build) -> Int {
+  (build.force * build.fast * (1.0 + build.ripple)).ceil().to_int_clamped(0)
+}
+
+fn expect_no_top_ups(edit controller: Controller, build: Build, target: Target) {
+  for _ in 0..3 {
+    outcome = fill(edit controller, build, target).outcome()
+    expect outcome.grade == :good and outcome.top_ups == 0 and not outcome.is_disturbed
+  }
+}
+
+// Its force is no more than what's in the air, or the reading would reach the target too soon.
+fn any_steady_build(edit rng: random.Rng) -> Build {
+  delay = rng.below(50)
+  inertia = rng.below(2) * rng.below(10)
+  Build {
+    ..pretend,
+    fast: F64(between(edit rng, 4, 60)),
+    delay,
+    inertia: F64(inertia),
+    force: F64(between(edit rng, 0, delay + inertia)),
+  }
+}
+
+test "whatever the force and the target, fills come to be good without top-ups" (seed: Int) {
+  var rng = random.new(seed)
+  build = any_steady_build(edit rng)
+  target = Target { ..pretend_bag, value: between(edit rng, 20, each(400, 6000)) }
+  var controller = Controller.new(Settings { rebound: covering(build), lag_guess: 60.0 })
+  practice(edit controller, 20, build, target)
+  expect_no_top_ups(edit controller, build, target)
+}
+
+test "whatever the force, what was learned on one target serves for others" (seed: Int) {
+  var rng = random.new(seed)
+  build = any_steady_build(edit rng)
+  var controller = Controller.new(Settings { rebound: covering(build), lag_guess: 60.0 })
+  practice(edit controller, 5, build, pretend_bag)
+  expect controller.tally().good == 5
+
+  target = Target { ..pretend_bag, value: between(edit rng, 10, each(100, 2000)) }
+  expect fill(edit controller, build, target).outcome().grade == :good
+}
+
+test "a scale that feels the stream may flicker too" {
+  build = Build { force: F64(each(1..=15)) }
+  var controller = Controller.new(Settings { rebound: covering(build) })
+  practice(edit controller, 9, build)
+  expect_no_top_ups(edit controller, build, rig.bag)
+}
+
+test "a rebound that's far more than enough costs no time" {
+  build = Build { ..pretend, force: each(0.0, 12.0) }
+  var enough = Controller.new(Settings { rebound: 240 })
+  var ample = Controller.new(Settings { rebound: 1_000_000 })
+  for _ in 0..5 { expect fill(edit ample, build) == fill(edit enough, build) }
+}
+
+test "a material that was saved with only its flows and lags comes right" {
+  saved = `{"fast":{"flow":20,"lag":5},"slow":{"flow":2,"lag":5},"pulse_lag":0}`
+  var controller = Controller.new(Settings { rebound: 200 }, json.decode<Material>(saved))
+  build = Build { ..pretend, force: 10.0 }
+  practice(edit controller, 5, build, pretend_bag)
+  expect_no_top_ups(edit controller, build, pretend_bag)
+}
+
+// The feed has to be off once the reading is at the target, so these stop short by 30.
+test "a force of twice what's in the air needs a tolerance to match" {
+  build = Build { ..pretend, force: 30.0 }
+  target = Target { value: each(300, 600, 700, 900, 5000), minus: 30, plus: 5 }
+  var controller = Controller.new(Settings { rebound: covering(build) })
+  practice(edit controller, 9, build, target)
+  expect_no_top_ups(edit controller, build, target)
 }
