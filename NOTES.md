@@ -1,6 +1,7 @@
 # Notes
 
 ## Open questions
+- **May the feed stay on past the target if the excess is only the stream's force?** We say no, by rule 6. So rule 7 gives way where the slow stream's force is more than what's in the air plus the lower tolerance, and those fills always need a top-up.
 - **Do readings come at a steady rate?** The spec gives them no times, so we assume so. Every time is a count of readings, called ticks.
 - **Can a reading count down?** We assume that it rises toward the target. For a loss-in-weight feeder or a move backward, the caller negates the readings and the target.
 - **Where should a fill aim if its tolerances are uneven?** At the target, as the spec says. With no tolerance above it, many fills will be over.
@@ -13,13 +14,14 @@
 4. An aborted or disturbed run never changes what was learned.
 5. Each finished run is classed exactly once, as under, good or over, by its settled reading.
 6. The feed is never on at or past the target, or once a run has ended.
-7. On a steady machine, fills come to land within tolerance without top-ups.
+7. On a steady machine, fills come to land within tolerance without top-ups. That includes one whose scale feels the stream, if `rebound` is set to cover that.
 8. A run whose product keeps arriving isn't aborted as stalled, whatever the reading peaked at earlier.
 9. A feed that delivers nothing is shut off as stalled, even if the scale shakes or sways.
 
 ## Other rules
 - A run that begins within tolerance, or over it, feeds nothing. It's still classed once it has settled, and is topped up if by then it's under.
 - A target that's too small to leave room for the slow phase skips the fast one.
+- If the stream's force leaves a slow lag of under one tick, its size is unknown, so a target that has no room for the whole `rebound` skips the fast phase too.
 - A run is classed by the last of its settled readings, and not by their mean.
 - A pulse is slow feed, and aims at the target. It's cut short if the reading gets there. A run that's under gets a pulse even if the shortest one may take it over.
 - Runs that finish under or over teach as good ones do. A phase or a pulse that delivered no more than the noise teaches nothing.

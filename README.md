@@ -66,13 +66,18 @@ Time is counted in readings, called *ticks*. The *lag* is how many ticks' worth 
 | `max_top_ups`, `longest_pulse` | 8, 25 | How many pulses a run gets, and how many ticks each may last. |
 | `stall_ticks` | 100 | Abort if the feed is on this long with no rise (see [Stalls](#stalls)). It has to be longer than the lag. |
 | `settle_timeout` | 1000 | Abort if settling takes this many extra ticks. |
-| `rebound` | 0 | A fall from the peak of more than this plus twice the noise is a disturbance. Raise it for a scale that rings, or nothing will be learned. |
+| `rebound` | 0 | A fall from the peak of more than this plus twice the noise is a disturbance. Raise it for a scale that rings, or to cover how high the fast stream's force makes it read, or nothing will be learned. |
 | `max_rise` | none | If set, a larger rise in one tick is a disturbance. |
 
 ## How it learns
 A material is a flow and a lag for each speed, and a lag for pulses. The overrun is the present flow times the learned lag, so the switch points follow the flow and carry over to other targets. **A new material's first run is all slow,** and its second may slow very early. After that, the fast phase leaves room for a slow one of at least three lags. Each result moves the figures a quarter of the way, except that a rise in the fast ones is taken at once.
 
 A fill that's over within about two lags is timed mostly by the learned flow, so it's only as accurate as that flow is constant.
+
+### A scale that feels the stream
+Such a scale reads high while product is landing, so its lag is shorter than the time that the product takes to fall. If `rebound` is set, a material learns that time too, as its `delay`. Where the delay is longer than the lag, it takes the lag's place in timing the slow phase, the flow's measurement and the settling, and the slow point leaves room for the force.
+
+The feed is always off once the reading is at the target. So if the slow stream's force is more than what's in the air plus the lower tolerance, every fill needs a top-up. On the pretend filler, that's a scale that adds 18 or more times what lands in a tick. Slow the slow feed, or widen the tolerance.
 
 ## Stalls
 A run is aborted as stalled once the feed has been on for `stall_ticks` with no rise of more than `noise`. If the reading has fallen, a rise counts from where it fell to, unless it only bounces straight back.
@@ -94,7 +99,7 @@ These hold for any settings, readings and order of calls:
 
 ## What's only tested
 On simulated machines, and not on real ones:
-- That fills land within tolerance, and come to need no top-ups, across flows, lags, targets and drift.
+- That fills land within tolerance, and come to need no top-ups, across flows, lags, stream forces, targets and drift.
 - That knocks, lumps, stalls and restless readings are noticed, and that runs end.
 - That flowing product isn't taken for a stall, nor shaking for flow, within the limit above.
 - That material in the air is waited for, and that pulses keep to their limits.

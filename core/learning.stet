@@ -2,23 +2,30 @@
 
 import ./material { Material, PulseLag }
 import ./settings { Settings }
-import ./speed { Leg, Speed }
+import ./speed { Lag, Leg, Speed }
 import ./target { rise }
 import ./top_up { Pulse }
 
 // How a run was fed. `handover` is the first part of `slow`, in which the fast flow died away.
-internal data Legs { fast: Leg = Leg {}, handover: Leg = Leg {}, slow: Leg = Leg {} }
+// `delay` counts the readings after the first that came before any product did.
+internal data Legs {
+  fast: Leg = Leg {},
+  handover: Leg = Leg {},
+  slow: Leg = Leg {},
+  delay: Int = 0,
+}
 
 // What one result showed about each speed.
 internal data Lesson { fast: Speed?, slow: Speed? }
 
 // Shares out what arrived between the two legs, now that the reading has `settled`.
 internal fn lesson_of(known: Material, legs: Legs, settled: Int, settings: Settings) -> Lesson {
-  Legs { fast, handover, slow } = legs
+  Legs { fast, handover, slow, delay: _ } = legs
   known_slow = known.slow_or_guess(settings)
+  delay = known.delay else 0.0
   since_slowing = F64(rise(slow.from, settled))
   slow_flow = if fast.ticks == 0 { since_slowing / F64(slow.ticks) } else { known_slow.flow }
-  seen_slow = known_slow.observed(slow, F64(rise(slow.to, settled)), slow_flow, settings)
+  seen_slow = known_slow.observed(slow, F64(rise(slow.to, settled)), slow_flow, delay, settings)
 
   // Whatever the slow leg didn't send was the fast leg's overrun. Only the handover is estimated
   // from the flow, since over a long leg a small error in that would swamp the answer.
@@ -26,7 +33,7 @@ internal fn lesson_of(known: Material, legs: Legs, settled: Int, settings: Setti
     (seen_slow else known_slow).flow * F64(handover.ticks) + F64(rise(handover.to, slow.to))
   fast_overrun = since_slowing - slow_sent
   fast_flow = (F64(rise(fast.from, fast.to)) + fast_overrun) / F64(fast.ticks)
-  seen_fast = (known.fast else known_slow).observed(fast, fast_overrun, fast_flow, settings)
+  seen_fast = (known.fast else known_slow).observed(fast, fast_overrun, fast_flow, delay, settings)
 
   Lesson { fast: seen_fast, slow: seen_slow }
 }
@@ -40,6 +47,14 @@ internal fn learn(edit known: Material, lesson: Lesson) {
     usual = blended(known.fast else seen, seen)
     known.fast = Speed { flow: max(usual.flow, seen.flow), lag: max(usual.lag, seen.lag) }
   }
+}
+
+internal fn learn_delay(edit known: Material, legs: Legs, settled: Int, settings: Settings) {
+  was_fed = legs.fast.ticks > 0 or legs.slow.ticks > 0
+  has_delivered = was_fed and rise(legs.fast.from, settled) > settings.noise
+  if settings.rebound == 0 or not has_delivered { return }
+  seen = Lag.of(F64(legs.delay)) else return
+  known.delay = blend(known.delay else seen, seen)
 }
 
 internal fn learn_from_pulse(edit known: Material, pulse: Pulse, settled: Int, settings: Settings) {

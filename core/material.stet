@@ -2,14 +2,21 @@
 
 import json { Json }
 import ./settings { Settings }
-import ./speed { Leg, Speed }
+import ./speed { Lag, Leg, Speed }
 
 // How many ticks' worth of slow flow a pulse delivers beyond its length. It's negative for a valve
 // that's slower to open than to close.
 pub type PulseLag = F64 where -speed.largest <= it <= speed.largest
 
 // Each field is none until a run has measured it, so `Material {}` is a new material.
-pub data Material { fast: Speed? = none, slow: Speed? = none, pulse_lag: PulseLag? = none }
+pub data Material {
+  fast: Speed? = none,
+  slow: Speed? = none,
+  pulse_lag: PulseLag? = none,
+  // How many ticks the reading stays still after the feed starts. It's only learned if `rebound` is
+  // set, since the lags cover it unless the scale feels the stream.
+  delay: Lag? = none,
+}
 
 Material is Json
 
@@ -20,16 +27,38 @@ internal fn Material.should_slow(self, fast: Leg, remaining: F64, settings: Sett
   slow = @slow else return true
 
   known = @fast_or_guess(settings)
-  forecast = known.forecast_from_rest(fast, settings)
+  forecast = known.forecast_from_rest(fast, @delay else 0.0, settings)
 
   // If the two speeds are far apart, a forecast that's a little low uses up much of the slow phase.
   // So this takes the higher of two estimates, and adds a tenth.
   overrun = 1.1 * max(forecast.overrun, forecast.flow * min(known.lag, F64(fast.ticks)))
-  remaining <= overrun + forecast.flow + slow.flow * @planned_slow_ticks(settings)
+
+  // While the fast stream lands, the reading is high by its force, and mustn't reach the target.
+  force = @stream_force(fast, forecast.flow, settings)
+  remaining <= overrun + force + forecast.flow + slow.flow * @planned_slow_ticks(settings)
+}
+
+// How much to allow for the force of the fast stream. It shows in how far the lag falls short of
+// the delay.
+fn Material.stream_force(self, fast: Leg, flow: F64, settings: Settings) -> F64 {
+  delay = @delay else return 0.0
+  lag = @slow_or_guess(settings).lag
+  force = flow * max(delay - lag, 0.0)
+
+  // A force that leaves no lag at all may be larger still, and until it lands nothing shows that.
+  if lag < 1.0 and F64(fast.ticks) < delay { max(force, F64(settings.rebound)) } else { force }
 }
 
 internal fn Material.planned_slow_ticks(self, settings: Settings) -> F64 {
-  @slow_or_guess(settings).ticks_after_fast(@fast_or_guess(settings), settings)
+  speed.ticks_after_fast(@longest_response(settings), settings)
+}
+
+// How many ticks a command takes to show in the reading at the `known` speed. Time things by this
+// and not by the lag, which the stream's force shortens.
+internal fn Material.response(self, known: Speed) -> F64 { max(known.lag, @delay else 0.0) }
+
+fn Material.longest_response(self, settings: Settings) -> F64 {
+  max(@response(@slow_or_guess(settings)), @response(@fast_or_guess(settings)))
 }
 
 // Whether stopping now would land nearer the target than stopping a tick later.
@@ -42,9 +71,10 @@ internal fn Material.should_stop(
 ) -> Bool {
   known = @slow_or_guess(settings)
   forecast = if fast.ticks == 0 {
-    known.forecast_from_rest(slow, settings)
+    delay = @delay else 0.0
+    known.forecast_from_rest(known.without_impact(slow, delay, settings), delay, settings)
   } else {
-    known.forecast_after_fast(@fast_or_guess(settings), slow, settings)
+    known.forecast_after_fast(slow, @longest_response(settings), settings)
   }
 
   remaining <= forecast.overrun + forecast.flow / 2.0

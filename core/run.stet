@@ -53,11 +53,13 @@ pub type Run {
   watch: Watch? = none,
   stage: Stage = :fast,
   legs: Legs = Legs {},
+  // Whether any reading has shown product yet.
+  has_arrived: Bool = false,
   top_ups: Int = 0,
 }
 
 pub fn Run.new(target: Target, material: Material, settings: Settings) -> Run {
-  window = speed.flow_window(material.slow_or_guess(settings).lag, settings)
+  window = speed.flow_window(material.response(material.slow_or_guess(settings)), settings)
   Run { target, settings, material, meter: FlowMeter.new(window) }
 }
 
@@ -121,6 +123,9 @@ fn Run.keep_watch(edit self, reading: Int) {
 
   if watch.is_disturbance(reading, @settings) { @is_disturbed = true }
   watch.observe(reading, was_feeding, @settings)
+
+  if rise(@legs.fast.from, reading) > @settings.noise { @has_arrived = true }
+  if not @has_arrived { @legs.delay += 1 }
 }
 
 fn Run.fault(self) -> AbortReason? {
@@ -170,11 +175,18 @@ fn Run.has_enough(self, reading: Int) -> Bool {
 
 fn Run.remaining(self, reading: Int) -> F64 { F64(rise(reading, @target.value)) }
 
-fn Run.begin_wait(self) -> Settling { Settling.new(@material.slow_or_guess(@settings).lag) }
+fn Run.begin_wait(self) -> Settling {
+  Settling.new(@material.response(@material.slow_or_guess(@settings)))
+}
 
 fn Run.settle(edit self, take wait: Settling, reading: Int) -> Stage {
   wait.observe(reading, @settings)
   if not wait.has_settled(@settings) { return :settling(wait) }
+
+  // The delay comes first, since the legs are judged by it.
+  if not @is_disturbed {
+    learning.learn_delay(edit @material, @legs, reading, @settings)
+  }
 
   lesson = learning.lesson_of(@material, @legs, reading, @settings)
   if not @is_disturbed { learning.learn(edit @material, lesson) }

@@ -9,7 +9,8 @@ internal const largest = 2e19
 // Rise per tick.
 pub type Flow = F64 where 0.0 <= it <= largest
 
-// How many ticks' worth of flow still arrive after the command to stop.
+// How many ticks' worth of flow still arrive after the command to stop. A scale that feels the
+// stream has shown some of that already, so there the lag can be shorter than the delay.
 pub type Lag = F64 where 0.0 <= it <= largest
 
 pub data Speed { flow: Flow, lag: Lag }
@@ -28,24 +29,40 @@ internal fn Leg.observe(edit self, reading: Int, flow: F64) {
 internal data Forecast { overrun: F64, flow: F64 }
 
 // The forecast for a leg that started with the feed off.
-internal fn Speed.forecast_from_rest(self, leg: Leg, settings: Settings) -> Forecast {
-  if is_steady(leg, @lag, settings) { return @forecast_at(leg.flow) }
+internal fn Speed.forecast_from_rest(self, leg: Leg, delay: F64, settings: Settings) -> Forecast {
+  if is_steady(leg, max(@lag, delay), settings) { return @forecast_at(leg.flow) }
 
   // The measured flow is still building up, so count what was sent, less what has arrived.
   flow = max(@flow, leg.flow)
   Forecast { overrun: max(flow * F64(leg.ticks) - F64(rise(leg.from, leg.to)), 0.0), flow }
 }
 
+// The reading jumps by the stream's force as it first lands, which the meter takes for flow. This
+// takes off the most that the jump could have added, or a short fill would always stop short.
+internal fn Speed.without_impact(self, leg: Leg, delay: F64, settings: Settings) -> Leg {
+  response = max(@lag, delay)
+  if is_steady(leg, response, settings) { return leg }
+
+  jump = min(@flow * delay, F64(settings.rebound))
+  window = leg.ticks.clamp(1, flow_window(response, settings))
+  Leg { ..leg, flow: leg.flow - 1.5 * jump / F64(window) }
+}
+
 // The forecast for a leg that followed a faster one. At first the measured flow is the faster
-// leg's, and going by that would stop far too early.
-internal fn Speed.forecast_after_fast(self, fast: Speed, leg: Leg, settings: Settings) -> Forecast {
-  @forecast_at(if is_steady(leg, max(@lag, fast.lag), settings) { leg.flow } else { @flow })
+// leg's, and going by that would stop far too early. The change of speed takes `response` ticks to
+// show.
+internal fn Speed.forecast_after_fast(
+  self,
+  leg: Leg,
+  response: F64,
+  settings: Settings,
+) -> Forecast {
+  @forecast_at(if is_steady(leg, response, settings) { leg.flow } else { @flow })
 }
 
 // How long such a leg should last, for the faster flow to die away with time to spare.
-internal fn Speed.ticks_after_fast(self, fast: Speed, settings: Settings) -> F64 {
-  lag = max(@lag, fast.lag)
-  3.0 * lag + 2.0 * F64(flow_window(lag, settings))
+internal fn ticks_after_fast(response: F64, settings: Settings) -> F64 {
+  3.0 * response + 2.0 * F64(flow_window(response, settings))
 }
 
 fn Speed.forecast_at(self, flow: F64) -> Forecast { Forecast { overrun: flow * @lag, flow } }
@@ -69,6 +86,7 @@ internal fn Speed.observed(
   leg: Leg,
   overrun: F64,
   mean_flow: F64,
+  delay: F64,
   settings: Settings,
 ) -> Speed? {
   if leg.ticks == 0 or mean_flow * F64(leg.ticks) <= F64(settings.noise) { return none }
@@ -76,7 +94,7 @@ internal fn Speed.observed(
   // This judges the leg by its own overrun and not by the learned lag. If that were too short, fast
   // flow would pass for slow flow, and the next lag would come out too short again.
   lag = lag_of(leg, overrun, mean_flow)
-  if leg.flow > 0.0 and is_steady(leg, lag, settings) {
+  if leg.flow > 0.0 and is_steady(leg, max(lag, delay), settings) {
     return Speed { flow: try Flow.of(leg.flow), lag: try Lag.of(lag_of(leg, overrun, leg.flow)) }
   }
 

@@ -16,7 +16,11 @@ test "any material reads back exactly" (material: Material) {
 
 // Callers keep this text, so its names mustn't change.
 test "the saved form" {
-  saved = `{"fast":{"flow":20.5,"lag":15.25},"slow":{"flow":0.5,"lag":14.5},"pulse_lag":-1.5}`
+  saved = each(
+    `{"fast":{"flow":20.5,"lag":15.25},"slow":{"flow":0.5,"lag":14.5},"pulse_lag":-1.5}`,
+    `{"slow":{"flow":0.5,"lag":2.5},"delay":15.25}`,
+  )
+
   expect json.encode(json.decode<Material>(saved)) == saved
 }
 
@@ -27,6 +31,7 @@ test "a material that no machine could have is refused" {
     `{"slow":{"flow":"NaN","lag":3}}`,
     `{"slow":{"flow":1}}`,
     `{"pulse_lag":1e300}`,
+    `{"delay":-1}`,
   )
 
   expect json.decode<Material>(damaged) fails json.Error { .. }

@@ -4,7 +4,7 @@ import cutoff { Controller, Material, Settings, Target }
 import json
 import random
 import ../demo/machine { Build }
-import ./rig { between, fill, practice, pretend, pretend_bag }
+import ./rig { between, fill, fill_misread, practice, pretend, pretend_bag }
 
 test "with rebound set to cover the force, fills come to be fast and good without top-ups" {
   (fast, force, rebound) = each((20.0, 12.0, 240), (20.0, 10.0, 200), (50.0, 10.0, 500))
@@ -92,4 +92,17 @@ test "a force of twice what's in the air needs a tolerance to match" {
   var controller = Controller.new(Settings { rebound: covering(build) })
   practice(edit controller, 9, build, target)
   expect_no_top_ups(edit controller, build, target)
+}
+
+test "the delay is learned only if rebound is set" {
+  rebound = each(0, 1)
+  var controller = Controller.new(Settings { rebound, noise: 0 })
+  practice(edit controller, 3, pretend)
+  expect controller.material().delay == if rebound > 0 { some(15.0) } else { none }
+}
+
+test "a run that fed nothing shows no delay, even if its reading moves" {
+  var controller = Controller.new(Settings { rebound: 200 })
+  record = fill_misread(edit controller, pretend, pretend_bag, (tick, _) => 4996 + min(tick, 8))
+  expect not record.outcome().is_disturbed and controller.material() == Material {}
 }
