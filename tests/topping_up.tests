@@ -1,6 +1,6 @@
 import cutoff { Controller, Drive, Material, Settings, Speed, Tally, Target }
 import ../demo/machine { Build }
-import ./rig { bag, fill, practice }
+import ./rig { bag, fill, practice, pretend, pretend_bag }
 
 // The lengths of the pulses that followed the first stop.
 fn pulses(drives: [Drive]) -> List<Int> {
@@ -56,6 +56,12 @@ test "a pulse is cut short when the reading reaches the target" {
   while controller.step(4900).drive == :off {}
   expect controller.step(4999).drive == :slow
   expect controller.step(5000).drive == :off
+}
+
+test "a pulse that the stream's force cuts short doesn't make the next one overfill" {
+  var controller = Controller.new(Settings { rebound: 600 })
+  outcome = fill(edit controller, Build { ..pretend, force: 30.0 }, pretend_bag).outcome()
+  expect outcome.top_ups > 1 and outcome.grade == :good
 }
 
 // Even a perfect forecast scatters: the stop can only be made on a tick, and flicker upsets both
