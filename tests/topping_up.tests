@@ -1,6 +1,6 @@
 import cutoff { Controller, Drive, Material, Settings, Speed, Tally, Target }
 import ../demo/machine { Build }
-import ./rig { bag, fill, practice, pretend, pretend_bag }
+import ./rig { bag, fill, fill_misread, practice, pretend, pretend_bag }
 
 // The lengths of the pulses that followed the first stop.
 fn pulses(drives: [Drive]) -> List<Int> {
@@ -62,6 +62,21 @@ test "a pulse that the stream's force cuts short doesn't make the next one overf
   var controller = Controller.new(Settings { rebound: 600 })
   outcome = fill(edit controller, Build { ..pretend, force: 30.0 }, pretend_bag).outcome()
   expect outcome.top_ups > 1 and outcome.grade == :good
+}
+
+test "wherever a high reading cuts a pulse short, the top-ups still land on target" {
+  lag = each(25.0, 40.0, 60.0)
+  var rehearsal = stopping_short(lag)
+  whole = fill(edit rehearsal, pretend, pretend_bag)
+  stop = whole.drives.find(:off) else panic("the feed never stopped")
+  for at in stop + 1..whole.drives.size {
+    var controller = stopping_short(lag)
+    record = fill_misread(edit controller, pretend, pretend_bag, (tick, reading) => {
+      if tick == at { reading + 300 } else { reading }
+    })
+
+    expect record.outcome().grade == :good
+  }
 }
 
 // Even a perfect forecast scatters: the stop can only be made on a tick, and flicker upsets both
