@@ -38,7 +38,7 @@ type Stage =
   | fast
   | slow
   | settling(Settling)
-  | pulsing(pulse: Pulse, ticks_left: Int)
+  | pulsing(pulse: Pulse, ticks_on: Int)
   | pausing(Pulse, Settling)
   | ended(Ending)
 
@@ -106,7 +106,7 @@ pub fn Run.step(edit self, reading: Int) {
     :fast => @feed_fast(reading, flow)
     :slow => @feed_slowly(reading, flow)
     :settling(wait) => @settle(wait, reading)
-    :pulsing(pulse, ticks_left) => @continue_pulse(pulse, ticks_left, reading)
+    :pulsing(pulse, ticks_on) => @continue_pulse(pulse, ticks_on, reading)
     :pausing(pulse, wait) => @settle_pulse(pulse, wait, reading)
     :ended(_) => never
   }
@@ -208,12 +208,14 @@ fn Run.top_up_or_finish(edit self, settled: Int, flow: F64, pulse_lag: F64?) -> 
 
   pulse = Pulse.plan(settled, @remaining(settled), flow, pulse_lag else 0.0, @settings)
   @top_ups += 1
-  :pulsing(pulse, pulse.ticks - 1)
+  :pulsing(pulse, 1)
 }
 
-fn Run.continue_pulse(self, pulse: Pulse, ticks_left: Int, reading: Int) -> Stage {
-  if ticks_left > 0 and reading < @target.value { return :pulsing(pulse, ticks_left - 1) }
-  :pausing(pulse, @begin_wait())
+fn Run.continue_pulse(self, pulse: Pulse, ticks_on: Int, reading: Int) -> Stage {
+  if ticks_on < pulse.ticks and reading < @target.value { return :pulsing(pulse, ticks_on + 1) }
+
+  // The next pulse is sized from this one, so it keeps the length that it really had.
+  :pausing(Pulse { ..pulse, ticks: ticks_on }, @begin_wait())
 }
 
 fn Run.settle_pulse(edit self, pulse: Pulse, take wait: Settling, reading: Int) -> Stage {
