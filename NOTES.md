@@ -25,5 +25,5 @@
 - A run is classed by the last of its settled readings, and not by their mean.
 - A pulse is slow feed, and aims at the target. It's cut short if the reading gets there. A run that's under gets a pulse even if the shortest one may take it over.
 - Runs that finish under or over teach as good ones do. A phase or a pulse that delivered no more than the noise teaches nothing.
-- Once a run is disturbed, its flow is taken to be at least the learned one, so that it errs toward stopping early.
+- Once a run is disturbed, its flow is taken to be at least the learned one, so that it errs toward stopping early. A knock that seems about to reach the target stops the feed, and the run is under if its top-ups can't make that up. A new material has no learned flow, so a knock near the end of its first run can leave it over.
 - A container that's taken away only counts as a disturbance, and the feed goes on until the run stalls, which it doesn't if product piles up on the bare scale. A caller who can't have that aborts when `is_disturbed()`.
