@@ -7,6 +7,7 @@ pub module
 // A panic could leave the caller's valve open.
 must only panic explicitly
 
+import ./core/history { History }
 import ./core/material
 import ./core/run { Run }
 import ./core/settings
@@ -62,16 +63,17 @@ pub unique type Controller {
   learned: Material,
   counts: Tally = Tally {},
   current: Run? = none,
-  // The readings of this run that were answered with `:off`, since the feed was last on.
-  quiet: ProofOnly<List<Int>> = proof_only([]),
+  // The readings and answers since the last `start`.
+  history: ProofOnly<History> = proof_only(History {}),
 }
   claim if @current is some(current) {
-    current.agrees_with(@quiet) and identical(current.settings, @settings)
+    current.agrees_with(@history) and identical(current.settings, @settings)
   }
 
   claim every pub method { identical(@settings, old @settings) }
   claim every pub method except [step] { identical(@material(), (old self).material()) }
   claim every pub method except [step, abort] { @tally() == (old self).tally() }
+  claim every pub method except [step, start] { @history == old @history }
 
   // Phases only move forward, and `start` is the only way out of `:done`.
   claim every pub method except [start] { Int(@phase()) >= Int((old self).phase()) }
@@ -92,19 +94,21 @@ export fn Controller.start(edit self, target: Target) fails AlreadyRunning {
   claim if fails {
     identical(self, old self)
   } else {
-    @phase() == :fast and @target() == target and not @is_disturbed() and @quiet.size == 0
+    @phase() == :fast and @target() == target and not @is_disturbed() and @history == History {}
   }
 
   if @current is not none { fail AlreadyRunning {} }
   @current = Run.new(target, @learned, @settings)
-  @quiet = proof_only([])
+  @history = proof_only(History {})
 }
 
 // Takes the next reading, and says what the feed should do until the one after. Between runs,
 // that's always `:off`.
 export fn Controller.step(edit self, reading: Int) -> Step {
   spec before = old self
+  spec past = old @history
 
+  claim @history == past.after(reading, result.drive)
   claim ends_once(before, self, result)
   claim if result.ending is none { @target() == before.target() }
 
@@ -114,15 +118,24 @@ export fn Controller.step(edit self, reading: Int) -> Step {
   claim if before.target() is some(goal) and reading >= goal.value { result.drive == :off }
 
   // Once the feed has been off, only a settled reading that's under tolerance turns it on again.
-  claim @quiet == if result.drive == :off { old @quiet + [reading] } else { [] }
-  claim if old @quiet.size > 0 and result.drive != :off {
-    has_settled(old @quiet + [reading], @settings) and before.target()?.grade(reading) == :under
+  claim if past.quiet.size > 0 and result.drive != :off {
+    has_settled(past.quiet + [reading], @settings) and before.target()?.grade(reading) == :under
   }
 
   claim if result.ending is some(:finished(outcome)) {
-    has_settled(old @quiet + [reading], @settings)
+    has_settled(past.quiet + [reading], @settings)
       and outcome.reading == reading
       and before.target()?.grade(reading) == outcome.grade
+  }
+
+  // Pulses keep to their limits and are reported, and a run is only under once it has had them all.
+  claim if result.drive != :off and @history.pulses > 0 {
+    @history.pulses <= @settings.max_top_ups and @history.ticks_on <= @settings.longest_pulse
+  }
+
+  claim if result.ending is some(:finished(outcome)) {
+    outcome.top_ups == @history.pulses
+      and (outcome.grade != :under or @history.pulses == @settings.max_top_ups)
   }
 
   // Only a run that finishes undisturbed teaches, and a disturbance is never forgotten.
@@ -132,10 +145,10 @@ export fn Controller.step(edit self, reading: Int) -> Step {
       and not before.is_disturbed())
   claim if before.is_disturbed() and result.ending is none { @is_disturbed() }
 
-  @quiet = proof_only(@quiet + [reading])
+  @history = proof_only(past.after(reading, :off))
   edit current = @current else return Step { drive: :off }
   current.step(reading)
-  if current.drive() != :off { @quiet = proof_only([]) }
+  @history = proof_only(past.after(reading, current.drive()))
   ending = current.ending() else return Step { drive: current.drive() }
 
   if ending is :finished(outcome) and not outcome.is_disturbed { @learned = current.material }

@@ -1,6 +1,7 @@
 // One run toward one target, as a state machine that takes a reading each tick.
 
 import ./flow { FlowMeter }
+import ./history { History }
 import ./learning { Legs }
 import ./material { Material }
 import ./settings { Settings }
@@ -237,12 +238,14 @@ fn Run.outcome(self, reading: Int) -> Outcome {
   }
 }
 
-// Whether the run's state fits `quiet`, the readings that it has answered with `:off` since the
-// feed was last on.
-pub spec fn Run.agrees_with(self, quiet: [Int]) -> Bool {
-  match @stage {
-    :fast | :slow | :pulsing(_, _) => quiet.size == 0
-    :settling(wait) | :pausing(_, wait) => wait.agrees_with(quiet, @settings)
+// Whether the run's state fits what its caller has seen.
+pub spec fn Run.agrees_with(self, history: History) -> Bool {
+  History { quiet, ticks_on, pulses } = history
+  @top_ups == pulses and 0 <= pulses <= @settings.max_top_ups and match @stage {
+    :fast | :slow => quiet.size == 0 and pulses == 0
+    :pulsing(pulse, ticks) =>
+      quiet.size == 0 and ticks == ticks_on and ticks <= pulse.ticks <= @settings.longest_pulse
+    :settling(wait) | :pausing(_, wait) => ticks_on == 0 and wait.agrees_with(quiet, @settings)
     :ended(_) => false
   }
 }
