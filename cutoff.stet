@@ -145,6 +145,13 @@ export fn Controller.step(edit self, reading: Int) -> Step {
       and not before.is_disturbed())
   claim if before.is_disturbed() and result.ending is none { @is_disturbed() }
 
+  // A fall or a jump marks a run as disturbed, and no other reading does.
+  spec is_upset = before.is_disturbed()
+    or past.is_fall(reading, old @settings)
+    or past.is_jump(reading, old @settings)
+  claim if @phase() != :done { @is_disturbed() == is_upset }
+  claim if result.ending is some(:finished(outcome)) { outcome.is_disturbed == is_upset }
+
   @history = proof_only(past.after(reading, :off))
   edit current = @current else return Step { drive: :off }
   current.step(reading)

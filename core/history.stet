@@ -2,8 +2,10 @@
 // only for claims, so it's never built, and it shares nothing with the code that it judges.
 
 import ./run { Drive }
+import ./settings { Settings }
 
 pub spec data History {
+  readings: List<Int> = [],
   // The readings that were answered with `:off`, since the feed was last on.
   quiet: List<Int> = [],
   // How many answers in a row have kept the feed on.
@@ -14,10 +16,21 @@ pub spec data History {
 
 // The history once `reading` has been answered with `drive`.
 pub spec fn History.after(self, reading: Int, drive: Drive) -> History {
-  if drive == :off {
-    return History { ..self, quiet: @quiet + [reading], ticks_on: 0 }
+  is_on = drive != :off
+  History {
+    readings: @readings + [reading],
+    quiet: if is_on { [] } else { @quiet + [reading] },
+    ticks_on: if is_on { @ticks_on + 1 } else { 0 },
+    pulses: if is_on and @quiet.size > 0 { @pulses + 1 } else { @pulses },
   }
+}
 
-  pulses = if @quiet.size > 0 { @pulses + 1 } else { @pulses }
-  History { quiet: [], ticks_on: @ticks_on + 1, pulses }
+// Whether the next reading is too far below an earlier one.
+pub spec fn History.is_fall(self, reading: Int, settings: Settings) -> Bool {
+  any earlier in @readings { earlier - reading > 2 * settings.noise + settings.rebound }
+}
+
+// Whether the next reading is too far above the one before.
+pub spec fn History.is_jump(self, reading: Int, settings: Settings) -> Bool {
+  settings.max_rise is some(most) and @readings.last() is some(last) and reading - last > most
 }

@@ -240,7 +240,17 @@ fn Run.outcome(self, reading: Int) -> Outcome {
 
 // Whether the run's state fits what its caller has seen.
 pub spec fn Run.agrees_with(self, history: History) -> Bool {
-  History { quiet, ticks_on, pulses } = history
+  is_watched = if @watch is some(watch) {
+    watch.agrees_with(history)
+  } else {
+    history == History {}
+  }
+
+  is_watched and @stage_agrees_with(history)
+}
+
+spec fn Run.stage_agrees_with(self, history: History) -> Bool {
+  History { quiet, ticks_on, pulses, .. } = history
   @top_ups == pulses and 0 <= pulses <= @settings.max_top_ups and match @stage {
     :fast | :slow => quiet.size == 0 and pulses == 0
     :pulsing(pulse, ticks) =>

@@ -1,6 +1,7 @@
 // Watches a run's readings for signs that something is wrong.
 
 import ./floor { Floor }
+import ./history { History }
 import ./settings { Settings }
 import ./target { rise }
 
@@ -50,4 +51,11 @@ internal fn Watch.observe(edit self, reading: Int, was_feeding: Bool, settings: 
 
 internal fn Watch.has_stalled(self, settings: Settings) -> Bool {
   @fruitless_ticks >= settings.stall_ticks or @floor.is_stuck(settings)
+}
+
+internal spec fn Watch.agrees_with(self, history: History) -> Bool {
+  readings = history.readings
+  readings.last() == @previous
+    and readings.has(@peak)
+    and every reading in readings { reading <= @peak }
 }
