@@ -7,7 +7,7 @@ pub module
 // A panic could leave the caller's valve open.
 must only panic explicitly
 
-import ./core/history { History }
+import ./core/history { History, is_still, ticks_in_air }
 import ./core/material
 import ./core/run { Run }
 import ./core/settings
@@ -70,6 +70,11 @@ pub unique type Controller {
     current.agrees_with(@history) and identical(current.settings, @settings)
   }
 
+  // Until its top-ups, a run goes by what earlier ones learned.
+  claim if @current is some(current) and @history.pulses == 0 {
+    identical(current.material, @learned)
+  }
+
   claim every pub method { identical(@settings, old @settings) }
   claim every pub method except [step] { identical(@material(), (old self).material()) }
   claim every pub method except [step, abort] { @tally() == (old self).tally() }
@@ -127,6 +132,26 @@ export fn Controller.step(edit self, reading: Int) -> Step {
       and outcome.reading == reading
       and before.target()?.grade(reading) == outcome.grade
   }
+
+  // What's in the air is waited for. After that, a wait goes on only while the reading moves.
+  spec watched = before.watched_ticks()
+  claim if past.quiet.size > 0 and before.phase() != :done {
+    if @phase() != :done and result.drive == :off or result.ending == :aborted(:unsettled) {
+      watched < @settings.settle_ticks
+        or not is_still(@history.quiet, min(watched, 2 * @settings.settle_ticks), @settings)
+    } else {
+      watched >= @settings.settle_ticks and has_settled(past.quiet + [reading], @settings)
+    }
+  }
+
+  // A run is unsettled when a wait runs out of time, and no wait goes on past that.
+  spec time_limit = before.settings.settle_ticks + before.settings.settle_timeout
+  claim if result.ending == :aborted(:unsettled) { past.quiet.size > 0 and watched == time_limit }
+  claim if @phase() != :done and past.quiet.size > 0 and result.drive == :off {
+    watched < time_limit
+  }
+
+  claim result.ending != :aborted(:requested)
 
   // Pulses keep to their limits and are reported, and a run is only under once it has had them all.
   claim if result.drive != :off and @history.pulses > 0 {
@@ -206,10 +231,13 @@ export fn Controller.tally(self) -> Tally { @counts }
 // The last `settle_ticks` readings were all taken with the feed off, and are within the noise of
 // each other. The first of `quiet` can't count, since the feed was on until then.
 spec fn has_settled(quiet: [Int], settings: Settings) -> Bool {
-  first = quiet.size - settings.settle_ticks
-  first >= 1 and every i in first..quiet.size {
-    every j in first..quiet.size { quiet[i] - quiet[j] <= settings.noise }
-  }
+  quiet.size > settings.settle_ticks and is_still(quiet, settings.settle_ticks, settings)
+}
+
+// How long the feed will have been off at the next reading, less the time that product is in the
+// air.
+spec fn Controller.watched_ticks(self) -> Int {
+  @history.quiet.size - ticks_in_air(@current?.material else @learned, @settings)
 }
 
 // A step has an ending exactly when it ends a run, and the tally counts that ending and nothing

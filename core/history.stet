@@ -1,6 +1,7 @@
 // What a caller has seen of a run: the readings that it gave, and the answers that it got. This is
 // only for claims, so it's never built, and it shares nothing with the code that it judges.
 
+import ./material { Material }
 import ./run { Drive }
 import ./settings { Settings }
 
@@ -33,4 +34,18 @@ pub spec fn History.is_fall(self, reading: Int, settings: Settings) -> Bool {
 // Whether the next reading is too far above the one before.
 pub spec fn History.is_jump(self, reading: Int, settings: Settings) -> Bool {
   settings.max_rise is some(most) and @readings.last() is some(last) and reading - last > most
+}
+
+// Whether the last `count` readings are all within the noise of each other.
+pub spec fn is_still(readings: [Int], count: Int, settings: Settings) -> Bool {
+  first = max(readings.size - count, 0)
+  every i in first..readings.size {
+    every j in first..readings.size { readings[i] - readings[j] <= settings.noise }
+  }
+}
+
+// How long product is taken to be in the air once the feed is off.
+pub spec fn ticks_in_air(material: Material, settings: Settings) -> Int {
+  lag = material.slow?.lag else settings.lag_guess
+  max(max(lag, material.delay else 0.0).ceil().to_int_clamped(), 0)
 }

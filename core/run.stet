@@ -1,7 +1,7 @@
 // One run toward one target, as a state machine that takes a reading each tick.
 
 import ./flow { FlowMeter }
-import ./history { History }
+import ./history { History, ticks_in_air }
 import ./learning { Legs }
 import ./material { Material }
 import ./settings { Settings }
@@ -253,9 +253,15 @@ spec fn Run.stage_agrees_with(self, history: History) -> Bool {
   History { quiet, ticks_on, pulses, .. } = history
   @top_ups == pulses and 0 <= pulses <= @settings.max_top_ups and match @stage {
     :fast | :slow => quiet.size == 0 and pulses == 0
-    :pulsing(pulse, ticks) =>
-      quiet.size == 0 and ticks == ticks_on and ticks <= pulse.ticks <= @settings.longest_pulse
-    :settling(wait) | :pausing(_, wait) => ticks_on == 0 and wait.agrees_with(quiet, @settings)
+    :pulsing(pulse, ticks) => quiet.size == 0
+      and pulses > 0
+      and ticks == ticks_on
+      and ticks <= pulse.ticks <= @settings.longest_pulse
+    :settling(wait) | :pausing(_, wait) => ticks_on == 0
+      and (@stage is :settling(_)) == (pulses == 0)
+      and wait.agrees_with(quiet, ticks_in_air(@material, @settings), @settings)
+      and not wait.has_settled(@settings)
+      and not wait.is_overdue(@settings)
     :ended(_) => false
   }
 }

@@ -1,5 +1,6 @@
 // Waits for the reading to come to rest after the feed is turned off.
 
+import ./history { is_still }
 import ./settings { Settings }
 import ./target { rise }
 
@@ -43,11 +44,18 @@ pub fn Settling.is_overdue(self, settings: Settings) -> Bool {
   @watched_ticks >= i128(settings.settle_ticks) + settings.settle_timeout
 }
 
-// Whether the count is borne out by the `quiet` readings, which begin with the one at which the
-// feed was turned off.
-pub spec fn Settling.agrees_with(self, quiet: [Int], settings: Settings) -> Bool {
-  0 <= @still_ticks < quiet.size
-    and (@blind_ticks <= 0 or @still_ticks == 0)
+// Whether the counts are borne out by the `quiet` readings, which begin with the one at which the
+// feed was turned off. The next `in_air` of them are to be ignored.
+pub spec fn Settling.agrees_with(self, quiet: [Int], in_air: Int, settings: Settings) -> Bool {
+  first = quiet.size - @still_ticks
+  max(@blind_ticks, 0) == max(in_air - (quiet.size - 1), 0)
+    and @watched_ticks == max(quiet.size - 1 - in_air, 0)
+    and min(@watched_ticks, 1) <= @still_ticks <= @watched_ticks < quiet.size
     and @high - @low <= settings.noise
-    and every i in quiet.size - @still_ticks..quiet.size { @low <= quiet[i] <= @high }
+    and (every i in first..quiet.size { @low <= quiet[i] <= @high })
+    and (@still_ticks == 0 or any i in first..quiet.size { quiet[i] == @low })
+    and (@still_ticks == 0 or any i in first..quiet.size { quiet[i] == @high })
+    // The count only started again because the reading moved.
+    and (@still_ticks == @watched_ticks
+      or not is_still(quiet, min(@still_ticks + settings.settle_ticks, @watched_ticks), settings))
 }
