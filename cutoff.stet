@@ -12,6 +12,7 @@ import ./core/material
 import ./core/run { Run }
 import ./core/settings
 import ./core/speed
+import ./core/stalls { may_feed, may_stall }
 import ./core/target
 
 pub type Target = target.Target
@@ -153,6 +154,19 @@ export fn Controller.step(edit self, reading: Int) -> Step {
 
   claim result.ending != :aborted(:requested)
 
+  // A run is stalled only if its readings show no flow, and is fed only while they show some.
+  claim if result.ending == :aborted(:stalled) { may_stall(@history, @settings) }
+  claim if result.drive != :off { may_feed(@history, @settings) }
+
+  // A stall never takes the place of a result.
+  claim if result.ending == :aborted(:stalled) {
+    before.target() is some(goal)
+      and reading < goal.value
+      and if past.quiet.size > 0 {
+        goal.grade(reading) == :under and past.pulses < @settings.max_top_ups
+      }
+  }
+
   // Pulses keep to their limits and are reported, and a run is only under once it has had them all.
   claim if result.drive != :off and @history.pulses > 0 {
     @history.pulses <= @settings.max_top_ups and @history.ticks_on <= @settings.longest_pulse
@@ -179,7 +193,7 @@ export fn Controller.step(edit self, reading: Int) -> Step {
 
   @history = proof_only(past.after(reading, :off))
   edit current = @current else return Step { drive: :off }
-  current.step(reading)
+  current.step(reading, proof_only(past))
   @history = proof_only(past.after(reading, current.drive()))
   ending = current.ending() else return Step { drive: current.drive() }
 

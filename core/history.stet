@@ -7,6 +7,10 @@ import ./settings { Settings }
 
 pub spec data History {
   readings: List<Int> = [],
+  // How many ticks the feed had been on in all, when each reading was taken.
+  feed_times: List<Int> = [],
+  // The readings since the last new peak, or since the feed was last off.
+  lull: List<Int> = [],
   // The readings that were answered with `:off`, since the feed was last on.
   quiet: List<Int> = [],
   // How many answers in a row have kept the feed on.
@@ -15,16 +19,31 @@ pub spec data History {
   pulses: Int = 0,
 }
 
+// The history once `reading` has been taken, but not yet answered.
+pub spec fn History.with_reading(self, reading: Int) -> History {
+  was_on = @ticks_on > 0
+  is_peak = every earlier in @readings { earlier < reading }
+  History {
+    ..self,
+    readings: @readings + [reading],
+    feed_times: @feed_times + [if was_on { @feed_time() + 1 } else { @feed_time() }],
+    lull: if was_on and not is_peak { @lull + [reading] } else { [] },
+  }
+}
+
 // The history once `reading` has been answered with `drive`.
 pub spec fn History.after(self, reading: Int, drive: Drive) -> History {
   is_on = drive != :off
   History {
-    readings: @readings + [reading],
+    ..@with_reading(reading),
     quiet: if is_on { [] } else { @quiet + [reading] },
     ticks_on: if is_on { @ticks_on + 1 } else { 0 },
     pulses: if is_on and @quiet.size > 0 { @pulses + 1 } else { @pulses },
   }
 }
+
+// How many ticks the feed had been on in all, at the latest reading.
+pub spec fn History.feed_time(self) -> Int { @feed_times.last() else 0 }
 
 // Whether the next reading is too far below an earlier one.
 pub spec fn History.is_fall(self, reading: Int, settings: Settings) -> Bool {

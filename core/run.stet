@@ -88,8 +88,8 @@ pub fn Run.ending(self) -> Ending? {
 
 pub fn Run.disturb(edit self) { @is_disturbed = true }
 
-pub fn Run.step(edit self, reading: Int) {
-  proved require @ending() is none
+pub fn Run.step(edit self, reading: Int, past: ProofOnly<History>) {
+  proved require @agrees_with(past)
 
   claim @target == old @target and identical(@settings, old @settings)
   claim Int(@phase()) >= Int((old self).phase())
@@ -101,7 +101,7 @@ pub fn Run.step(edit self, reading: Int) {
       and outcome.is_disturbed == @is_disturbed
   }
 
-  @keep_watch(reading)
+  @keep_watch(reading, past)
   flow = @meter.measure(reading)
   @stage = match @stage {
     :fast => @feed_fast(reading, flow)
@@ -115,7 +115,9 @@ pub fn Run.step(edit self, reading: Int) {
   if @fault() is some(reason) { @stage = :ended(:aborted(reason)) }
 }
 
-fn Run.keep_watch(edit self, reading: Int) {
+fn Run.keep_watch(edit self, reading: Int, past: ProofOnly<History>) {
+  proved require @agrees_with(past)
+
   was_feeding = @drive() != :off
   edit watch = @watch else {
     @watch = Watch.new(reading)
@@ -123,7 +125,7 @@ fn Run.keep_watch(edit self, reading: Int) {
   }
 
   if watch.is_disturbance(reading, @settings) { @is_disturbed = true }
-  watch.observe(reading, was_feeding, @settings)
+  watch.observe(reading, was_feeding, @settings, past)
 
   if rise(@legs.fast.from, reading) > @settings.noise { @has_arrived = true }
   if not @has_arrived { @legs.delay += 1 }
@@ -240,28 +242,29 @@ fn Run.outcome(self, reading: Int) -> Outcome {
 
 // Whether the run's state fits what its caller has seen.
 pub spec fn Run.agrees_with(self, history: History) -> Bool {
-  is_watched = if @watch is some(watch) {
-    watch.agrees_with(history)
-  } else {
-    history == History {}
-  }
-
-  is_watched and @stage_agrees_with(history)
+  watch = @watch else return history == History {} and @stage is :fast and @top_ups == 0
+  is_feeding = @drive() != :off
+  watch.agrees_with(history, @settings)
+    and (if is_feeding { not watch.has_stalled(@settings) })
+    and (if is_feeding { history.ticks_on > 0 } else { history.ticks_on == 0 })
+    and @top_ups == history.pulses
+    and 0 <= @top_ups <= @settings.max_top_ups
+    and (@top_ups > 0) == (@phase() == :topping_up)
+    and @stage_agrees_with(history)
 }
 
 spec fn Run.stage_agrees_with(self, history: History) -> Bool {
-  History { quiet, ticks_on, pulses, .. } = history
-  @top_ups == pulses and 0 <= pulses <= @settings.max_top_ups and match @stage {
-    :fast | :slow => quiet.size == 0 and pulses == 0
-    :pulsing(pulse, ticks) => quiet.size == 0
-      and pulses > 0
-      and ticks == ticks_on
-      and ticks <= pulse.ticks <= @settings.longest_pulse
-    :settling(wait) | :pausing(_, wait) => ticks_on == 0
-      and (@stage is :settling(_)) == (pulses == 0)
-      and wait.agrees_with(quiet, ticks_in_air(@material, @settings), @settings)
-      and not wait.has_settled(@settings)
-      and not wait.is_overdue(@settings)
+  match @stage {
+    :fast | :slow => history.quiet.size == 0
+    :pulsing(pulse, ticks_on) => {
+      history.quiet.size == 0
+        and history.ticks_on == ticks_on <= pulse.ticks <= @settings.longest_pulse
+    }
+    :settling(wait) | :pausing(_, wait) => {
+      wait.agrees_with(history.quiet, ticks_in_air(@material, @settings), @settings)
+        and not wait.has_settled(@settings)
+        and not wait.is_overdue(@settings)
+    }
     :ended(_) => false
   }
 }

@@ -1,7 +1,56 @@
 // Says in terms of the readings when a run may be aborted as stalled, and when it must be. This is
 // only for claims. Watch and Floor are what run, and are proved to keep to it.
 
+import ./history { History }
 import ./settings { Settings }
+
+// A run is stalled only if this holds.
+pub spec fn may_stall(history: History, settings: Settings) -> Bool {
+  is_shaking(history.lull, settings) or any from in 0..history.readings.size {
+    history.feed_time() - history.feed_times[from] >= settings.stall_ticks
+      and is_fruitless(history.readings, from, settings)
+  }
+}
+
+// The feed is on only if this holds.
+pub spec fn may_feed(history: History, settings: Settings) -> Bool {
+  not is_shaking(history.lull, settings)
+    and (history.feed_time() < settings.stall_ticks or any at in 1..history.readings.size {
+      history.feed_time() - history.feed_times[at] < settings.stall_ticks
+        and is_rise(history, at, settings)
+    })
+}
+
+// Whether the reading went up at position `at`, to more than the noise above one that was taken in
+// the `stall_ticks` of feed before it.
+pub spec fn is_rise(history: History, at: Int, settings: Settings) -> Bool {
+  History { readings, feed_times, .. } = history
+  1 <= at < readings.size == feed_times.size
+    and readings[at] > readings[at - 1]
+    and any from in 0..at {
+      feed_times[at] - feed_times[from] <= settings.stall_ticks
+        and readings[at] - readings[from] > settings.noise
+    }
+}
+
+// Whether the readings after position `from` have neither got above that one by more than the
+// noise, nor made a climb below it.
+pub spec fn is_fruitless(readings: [Int], from: Int, settings: Settings) -> Bool {
+  from >= 0 and every top in from..readings.size {
+    readings[top] - readings[from] <= settings.noise and not is_climb(readings, from, top, settings)
+  }
+}
+
+// Whether, between two positions, the reading rose by more than the noise, and then got more than
+// twice the noise above all of that rise. One rise isn't enough, since it may be a bounce.
+pub spec fn is_climb(readings: [Int], from: Int, top: Int, settings: Settings) -> Bool {
+  0 <= from and top < readings.size and any low in from..top {
+    any high in low..top {
+      readings[high] - readings[low] > settings.noise
+        and every at in low..=high { readings[top] - readings[at] > 2 * settings.noise }
+    }
+  }
+}
 
 // The lowest of the last `stall_ticks` readings.
 pub spec fn floor_of(readings: [Int], settings: Settings) -> Int {

@@ -3,7 +3,10 @@
 import ./floor { Floor }
 import ./history { History }
 import ./settings { Settings }
+import ./stalls { is_fruitless, is_rise }
 import ./target { rise }
+
+spec data Position { at: Int }
 
 internal type Watch {
   previous: Int,
@@ -15,6 +18,8 @@ internal type Watch {
   trough: Int,
   // This covers the readings since the last new peak, or since the feed was last off.
   floor: Floor,
+  // The position of the reading at the last sign of progress.
+  marked: ProofOnly<Position> = proof_only(Position { at: 0 }),
 }
 
 internal fn Watch.new(first: Int) -> Watch {
@@ -29,7 +34,17 @@ internal fn Watch.is_disturbance(self, reading: Int, settings: Settings) -> Bool
   has_fallen or has_jumped
 }
 
-internal fn Watch.observe(edit self, reading: Int, was_feeding: Bool, settings: Settings) {
+internal fn Watch.observe(
+  edit self,
+  reading: Int,
+  was_feeding: Bool,
+  settings: Settings,
+  past: ProofOnly<History>,
+) {
+  proved require @agrees_with(past, settings), was_feeding == (past.ticks_on > 0)
+  proved require if was_feeding { @fruitless_ticks < settings.stall_ticks }
+  claim @agrees_with(past.with_reading(reading), settings)
+
   if was_feeding and reading <= @peak { @floor.observe(reading, settings) } else { @floor.clear() }
   @previous = reading
   @peak = max(@peak, reading)
@@ -41,6 +56,7 @@ internal fn Watch.observe(edit self, reading: Int, was_feeding: Bool, settings: 
     @mark = reading
     @trough = reading
     @fruitless_ticks = 0
+    @marked = proof_only(Position { at: past.readings.size })
   } else if was_feeding {
     @fruitless_ticks += 1
   } else {
@@ -53,9 +69,45 @@ internal fn Watch.has_stalled(self, settings: Settings) -> Bool {
   @fruitless_ticks >= settings.stall_ticks or @floor.is_stuck(settings)
 }
 
-internal spec fn Watch.agrees_with(self, history: History) -> Bool {
+// Whether the watch's state fits the run's readings.
+internal spec fn Watch.agrees_with(self, history: History, settings: Settings) -> Bool {
   readings = history.readings
   readings.last() == @previous
     and readings.has(@peak)
-    and every reading in readings { reading <= @peak }
+    and (every reading in readings { reading <= @peak })
+    and @floor.agrees_with(history.lull, settings)
+    and 0 <= @marked.at < readings.size == history.feed_times.size
+    and @fruitless_ticks == history.feed_time() - history.feed_times[@marked.at]
+    and 0 <= @fruitless_ticks <= settings.stall_ticks
+    and @marks_only_progress(history, settings)
+    and @misses_no_progress(readings, settings)
+}
+
+// The last sign of progress was a real rise, and the next one will be too.
+spec fn Watch.marks_only_progress(self, history: History, settings: Settings) -> Bool {
+  History { readings, feed_times, .. } = history
+  0 <= @marked.at < readings.size == feed_times.size
+    and (if @marked.at == 0 { feed_times[0] == 0 } else { is_rise(history, @marked.at, settings) })
+    and @previous - min(@mark, @trough) <= settings.noise
+    and (any at in @marked.at..readings.size {
+      readings[at] == @mark and feed_times[at] >= feed_times[@marked.at]
+    })
+    and (any at in @marked.at..readings.size {
+      readings[at] == @trough and feed_times[at] >= feed_times[@marked.at]
+    })
+}
+
+// Each rise since the mark has been a bounce, which came back to within the noise of it.
+spec fn Watch.misses_no_progress(self, readings: [Int], settings: Settings) -> Bool {
+  level = @mark - settings.noise
+  0 <= @marked.at < readings.size
+    and @mark <= readings[@marked.at]
+    and is_fruitless(readings, @marked.at, settings)
+    and every low in @marked.at..readings.size {
+      (@trough <= readings[low] or any at in low..readings.size { readings[at] >= level })
+        and every high in low..readings.size {
+          readings[high] - readings[low] <= settings.noise
+            or any at in low..=high { readings[at] >= level }
+        }
+    }
 }
