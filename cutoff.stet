@@ -12,7 +12,7 @@ import ./core/material
 import ./core/run { Run }
 import ./core/settings
 import ./core/speed
-import ./core/stalls { may_feed, may_stall }
+import ./core/stalls { is_flowing, may_feed, may_stall }
 import ./core/target
 
 pub type Target = target.Target
@@ -70,6 +70,8 @@ pub unique type Controller {
   claim if @current is some(current) {
     current.agrees_with(@history) and identical(current.settings, @settings)
   }
+
+  claim @history.is_consistent()
 
   // Until its top-ups, a run goes by what earlier ones learned.
   claim if @current is some(current) and @history.pulses == 0 {
@@ -157,6 +159,11 @@ export fn Controller.step(edit self, reading: Int) -> Step {
   // A run is stalled only if its readings show no flow, and is fed only while they show some.
   claim if result.ending == :aborted(:stalled) { may_stall(@history, @settings) }
   claim if result.drive != :off { may_feed(@history, @settings) }
+
+  // Whatever those two rules say, flowing product is never taken for a stall.
+  claim if result.ending == :aborted(:stalled) { not is_flowing(@history, @settings) } by {
+    stalls.flow_is_never_stalled(@history, @settings)
+  }
 
   // A stall never takes the place of a result.
   claim if result.ending == :aborted(:stalled) {

@@ -33,6 +33,8 @@ pub spec fn History.with_reading(self, reading: Int) -> History {
 
 // The history once `reading` has been answered with `drive`.
 pub spec fn History.after(self, reading: Int, drive: Drive) -> History {
+  claim if @is_consistent() { result.is_consistent() }
+
   is_on = drive != :off
   History {
     ..@with_reading(reading),
@@ -40,6 +42,24 @@ pub spec fn History.after(self, reading: Int, drive: Drive) -> History {
     ticks_on: if is_on { @ticks_on + 1 } else { 0 },
     pulses: if is_on and @quiet.size > 0 { @pulses + 1 } else { @pulses },
   }
+}
+
+// What follows from the way that a history is built.
+pub spec fn History.is_consistent(self) -> Bool {
+  count = @readings.size
+  start = count - @lull.size
+  @feed_times.size == count
+    and min(count, 1) <= start
+    and @lull == @readings[start..]
+    and (every at in 0..count {
+      every later in at..count { @feed_times[at] <= @feed_times[later] }
+    })
+    and (count == 0 or @feed_times[0] == 0)
+    and 0 <= @ticks_on <= count
+    and every at in start..count {
+      @feed_time() - @feed_times[at - 1] == count - at
+        and any earlier in 0..start { @readings[earlier] >= @readings[at] }
+    }
 }
 
 // How many ticks the feed had been on in all, at the latest reading.

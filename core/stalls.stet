@@ -21,6 +21,27 @@ pub spec fn may_feed(history: History, settings: Settings) -> Bool {
     })
 }
 
+// Whether product is plainly arriving. Either the latest reading is more than the noise above all
+// that are `stall_ticks` of feed old, or it tops a climb since then, however high those were.
+pub spec fn is_flowing(history: History, settings: Settings) -> Bool {
+  History { readings, feed_times, .. } = history
+  latest = readings.size - 1
+  cutoff = history.feed_time() - settings.stall_ticks
+  if readings.size != feed_times.size { return false }
+  is_new_high = every at in 0..readings.size {
+    feed_times[at] > cutoff or readings[latest] - readings[at] > settings.noise
+  }
+
+  is_new_high or any at in 0..readings.size {
+    feed_times[at] > cutoff and is_climb(readings, at, latest, settings)
+  }
+}
+
+pub proof fn flow_is_never_stalled(history: History, settings: Settings) {
+  require history.is_consistent(), may_stall(history, settings)
+  claim not is_flowing(history, settings)
+}
+
 // Whether the reading went up at position `at`, to more than the noise above one that was taken in
 // the `stall_ticks` of feed before it.
 pub spec fn is_rise(history: History, at: Int, settings: Settings) -> Bool {
