@@ -12,7 +12,7 @@ import ./core/material
 import ./core/run { Run }
 import ./core/settings
 import ./core/speed
-import ./core/stalls { is_flowing, may_feed, may_stall }
+import ./core/stalls { has_shaken, is_flowing, is_swaying, may_feed, may_stall }
 import ./core/target
 
 pub type Target = target.Target
@@ -72,6 +72,7 @@ pub unique type Controller {
   }
 
   claim @history.is_consistent()
+  claim if @history.ticks_on > 0 { not has_shaken(@history.lull, @settings) }
 
   // Until its top-ups, a run goes by what earlier ones learned.
   claim if @current is some(current) and @history.pulses == 0 {
@@ -163,6 +164,13 @@ export fn Controller.step(edit self, reading: Int) -> Step {
   // Whatever those two rules say, flowing product is never taken for a stall.
   claim if result.ending == :aborted(:stalled) { not is_flowing(@history, @settings) } by {
     stalls.flow_is_never_stalled(@history, @settings)
+  }
+
+  // Nor is a steady shake or sway taken for flow, whatever its shape, height and period.
+  claim every period: Int { not is_swaying(@history, period, @settings) } by {
+    if is_swaying(@history, period, @settings) {
+      stalls.sway_is_always_stalled(@history, period, @settings)
+    }
   }
 
   // A stall never takes the place of a result.

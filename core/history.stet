@@ -56,6 +56,8 @@ pub spec fn History.is_consistent(self) -> Bool {
     })
     and (count == 0 or @feed_times[0] == 0)
     and 0 <= @ticks_on <= count
+    and (@lull.size >= @ticks_on - 1
+      or every at in 0..start - 1 { @readings[at] < @readings[start - 1] })
     and every at in start..count {
       @feed_time() - @feed_times[at - 1] == count - at
         and any earlier in 0..start { @readings[earlier] >= @readings[at] }

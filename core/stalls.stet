@@ -1,6 +1,8 @@
 // Says in terms of the readings when a run may be aborted as stalled, and when it must be. This is
 // only for claims. Watch and Floor are what run, and are proved to keep to it.
 
+part proofs/sway
+
 import ./history { History }
 import ./settings { Settings }
 
@@ -40,6 +42,29 @@ pub spec fn is_flowing(history: History, settings: Settings) -> Bool {
 pub proof fn flow_is_never_stalled(history: History, settings: Settings) {
   require history.is_consistent(), may_stall(history, settings)
   claim not is_flowing(history, settings)
+}
+
+// Whether the feed has been on for twice `stall_ticks` plus three periods, while the reading only
+// went through the same shake or sway. A flat reading has a period of 1.
+pub spec fn is_swaying(history: History, period: Int, settings: Settings) -> Bool {
+  span = 2 * settings.stall_ticks + 3 * period
+  history.ticks_on >= span and repeats(history.readings, history.readings.size - span, period)
+}
+
+// From position `first` on, each reading is the same as the one a `period` before.
+spec fn repeats(readings: [Int], first: Int, period: Int) -> Bool {
+  first >= 0
+    and period >= 1
+    and every at in first + period..readings.size { readings[at] == readings[at - period] }
+}
+
+pub proof fn sway_is_always_stalled(history: History, period: Int, settings: Settings) {
+  require history.is_consistent(), is_swaying(history, period, settings)
+  claim has_shaken(history.lull, settings)
+
+  span = 2 * settings.stall_ticks + 2 * period
+  prove history.lull.size >= span
+  repeats_are_shaking(history.lull, history.lull.size - span, period, settings)
 }
 
 // Whether the reading went up at position `at`, to more than the noise above one that was taken in
@@ -105,4 +130,9 @@ pub spec fn last_high(readings: [Int], settings: Settings) -> Int {
 pub spec fn is_shaking(readings: [Int], settings: Settings) -> Bool {
   readings.size - last_high(readings, settings) >= settings.stall_ticks
     and readings[readings.size - 1] - floor_of(readings, settings) <= settings.noise
+}
+
+// Whether that was so at any of these readings.
+pub spec fn has_shaken(readings: [Int], settings: Settings) -> Bool {
+  any count in 1..=readings.size { is_shaking(readings[..count], settings) }
 }
