@@ -9,6 +9,7 @@ must only panic explicitly
 
 import ./core/history { History, is_still, ticks_in_air }
 import ./core/material
+import ./core/proofs/countdown { Countdown }
 import ./core/run { Run }
 import ./core/settings
 import ./core/speed
@@ -182,6 +183,9 @@ export fn Controller.step(edit self, reading: Int) -> Step {
       }
   }
 
+  // Each step brings the run nearer to its end.
+  claim if @phase() != :done { @countdown().is_below(before.countdown()) }
+
   // Pulses keep to their limits and are reported, and a run is only under once it has had them all.
   claim if result.drive != :off and @history.pulses > 0 {
     @history.pulses <= @settings.max_top_ups and @history.ticks_on <= @settings.longest_pulse
@@ -268,6 +272,8 @@ spec fn has_settled(quiet: [Int], settings: Settings) -> Bool {
 spec fn Controller.watched_ticks(self) -> Int {
   @history.quiet.size - ticks_in_air(@current?.material else @learned, @settings)
 }
+
+internal spec fn Controller.countdown(self) -> Countdown { @current?.countdown() else Countdown {} }
 
 // A step has an ending exactly when it ends a run, and the tally counts that ending and nothing
 // else.

@@ -1,6 +1,7 @@
 // Tells shaking from flow by the floor, which is the lowest of the last `stall_ticks` readings.
 // Product lifts the floor, but a scale that only shakes or sways keeps coming back to it.
 
+import ./proofs/countdown { Countdown }
 import ./settings { Settings }
 import ./stalls { floor_of, is_shaking, last_high }
 import ./target { rise }
@@ -32,6 +33,9 @@ internal fn Floor.observe(edit self, reading: Int, settings: Settings) {
   spec was_right = (old self).agrees_with(old @seen, settings)
 
   claim if was_right { @agrees_with(readings, settings) }
+  claim if was_right and not is_shaking(readings, settings) {
+    @countdown(settings).is_below((old self).countdown(settings))
+  }
 
   @seen = proof_only(readings)
   @ticks += 1
@@ -93,5 +97,18 @@ spec fn Floor.has_lows_of(self, readings: [Int], settings: Settings) -> Bool {
       and readings[low.tick - 1] == low.reading
       and (every earlier in 0..k { @lows[earlier].reading < low.reading })
       and every at in from..readings.size { low.reading <= readings[at] }
+  }
+}
+
+// Until the floor is stuck, each reading either lifts it or makes it older.
+internal spec fn Floor.countdown(self, settings: Settings) -> Countdown {
+  spell = settings.stall_ticks - @ticks
+  best = @best else return Countdown { until_first_floor: max(spell, 0) }
+  floor = @lows.first() else return Countdown {}
+  Countdown {
+    high_room: Int.max_value() - best.reading,
+    until_high_is_old: max(best.tick + spell, 0),
+    floor_room: Int.max_value() - floor.reading,
+    until_floor_is_old: max(floor.tick + spell, 0),
   }
 }

@@ -4,6 +4,7 @@ import ./flow { FlowMeter }
 import ./history { History, ticks_in_air }
 import ./learning { Legs }
 import ./material { Material }
+import ./proofs/countdown { Countdown }
 import ./settings { Settings }
 import ./settling { Settling }
 import ./speed { Speed }
@@ -266,5 +267,16 @@ spec fn Run.stage_agrees_with(self, history: History) -> Bool {
         and not wait.is_overdue(@settings)
     }
     :ended(_) => false
+  }
+}
+
+pub spec fn Run.countdown(self) -> Countdown {
+  stages = 2 * (@settings.max_top_ups - @top_ups)
+  watch = @watch else return Countdown { stages: stages + 2 }
+  match @stage {
+    :fast | :slow => Countdown { ..watch.countdown(@settings), stages: stages + 1 }
+    :pulsing(pulse, ticks_on) => Countdown { stages: stages + 1, ticks: pulse.ticks - ticks_on }
+    :settling(wait) | :pausing(_, wait) => Countdown { stages, ticks: wait.ticks_left(@settings) }
+    :ended(_) => Countdown {}
   }
 }

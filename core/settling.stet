@@ -59,3 +59,8 @@ pub spec fn Settling.agrees_with(self, quiet: [Int], in_air: Int, settings: Sett
     and (@still_ticks == @watched_ticks
       or not is_still(quiet, min(@still_ticks + settings.settle_ticks, @watched_ticks), settings))
 }
+
+// How long it is until the wait is overdue.
+pub spec fn Settling.ticks_left(self, settings: Settings) -> Int {
+  max(@blind_ticks, 0) + settings.settle_ticks + settings.settle_timeout - @watched_ticks
+}

@@ -2,6 +2,7 @@
 
 import ./floor { Floor }
 import ./history { History }
+import ./proofs/countdown { Countdown }
 import ./settings { Settings }
 import ./stalls { is_fruitless, is_rise }
 import ./target { rise }
@@ -44,6 +45,9 @@ internal fn Watch.observe(
   proved require @agrees_with(past, settings), was_feeding == (past.ticks_on > 0)
   proved require if was_feeding { @fruitless_ticks < settings.stall_ticks }
   claim @agrees_with(past.with_reading(reading), settings)
+  claim if was_feeding and not @has_stalled(settings) {
+    @countdown(settings).is_below((old self).countdown(settings))
+  }
 
   if was_feeding and reading <= @peak { @floor.observe(reading, settings) } else { @floor.clear() }
   @previous = reading
@@ -110,4 +114,8 @@ spec fn Watch.misses_no_progress(self, readings: [Int], settings: Settings) -> B
             or any at in low..=high { readings[at] >= level }
         }
     }
+}
+
+internal spec fn Watch.countdown(self, settings: Settings) -> Countdown {
+  Countdown { ..@floor.countdown(settings), peak_room: Int.max_value() - @peak }
 }
