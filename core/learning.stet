@@ -2,7 +2,7 @@
 
 import ./material { Material, PulseLag }
 import ./settings { Settings }
-import ./speed { Lag, Leg, Speed }
+import ./speed { Flow, Lag, Leg, Speed }
 import ./target { rise }
 import ./top_up { Pulse }
 
@@ -26,6 +26,14 @@ internal fn lesson_of(known: Material, legs: Legs, settled: Int, settings: Setti
   since_slowing = F64(rise(slow.from, settled))
   slow_flow = if fast.ticks == 0 { since_slowing / F64(slow.ticks) } else { known_slow.flow }
   seen_slow = known_slow.observed(slow, F64(rise(slow.to, settled)), slow_flow, delay, settings)
+
+  // On a sluggish machine the meter can still be short of the real flow, and a fill that's timed by
+  // that goes over. With no fast leg, the mean is exact.
+  if fast.ticks == 0 {
+    seen = seen_slow else return Lesson { fast: none, slow: none }
+    flow = Flow.of(max(seen.flow, slow_flow)) else seen.flow
+    return Lesson { fast: none, slow: Speed { ..seen, flow } }
+  }
 
   // Whatever the slow leg didn't send was the fast leg's overrun. Only the handover is estimated
   // from the flow, since over a long leg a small error in that would swamp the answer.

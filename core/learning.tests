@@ -12,6 +12,11 @@ test "a slow run shows its flow and its lag" {
   expect lesson_from(Material {}, Leg {}, slow, 200) == Lesson { fast: none, slow: slowly }
 }
 
+test "a slow run's flow is at least its mean, though the meter is still short of that" {
+  slow = Leg { ticks: 100, from: 0, to: 182, flow: 1.5 }
+  expect lesson_from(Material {}, Leg {}, slow, 200).slow == Speed { flow: 2.0, lag: 12.0 }
+}
+
 test "a run at two speeds shows both" {
   fast = Leg { ticks: 50, from: 0, to: 760, flow: 20.0 }
   slow = Leg { ticks: 50, from: 760, to: 1080, flow: 2.0 }

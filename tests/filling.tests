@@ -1,6 +1,6 @@
 import cutoff { AlreadyRunning, Controller, Material, Settings, Step, Tally, Target }
 import ../demo/machine { Build }
-import ./rig { bag, fill, fill_while, practice }
+import ./rig { bag, fill, fill_while, practice, pretend, pretend_bag }
 
 test "the first run is slow, and the next goes fast, then slow, then off" {
   var controller = Controller.new()
@@ -111,4 +111,17 @@ test "a coarse sensor and a noisy one both do, given tolerances to match" {
   var controller = Controller.new(Settings { noise: 2 * build.flicker })
   practice(edit controller, 50, build, target)
   expect controller.tally() == Tally { good: 50 }
+}
+
+// These fills are only just long enough for the measured flow to count as steady.
+test "a small fill on a sluggish machine comes to be good without top-ups" {
+  (delay, inertia) = each((0, 15.0), (5, 15.0), (0, 20.0), (15, 20.0), (12, 30.0))
+  build = Build { ..pretend, delay, inertia }
+  for value in 60..=220 by 4 {
+    var controller = Controller.new()
+    target = Target { ..pretend_bag, value }
+    practice(edit controller, 10, build, target)
+    outcome = fill(edit controller, build, target).outcome()
+    expect outcome.grade == :good and outcome.top_ups == 0
+  }
 }
