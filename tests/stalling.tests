@@ -2,7 +2,7 @@ import cutoff { Controller, Material, Settings, Target }
 import math { tau }
 import random
 import ../demo/machine { Build }
-import ./rig { between, fill, fill_misread, practice, pretend, pretend_bag }
+import ./rig { between, cautious, fill, fill_misread, practice, pretend, pretend_bag }
 
 fn after_plain_runs(runs: Int) -> Controller {
   var controller = Controller.new()
@@ -191,4 +191,16 @@ test "random shaking over a dry hopper stalls the run" {
   var controller = Controller.new()
   record = fill(edit controller, Build { fast: 0.0, slow: 0.0, flicker: each(2..100) })
   expect record.ending == :aborted(:stalled) and record.last_tick() <= 1000
+}
+
+test "top-ups from a dry hopper add up to a stall, unless they run out first" {
+  max_top_ups = each(2, 8)
+  var controller = Controller.new(Settings { max_top_ups }, cautious)
+  record = fill_misread(edit controller, pretend, Target { ..pretend_bag, value: 8 }, (_, _) => 0)
+  expect controller.material() == cautious
+  if max_top_ups == 8 {
+    expect record.ending == :aborted(:stalled) and record.ticks_at(:slow) == 100
+  } else {
+    expect record.outcome().grade == :under and record.ticks_at(:slow) < 100
+  }
 }

@@ -106,3 +106,42 @@ test "a run that fed nothing shows no delay, even if its reading moves" {
   record = fill_misread(edit controller, pretend, pretend_bag, (tick, _) => 4996 + min(tick, 8))
   expect not record.outcome().is_disturbed and controller.material() == Material {}
 }
+
+// The rest pin down the limits that the README gives, and what happens beyond them.
+
+test "on the pretend filler, fills need a top-up only from a force of 18, and are still good" {
+  force = each(15..=20)
+  build = Build { ..pretend, force: F64(force) }
+  var controller = Controller.new(Settings { rebound: covering(build) })
+  practice(edit controller, 20, build, pretend_bag)
+  for _ in 0..10 {
+    outcome = fill(edit controller, build, pretend_bag).outcome()
+    expect outcome.grade == :good and (outcome.top_ups > 0) == (force >= 18)
+  }
+}
+
+test "a small fill on a sluggish machine with a strong force is good, with one top-up at most" {
+  (delay, inertia, force) = each((23, 10.0, 28.0), (15, 14.0, 23.0), (34, 32.0, 59.0))
+  build = Build { ..pretend, delay, inertia, force }
+  for value in 60..=220 by 4 {
+    var controller = Controller.new(Settings { rebound: covering(build), lag_guess: 100.0 })
+    target = Target { ..pretend_bag, value }
+    practice(edit controller, 20, build, target)
+    outcome = fill(edit controller, build, target).outcome()
+    expect outcome.grade == :good and outcome.top_ups <= 1
+  }
+}
+
+test "a force that fades faster than the slow feed fills needs a stall_ticks that outlasts it" {
+  build = Build { ..pretend, fast: 50.0, delay: 41, inertia: 37.0, force: 72.0 }
+  settings = Settings { rebound: covering(build), lag_guess: 100.0 }
+
+  var hasty = Controller.new(settings)
+  practice(edit hasty, 5, build, pretend_bag)
+  expect fill(edit hasty, build, pretend_bag).ending == :aborted(:stalled)
+
+  var patient = Controller.new(Settings { ..settings, stall_ticks: 400 })
+  practice(edit patient, 20, build, pretend_bag)
+  expect patient.tally().good == 20
+  expect_no_top_ups(edit patient, build, pretend_bag)
+}
