@@ -52,6 +52,15 @@ test "a rise within the noise shows nothing" {
   expect lesson == Lesson { fast: none, slow: none }
 }
 
+test "a pulse or a delay is learned only from a rise of more than the noise" {
+  settled = each(2, 3)
+  var known = rice
+  learn_from_pulse(edit known, Pulse { from: 0, ticks: 1, flow: 2.0 }, settled, usual)
+  legs = Legs { slow: Leg { ticks: 1 }, delay: 9 }
+  learn_delay(edit known, legs, settled, Settings { ..usual, rebound: 1 })
+  expect known == if settled == 2 { rice } else { Material { ..rice, pulse_lag: 0.5, delay: 9.0 } }
+}
+
 test "a reading that falls back after the stop shows no lag" {
   slow = Leg { ticks: 100, from: 0, to: 200, flow: 2.0 }
   expect lesson_from(rice, Leg {}, slow, 197).slow == Speed { flow: 2.0, lag: 0.0 }

@@ -43,3 +43,12 @@ test "what's in the air counts before the reading has moved" {
 }
 
 test "a new material isn't fed fast" { expect Material {}.should_slow(Leg {}, 1e9, usual) }
+
+// The terms are the force, one more tick, and the room for the slow phase.
+test "a force that leaves a lag of under one tick may be the whole rebound" {
+  (lag, force) = each((1.0, 280), (0.5, 600))
+  felt = Material { fast: Speed { flow: 20.0, lag }, slow: Speed { flow: 2.0, lag }, delay: 15.0 }
+  settings = Settings { ..usual, rebound: 600 }
+  expect switch_point(remaining => felt.should_slow(Leg {}, remaining, settings))
+    == force + 20 + 130
+}

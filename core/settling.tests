@@ -26,3 +26,7 @@ test "stillness doesn't count while material may be in the air" {
 test "a swing between the ends of an Int isn't rest" {
   expect settles_at([Int.min_value(), Int.max_value(), Int.min_value(), Int.max_value()]) is none
 }
+
+test "stillness that begins partway through a count can take longer to be seen" {
+  expect settles_at([48, 50, 50, 51, 51, 51, 51]) == 6
+}

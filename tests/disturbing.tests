@@ -1,6 +1,6 @@
-import cutoff { Controller, Settings, Tally }
+import cutoff { Controller, Material, Settings, Speed, Tally }
 import ../demo/machine { Build }
-import ./rig { bag, cautious, fill, fill_while, practiced }
+import ./rig { bag, cautious, fill, fill_while, practiced, pretend }
 
 test "a run that's said to be disturbed, in any phase, is classed and teaches nothing" {
   var controller = Controller.new(material: cautious)
@@ -51,4 +51,16 @@ test "the reading may fall back by the rebound and twice the noise, and no more"
   var step = controller.step(bag.value + fall)
   while step.ending is none { step = controller.step(bag.value) }
   expect step.ending is some(:finished(outcome)) and outcome.is_disturbed == (fall == 15)
+}
+
+// The lag is 15, so the stop is 15.5 ticks' worth of flow short of the target.
+test "a disturbed run's flow is taken to be at least the learned one" {
+  (flow, is_disturbed, short_by) = each((1.0, false, 15), (1.0, true, 31), (4.0, true, 60))
+  var controller = Controller.new(material: Material { slow: Speed { flow: 2.0, lag: 15.0 } })
+  build = Build { ..pretend, fast: flow, slow: flow }
+  record = fill_while(edit controller, build, bag, (_, running, _) => {
+    if is_disturbed { running.disturb() }
+  })
+
+  expect record.outcome().stopped_at == bag.value - short_by
 }

@@ -151,6 +151,31 @@ test "a dip in a flat reading doesn't put off the stall" {
   expect record.ending == :aborted(:stalled) and record.last_tick() == 100
 }
 
+test "coming back from a dip is a bounce within the noise of where it began, and else a climb" {
+  (back_to, stalls_at) = each((-2, 100), (-3, 151))
+  var controller = Controller.new()
+  record = fill_misread(edit controller, pretend, far, (tick, _) => {
+    if tick < 50 { 0 } else if tick == 50 { -300 } else { back_to }
+  })
+
+  expect record.ending == :aborted(:stalled) and record.last_tick() == stalls_at
+}
+
+test "a top-up's progress counts from where the reading came to rest" {
+  var controller = Controller.new(Settings { stall_ticks: 5, max_top_ups: 50 })
+  controller.start(Target { value: 100, minus: 0, plus: 0 })
+
+  // The third tick of feed brings the reading back to nearly where it began, and the rest do
+  // nothing.
+  var step = controller.step(100), feed_ticks = 0
+  while step.ending is none {
+    step = controller.step(if feed_ticks < 3 { 90 } else { 99 })
+    if step.drive != :off { feed_ticks += 1 }
+  }
+
+  expect step.ending == :aborted(:stalled) and feed_ticks == 3 + 5
+}
+
 type Sway = sine | square | rising_saw | falling_saw | spike
 
 // How high it is, from 0 to 1, at a `phase` from 0 to 1.

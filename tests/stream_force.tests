@@ -77,6 +77,16 @@ test "a rebound that's far more than enough costs no time" {
   for _ in 0..5 { expect fill(edit ample, build) == fill(edit enough, build) }
 }
 
+test "nor does it change a small fill" {
+  build = Build { ..pretend, force: each(0.0, 12.0) }
+  target = Target { ..pretend_bag, value: each(40, 60, 100) }
+  var enough = Controller.new(Settings { rebound: 240 })
+  var ample = Controller.new(Settings { rebound: 1_000_000 })
+  for _ in 0..5 {
+    expect fill(edit ample, build, target) == fill(edit enough, build, target)
+  }
+}
+
 test "a material that was saved with only its flows and lags comes right" {
   saved = `{"fast":{"flow":20,"lag":5},"slow":{"flow":2,"lag":5},"pulse_lag":0}`
   var controller = Controller.new(Settings { rebound: 200 }, json.decode<Material>(saved))
