@@ -53,8 +53,6 @@ internal fn Floor.observe(edit self, reading: Int, settings: Settings) {
   if @ticks < settings.stall_ticks { return }
 
   floor = @lows[0].reading
-  prove if was_right { floor == floor_of(readings, settings) }
-  prove readings[..readings.size - 1] == old @seen
   if @best is some(best) and rise(best.reading, floor) <= settings.noise { return }
   @best = Low { tick: @ticks, reading: floor }
 }

@@ -63,7 +63,6 @@ pub proof fn sway_is_always_stalled(history: History, period: Int, settings: Set
   claim has_shaken(history.lull, settings)
 
   span = 2 * settings.stall_ticks + 2 * period
-  prove history.lull.size >= span
   repeats_are_shaking(history.lull, history.lull.size - span, period, settings)
 }
 

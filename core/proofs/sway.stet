@@ -41,6 +41,7 @@ proof fn no_late_high(readings: [Int], first: Int, period: Int, settings: Settin
   claim high < first + period + settings.stall_ticks
 
   if high >= first + period + settings.stall_ticks {
+    // The floor was as high a period earlier, so this high can't have been new.
     floor_repeats(readings[..high], first, period, settings)
     high_beats_earlier_floors(readings, high - period, settings)
   }
