@@ -52,3 +52,11 @@ test "a force that leaves a lag of under one tick may be the whole rebound" {
   expect switch_point(remaining => felt.should_slow(Leg {}, remaining, settings))
     == force + 20 + 130
 }
+
+// The most that the impact can have added is 1.5 * 2 * 10 / 10, so the flow is taken to be 3.
+test "a rebound that's far more than enough doesn't hide a flow that has gone up" {
+  felt = Material { ..rice, delay: 10.0 }
+  settings = Settings { ..usual, rebound: each(20, 1_000_000) }
+  slow = Leg { ticks: 20, from: 0, to: 30, flow: 6.0 }
+  expect switch_point(remaining => felt.should_stop(Leg {}, slow, remaining, settings)) == 31
+}
