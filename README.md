@@ -59,7 +59,7 @@ Time is counted in readings, called *ticks*. The *lag* is how many ticks' worth 
 | Setting | Default | Meaning |
 |-|-|-|
 | `noise` | 2 | How far apart two readings can be at rest. |
-| `settle_ticks` | 20 | The reading has settled when this many in a row are within `noise`. The count starts one lag after the feed goes off. |
+| `settle_ticks` | 20 | The reading has settled when this many in a row are within `noise`. The count starts one lag after the feed goes off, and starts again at a reading that breaks it, so stillness can take up to twice this long to be seen. |
 | `flow_ticks` | 16 | The flow is measured over this, or half the lag if that's longer. |
 | `lag_guess` | 30.0 | The lag for a material's first run at each speed. Guess high: too low goes over. |
 | `speed_ratio_guess` | 30.0 | Fast flow divided by slow, for the first fast run. Guess high. |
@@ -79,28 +79,59 @@ Such a scale reads high while product is landing, so its lag is shorter than the
 
 The feed is always off once the reading is at the target. So if the slow stream's force is more than what's in the air plus the lower tolerance, every fill needs a top-up. On the pretend filler, that's a scale that adds 18 or more times what lands in a tick. Slow the slow feed, or widen the tolerance.
 
+### Where fills don't come right
+On a steady machine, fills come to be good without top-ups. Besides the force above, these are the limits that simulation has shown. *Inertia* is how many ticks the flow takes to get two thirds of the way to a new speed.
+- **The tolerance has to cover the scatter.** A stop can only be made on a tick, and the lag multiplies any error in the measured flow. With a slow flow of 2 and a tolerance of 5, a sensor that flickers by 1 leaves about one fill in a hundred over or topped up, across lags of up to 95. With an inertia of 45, a quiet one can do so too.
+- **A small fill on a sluggish machine with a strong force can keep needing a top-up,** and then is good. That's been seen for targets of one to two lags' worth of slow flow, with an inertia of 10 or more, and a force of over half of what's in the air.
+- **A force that fades slowly can hide the flow.** If the reading sinks for all of `stall_ticks` after the fast phase, the run is stalled though product is arriving. A delay of 41, an inertia of 37 and a force of 72 do that on every fast run. Raise `stall_ticks`.
+
 ## Stalls
 A run is aborted as stalled once the feed has been on for `stall_ticks` with no rise of more than `noise`. If the reading has fallen, a rise counts from where it fell to, unless it only bounces straight back.
 
 Shaking is told from flow by the *floor*, which is the lowest of the last `stall_ticks` readings, measured afresh after each new peak. Product lifts the floor, and shaking doesn't. So **a run is also stalled if the reading is back within `noise` of a floor that has made no new high for `stall_ticks`.**
 
-That rule's limit is that the upswing of a sway looks like flow, and deep dips look like shaking:
+The feed time adds up across top-ups. A run whose pulses run out before it reaches `stall_ticks` is under, and not stalled.
+
+The floor's limit is that the upswing of a sway looks like flow, and deep dips look like shaking:
 - A steady shake or sway over a dry hopper keeps the feed on for up to twice `stall_ticks` plus three of its periods. One that's random, growing or dying away can take longer, since each new peak or higher floor starts the wait again.
 - Flowing product can be taken for shaking if, while still below an earlier peak, the reading more than once loses all that it gained in the last `stall_ticks`. Raise `stall_ticks` if yours does.
 
 ## What's proved
-These hold for any settings, readings and order of calls:
+These hold for any settings, readings and order of calls. The claims are on the calls in cutoff.stet, in terms that core/history.stet and core/stalls.stet define.
+
+**Phases and results**
 - A run's phase never goes back, and the feed is fast only in the fast phase.
-- Once the feed has been off, it comes on again only at a reading that's under tolerance and has settled: the last `settle_ticks` readings were taken with the feed off, and are within `noise` of each other.
 - The answer is `:off` to any reading at or past the target, on a run's last step, and between runs.
-- What was learned changes only on the step that finishes a run, and never if that run was marked as disturbed. So an aborted run changes nothing.
+- Every run ends by itself if the readings keep coming (proved.stet). That sets no time limit on the fast and slow phases, which go on while the reading creeps up.
 - Each run that ends is reported and counted exactly once. A finished one is classed by its settled reading, with both ends of the tolerance good.
-- The package's own arithmetic and indexes don't panic, short of a count reaching 2^63.
+
+**Settling and top-ups**
+- Once the feed has been off, it comes on again only at a reading that's under tolerance and has settled: the last `settle_ticks` readings were taken with the feed off, and are within `noise` of each other.
+- The readings in the first lag after a stop don't count toward that. The lag is the learned slow one (at first `lag_guess`), or the delay if that's longer, and between pulses it includes this run's result. That it covers what's really in the air is only tested.
+- After that lag, a wait is over if the first `settle_ticks` readings are within `noise` of each other, or any twice that many in a row. The run then finishes, unless it's under and has top-ups left.
+- A run is aborted as unsettled when a wait is still going on after the lag, `settle_ticks` and `settle_timeout`, and at no other time.
+- A run gets at most `max_top_ups` pulses, each of at most `longest_pulse` ticks. Its outcome's `top_ups` is the number that it got, and it's classed as under only once it has had them all.
+
+**Stalls**
+- A run isn't stalled before the feed has been on for `stall_ticks` in all, or at a reading that's more than `noise` above all that were taken at least that much feed ago.
+- However high it read earlier, it isn't stalled at the top of a climb. A climb is a rise of more than `noise`, and then a reading more than twice `noise` above all of that rise, both within the last `stall_ticks` of feed.
+- It's stalled only by the floor's rule, or if the last `stall_ticks` of feed held no climb at all.
+- The feed never stays on once the floor's rule is met. Nor does it after `stall_ticks` of feed in which the reading never went up, or twice that in which it never rose by more than `noise`.
+- A shake or sway that repeats exactly, of any shape and height, never keeps the feed on for twice `stall_ticks` plus three of its periods.
+
+**Disturbances and learning**
+- A run is marked as disturbed by `disturb()`, by a reading more than `rebound` plus twice `noise` below an earlier one, or by a rise of more than `max_rise` in one tick, and by nothing else. The mark stays until the run ends.
+- What was learned changes only on the step that finishes a run, and never if that run was marked as disturbed. So an aborted run changes nothing.
+
+The package's own arithmetic and indexes don't panic, short of a count reaching 2^56.
 
 ## What's only tested
-On simulated machines, and not on real ones:
-- That fills land within tolerance, and come to need no top-ups, across flows, lags, stream forces, targets and drift.
-- That knocks, lumps, stalls and restless readings are noticed, and that runs end.
-- That flowing product isn't taken for a stall, nor shaking for flow, within the limit above.
-- That material in the air is waited for, and that pulses keep to their limits.
-- That a material reads back from JSON. Its figures' ranges are checked as it's read.
+The proofs are about readings and answers. They don't say when the feed slows or stops, how long a pulse is, or that anything is learned. These are tested on simulated machines, and not on real ones:
+- That fills land within tolerance, and come to need no top-ups, across flows, lags, stream forces, targets and drift, within [the limits above](#where-fills-dont-come-right).
+- That a disturbed run errs toward stopping early.
+- That real knocks and lumps show as falls and jumps, and that flowing product shows as a rise or a climb.
+- The exact tick of a stall that isn't the floor's, where the proofs leave room: after a rise that may be a bounce, or one of about the size of the noise. So is the stall of a shake that doesn't repeat.
+- That a material reads back from JSON, and that the package can be called from Python.
+
+## What's checked as it runs
+The ranges of a material's figures are checked as it's read from JSON.
