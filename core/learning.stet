@@ -24,8 +24,18 @@ internal fn lesson_of(known: Material, legs: Legs, settled: Int, settings: Setti
   known_slow = known.slow_or_guess(settings)
   delay = known.delay else 0.0
   since_slowing = F64(rise(slow.from, settled))
-  slow_flow = if fast.ticks == 0 { since_slowing / F64(slow.ticks) } else { known_slow.flow }
-  seen_slow = known_slow.observed(slow, F64(rise(slow.to, settled)), slow_flow, delay, settings)
+  slow_overrun = F64(rise(slow.to, settled))
+
+  // After a fast leg, the learned flow is a last resort, since it can't show that it's wrong.
+  slow_flow = if fast.ticks == 0 {
+    since_slowing / F64(slow.ticks)
+  } else if slow.shows_own_flow(slow_overrun, legs.delay, settings) {
+    slow.flow
+  } else {
+    known_slow.flow
+  }
+
+  seen_slow = known_slow.observed(slow, slow_overrun, slow_flow, delay, settings)
 
   // On a sluggish machine the meter can still be short of the real flow, and a fill that's timed by
   // that goes over. With no fast leg, the mean is exact.

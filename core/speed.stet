@@ -73,6 +73,12 @@ fn is_steady(leg: Leg, lag: F64, settings: Settings) -> Bool {
   F64(leg.ticks) >= 2.0 * lag + F64(flow_window(lag, settings))
 }
 
+// Whether a finished leg was steady, going only by its `overrun` and by the `delay` that its own
+// run showed.
+internal fn Leg.shows_own_flow(self, overrun: F64, delay: Int, settings: Settings) -> Bool {
+  @flow > 0.0 and is_steady(self, max(lag_of(self, overrun, @flow), F64(delay)), settings)
+}
+
 // How many ticks the flow is measured over. The lag multiplies any error in the flow, so a long lag
 // needs a long window.
 internal fn flow_window(lag: F64, settings: Settings) -> Ticks {
