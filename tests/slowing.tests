@@ -1,8 +1,9 @@
 // A fast phase can be over before any of it has landed, and is then timed only by what was learned.
 
-import cutoff { Controller, Tally, Target }
+import cutoff { Controller, Settings, Tally, Target }
+import random
 import ../demo/machine { Build }
-import ./rig { practice, pretend, pretend_bag }
+import ./rig { between, practice, pretend, pretend_bag }
 
 test "a first fast phase of a few ticks doesn't make the next fill go over" {
   var controller = Controller.new()
@@ -18,4 +19,37 @@ test "short fast phases through a sticking valve don't make a larger fill go ove
   practice(edit controller, 20, build, Target { ..pretend_bag, value: 420 })
   practice(edit controller, 1, build, Target { ..pretend_bag, value: 800 })
   expect controller.tally() == Tally { good: 24 }
+}
+
+fn any_build(edit rng: random.Rng) -> Build {
+  Build {
+    ..pretend,
+    fast: F64(between(edit rng, 4, 60)),
+    delay: between(edit rng, 5, 50),
+    inertia: F64(rng.below(2) * rng.below(5)),
+    sticking: rng.below(9),
+  }
+}
+
+test "no fill goes over while the fast flow is being learned" (seed: Int) {
+  var rng = random.new(seed), controller = Controller.new(Settings { lag_guess: 60.0 })
+  build = Build { ..any_build(edit rng), flicker: each(0, 1) }
+  target = Target { value: between(edit rng, 400, 2500), minus: 15, plus: 15 }
+  practice(edit controller, 12, build, target)
+  expect controller.tally() == Tally { good: 12 }
+}
+
+test "no target teaches a fast flow that's far below the real one" (seed: Int) {
+  // With this guess the first run is topped up, which shows how long the valve takes to open.
+  var rng = random.new(seed), controller = Controller.new(Settings { lag_guess: 70.0 })
+  build = any_build(edit rng)
+  practice(edit controller, 3, build, pretend_bag)
+  for _ in 0..20 {
+    practice(edit controller, 1, build, Target {
+      ..pretend_bag,
+      value: between(edit rng, 400, 2500),
+    })
+
+    expect controller.material().fast is some(fast) and fast.flow > 0.9 * build.fast
+  }
 }
