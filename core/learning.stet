@@ -40,9 +40,9 @@ internal fn lesson_of(known: Material, legs: Legs, settled: Int, settings: Setti
   // On a sluggish machine the meter can still be short of the real flow, and a fill that's timed by
   // that goes over. With no fast leg, the mean is exact.
   if fast.ticks == 0 {
-    seen = seen_slow else return Lesson { fast: none, slow: none }
-    flow = Flow.of(max(seen.flow, slow_flow)) else seen.flow
-    return Lesson { fast: none, slow: Speed { ..seen, flow } }
+    var seen = seen_slow else return Lesson { fast: none, slow: none }
+    seen.raise_flow_to(slow_flow)
+    return Lesson { fast: none, slow: seen }
   }
 
   // Whatever the slow leg didn't send was the fast leg's overrun. Only the handover is estimated
@@ -50,10 +50,29 @@ internal fn lesson_of(known: Material, legs: Legs, settled: Int, settings: Setti
   slow_sent =
     (seen_slow else known_slow).flow * F64(handover.ticks) + F64(rise(handover.to, slow.to))
   fast_overrun = since_slowing - slow_sent
-  fast_flow = (F64(rise(fast.from, fast.to)) + fast_overrun) / F64(fast.ticks)
-  seen_fast = (known.fast else known_slow).observed(fast, fast_overrun, fast_flow, delay, settings)
+  fast_sent = F64(rise(fast.from, fast.to)) + fast_overrun
+  fast_flow = fast_sent / F64(fast.ticks)
+  var seen_fast =
+    (known.fast else known_slow).observed(fast, fast_overrun, fast_flow, delay, settings)
+
+  if edit seen_fast is some(seen) and not fast.shows_own_flow(fast_overrun, legs.delay, settings) {
+    seen.raise_flow_to(cautious_fast_flow(known, legs, fast_sent, settings))
+  }
 
   Lesson { fast: seen_fast, slow: seen_slow }
+}
+
+// The flow of a fast leg that was too short to measure it. This errs high, since too low a flow
+// keeps the next fast phase on for too long, with nothing yet on the scale to show it.
+fn cautious_fast_flow(known: Material, legs: Legs, sent: F64, settings: Settings) -> F64 {
+  // Pulses show how long the valve takes to open.
+  open_ticks = F64(legs.fast.ticks) + min(known.pulse_lag else 0.0, 0.0)
+  flow = sent / max(open_ticks, 1.0)
+
+  // A first lesson is taken whole, and a leg that had barely begun to land is too rough for that.
+  is_rough = legs.fast.ticks < i128(legs.delay) + settings.flow_ticks
+  guess = known.fast_or_guess(settings).flow
+  if known.fast is none and is_rough and 0.0 <= flow < guess { blend(guess, flow) } else { flow }
 }
 
 internal fn learn(edit known: Material, lesson: Lesson) {

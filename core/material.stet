@@ -84,7 +84,7 @@ internal fn Material.slow_or_guess(self, settings: Settings) -> Speed {
   @slow else Speed { flow: 0.0, lag: settings.lag_guess }
 }
 
-fn Material.fast_or_guess(self, settings: Settings) -> Speed {
+internal fn Material.fast_or_guess(self, settings: Settings) -> Speed {
   slow = @slow_or_guess(settings)
   flow = min(slow.flow * settings.speed_ratio_guess, speed.largest)
   prove 0.0 <= flow <= speed.largest

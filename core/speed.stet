@@ -15,6 +15,10 @@ pub type Lag = F64 where 0.0 <= it <= largest
 
 pub data Speed { flow: Flow, lag: Lag }
 
+internal fn Speed.raise_flow_to(edit self, least: F64) {
+  @flow = Flow.of(max(@flow, least)) else @flow
+}
+
 // The part of a run that's fed at one speed. It has been on for `ticks`, in which the reading went
 // from `from` to `to`, and `flow` was measured at `to`.
 internal data Leg { ticks: Int = 0, from: Int = 0, to: Int = 0, flow: F64 = 0.0 }
