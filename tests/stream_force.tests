@@ -63,6 +63,15 @@ test "whatever the force, what was learned on one target serves for others" (see
   expect fill(edit controller, build, target).outcome().grade == :good
 }
 
+test "small fills don't make the next large one stop short" {
+  build = Build { ..pretend, fast: 40.0, force: 12.0 }
+  var controller = Controller.new(Settings { rebound: covering(build) })
+  practice(edit controller, 4, build, pretend_bag)
+  practice(edit controller, 6, build, Target { ..pretend_bag, value: 30 })
+  practice(edit controller, 1, build, Target { ..pretend_bag, value: 600 })
+  expect_no_top_ups(edit controller, build, pretend_bag)
+}
+
 test "a scale that feels the stream may flicker too" {
   build = Build { force: F64(each(1..=15)) }
   var controller = Controller.new(Settings { rebound: covering(build) })
