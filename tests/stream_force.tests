@@ -72,6 +72,20 @@ test "small fills don't make the next large one stop short" {
   expect_no_top_ups(edit controller, build, pretend_bag)
 }
 
+test "whatever the force, no other targets spoil what was learned for a large one" (seed: Int) {
+  var rng = random.new(seed)
+  build = any_steady_build(edit rng)
+  var controller = Controller.new(Settings { rebound: covering(build), lag_guess: 60.0 })
+  practice(edit controller, 10, build, pretend_bag)
+  largest = each(100, 2000)
+  for _ in 0..10 {
+    target = Target { ..pretend_bag, value: between(edit rng, 10, largest) }
+    expect fill(edit controller, build, target).outcome().grade == :good
+  }
+
+  expect_no_top_ups(edit controller, build, pretend_bag)
+}
+
 test "a scale that feels the stream may flicker too" {
   build = Build { force: F64(each(1..=15)) }
   var controller = Controller.new(Settings { rebound: covering(build) })
