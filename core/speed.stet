@@ -108,8 +108,12 @@ internal fn Speed.observed(
     return Speed { flow: try Flow.of(leg.flow), lag: try Lag.of(lag_of(leg, overrun, leg.flow)) }
   }
 
-  // A short leg never filled the whole way to the sensor, so the true lag may be longer.
-  Speed { flow: try Flow.of(mean_flow), lag: try Lag.of(max(lag, @lag)) }
+  // A short leg never filled the whole way to the sensor, so the true lag may be longer. But
+  // neither had the stream's force built up, so a lag that the delay explains may be shorter too.
+  Speed {
+    flow: try Flow.of(mean_flow),
+    lag: if lag > max(@lag, delay) { try Lag.of(lag) } else { @lag },
+  }
 }
 
 // No more can have been on its way than the leg sent, and no less than nothing.
