@@ -1,6 +1,8 @@
-import cutoff { Controller, Material, Settings, Speed, Tally }
+import cutoff { Controller, Material, Settings, Speed, Tally, Target }
 import ../demo/machine { Build }
-import ./rig { bag, cautious, fill, fill_while, practiced, pretend }
+import ./rig {
+  bag, cautious, fill, fill_misread, fill_while, practice, practiced, pretend, pretend_bag,
+}
 
 test "a run that's said to be disturbed, in any phase, is classed and teaches nothing" {
   var controller = Controller.new(material: cautious)
@@ -63,4 +65,26 @@ test "a disturbed run's flow is taken to be at least the learned one" {
   })
 
   expect record.outcome().stopped_at == bag.value - short_by
+}
+
+test "a lump that's noticed early in a small fill doesn't overfill it" {
+  var controller = Controller.new(Settings { max_rise: 25 })
+  practice(edit controller, 5, pretend, pretend_bag)
+  target = Target { ..pretend_bag, value: 100 }
+  record = fill_misread(edit controller, pretend, target, (tick, reading) => {
+    if tick >= 5 { reading + 30 } else { reading }
+  })
+
+  expect record.outcome().is_disturbed and record.outcome().grade == :good
+}
+
+test "a knock doesn't overfill a new material's first run" {
+  (at, knock) = each((409, -300), (395, 300))
+  var controller = Controller.new()
+  target = Target { ..pretend_bag, value: 1000 }
+  record = fill_misread(edit controller, pretend, target, (tick, reading) => {
+    if tick == at { reading + knock } else { reading }
+  })
+
+  expect record.outcome().is_disturbed and record.outcome().grade != :over
 }
