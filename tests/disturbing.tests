@@ -1,7 +1,8 @@
 import cutoff { Controller, Material, Settings, Speed, Tally, Target }
+import random
 import ../demo/machine { Build }
 import ./rig {
-  bag, cautious, fill, fill_misread, fill_while, practice, practiced, pretend, pretend_bag,
+  bag, between, cautious, fill, fill_misread, fill_while, practice, practiced, pretend, pretend_bag,
 }
 
 test "a run that's said to be disturbed, in any phase, is classed and teaches nothing" {
@@ -69,7 +70,7 @@ test "a disturbed run's flow is taken to be at least the learned one" {
 
 test "a lump that's noticed early in a small fill doesn't overfill it" {
   var controller = Controller.new(Settings { max_rise: 25 })
-  practice(edit controller, 5, pretend, pretend_bag)
+  practice(edit controller, each(5, 0), pretend, pretend_bag)
   target = Target { ..pretend_bag, value: 100 }
   record = fill_misread(edit controller, pretend, target, (tick, reading) => {
     if tick >= 5 { reading + 30 } else { reading }
@@ -87,4 +88,42 @@ test "a knock doesn't overfill a new material's first run" {
   })
 
   expect record.outcome().is_disturbed and record.outcome().grade != :over
+}
+
+test "no knock or lump that's noticed overfills, however much has been learned" (seed: Int) {
+  var rng = random.new(seed)
+  build = Build { ..pretend, fast: F64(between(edit rng, 4, 60)), delay: between(edit rng, 5, 30) }
+  settings = Settings { max_rise: 60 }
+  var teacher = Controller.new(settings)
+  practice(edit teacher, each(0, 1, 4), build, Target { ..pretend_bag, value: 2000 })
+
+  target = Target { ..pretend_bag, value: between(edit rng, 200, each(300, 8000)) }
+  var rehearsal = Controller.new(settings, teacher.material())
+  whole = fill(edit rehearsal, build, target)
+  stop = whole.drives.find(:off) else panic("the feed never stopped")
+  for _ in 0..4 {
+    // A disturbance matters most just before a switch. A lump has to leave room for what's in the
+    // air.
+    is_lump = rng.below(3) == 0
+    height = if is_lump { 70 } else { between(edit rng, 70, 500) * (2 * rng.below(2) - 1) }
+    switch = if is_lump { stop - 35 } else { [whole.ticks_at(:fast), stop][rng.below(2)] }
+    at = max(switch - rng.below(60), 1)
+
+    var controller = Controller.new(settings, teacher.material())
+    record = fill_misread(edit controller, build, target, (tick, reading) => {
+      if tick == at or (is_lump and tick > at) { reading + height } else { reading }
+    })
+
+    expect record.outcome().is_disturbed and record.outcome().grade != :over
+  }
+}
+
+test "a disturbed run's top-ups don't overfill, though the flow is less than was learned" {
+  var controller =
+    Controller.new(material: Material { slow: Speed { flow: 2.0, lag: F64(each(15..=40)) } })
+  flow = each(0.8, 1.2, 1.6)
+  build = Build { ..pretend, fast: flow, slow: flow }
+  target = Target { ..pretend_bag, value: 300 }
+  record = fill_while(edit controller, build, target, (_, running, _) => running.disturb())
+  expect record.outcome().grade == :good
 }
