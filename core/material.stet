@@ -80,6 +80,13 @@ internal fn Material.should_stop(
   remaining <= forecast.overrun + forecast.flow / 2.0
 }
 
+// What a slow leg has on its way, whatever has arrived. A short leg's forecast takes off what has,
+// and a lump makes that too much.
+internal fn Material.least_overrun(self, slow: Leg, settings: Settings) -> F64 {
+  flow = @slow?.flow else slow.flow
+  flow * min(@slow_or_guess(settings).lag, F64(slow.ticks))
+}
+
 internal fn Material.slow_or_guess(self, settings: Settings) -> Speed {
   @slow else Speed { flow: 0.0, lag: settings.lag_guess }
 }

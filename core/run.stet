@@ -7,7 +7,7 @@ import ./material { Material }
 import ./proofs/countdown { Countdown }
 import ./settings { Settings }
 import ./settling { Settling }
-import ./speed { Speed }
+import ./speed { Leg, Speed }
 import ./target { Grade, Target, rise }
 import ./top_up { Pulse }
 import ./watch { Watch }
@@ -141,7 +141,7 @@ fn Run.fault(self) -> AbortReason? {
 }
 
 fn Run.feed_fast(edit self, reading: Int, flow: F64) -> Stage {
-  @legs.fast.observe(reading, @safe_flow(flow, @material.fast))
+  @legs.fast.observe(reading, @safe_flow(flow, @material.fast, @legs.fast, reading))
   if @has_enough(reading) or @material.should_slow(@legs.fast, @remaining(reading), @settings) {
     return @feed_slowly(reading, flow)
   }
@@ -151,13 +151,15 @@ fn Run.feed_fast(edit self, reading: Int, flow: F64) -> Stage {
 }
 
 fn Run.feed_slowly(edit self, reading: Int, flow: F64) -> Stage {
-  @legs.slow.observe(reading, @safe_flow(flow, @material.slow))
+  @legs.slow.observe(reading, @safe_flow(flow, @material.slow, @legs.slow, reading))
   if F64(@legs.slow.ticks) <= @material.planned_slow_ticks(@settings) {
     @legs.handover = @legs.slow
   }
 
+  remaining = @remaining(reading)
   if @has_enough(reading)
-      or @material.should_stop(@legs.fast, @legs.slow, @remaining(reading), @settings) {
+      or @material.should_stop(@legs.fast, @legs.slow, remaining, @settings)
+      or (@is_disturbed and remaining <= @material.least_overrun(@legs.slow, @settings)) {
     return :settling(@begin_wait())
   }
 
@@ -166,8 +168,9 @@ fn Run.feed_slowly(edit self, reading: Int, flow: F64) -> Stage {
 }
 
 // A knock can make the flow seem to have stopped, and believing that would overfill.
-fn Run.safe_flow(self, measured: F64, known: Speed?) -> F64 {
-  if @is_disturbed and known is some(usual) { max(measured, usual.flow) } else { measured }
+fn Run.safe_flow(self, measured: F64, known: Speed?, leg: Leg, reading: Int) -> F64 {
+  if not @is_disturbed { return measured }
+  max(measured, known?.flow else leg.mean_flow(reading, @legs.delay))
 }
 
 // This overrides any forecast. A run that begins within tolerance feeds nothing, since even one
@@ -227,7 +230,13 @@ fn Run.settle_pulse(edit self, pulse: Pulse, take wait: Settling, reading: Int) 
   if not wait.has_settled(@settings) { return :pausing(pulse, wait) }
 
   learning.learn_from_pulse(edit @material, pulse, reading, @settings)
-  @top_up_or_finish(reading, pulse.flow, pulse.observed_lag(reading))
+  lag = if @is_disturbed {
+    pulse.cautious_lag(reading, @remaining(reading))
+  } else {
+    pulse.observed_lag(reading)
+  }
+
+  @top_up_or_finish(reading, pulse.flow, lag)
 }
 
 fn Run.outcome(self, reading: Int) -> Outcome {

@@ -29,6 +29,12 @@ internal fn Leg.observe(edit self, reading: Int, flow: F64) {
   @flow = flow
 }
 
+// The rise per tick up to `reading`, for a leg from rest whose product took `delay` ticks to show.
+internal fn Leg.mean_flow(self, reading: Int, delay: Int) -> F64 {
+  if @ticks <= delay { return 0.0 }
+  F64(rise(@from, reading)) / (F64(@ticks) - F64(delay))
+}
+
 // What would still arrive if a leg ended now, and how much each further tick would add to that.
 internal data Forecast { overrun: F64, flow: F64 }
 

@@ -31,3 +31,14 @@ internal fn Pulse.plan(
 internal fn Pulse.observed_lag(self, settled: Int) -> PulseLag? {
   PulseLag.of(F64(rise(@from, settled)) / @flow - F64(@ticks))
 }
+
+// If the flow is in doubt, what looks like a lag may be a different flow. This gives the next pulse
+// the shorter of the two lengths that would then deliver what's `remaining`.
+internal fn Pulse.cautious_lag(self, settled: Int, remaining: F64) -> PulseLag? {
+  lag = try @observed_lag(settled)
+  delivered = F64(rise(@from, settled))
+  if delivered <= 0.0 { return lag }
+
+  ticks_in_proportion = F64(@ticks) * remaining / delivered
+  PulseLag.of(max(lag, remaining / @flow - ticks_in_proportion))
+}
