@@ -1,6 +1,6 @@
 import cutoff { Controller, Drive, Material, Settings, Speed, Tally, Target }
 import ../demo/machine { Build }
-import ./rig { bag, fill, fill_misread, practice, pretend, pretend_bag }
+import ./rig { bag, fill, fill_misread, fill_while, practice, pretend, pretend_bag }
 
 // The lengths of the pulses that followed the first stop.
 fn pulses(drives: [Drive]) -> List<Int> {
@@ -47,6 +47,19 @@ test "a pulse is waited for, though it's in the air for longer than the settling
   var controller = stopping_short(70.0, Settings { settle_ticks: 10 })
   outcome = fill(edit controller, Build { delay: 60, inertia: 0.0 }).outcome()
   expect outcome.grade == :good and outcome.top_ups == 1
+}
+
+// The last of the stream is missing, so the run sees almost no overrun.
+test "a pulse is waited for, though the hopper faltered just before the stop" {
+  var controller = Controller.new(Settings { lag_guess: 60.0 })
+  build = Build { ..pretend, delay: 60 }
+  target = Target { ..pretend_bag, value: 1000 }
+  record = fill_while(edit controller, build, target, (tick, _, filler) => {
+    filler.build.slow = if 445 <= tick < 500 { 0.0 } else { build.slow }
+  })
+
+  expect record.outcome().grade == :good
+  expect record.outcome().reading == 2 * (record.ticks_at(:slow) - 55)
 }
 
 test "a pulse is cut short when the reading reaches the target" {
