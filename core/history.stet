@@ -90,3 +90,13 @@ pub spec fn ticks_in_air(material: Material, settings: Settings) -> Int {
   lag = material.slow?.lag else settings.lag_guess
   max(max(lag, material.delay else 0.0).ceil().to_int_clamped(), 0)
 }
+
+// How many readings followed the first, before one was more than the noise above it.
+pub spec fn delay_of(readings: [Int], settings: Settings) -> Int {
+  claim 0 <= result <= max(readings.size - 1, 0)
+
+  last = readings.size - 1
+  if last <= 0 { return 0 }
+  before = delay_of(readings[..last], settings)
+  if before == last - 1 and readings[last] - readings[0] <= settings.noise { last } else { before }
+}
