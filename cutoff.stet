@@ -7,7 +7,7 @@ pub module
 // A panic could leave the caller's valve open.
 must only panic explicitly
 
-import ./core/history { History, delay_of, is_still, ticks_in_air }
+import ./core/history { History, is_still }
 import ./core/material
 import ./core/proofs/countdown { Countdown }
 import ./core/run { Run }
@@ -268,12 +268,9 @@ spec fn has_settled(quiet: [Int], settings: Settings) -> Bool {
 }
 
 // How long the feed will have been off at the next reading, less the time that product is in the
-// air. Whatever was learned, a pulse gets as long as the run's first product took to show.
+// air.
 spec fn Controller.watched_ticks(self) -> Int {
-  History { readings, quiet, pulses, .. } = @history
-  lag = ticks_in_air(@current?.material else @learned, @settings)
-  delay_at_stop = min(delay_of(readings, @settings), readings.size - quiet.size)
-  quiet.size - if pulses > 0 { max(lag, min(delay_at_stop, @settings.stall_ticks)) } else { lag }
+  @history.quiet.size - @history.ticks_in_air(@current?.material else @learned, @settings)
 }
 
 internal spec fn Controller.countdown(self) -> Countdown { @current?.countdown() else Countdown {} }

@@ -1,7 +1,7 @@
 // One run toward one target, as a state machine that takes a reading each tick.
 
 import ./flow { FlowMeter }
-import ./history { History, ticks_in_air }
+import ./history { History, delay_of }
 import ./learning { Legs }
 import ./material { Material }
 import ./proofs/countdown { Countdown }
@@ -182,8 +182,11 @@ fn Run.has_enough(self, reading: Int) -> Bool {
 
 fn Run.remaining(self, reading: Int) -> F64 { F64(rise(reading, @target.value)) }
 
+// One odd result can teach too short a lag, so a pulse also gets as long as the run's first product
+// took to show. No lag is as long as `stall_ticks`.
 fn Run.begin_wait(self) -> Settling {
-  Settling.new(@material.response(@material.slow_or_guess(@settings)))
+  delay = if @top_ups > 0 { min(@legs.delay, @settings.stall_ticks) } else { 0 }
+  Settling.new(@material.response(@material.slow_or_guess(@settings)), delay)
 }
 
 fn Run.settle(edit self, take wait: Settling, reading: Int) -> Stage {
@@ -252,6 +255,7 @@ fn Run.outcome(self, reading: Int) -> Outcome {
 
 // Whether the run's state fits what its caller has seen.
 pub spec fn Run.agrees_with(self, history: History) -> Bool {
+  if not @delay_agrees_with(history.readings) { return false }
   watch = @watch else return history == History {} and @stage is :fast and @top_ups == 0
   is_feeding = @drive() != :off
   watch.agrees_with(history, @settings)
@@ -263,6 +267,15 @@ pub spec fn Run.agrees_with(self, history: History) -> Bool {
     and @stage_agrees_with(history)
 }
 
+spec fn Run.delay_agrees_with(self, readings: [Int]) -> Bool {
+  @legs.delay == delay_of(readings, @settings)
+    and @has_arrived == (@legs.delay < readings.size - 1)
+    and match readings.first() {
+      none => @legs.fast.ticks == 0
+      some(first) => @legs.fast.from == first and (@stage is not :fast or @legs.fast.ticks > 0)
+    }
+}
+
 spec fn Run.stage_agrees_with(self, history: History) -> Bool {
   match @stage {
     :fast | :slow => history.quiet.size == 0
@@ -271,7 +284,7 @@ spec fn Run.stage_agrees_with(self, history: History) -> Bool {
         and history.ticks_on == ticks_on <= pulse.ticks <= @settings.longest_pulse
     }
     :settling(wait) | :pausing(_, wait) => {
-      wait.agrees_with(history.quiet, ticks_in_air(@material, @settings), @settings)
+      wait.agrees_with(history.quiet, history.ticks_in_air(@material, @settings), @settings)
         and not wait.has_settled(@settings)
         and not wait.is_overdue(@settings)
     }

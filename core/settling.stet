@@ -14,9 +14,12 @@ pub type Settling {
   high: Int = 0,
 }
 
-// The first `lag` ticks don't count. The reading is perfectly still while a short pulse is in the
-// air, and taking that for rest would send a second pulse after it.
-pub fn Settling.new(lag: F64) -> Settling { Settling { blind_ticks: lag.ceil().to_int_clamped() } }
+// The first `lag` ticks don't count, or the first `delay` if that's longer. The reading is
+// perfectly still while a short pulse is in the air, and taking that for rest would send a second
+// pulse after it.
+pub fn Settling.new(lag: F64, delay: Int = 0) -> Settling {
+  Settling { blind_ticks: max(lag.ceil().to_int_clamped(), delay) }
+}
 
 pub fn Settling.observe(edit self, reading: Int, settings: Settings) {
   if @blind_ticks > 0 {
