@@ -127,6 +127,12 @@ export fn Controller.step(edit self, reading: Int) -> Step {
   claim if @phase() is :settling | :done { result.drive == :off }
   claim if before.target() is some(goal) and reading >= goal.value { result.drive == :off }
 
+  // A new material is never fed fast, and a first reading that isn't under is never fed at all.
+  claim if result.drive == :fast { before.material().slow is not none }
+  claim if past.readings.size == 0 and result.drive != :off {
+    before.target()?.grade(reading) == :under
+  }
+
   // Once the feed has been off, only a settled reading that's under tolerance turns it on again.
   claim if past.quiet.size > 0 and result.drive != :off {
     has_settled(past.quiet + [reading], @settings) and before.target()?.grade(reading) == :under

@@ -255,7 +255,7 @@ fn Run.outcome(self, reading: Int) -> Outcome {
 
 // Whether the run's state fits what its caller has seen.
 pub spec fn Run.agrees_with(self, history: History) -> Bool {
-  if not @delay_agrees_with(history.readings) { return false }
+  if not @legs_agree_with(history.readings) { return false }
   watch = @watch else return history == History {} and @stage is :fast and @top_ups == 0
   is_feeding = @drive() != :off
   watch.agrees_with(history, @settings)
@@ -267,11 +267,11 @@ pub spec fn Run.agrees_with(self, history: History) -> Bool {
     and @stage_agrees_with(history)
 }
 
-spec fn Run.delay_agrees_with(self, readings: [Int]) -> Bool {
+spec fn Run.legs_agree_with(self, readings: [Int]) -> Bool {
   @legs.delay == delay_of(readings, @settings)
     and @has_arrived == (@legs.delay < readings.size - 1)
     and match readings.first() {
-      none => @legs.fast.ticks == 0
+      none => @legs.fast.ticks == 0 and @legs.slow.ticks == 0
       some(first) => @legs.fast.from == first and (@stage is not :fast or @legs.fast.ticks > 0)
     }
 }

@@ -1,6 +1,6 @@
 import cutoff { AlreadyRunning, Controller, Material, Settings, Step, Tally, Target }
 import ../demo/machine { Build }
-import ./rig { bag, fill, fill_while, practice, pretend, pretend_bag }
+import ./rig { bag, fill, fill_misread, fill_while, practice, pretend, pretend_bag }
 
 test "the first run is slow, and the next goes fast, then slow, then off" {
   var controller = Controller.new()
@@ -61,6 +61,17 @@ test "a run that begins with enough feeds nothing, and learns nothing" {
   expect record.drives.all(drive => drive == :off)
   expect record.outcome().grade == if level == 5007 { :over } else { :good }
   expect controller.material() == Material {}
+}
+
+test "an outcome gives the readings at which the feed slowed and stopped" {
+  var controller = Controller.new(material: rig.cautious), readings = List<Int>()
+  record = fill_misread(edit controller, Build {}, bag, (_, reading) => {
+    readings.push(reading)
+    reading
+  })
+
+  expect record.drives.find(:slow).map(at => readings[at]) == record.outcome().slowed_at
+  expect record.drives.find(:off).map(at => readings[at]) == record.outcome().stopped_at
 }
 
 test "a run's ending is reported and counted once" {
