@@ -165,6 +165,15 @@ test "a small fill on a sluggish machine with a strong force is good, with one t
   }
 }
 
+test "the force is unknown until a fill is large enough to show it, and one before that can be under" {
+  build = Build { ..pretend, fast: 46.0, delay: 51, force: 32.0 }
+  first = each(92, 5000)
+  var controller = Controller.new(Settings { rebound: covering(build), lag_guess: 51.0 })
+  practice(edit controller, 1, build, Target { ..pretend_bag, value: first })
+  outcome = fill(edit controller, build, Target { ..pretend_bag, value: 1000 }).outcome()
+  expect outcome.grade == if first == 92 { :under } else { :good }
+}
+
 test "a force that fades faster than the slow feed fills needs a stall_ticks that outlasts it" {
   build = Build { ..pretend, fast: 50.0, delay: 41, inertia: 37.0, force: 72.0 }
   settings = Settings { rebound: covering(build), lag_guess: 100.0 }
