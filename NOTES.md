@@ -2,7 +2,11 @@
 
 ## Open questions
 - **May the feed stay on past the target if the excess is only the stream's force?** We say no, by rule 6. So rule 7 gives way where the slow stream's force is more than what's in the air plus the lower tolerance, and those fills always need a top-up.
-- **Are the other limits of rules 7 to 9 acceptable?** We take it that they are, since each but the scatter ends in a top-up, an abort or a run that's classed as under. The worst is that a force which fades for longer than `stall_ticks` looks just like a dry hopper, so rule 8 gives way to rule 9 until that's raised.
+- **Are the other limits of rules 7 to 9 acceptable?** We take it that they are, since each but the scatter and the sticking valve ends in a top-up, an abort or a run that's classed as under. The worst is that a force which fades for longer than `stall_ticks` looks just like a dry hopper, so rule 8 gives way to rule 9 until that's raised.
+- **Should a small fill feed longer to make up for a valve that's slow to open?** We say no, so it can keep needing a top-up, or go over after smaller ones. Going by the pulses' lag would cure most of that, but one bad pulse would then put small fills over with no top-up to correct it.
+- **Should a longer slow lag be believed at once?** We move a quarter of the way, so one odd result does little harm, but several fills go over after a real change.
+- **Should a fall in the reading stop the feed?** We say no, since it may be a spill. So a container that's held up past the stop point is overfilled. Stopping would leave the rest to top-ups, and most such runs under.
+- **Should a run wait for rest before it feeds?** We say no, and leave that to the caller, even after an abort. Waiting would add `settle_ticks` to every fill.
 - **Do readings come at a steady rate?** The spec gives them no times, so we assume so. Every time is a count of readings, called ticks.
 - **Can a reading count down?** We assume that it rises toward the target. For a loss-in-weight feeder or a move backward, the caller negates the readings and the target.
 - **Where should a fill aim if its tolerances are uneven?** At the target, as the spec says. With no tolerance above it, many fills will be over.
@@ -15,7 +19,7 @@
 4. An aborted or disturbed run never changes what was learned.
 5. Each finished run is classed exactly once, as under, good or over, by its settled reading.
 6. The feed is never on at or past the target, or once a run has ended.
-7. On a steady machine, fills come to land within tolerance without top-ups. That includes one whose scale feels the stream, if `rebound` is set to cover that. The tolerance has to cover the scatter. A top-up can still be needed if the force is more than what's in the air plus the lower tolerance (18 or more on the README's pretend filler), or if it's strong and the fill is a small one on a sluggish machine.
+7. On a steady machine, fills come to land within tolerance without top-ups. That includes one whose scale feels the stream, if `rebound` is set to cover that. The tolerance has to cover the scatter. A top-up can still be needed if the force is more than what's in the air plus the lower tolerance (18 or more on the README's pretend filler), or if it's strong and the fill is a small one on a sluggish machine. A small fill through a valve that's slow to open can need one too, or go over if it follows smaller ones.
 8. A run whose product keeps arriving isn't aborted as stalled, whatever the reading peaked at earlier. The product has to show in the reading within `stall_ticks`, and the README gives the dips and the fading force that can hide it.
 9. A feed that delivers nothing is shut off as stalled, even if the scale shakes or sways. If the run's top-ups run out first, it's under instead.
 
@@ -26,6 +30,8 @@
 - A run is classed by the last of its settled readings, and not by their mean.
 - A pulse is slow feed, and aims at the target. It's cut short if the reading gets there. A run that's under gets a pulse even if the shortest one may take it over.
 - A run that's all slow teaches a flow of no less than what it delivered per tick of feed.
-- Runs that finish under or over teach as good ones do. A phase or a pulse that delivered no more than the noise teaches nothing.
-- Once a run is disturbed, its flow is taken to be at least the learned one, so that it errs toward stopping early. A knock that seems about to reach the target stops the feed, and the run is under if its top-ups can't make that up. A new material has no learned flow, so a knock near the end of its first run can leave it over.
+- A fast phase that's too short to measure teaches a flow on the high side, so on such targets it takes several runs to reach its full length.
+- Runs that finish under or over teach as good ones do. A phase or a pulse that delivered no more than the noise teaches nothing, so a fill of little more than the noise can keep needing top-ups after its flow has fallen.
+- Once a run is disturbed, its flow is taken to be at least the learned one, or its mean so far if none is learned, so that it errs toward stopping early. Each of its pulses is no longer than the one before would suggest in proportion. A knock that seems about to reach the target stops the feed, and the run is under if its top-ups can't make that up.
+- A dip at a run's very first reading shows only as a jump, so it's a disturbance only if `max_rise` is set.
 - A container that's taken away only counts as a disturbance, and the feed goes on until the run stalls, which it doesn't if product piles up on the bare scale. A caller who can't have that aborts when `is_disturbed()`.

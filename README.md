@@ -51,7 +51,7 @@ demo/main.stet does the same on a noisy machine whose product changes.
 | `tally()` | How many runs were under, good, over and aborted. |
 | `phase()`, `target()`, `is_disturbed()` | The state of the run in progress. |
 
-The target is a reading, so tare first, and the reading has to rise toward it. If yours falls, negate both.
+The target is a reading, so tare first, and the reading has to rise toward it. If yours falls, negate both. Start a run with the reading at rest. In particular, wait after an abort: the next run would take what's still in the air for its own, and could go over and learn from it.
 
 ## Settings
 Time is counted in readings, called *ticks*. The *lag* is how many ticks' worth of flow still arrive after a stop. The defaults suit 10 to 100 readings a second. Set `noise` for your sensor, and scale the times if you read faster.
@@ -64,13 +64,15 @@ Time is counted in readings, called *ticks*. The *lag* is how many ticks' worth 
 | `lag_guess` | 30.0 | The lag for a material's first run at each speed. Guess high: too low goes over. |
 | `speed_ratio_guess` | 30.0 | Fast flow divided by slow, for the first fast run. Guess high. |
 | `max_top_ups`, `longest_pulse` | 8, 25 | How many pulses a run gets, and how many ticks each may last. |
-| `stall_ticks` | 100 | Abort if the feed is on this long with no rise (see [Stalls](#stalls)). It has to be longer than the lag. |
+| `stall_ticks` | 100 | Abort if the feed is on this long with no rise (see [Stalls](#stalls)). It has to be longer than the lag, and than the slow feed takes to show from rest. |
 | `settle_timeout` | 1000 | Abort if settling takes this many extra ticks. |
 | `rebound` | 0 | A fall from the peak of more than this plus twice the noise is a disturbance. Raise it for a scale that rings, or to cover how high the fast stream's force makes it read, or nothing will be learned. |
-| `max_rise` | none | If set, a larger rise in one tick is a disturbance. |
+| `max_rise` | none | If set, a larger rise in one tick is a disturbance. It has to cover the fast flow and its force. Without it, a lump isn't noticed, and its run teaches. |
 
 ## How it learns
-A material is a flow and a lag for each speed, and a lag for pulses. The overrun is the present flow times the learned lag, so the switch points follow the flow and carry over to other targets. **A new material's first run is all slow,** and its second may slow very early. After that, the fast phase leaves room for a slow one of at least three lags. Each result moves the figures a quarter of the way, except that a rise in the fast ones is taken at once.
+A material is a flow and a lag for each speed, and a lag for pulses. The overrun is the present flow times the learned lag, so the switch points follow the flow and carry over to other targets. **A new material's first run is all slow,** and its second may slow very early. After that, the fast phase leaves room for a slow one of at least three lags. Each result moves the figures a quarter of the way, except that a rise in the fast ones is taken at once. So after a sudden large rise in the lag or the flow, up to ten or so fills can be over. Start a new material if you know of one.
+
+**Give a new material a large target first,** of at least five times what the slow feed has in the air. With no flow known, the feed stays on until product shows, so a smaller one can go over whatever `lag_guess` is. Nor does it show the stream's force, and until a fill has, a fast one can stop far short and be under.
 
 A fill that's over within about two lags is timed mostly by the learned flow, so it's only as accurate as that flow is constant.
 
@@ -81,7 +83,9 @@ The feed is always off once the reading is at the target. So if the slow stream'
 
 ### Where fills don't come right
 On a steady machine, fills come to be good without top-ups. Besides the force above, these are the limits that simulation has shown. *Inertia* is how many ticks the flow takes to get two thirds of the way to a new speed.
-- **The tolerance has to cover the scatter.** A stop can only be made on a tick, and the lag multiplies any error in the measured flow. With a slow flow of 2 and a tolerance of 5, a sensor that flickers by 1 leaves about one fill in a hundred over or topped up, across lags of up to 95. With an inertia of 45, a quiet one can do so too.
+- **The tolerance has to cover the scatter.** A stop can only be made on a tick, and the lag multiplies any error in the measured flow. With a slow flow of 2 and a tolerance of 5, a sensor that flickers by 1 leaves up to one fill in a hundred over or topped up, across lags of up to 95. With an inertia of 45, a quiet one can do so too.
+- **The slow flow has to stand out from the noise within `flow_ticks`.** If it doesn't, as with 0.1 a tick and the defaults, the lag is learned too short and an odd fill goes well over. Raise `flow_ticks` until the slow feed delivers four times `noise` in it.
+- **A valve that's slow to open upsets fills that are over within about two lags.** They can keep needing a top-up, and one that follows smaller ones can go over. Keep a controller for each such target. A short fast phase allows for the valve, but only once a top-up has shown how slow it is.
 - **A small fill on a sluggish machine with a strong force can keep needing a top-up,** and then is good. That's been seen for targets of one to two lags' worth of slow flow, with an inertia of 10 or more, and a force of over half of what's in the air.
 - **A force that fades slowly can hide the flow.** If the reading sinks for all of `stall_ticks` after the fast phase, the run is stalled though product is arriving. A delay of 41, an inertia of 37 and a force of 72 do that on every fast run. Raise `stall_ticks`.
 
@@ -102,12 +106,13 @@ These hold for any settings, readings and order of calls. The claims are on the 
 **Phases and results**
 - A run's phase never goes back, and the feed is fast only in the fast phase.
 - The answer is `:off` to any reading at or past the target, on a run's last step, and between runs.
+- A material with no slow flow learned is never fed fast, and a run's first reading is answered with `:off` unless it's under.
 - Every run ends by itself if the readings keep coming (proved.stet). That sets no time limit on the fast and slow phases, which go on while the reading creeps up.
 - Each run that ends is reported and counted exactly once. A finished one is classed by its settled reading, with both ends of the tolerance good.
 
 **Settling and top-ups**
 - Once the feed has been off, it comes on again only at a reading that's under tolerance and has settled: the last `settle_ticks` readings were taken with the feed off, and are within `noise` of each other.
-- The readings in the first lag after a stop don't count toward that. The lag is the learned slow one (at first `lag_guess`), or the delay if that's longer, and between pulses it includes this run's result. That it covers what's really in the air is only tested.
+- The readings in the first lag after a stop don't count toward that. The lag is the learned slow one (at first `lag_guess`), or the delay if that's longer, and between pulses it includes this run's result. After a pulse, it's also at least as long as the run's reading took to first rise by more than `noise`, up to `stall_ticks`. That it covers what's really in the air is only tested.
 - After that lag, a wait is over if the first `settle_ticks` readings are within `noise` of each other, or any twice that many in a row. The run then finishes, unless it's under and has top-ups left.
 - A run is aborted as unsettled when a wait is still going on after the lag, `settle_ticks` and `settle_timeout`, and at no other time.
 - A run gets at most `max_top_ups` pulses, each of at most `longest_pulse` ticks. Its outcome's `top_ups` is the number that it got, and it's classed as under only once it has had them all.
@@ -126,9 +131,9 @@ These hold for any settings, readings and order of calls. The claims are on the 
 The package's own arithmetic and indexes don't panic, short of a count reaching 2^56.
 
 ## What's only tested
-The proofs are about readings and answers. They don't say when the feed slows or stops, how long a pulse is, or that anything is learned. These are tested on simulated machines, and not on real ones:
-- That fills land within tolerance, and come to need no top-ups, across flows, lags, stream forces, targets and drift, within [the limits above](#where-fills-dont-come-right).
-- That a disturbed run errs toward stopping early.
+The proofs are about readings and answers. Beyond the above, they don't say when the feed slows or stops, how long a pulse is, or that anything is learned. These are tested on simulated machines, and not on real ones:
+- That fills land within tolerance, and come to need no top-ups, across flows, lags, stream forces, targets, drift and sudden changes, within [the limits above](#where-fills-dont-come-right).
+- That a disturbed run errs toward too little, so that a brief knock, or a lump that's noticed and leaves room for what's in the air, doesn't overfill. A reading that stays low past the stop point does, and so can a knock in a small first run, or when the flow is well above the learned one.
 - That real knocks and lumps show as falls and jumps, and that flowing product shows as a rise or a climb.
 - The exact tick of a stall that isn't the floor's, where the proofs leave room: after a rise that may be a bounce, or one of about the size of the noise. So is the stall of a shake that doesn't repeat.
 - That a material reads back from JSON, and that the package can be called from Python.
