@@ -31,8 +31,9 @@ pub data Outcome {
   is_disturbed: Bool,
 }
 
-// The caller asked, or the feed was on and nothing came, or the reading wouldn't come to rest.
-pub type AbortReason = requested | stalled | unsettled
+// The caller asked, or the feed was on and nothing came, or the reading wouldn't come to rest, or
+// most of what had been filled went missing.
+pub type AbortReason = requested | stalled | unsettled | lost
 
 pub type Ending = finished(Outcome) | aborted(AbortReason)
 

@@ -69,6 +69,12 @@ pub const cautious = Material {
 pub const pretend = Build { delay: 15, inertia: 0.0, flicker: 0, ripple: 0.0 }
 pub const pretend_bag = Target { value: 5000, minus: 5, plus: 5 }
 
+pub fn after_plain_runs(runs: Int) -> Controller {
+  var controller = Controller.new()
+  practice(edit controller, runs, pretend, pretend_bag)
+  controller
+}
+
 // Makes one run, in which `misread` turns each tick and its true reading into the one that's given.
 pub fn fill_misread(
   edit controller: Controller,

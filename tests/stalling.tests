@@ -2,12 +2,8 @@ import cutoff { Controller, Material, Settings, Target }
 import math { tau }
 import random
 import ../demo/machine { Build }
-import ./rig { between, cautious, fill, fill_misread, practice, pretend, pretend_bag }
-
-fn after_plain_runs(runs: Int) -> Controller {
-  var controller = Controller.new()
-  practice(edit controller, runs, pretend, pretend_bag)
-  controller
+import ./rig {
+  after_plain_runs, between, cautious, fill, fill_misread, practice, pretend, pretend_bag,
 }
 
 test "a run finishes and teaches, though the reading drops as the fast stream ends" {
@@ -55,17 +51,6 @@ test "a scale that shakes over a dry hopper stalls the run" {
   var controller = Controller.new()
   record = fill_misread(edit controller, pretend, pretend_bag, (tick, _) => tick % 2 * 10)
   expect record.ending == :aborted(:stalled) and record.last_tick() <= 300
-}
-
-test "a container that's taken away stalls the run" {
-  var controller = after_plain_runs(5)
-  before = controller.material()
-  record = fill_misread(edit controller, pretend, pretend_bag, (tick, reading) => {
-    if tick >= 100 { 0 } else { reading }
-  })
-
-  expect record.ending == :aborted(:stalled) and record.last_tick() <= 199
-  expect controller.material() == before
 }
 
 data Knock { from: Int, ticks: Int, height: Int, is_ringing: Bool }
