@@ -8,6 +8,7 @@ pub module
 must only panic explicitly
 
 import ./core/history { History, is_still }
+import ./core/losses { is_lost, is_mostly_gone }
 import ./core/material
 import ./core/proofs/countdown { Countdown }
 import ./core/run { Run }
@@ -163,6 +164,15 @@ export fn Controller.step(edit self, reading: Int) -> Step {
   }
 
   claim result.ending != :aborted(:requested)
+
+  // A run is lost exactly when its readings say that the container is gone, whatever else they say.
+  claim (result.ending == :aborted(:lost))
+    == (before.phase() != :done and is_lost(@history.readings, @settings))
+
+  // Whatever that rule says, no run is classed or starts a top-up with most of its fill gone.
+  claim if result.ending is some(:finished(_)) or (past.quiet.size > 0 and result.drive != :off) {
+    not is_mostly_gone(@history.readings, @settings)
+  }
 
   // A run is stalled only if its readings show no flow, and is fed only while they show some.
   claim if result.ending == :aborted(:stalled) { may_stall(@history, @settings) }

@@ -103,7 +103,7 @@ pub spec fn floor_of(readings: [Int], settings: Settings) -> Int {
 }
 
 // The lowest of the readings from position `first` on.
-spec fn lowest(readings: [Int], first: Int) -> Int {
+pub spec fn lowest(readings: [Int], first: Int) -> Int {
   decreases max(readings.size - first, 0)
   claim if 0 <= first < readings.size {
     (every at in first..readings.size { result <= readings[at] })

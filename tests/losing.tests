@@ -1,7 +1,11 @@
 // The container is taken away, or most of what's in it is spilled.
 
-import cutoff { Controller, Tally }
-import ./rig { Record, after_plain_runs, fill_misread, fill_while, pretend, pretend_bag }
+import cutoff { Controller, Settings, Tally, Target }
+import random
+import ../demo/machine { Build }
+import ./rig {
+  Record, after_plain_runs, between, fill, fill_misread, fill_while, practice, pretend, pretend_bag,
+}
 
 // What lands afterwards piles up on the bare scale.
 fn fill_and_take_away(edit controller: Controller, at: Int) -> Record {
@@ -46,4 +50,37 @@ test "a knock either way, a resting hand and a small spill are only disturbances
 
   outcome = record.outcome()
   expect outcome.reading == 5000 and outcome.grade == :good and outcome.is_disturbed
+}
+
+test "on any machine, a bag that's taken away once it's well begun is lost in time" (seed: Int) {
+  var rng = random.new(seed)
+  build = Build {
+    fast: F64(between(edit rng, 4, 30)),
+    delay: rng.below(30),
+    inertia: F64(rng.below(5)),
+    force: F64(rng.below(2) * rng.below(10)),
+  }
+
+  settings = Settings { settle_ticks: between(edit rng, 5, 20), rebound: 320, lag_guess: 50.0 }
+  var teacher = Controller.new(settings)
+  practice(edit teacher, rng.below(4), build, pretend_bag)
+  var rehearsal = Controller.new(settings, teacher.material())
+  last_tick = fill(edit rehearsal, build, pretend_bag).last_tick()
+
+  // The scale needn't read 0 with an empty bag, and the bag's own weight goes with it.
+  zero = between(edit rng, -10_000, 10_000)
+  target = Target { ..pretend_bag, value: zero + pretend_bag.value }
+  for at in [between(edit rng, last_tick * 2 / 3, last_tick), last_tick - rng.below(100)] {
+    var controller = Controller.new(settings, teacher.material())
+    record = fill_while(edit controller, build, target, (tick, _, filler) => {
+      if tick == 0 { filler.level = F64(zero) }
+      if tick == at { filler.level = F64(zero - rng.below(100)) }
+    })
+
+    expect record.ending == :aborted(:lost) and record.last_tick() < at + settings.settle_ticks
+    expect controller.material() == teacher.material()
+    for tick in at..record.drives.size {
+      expect record.drives[tick] == :off or record.drives[tick - 1] != :off
+    }
+  }
 }
