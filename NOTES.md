@@ -1,11 +1,7 @@
 # Notes
 
 ## Open questions
-- **May the feed stay on past the target if the excess is only the stream's force?** We say no, by rule 6. So rule 7 gives way where the slow stream's force is more than what's in the air plus the lower tolerance, and those fills always need a top-up.
-- **Are the other limits of rules 7 to 9 acceptable?** We take it that they are, since each but the scatter and the sticking valve ends in a top-up, an abort or a run that's classed as under. The worst is that a force which fades for longer than `stall_ticks` looks just like a dry hopper, so rule 8 gives way to rule 9 until that's raised.
-- **Should a small fill feed longer to make up for a valve that's slow to open?** We say no, so it can keep needing a top-up, or go over after smaller ones. Going by the pulses' lag would cure most of that, but one bad pulse would then put small fills over with no top-up to correct it.
 - **Should a longer slow lag be believed at once?** We move a quarter of the way, so one odd result does little harm, but several fills go over after a real change.
-- **Should a fall in the reading stop the feed?** We say no, since it may be a spill. So a container that's held up past the stop point is overfilled. Stopping would leave the rest to top-ups, and most such runs under.
 - **Should a run wait for rest before it feeds?** We say no, and leave that to the caller, even after an abort. Waiting would add `settle_ticks` to every fill.
 - **Do readings come at a steady rate?** The spec gives them no times, so we assume so. Every time is a count of readings, called ticks.
 - **Can a reading count down?** We assume that it rises toward the target. For a loss-in-weight feeder or a move backward, the caller negates the readings and the target.
@@ -21,7 +17,8 @@
 6. The feed is never on at or past the target, or once a run has ended.
 7. On a steady machine, fills come to land within tolerance without top-ups. That includes one whose scale feels the stream, if `rebound` is set to cover that. The tolerance has to cover the scatter. A top-up can still be needed if the force is more than what's in the air plus the lower tolerance (18 or more on the README's pretend filler), or if it's strong and the fill is a small one on a sluggish machine. A small fill through a valve that's slow to open can need one too, or go over if it follows smaller ones.
 8. A run whose product keeps arriving isn't aborted as stalled, whatever the reading peaked at earlier. The product has to show in the reading within `stall_ticks`, and the README gives the dips and the fading force that can hide it.
-9. A feed that delivers nothing is shut off as stalled, even if the scale shakes or sways. If the run's top-ups run out first, it's under instead.
+9. A feed that delivers nothing is shut off as stalled, even if the scale shakes or sways. If the run's top-ups run out first, it's under instead, and if rule 10 ends it first, it's lost.
+10. A run whose container is gone, by the README's rule, is aborted as lost, and is never classed.
 
 ## Other rules
 - A run that begins within tolerance, or over it, feeds nothing. It's still classed once it has settled, and is topped up if by then it's under.
@@ -34,4 +31,4 @@
 - Runs that finish under or over teach as good ones do. A phase or a pulse that delivered no more than the noise teaches nothing, so a fill of little more than the noise can keep needing top-ups after its flow has fallen.
 - Once a run is disturbed, its flow is taken to be at least the learned one, or its mean so far if none is learned, so that it errs toward stopping early. Each of its pulses is no longer than the one before would suggest in proportion. A knock that seems about to reach the target stops the feed, and the run is under if its top-ups can't make that up.
 - A dip at a run's very first reading shows only as a jump, so it's a disturbance only if `max_rise` is set.
-- A container that's taken away only counts as a disturbance, and the feed goes on until the run stalls, which it doesn't if product piles up on the bare scale. A caller who can't have that aborts when `is_disturbed()`.
+- A reading that's held low, but not so low that the run is lost, keeps the feed on, and can overfill.

@@ -89,8 +89,15 @@ On a steady machine, fills come to be good without top-ups. Besides the force ab
 - **A small fill on a sluggish machine with a strong force can keep needing a top-up,** and then is good. That's been seen for targets of one to two lags' worth of slow flow, with an inertia of 10 or more, and a force of over half of what's in the air.
 - **A force that fades slowly can hide the flow.** If the reading sinks for all of `stall_ticks` after the fast phase, the run is stalled though product is arriving. A delay of 41, an inertia of 37 and a force of 72 do that on every fast run. Raise `stall_ticks`.
 
+## Lost containers
+A run's *level* is the highest that its reading has stayed at or above for `settle_ticks` in a row, and its *fill* is how far that's above its first reading. **A run is aborted as `lost` when over a quarter of its fill is missing for `settle_ticks` readings in a row, and over half of it at one of them.** A fall that's within `rebound` plus twice `noise` doesn't count. So a shorter knock of any height, a small spill and a force that `rebound` covers don't end a run.
+
+The limit is that the rule can be wrong either way while the fill is small:
+- It misses a container that's taken so early that the bare scale holds three quarters of the level again within `settle_ticks`. On the pretend filler that's up to tick 60, with 900 in the bag. It also misses one that never held more than `rebound` plus twice `noise`, so set `rebound` no higher than you need.
+- A hand that outweighs the product, rests for `settle_ticks` and is lifted is taken for a lost container. So is a long dip, a slow sway or a spill of over half the fill. What a container held when the run began isn't part of the fill.
+
 ## Stalls
-A run is aborted as stalled once the feed has been on for `stall_ticks` with no rise of more than `noise`. If the reading has fallen, a rise counts from where it fell to, unless it only bounces straight back.
+A run is aborted as stalled once the feed has been on for `stall_ticks` with no rise of more than `noise`, unless it's lost by then. If the reading has fallen, a rise counts from where it fell to, unless it only bounces straight back.
 
 Shaking is told from flow by the *floor*, which is the lowest of the last `stall_ticks` readings, measured afresh after each new peak. Product lifts the floor, and shaking doesn't. So **a run is also stalled if the reading is back within `noise` of a floor that has made no new high for `stall_ticks`.**
 
@@ -101,7 +108,7 @@ The floor's limit is that the upswing of a sway looks like flow, and deep dips l
 - Flowing product can be taken for shaking if, while still below an earlier peak, the reading more than once loses all that it gained in the last `stall_ticks`. Raise `stall_ticks` if yours does.
 
 ## What's proved
-These hold for any settings, readings and order of calls. The claims are on the calls in cutoff.stet, in terms that core/history.stet and core/stalls.stet define.
+These hold for any settings, readings and order of calls. The claims are on the calls in cutoff.stet, in terms that core/history.stet, core/losses.stet and core/stalls.stet define.
 
 **Phases and results**
 - A run's phase never goes back, and the feed is fast only in the fast phase.
@@ -116,6 +123,10 @@ These hold for any settings, readings and order of calls. The claims are on the 
 - After that lag, a wait is over if the first `settle_ticks` readings are within `noise` of each other, or any twice that many in a row. The run then finishes, unless it's under and has top-ups left.
 - A run is aborted as unsettled when a wait is still going on after the lag, `settle_ticks` and `settle_timeout`, and at no other time.
 - A run gets at most `max_top_ups` pulses, each of at most `longest_pulse` ticks. Its outcome's `top_ups` is the number that it got, and it's classed as under only once it has had them all.
+
+**Lost containers**
+- A run is aborted as lost at the first reading that meets [the rule](#lost-containers), in any phase, and at no other. That comes before any other ending, and cuts a wait short.
+- No run is classed, or starts a top-up, at a reading that lacks over half of its fill, if that's more than `rebound` plus three times `noise`.
 
 **Stalls**
 - A run isn't stalled before the feed has been on for `stall_ticks` in all, or at a reading that's more than `noise` above all that were taken at least that much feed ago.
@@ -134,7 +145,7 @@ The package's own arithmetic and indexes don't panic, short of a count reaching 
 The proofs are about readings and answers. Beyond the above, they don't say when the feed slows or stops, how long a pulse is, or that anything is learned. These are tested on simulated machines, and not on real ones:
 - That fills land within tolerance, and come to need no top-ups, across flows, lags, stream forces, targets, drift and sudden changes, within [the limits above](#where-fills-dont-come-right).
 - That a disturbed run errs toward too little, so that a brief knock, or a lump that's noticed and leaves room for what's in the air, doesn't overfill. A reading that stays low past the stop point does, and so can a knock in a small first run, or when the flow is well above the learned one.
-- That real knocks and lumps show as falls and jumps, and that flowing product shows as a rise or a climb.
+- That real knocks and lumps show as falls and jumps, that a container that's taken away meets the rule for a lost one, and that flowing product shows as a rise or a climb.
 - The exact tick of a stall that isn't the floor's, where the proofs leave room: after a rise that may be a bounce, or one of about the size of the noise. So is the stall of a shake that doesn't repeat.
 - That a material reads back from JSON, and that the package can be called from Python.
 

@@ -147,7 +147,7 @@ export fn Controller.step(edit self, reading: Int) -> Step {
 
   // What's in the air is waited for. After that, a wait goes on only while the reading moves.
   spec watched = before.watched_ticks()
-  claim if past.quiet.size > 0 and before.phase() != :done {
+  claim if past.quiet.size > 0 and before.phase() != :done and result.ending != :aborted(:lost) {
     if @phase() != :done and result.drive == :off or result.ending == :aborted(:unsettled) {
       watched < @settings.settle_ticks
         or not is_still(@history.quiet, min(watched, 2 * @settings.settle_ticks), @settings)
@@ -172,6 +172,10 @@ export fn Controller.step(edit self, reading: Int) -> Step {
   // Whatever that rule says, no run is classed or starts a top-up with most of its fill gone.
   claim if result.ending is some(:finished(_)) or (past.quiet.size > 0 and result.drive != :off) {
     not is_mostly_gone(@history.readings, @settings)
+  } by {
+    if is_mostly_gone(@history.readings, @settings) {
+      losses.settled_loss_is_lost(@history.readings, @settings)
+    }
   }
 
   // A run is stalled only if its readings show no flow, and is fed only while they show some.
@@ -268,8 +272,7 @@ export fn Controller.phase(self) -> Phase { @current?.phase() else :done }
 // The target of the run in progress.
 export fn Controller.target(self) -> Target? { @current?.target }
 
-// Whether the run in progress has been disturbed. Abort it if that could mean the container is
-// gone.
+// Whether the run in progress has been disturbed.
 export fn Controller.is_disturbed(self) -> Bool { @current?.is_disturbed else false }
 
 // What's been learned from the runs that have ended.

@@ -11,8 +11,6 @@ internal type Floor {
   lows: Lows = Lows.new(),
   // The floor's last new high. There's none until there have been `stall_ticks` readings.
   best: Low? = none,
-  // Every reading since it was last cleared.
-  seen: ProofOnly<List<Int>> = proof_only([]),
 }
 
 internal fn Floor.new() -> Floor { Floor {} }
@@ -20,20 +18,18 @@ internal fn Floor.new() -> Floor { Floor {} }
 internal fn Floor.clear(edit self) {
   @lows.clear()
   @best = none
-  @seen = proof_only([])
 }
 
 internal fn Floor.observe(edit self, reading: Int, settings: Settings) {
-  spec readings = old @seen + [reading]
-  spec was_right = (old self).agrees_with(old @seen, settings)
+  spec readings = old @lows.seen + [reading]
+  spec was_right = (old self).agrees_with(old @lows.seen, settings)
 
   claim if was_right { @agrees_with(readings, settings) }
   claim if was_right and not is_shaking(readings, settings) {
     @countdown(settings).is_below((old self).countdown(settings))
   }
 
-  @lows.observe(reading, settings.stall_ticks, @seen)
-  @seen = proof_only(readings)
+  @lows.observe(reading, settings.stall_ticks)
   if @lows.ticks < settings.stall_ticks { return }
 
   floor = @lows.lowest() else never
@@ -43,7 +39,7 @@ internal fn Floor.observe(edit self, reading: Int, settings: Settings) {
 
 // Whether the reading is back at a floor that has made no new high for `stall_ticks`.
 internal fn Floor.is_stuck(self, settings: Settings) -> Bool {
-  claim if @agrees_with(@seen, settings) { result == is_shaking(@seen, settings) }
+  claim if @agrees_with(@lows.seen, settings) { result == is_shaking(@lows.seen, settings) }
 
   @best is some(best)
     and @lows.ticks - best.tick >= settings.stall_ticks
@@ -55,7 +51,7 @@ internal fn Floor.is_stuck(self, settings: Settings) -> Bool {
 // Whether this is the floor of just these `readings`.
 internal spec fn Floor.agrees_with(self, readings: [Int], settings: Settings) -> Bool {
   high = last_high(readings, settings)
-  @seen == readings and @lows.agrees_with(readings, settings.stall_ticks) and match @best {
+  @lows.agrees_with(readings, settings.stall_ticks) and match @best {
     none => readings.size < settings.stall_ticks
     some(best) => readings.size >= settings.stall_ticks
       and best.tick == high

@@ -51,6 +51,8 @@ pub spec fn History.is_consistent(self) -> Bool {
   @feed_times.size == count
     and min(count, 1) <= start
     and @lull == @readings[start..]
+    and @quiet.size <= count
+    and @quiet == @readings[count - @quiet.size..]
     and (every at in 0..count {
       every later in at..count { @feed_times[at] <= @feed_times[later] }
     })

@@ -3,6 +3,7 @@
 import ./flow { FlowMeter }
 import ./history { History, delay_of }
 import ./learning { Legs }
+import ./load { Load }
 import ./material { Material }
 import ./proofs/countdown { Countdown }
 import ./settings { Settings }
@@ -54,6 +55,7 @@ pub type Run {
   meter: FlowMeter,
   // This is none until the first reading.
   watch: Watch? = none,
+  load: Load = Load.new(),
   stage: Stage = :fast,
   legs: Legs = Legs {},
   // Whether any reading has shown product yet.
@@ -104,6 +106,12 @@ pub fn Run.step(edit self, reading: Int, past: ProofOnly<History>) {
   }
 
   @keep_watch(reading, past)
+  @load.observe(reading, @settings, past)
+  if @load.is_gone(@settings) {
+    @stage = :ended(:aborted(:lost))
+    return
+  }
+
   flow = @meter.measure(reading)
   @stage = match @stage {
     :fast => @feed_fast(reading, flow)
@@ -257,6 +265,7 @@ fn Run.outcome(self, reading: Int) -> Outcome {
 // Whether the run's state fits what its caller has seen.
 pub spec fn Run.agrees_with(self, history: History) -> Bool {
   if not @legs_agree_with(history.readings) { return false }
+  if not @load.agrees_with(history.readings, @settings) { return false }
   watch = @watch else return history == History {} and @stage is :fast and @top_ups == 0
   is_feeding = @drive() != :off
   watch.agrees_with(history, @settings)

@@ -37,3 +37,6 @@ pub data Settings {
   // If this is set, a run is disturbed if the reading rises by more in one tick.
   max_rise: Amount? = none,
 }
+
+// How far the reading can fall with nothing wrong.
+internal fn Settings.allowed_fall(self) -> i128 { 2 * i128(@noise) + @rebound }

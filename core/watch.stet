@@ -30,7 +30,7 @@ internal fn Watch.new(first: Int) -> Watch {
 // Whether the feed alone can't explain the next reading. A knock shows as a fall, if only on its
 // way back, but something that's left on the scale shows just as a jump.
 internal fn Watch.is_disturbance(self, reading: Int, settings: Settings) -> Bool {
-  has_fallen = rise(reading, @peak) > 2 * i128(settings.noise) + settings.rebound
+  has_fallen = rise(reading, @peak) > settings.allowed_fall()
   has_jumped = settings.max_rise is some(most) and rise(@previous, reading) > most
   has_fallen or has_jumped
 }

@@ -84,3 +84,42 @@ test "on any machine, a bag that's taken away once it's well begun is lost in ti
     }
   }
 }
+
+test "a knock of any height is only a disturbance, unless it lasts for settle_ticks" {
+  height = each(-100_000, -2700, 100_000)
+  ticks = each(1, 19, 20)
+  var controller = after_plain_runs(5)
+  record = fill_misread(edit controller, pretend, pretend_bag, (tick, reading) => {
+    if 230 <= tick < 230 + ticks { reading + height } else { reading }
+  })
+
+  if ticks == 20 { expect record.is_rightly_lost() } else { expect record.outcome().is_disturbed }
+}
+
+test "a full bag is lost if over half of it is spilled, and else is topped up" {
+  left = each(2490.0, 2500.0)
+  var controller = after_plain_runs(5)
+  record = fill_while(edit controller, pretend, pretend_bag, (tick, _, filler) => {
+    if tick == 370 { filler.level = left }
+  })
+
+  if left < 2500.0 { expect record.is_rightly_lost() } else { expect record.outcome().top_ups == 8 }
+}
+
+// The rest pin down the limit that the README gives.
+
+test "a bag is missed only if it's taken away so early that the bare scale soon holds as much" {
+  (runs, at) = each((5, each(1..=375)), (0, each(1..=100)))
+  var controller = after_plain_runs(runs)
+  expect (fill_and_take_away(edit controller, at).ending == :aborted(:lost)) == (at > 60)
+}
+
+test "a hand that's lifted is taken for the bag, if it outweighs what had been filled" {
+  (hand, is_lost) = each((300, false), (600, true))
+  var controller = Controller.new()
+  record = fill_misread(edit controller, pretend, pretend_bag, (tick, reading) => {
+    if 150 <= tick < 200 { reading + hand } else { reading }
+  })
+
+  if is_lost { expect record.is_rightly_lost() } else { expect record.outcome().grade == :good }
+}

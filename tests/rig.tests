@@ -6,7 +6,7 @@ import ../demo/machine { Build, Machine }
 
 pub const bag = Target { value: 5000, minus: 6, plus: 6 }
 
-pub data Record { drives: List<Drive>, ending: Ending }
+pub data Record { readings: List<Int>, drives: List<Drive>, ending: Ending }
 
 pub fn Record.ticks_at(self, drive: Drive) -> Int { @drives.count(each => each == drive) }
 
@@ -18,6 +18,22 @@ pub fn Record.outcome(self) -> Outcome {
   outcome
 }
 
+// Whether the run was aborted as lost, and the README's rule bears that out.
+pub fn Record.is_rightly_lost(self, settings: Settings = Settings {}) -> Bool {
+  span = settings.settle_ticks
+  if @ending != :aborted(:lost) or @readings.size < span { return false }
+
+  var level = Int.min_value()
+  for end in span..=@readings.size {
+    level = max(level, @readings[end - span..end].min() else never)
+  }
+
+  filled = level - @readings[0]
+  falls = @readings.last_items(span).map(reading => level - reading)
+  falls.all(fall => fall > 2 * settings.noise + settings.rebound and 4 * fall > filled)
+    and falls.any(fall => 2 * fall > filled)
+}
+
 // Makes one run, and lets `meddle` act before each tick's reading.
 pub fn fill_while(
   edit controller: Controller,
@@ -26,14 +42,16 @@ pub fn fill_while(
   meddle: fn(Int, edit Controller, edit Machine),
 ) -> Record {
   tally = controller.tally()
-  var filler = Machine.new(build, tally.under + tally.good + tally.over), drives = List<Drive>()
+  var filler = Machine.new(build, tally.under + tally.good + tally.over)
+  var readings = List<Int>(), drives = List<Drive>()
   controller.start(target)
   for tick in 0..100_000 {
     meddle(tick, edit controller, edit filler)
-    step = controller.step(filler.read())
+    readings.push(filler.read())
+    step = controller.step(readings[tick])
     filler.drive(step.drive)
     drives.push(step.drive)
-    if step.ending is some(ending) { return Record { drives, ending } }
+    if step.ending is some(ending) { return Record { readings, drives, ending } }
   }
 
   panic("the run didn't end")
@@ -82,13 +100,14 @@ pub fn fill_misread(
   target: Target,
   misread: fn(Int, Int) -> Int,
 ) -> Record {
-  var filler = Machine.new(build), drives = List<Drive>()
+  var filler = Machine.new(build), readings = List<Int>(), drives = List<Drive>()
   controller.start(target)
   for tick in 0..100_000 {
-    step = controller.step(misread(tick, filler.read()))
+    readings.push(misread(tick, filler.read()))
+    step = controller.step(readings[tick])
     filler.drive(step.drive)
     drives.push(step.drive)
-    if step.ending is some(ending) { return Record { drives, ending } }
+    if step.ending is some(ending) { return Record { readings, drives, ending } }
   }
 
   panic("the run didn't end")

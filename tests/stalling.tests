@@ -53,6 +53,8 @@ test "a scale that shakes over a dry hopper stalls the run" {
   expect record.ending == :aborted(:stalled) and record.last_tick() <= 300
 }
 
+// Early in a run, a long knock or a deep sway can look just like a container that's gone. So the
+// tests that draw them allow a run to be lost, but only by that rule.
 data Knock { from: Int, ticks: Int, height: Int, is_ringing: Bool }
 
 fn Knock.draw(edit rng: random.Rng, lowest: Int, highest: Int) -> Knock {
@@ -74,7 +76,8 @@ test "a run whose product keeps arriving isn't stalled, whatever it read earlier
   var rng = random.new(seed)
   slow = each(0.1, 0.5, 2.0)
   build = Build { slow, fast: 10.0 * slow, force: F64(rng.below(30)), flicker: rng.below(2) }
-  var controller = Controller.new(Settings { rebound: 700 })
+  settings = Settings { rebound: 700 }
+  var controller = Controller.new(settings)
   practice(edit controller, rng.below(4), build, Target { ..pretend_bag, value: 1000 })
 
   // One knock goes down or rings, and the others only go up. Someone may lean on the scale too.
@@ -86,7 +89,7 @@ test "a run whose product keeps arriving isn't stalled, whatever it read earlier
     reading + knocks.sum(knock => knock.at(tick))
   })
 
-  expect record.ending is :finished(_)
+  expect record.ending is :finished(_) or record.is_rightly_lost(settings)
 }
 
 // A knock that seems about to reach the target rightly stops the feed. None here comes near this.
@@ -98,6 +101,7 @@ test "a run isn't stalled by a weight that stays on the scale for any time" (see
   record =
     fill_misread(edit controller, pretend, far, (tick, reading) => { reading + weight.at(tick) })
 
+  if record.is_rightly_lost() { return }
   expect record.ending is :finished(outcome) and outcome.grade == :good and outcome.is_disturbed
 }
 
@@ -111,11 +115,16 @@ test "a knocked run isn't stalled if its product comes in lumps, or its scale sh
     reading / lump * lump + knock.at(tick) + rng.below(shake + 1)
   })
 
+  if record.is_rightly_lost() { return }
   expect record.ending is :finished(outcome) and outcome.grade == :good
 }
 
+// This covers every fall that's drawn here, so no run is lost.
+const bouncy = Settings { rebound: 10_000 }
+
 test "a reading that goes flat stalls the run, whatever it read earlier" (seed: Int) {
-  var rng = random.new(seed), controller = Controller.new()
+  settings = each(Settings {}, bouncy)
+  var rng = random.new(seed), controller = Controller.new(settings)
   knock = Knock.draw(edit rng, -3000, 3000)
   last_rise = knock.from + knock.ticks + between(edit rng, 5, 300)
   drop = each(0, between(edit rng, 1, 2000))
@@ -126,7 +135,9 @@ test "a reading that goes flat stalls the run, whatever it read earlier" (seed: 
     reading + knock.at(tick)
   })
 
-  expect record.ending == :aborted(:stalled) and last_rise < record.last_tick() <= last_rise + 100
+  expect record.last_tick() <= last_rise + 100
+  if record.is_rightly_lost(settings) { return }
+  expect record.ending == :aborted(:stalled) and last_rise < record.last_tick()
 }
 
 test "a dip in a flat reading doesn't put off the stall" {
@@ -177,12 +188,13 @@ fn Sway.at(self, phase: F64) -> F64 {
 test "no sway keeps the feed on once the hopper is dry" (seed: Int) {
   var rng = random.new(seed)
   sway = each(Sway.all)
+  settings = each(Settings {}, bouncy)
   for _ in 0..10 {
     period = between(edit rng, 2, if rng.below(2) == 0 { 30 } else { 500 })
     height = F64(between(edit rng, 1, 500))
     knock = Knock.draw(edit rng, 0, 2000)
     dry_at = rng.below(1000)
-    var controller = Controller.new(), level = 0
+    var controller = Controller.new(settings), level = 0
     record = fill_misread(edit controller, pretend, far, (tick, reading) => {
       if tick < dry_at {
         level = reading
@@ -192,8 +204,9 @@ test "no sway keeps the feed on once the hopper is dry" (seed: Int) {
       level + (height * sway.at(F64(tick % period) / F64(period))).to_int_clamped()
     })
 
-    expect record.ending == :aborted(:stalled)
-    expect dry_at <= record.last_tick() <= dry_at + 200 + 3 * period
+    expect record.last_tick() <= dry_at + 200 + 3 * period
+    if record.is_rightly_lost(settings) { continue }
+    expect record.ending == :aborted(:stalled) and dry_at <= record.last_tick()
   }
 }
 
