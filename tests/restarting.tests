@@ -1,0 +1,78 @@
+// A run is started after an abort, on the same bag, and the aborted run's product is still falling.
+
+import cutoff { Controller, Drive, Material, Speed, Step, Tally }
+import ../demo/machine { Machine }
+import ./rig { Record, after_plain_runs, pretend, pretend_bag }
+
+fn give_readings(edit controller: Controller, edit filler: Machine, count: Int) {
+  for _ in 0..count { filler.drive(controller.step(filler.read()).drive) }
+}
+
+fn abort_after(edit controller: Controller, edit filler: Machine, count: Int) {
+  controller.start(pretend_bag)
+  give_readings(edit controller, edit filler, count)
+  expect controller.abort().ending == :aborted(:requested)
+}
+
+// Runs the fill that has been started to its end.
+fn complete(edit controller: Controller, edit filler: Machine) -> Record {
+  var readings = List<Int>(), drives = List<Drive>()
+  for tick in 0..100_000 {
+    readings.push(filler.read())
+    step = controller.step(readings[tick])
+    filler.drive(step.drive)
+    drives.push(step.drive)
+    if step.ending is some(ending) { return Record { readings, drives, ending } }
+  }
+
+  panic("the run didn't end")
+}
+
+fn restart(edit controller: Controller, edit filler: Machine) -> Record {
+  controller.start(pretend_bag)
+  complete(edit controller, edit filler)
+}
+
+test "whenever a run is aborted, the next is good, and leaves a material that was right alone" {
+  taught = after_plain_runs(5).material()
+  for count in 1..=375 {
+    var controller = Controller.new(material: taught), filler = Machine.new(pretend)
+    abort_after(edit controller, edit filler, count)
+    record = restart(edit controller, edit filler)
+    expect record.outcome().grade == :good and not record.outcome().is_disturbed
+    expect controller.material().fast == Speed { flow: 20.0, lag: 15.0 }
+    expect controller.material().slow == Speed { flow: 2.0, lag: 15.0 }
+    if count == 345 { expect record.drives.all(drive => drive == :off) }
+  }
+}
+
+test "readings between the runs count toward the wait" {
+  var controller = after_plain_runs(5), filler = Machine.new(pretend)
+  abort_after(edit controller, edit filler, 240)
+  give_readings(edit controller, edit filler, 100)
+  record = restart(edit controller, edit filler)
+  expect record.drives[0] != :off
+  expect record.outcome().grade == :good and record.outcome().reading == 5000
+}
+
+test "aborting a run that's waiting doesn't let the next one skip the wait" {
+  var controller = after_plain_runs(5), filler = Machine.new(pretend)
+  abort_after(edit controller, edit filler, 100)
+  abort_after(edit controller, edit filler, 3)
+  record = restart(edit controller, edit filler)
+  expect record.drives.find_where(drive => drive != :off) == 34
+  expect record.readings[15..35].all(reading => reading == 2000)
+  expect record.outcome().grade == :good
+}
+
+test "a run whose wait never ends feeds nothing, and is aborted as unsettled" {
+  var controller = after_plain_runs(5), filler = Machine.new(pretend)
+  abort_after(edit controller, edit filler, 100)
+  controller.start(pretend_bag)
+  for tick in 0..1034 {
+    expect controller.step(2000 + tick % 2 * 10) == Step { drive: :off }
+  }
+
+  expect controller.step(2000) == Step { drive: :off, ending: :aborted(:unsettled) }
+  expect controller.tally() == Tally { good: 5, aborted: 2 }
+}
