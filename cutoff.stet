@@ -7,6 +7,7 @@ pub module
 // A panic could leave the caller's valve open.
 must only panic explicitly
 
+import ./core/aftermath { Aftermath }
 import ./core/history { History, is_still }
 import ./core/losses { is_lost, is_mostly_gone }
 import ./core/material
@@ -68,6 +69,8 @@ pub unique type Controller {
   current: Run? = none,
   // The readings and answers since the last `start`.
   history: ProofOnly<History> = proof_only(History {}),
+  // What's been seen since the last abort, until a run takes a reading as its first.
+  aftermath: ProofOnly<Aftermath?> = proof_only(none),
 }
   claim if @current is some(current) {
     current.agrees_with(@history) and identical(current.settings, @settings)
@@ -85,6 +88,8 @@ pub unique type Controller {
   claim every pub method except [step] { identical(@material(), (old self).material()) }
   claim every pub method except [step, abort] { @tally() == (old self).tally() }
   claim every pub method except [step, start] { @history == old @history }
+
+  claim every pub method except [step, abort] { @aftermath == old @aftermath }
 
   // Phases only move forward, and `start` is the only way out of `:done`.
   claim every pub method except [start] { Int(@phase()) >= Int((old self).phase()) }
@@ -127,6 +132,13 @@ export fn Controller.step(edit self, reading: Int) -> Step {
   claim (result.drive == :fast) == (@phase() == :fast)
   claim if @phase() is :settling | :done { result.drive == :off }
   claim if before.target() is some(goal) and reading >= goal.value { result.drive == :off }
+
+  // After an abort, nothing is fed, classed or learned from until the reading has settled.
+  claim if old @aftermath is some(since) and not since.after(reading).has_settled(@settings) {
+    result.drive == :off and result.ending is not some(:finished(_)) and @aftermath is not none
+  }
+
+  claim if result.ending is some(:aborted(_)) { @aftermath is not none }
 
   // A new material is never fed fast, and a first reading that isn't under is never fed at all.
   claim if result.drive == :fast { before.material().slow is not none }
@@ -231,12 +243,18 @@ export fn Controller.step(edit self, reading: Int) -> Step {
   claim if result.ending is some(:finished(outcome)) { outcome.is_disturbed == is_upset }
 
   @history = proof_only(past.after(reading, :off))
+  @aftermath = proof_only(if @aftermath is some(since) { since.after(reading) } else { none })
   edit current = @current else return Step { drive: :off }
+  @aftermath = proof_only(none)
   current.step(reading, proof_only(past))
   @history = proof_only(past.after(reading, current.drive()))
   ending = current.ending() else return Step { drive: current.drive() }
 
   if ending is :finished(outcome) and not outcome.is_disturbed { @learned = current.material }
+  if ending is :aborted(_) {
+    @aftermath = proof_only(Aftermath.of(@history, past.pulses > 0, @learned, @settings))
+  }
+
   @current = none
   @counts.count(ending)
   Step { drive: :off, ending }
@@ -258,9 +276,11 @@ export fn Controller.abort(edit self) -> Step {
   claim @phase() == :done
     and result.drive == :off
     and result.ending is none | some(:aborted(:requested))
+  claim if result.ending is not none { @aftermath is not none }
 
   if @current is none { return Step { drive: :off } }
   ending = Ending.aborted(:requested)
+  @aftermath = proof_only(Aftermath.of(@history, @history.pulses > 0, @learned, @settings))
   @current = none
   @counts.count(ending)
   Step { drive: :off, ending }

@@ -90,10 +90,15 @@ pub spec fn is_still(readings: [Int], count: Int, settings: Settings) -> Bool {
 // How long product is taken to be in the air once the feed is off. Whatever was learned, a pulse
 // gets as long as the run's first product took to show.
 pub spec fn History.ticks_in_air(self, material: Material, settings: Settings) -> Int {
-  lag = material.slow?.lag else settings.lag_guess
-  learned = max(max(lag, material.delay else 0.0).ceil().to_int_clamped(), 0)
+  learned = learned_ticks(material, settings)
   delay_at_stop = min(delay_of(@readings, settings), @readings.size - @quiet.size)
   if @pulses > 0 { max(learned, min(delay_at_stop, settings.stall_ticks)) } else { learned }
+}
+
+// The slow lag, or the delay if that's longer, in whole ticks.
+pub spec fn learned_ticks(material: Material, settings: Settings) -> Int {
+  lag = material.slow?.lag else settings.lag_guess
+  max(max(lag, material.delay else 0.0).ceil().to_int_clamped(), 0)
 }
 
 // How many readings followed the first, before one was more than the noise above it.

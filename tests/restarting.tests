@@ -1,8 +1,9 @@
 // A run is started after an abort, on the same bag, and the aborted run's product is still falling.
 
-import cutoff { Controller, Drive, Material, Speed, Step, Tally }
-import ../demo/machine { Machine }
-import ./rig { Record, after_plain_runs, pretend, pretend_bag }
+import cutoff { AbortReason, Controller, Drive, Settings, Speed, Step, Tally }
+import random
+import ../demo/machine { Build, Machine }
+import ./rig { Record, after_plain_runs, between, practice, pretend, pretend_bag }
 
 fn give_readings(edit controller: Controller, edit filler: Machine, count: Int) {
   for _ in 0..count { filler.drive(controller.step(filler.read()).drive) }
@@ -75,4 +76,53 @@ test "a run whose wait never ends feeds nothing, and is aborted as unsettled" {
 
   expect controller.step(2000) == Step { drive: :off, ending: :aborted(:unsettled) }
   expect controller.tally() == Tally { good: 5, aborted: 2 }
+}
+
+// Starts a run, and once it has had `count` readings, does what it takes to have it aborted.
+fn spoil(edit controller: Controller, edit filler: Machine, count: Int, reason: AbortReason) {
+  controller.start(pretend_bag)
+  give_readings(edit controller, edit filler, count)
+  stuck = filler.read()
+  for tick in 0..100_000 {
+    step = match reason {
+      :requested => controller.abort()
+      :stalled => controller.step(stuck)
+      :unsettled => controller.step(pretend_bag.value + tick % 2 * 10)
+      :lost => controller.step(0)
+    }
+
+    filler.drive(step.drive)
+    if step.ending is some(ending) {
+      expect ending == :aborted(reason)
+      return
+    }
+  }
+}
+
+test "after any abort, the next run waits for what's falling, and then is a fresh run" (seed: Int) {
+  var rng = random.new(seed)
+  build = Build { ..pretend, fast: F64(between(edit rng, 4, 12)), delay: between(edit rng, 1, 60) }
+  settings = Settings { settle_ticks: between(edit rng, 5, 30), lag_guess: 60.0, max_rise: 20 }
+  var controller = Controller.new(settings), filler = Machine.new(build)
+  practice(edit controller, rng.below(3), build, pretend_bag)
+  var fresh = Controller.new(settings, controller.material())
+
+  reason = each(AbortReason.all)
+  count = between(edit rng, if reason == :requested { 0 } else { 150 }, 250)
+  spoil(edit controller, edit filler, count, reason)
+  for _ in 0..rng.below(3) { abort_after(edit controller, edit filler, rng.below(5)) }
+  give_readings(edit controller, edit filler, rng.below(2) * rng.below(100))
+  record = restart(edit controller, edit filler)
+
+  // Nothing more lands until this run's own product does.
+  began = record.drives.find_where(drive => drive != :off) else panic("it never fed")
+  expect record.readings[began + build.delay] == record.readings[began]
+
+  fresh.start(pretend_bag)
+  for tick in began..record.drives.size {
+    ending = if tick == record.last_tick() { some(record.ending) } else { none }
+    expect fresh.step(record.readings[tick]) == Step { drive: record.drives[tick], ending }
+  }
+
+  expect controller.material() == fresh.material()
 }
