@@ -2,14 +2,14 @@
 
 ## Open questions
 - **Should a longer slow lag be believed at once?** We move a quarter of the way, so one odd result does little harm, but several fills go over after a real change.
-- **Should a run wait for rest before it feeds?** We say no, and leave that to the caller, even after an abort. Waiting would add `settle_ticks` to every fill.
+- **Do readings between runs use up the time that a run may wait after an abort?** We say no. They count toward the lag and the settling, but a run always gets its whole `settle_timeout`, or a caller who kept reading a restless scale would have the next run aborted at once.
 - **Do readings come at a steady rate?** The spec gives them no times, so we assume so. Every time is a count of readings, called ticks.
 - **Can a reading count down?** We assume that it rises toward the target. For a loss-in-weight feeder or a move backward, the caller negates the readings and the target.
 - **Where should a fill aim if its tolerances are uneven?** At the target, as the spec says. With no tolerance above it, many fills will be over.
 - **Is a disturbed run "finished"?** We say yes: it's topped up and classed, and marked as disturbed. An aborted run isn't finished, and gets no class.
 
 ## Rules that must always hold
-1. A fill never goes back a phase: fast, slow, settling, topping up, done.
+1. A fill never goes back a phase: waiting, fast, slow, settling, topping up, done.
 2. No top-up starts before the reading has settled.
 3. No top-up starts once the reading is within tolerance, or over it.
 4. An aborted or disturbed run never changes what was learned.
@@ -19,9 +19,11 @@
 8. A run whose product keeps arriving isn't aborted as stalled, whatever the reading peaked at earlier. The product has to show in the reading within `stall_ticks`, and the README gives the dips and the fading force that can hide it.
 9. A feed that delivers nothing is shut off as stalled, even if the scale shakes or sways. If the run's top-ups run out first, it's under instead, and if rule 10 ends it first, it's lost.
 10. A run whose container is gone, by the README's rule, is aborted as lost, and is never classed.
+11. After an abort, the feed stays off until the reading has settled, so the aborted run's product teaches nothing.
 
 ## Other rules
 - A run that begins within tolerance, or over it, feeds nothing. It's still classed once it has settled, and is topped up if by then it's under.
+- Once the reading has settled between runs, the wait after an abort is over, even if the reading then moves.
 - A target that's too small to leave room for the slow phase skips the fast one.
 - If the stream's force leaves a slow lag of under one tick, its size is unknown, so a target that has no room for the whole `rebound` skips the fast phase too.
 - A run is classed by the last of its settled readings, and not by their mean.

@@ -43,7 +43,7 @@ demo/main.stet does the same on a noisy machine whose product changes.
 | Call | What it does |
 |-|-|
 | `Controller.new(settings, material)` | Both are optional. Keep one controller for each material on each machine. |
-| `start(target)` | Begins a run. It fails if one is in progress. |
+| `start(target)` | Begins a run. It fails if one is in progress. After an abort, the run [waits for rest](#after-an-abort) first. |
 | `step(reading)` | Says what the feed should do until the next reading, and once per run, how the run ended. |
 | `disturb()` | Says that something upset this run. It goes on, but teaches nothing. |
 | `abort()` | Ends the run at once. Turn the feed off. |
@@ -51,7 +51,12 @@ demo/main.stet does the same on a noisy machine whose product changes.
 | `tally()` | How many runs were under, good, over and aborted. |
 | `phase()`, `target()`, `is_disturbed()` | The state of the run in progress. |
 
-The target is a reading, so tare first, and the reading has to rise toward it. If yours falls, negate both. Start a run with the reading at rest. In particular, wait after an abort: the next run would take what's still in the air for its own, and could go over and learn from it.
+The target is a reading, so tare first, and the reading has to rise toward it. If yours falls, negate both. Start a run with the reading at rest.
+
+### After an abort
+Whatever the reason, the next run keeps the feed off until the lag has passed and the reading has settled, and its phase is `:waiting` until then. It takes the settled reading as its first, and knows nothing of the others. Readings that you give between the runs count toward the wait, but not toward `settle_timeout`. Aborting a run that's waiting starts the wait again.
+
+A new controller knows of no abort, and starts at once. And if product takes longer to show than the lag plus `settle_ticks`, as when `lag_guess` is far too low, the wait can end while some is in the air.
 
 ## Settings
 Time is counted in readings, called *ticks*. The *lag* is how many ticks' worth of flow still arrive after a stop. The defaults suit 10 to 100 readings a second. Set `noise` for your sensor, and scale the times if you read faster.
@@ -108,7 +113,7 @@ The floor's limit is that the upswing of a sway looks like flow, and deep dips l
 - Flowing product can be taken for shaking if, while still below an earlier peak, the reading more than once loses all that it gained in the last `stall_ticks`. Raise `stall_ticks` if yours does.
 
 ## What's proved
-These hold for any settings, readings and order of calls. The claims are on the calls in cutoff.stet, in terms that core/history.stet, core/losses.stet and core/stalls.stet define.
+These hold for any settings, readings and order of calls. The claims are on the calls in cutoff.stet, in terms that history.stet, aftermath.stet, losses.stet and stalls.stet in core/ define.
 
 **Phases and results**
 - A run's phase never goes back, and the feed is fast only in the fast phase.
@@ -121,8 +126,13 @@ These hold for any settings, readings and order of calls. The claims are on the 
 - Once the feed has been off, it comes on again only at a reading that's under tolerance and has settled: the last `settle_ticks` readings were taken with the feed off, and are within `noise` of each other.
 - The readings in the first lag after a stop don't count toward that. The lag is the learned slow one (at first `lag_guess`), or the delay if that's longer, and between pulses it includes this run's result. After a pulse, it's also at least as long as the run's reading took to first rise by more than `noise`, up to `stall_ticks`. That it covers what's really in the air is only tested.
 - After that lag, a wait is over if the first `settle_ticks` readings are within `noise` of each other, or any twice that many in a row. The run then finishes, unless it's under and has top-ups left.
-- A run is aborted as unsettled when a wait is still going on after the lag, `settle_ticks` and `settle_timeout`, and at no other time.
+- A run is aborted as unsettled when it's still waiting after the lag, `settle_ticks` and `settle_timeout`, and at no other time.
 - A run gets at most `max_top_ups` pulses, each of at most `longest_pulse` ticks. Its outcome's `top_ups` is the number that it got, and it's classed as under only once it has had them all.
+
+**After an abort**
+- Every abort begins a wait, and nothing else does. Until the lag has passed and `settle_ticks` readings in a row are within `noise`, the feed is off and no run is classed. Readings between runs count, and it's over as promptly as any other wait.
+- That lag is the one from before the aborted run. If the run was topping up, it's also at least as long as its reading took to first rise, up to `stall_ticks`.
+- The readings of the wait don't disturb a run or teach. In these rules, a run's readings begin with the one that ends its wait. That it then fills just as a fresh run would is only tested.
 
 **Lost containers**
 - A run is aborted as lost at the first reading that meets [the rule](#lost-containers), in any phase, and at no other. That comes before any other ending, and cuts a wait short.

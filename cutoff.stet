@@ -8,6 +8,7 @@ pub module
 must only panic explicitly
 
 import ./core/aftermath { Aftermath }
+import ./core/clearing { Clearing }
 import ./core/history { History, is_still }
 import ./core/losses { is_lost, is_mostly_gone }
 import ./core/material
@@ -44,13 +45,16 @@ pub data Step { drive: Drive, ending: Ending? = none }
 // How many runs have ended in each way.
 pub data Tally { under: Int = 0, good: Int = 0, over: Int = 0, aborted: Int = 0 }
 
-fn Tally.count(edit self, ending: Ending) {
+// Counts how a run ended, and gives its last step.
+fn Tally.report(edit self, ending: Ending) -> Step {
   match ending {
     :finished(Outcome { grade: :under, .. }) => @under += 1
     :finished(Outcome { grade: :good, .. }) => @good += 1
     :finished(Outcome { grade: :over, .. }) => @over += 1
     :aborted(_) => @aborted += 1
   }
+
+  Step { drive: :off, ending }
 }
 
 // A run can't start until the one before it has ended.
@@ -67,9 +71,11 @@ pub unique type Controller {
   learned: Material,
   counts: Tally = Tally {},
   current: Run? = none,
-  // The readings and answers since the last `start`.
+  // After an abort, this gets the readings until they've settled, and the run gets none of them.
+  clearing: Clearing? = none,
+  // The readings and answers since the last `start`, apart from those.
   history: ProofOnly<History> = proof_only(History {}),
-  // What's been seen since the last abort, until a run takes a reading as its first.
+  // What's been seen since the last abort, while the wait that follows it lasts.
   aftermath: ProofOnly<Aftermath?> = proof_only(none),
 }
   claim if @current is some(current) {
@@ -78,6 +84,14 @@ pub unique type Controller {
 
   claim @history.is_consistent()
   claim if @history.ticks_on > 0 { not has_shaken(@history.lull, @settings) }
+
+  claim (@clearing is none) == (@aftermath is none)
+  claim if @clearing is some(clearing) and @aftermath is some(since) {
+    clearing.agrees_with(since, @settings)
+      and not clearing.has_settled(@settings)
+      and since.ticks_left(@settings) > 0
+      and if @current is none { since.run_ticks == 0 } else { @history == History {} }
+  }
 
   // Until its top-ups, a run goes by what earlier ones learned.
   claim if @current is some(current) and @history.pulses == 0 {
@@ -104,13 +118,17 @@ export fn Controller.new(
   Controller { settings, learned: material }
 }
 
-// Begins a run. The feed stays off until `step` has the first reading.
+// Begins a run. The feed stays off until `step` has the first reading. After an abort, it stays off
+// until the lag has passed and the reading has settled.
 export fn Controller.start(edit self, target: Target) fails AlreadyRunning {
   claim fails == ((old self).phase() != :done)
   claim if fails {
     identical(self, old self)
   } else {
-    @phase() == :fast and @target() == target and not @is_disturbed() and @history == History {}
+    @phase() == (if @aftermath is none { :fast } else { :waiting })
+      and @target() == target
+      and not @is_disturbed()
+      and @history == History {}
   }
 
   if @current is not none { fail AlreadyRunning {} }
@@ -119,26 +137,48 @@ export fn Controller.start(edit self, target: Target) fails AlreadyRunning {
 }
 
 // Takes the next reading, and says what the feed should do until the one after. Between runs,
-// that's always `:off`.
+// that's always `:off`, and the reading counts toward any wait after an abort.
 export fn Controller.step(edit self, reading: Int) -> Step {
   spec before = old self
   spec past = old @history
 
-  claim @history == past.after(reading, result.drive)
+  // A run gets none of the readings of the wait after an abort, until the one that ends it.
+  claim @history
+    == if keeps_waiting(before, self) { past } else { past.after(reading, result.drive) }
   claim ends_once(before, self, result)
   claim if result.ending is none { @target() == before.target() }
 
   // The feed is fast only in the fast phase, and is off at the target and between runs.
   claim (result.drive == :fast) == (@phase() == :fast)
-  claim if @phase() is :settling | :done { result.drive == :off }
+  claim if @phase() is :waiting | :settling | :done { result.drive == :off }
   claim if before.target() is some(goal) and reading >= goal.value { result.drive == :off }
 
-  // After an abort, nothing is fed, classed or learned from until the reading has settled.
-  claim if old @aftermath is some(since) and not since.after(reading).has_settled(@settings) {
-    result.drive == :off and result.ending is not some(:finished(_)) and @aftermath is not none
+  // After an abort, nothing is fed, classed or learned from until the reading has settled. The wait
+  // goes on only while the reading moves, and a run that waits too long is unsettled.
+  claim if old @aftermath is some(earlier) {
+    since = earlier.after(reading, before.phase() != :done)
+    if @aftermath is none {
+      since.has_settled(@settings)
+    } else {
+      not since.is_plainly_still(@settings)
+        and if since.ticks_left(@settings) > 0 {
+          result == Step { drive: :off } and @aftermath == since
+        } else {
+          result == Step { drive: :off, ending: :aborted(:unsettled) }
+            and @aftermath == since.again()
+        }
+    }
   }
 
-  claim if result.ending is some(:aborted(_)) { @aftermath is not none }
+  // Any other abort begins such a wait, and nothing else does.
+  claim if old @aftermath is none {
+    is_topping_up = past.pulses > 0 or (past.quiet.size > 0 and result.ending == :aborted(:stalled))
+    if result.ending is some(:aborted(_)) {
+      @aftermath == Aftermath.of(@history, is_topping_up, @material(), @settings)
+    } else {
+      @aftermath is none
+    }
+  }
 
   // A new material is never fed fast, and a first reading that isn't under is never fed at all.
   claim if result.drive == :fast { before.material().slow is not none }
@@ -170,7 +210,10 @@ export fn Controller.step(edit self, reading: Int) -> Step {
 
   // A run is unsettled when a wait runs out of time, and no wait goes on past that.
   spec time_limit = before.settings.settle_ticks + before.settings.settle_timeout
-  claim if result.ending == :aborted(:unsettled) { past.quiet.size > 0 and watched == time_limit }
+  claim if result.ending == :aborted(:unsettled) and not keeps_waiting(before, self) {
+    past.quiet.size > 0 and watched == time_limit
+  }
+
   claim if @phase() != :done and past.quiet.size > 0 and result.drive == :off {
     watched < time_limit
   }
@@ -242,22 +285,39 @@ export fn Controller.step(edit self, reading: Int) -> Step {
   claim if @phase() != :done { @is_disturbed() == is_upset }
   claim if result.ending is some(:finished(outcome)) { outcome.is_disturbed == is_upset }
 
+  if edit @clearing is some(clearing) {
+    spec since = (@aftermath else never).after(reading, @current is not none)
+    clearing.observe(reading, @current is not none, @settings)
+    if not clearing.has_settled(@settings) {
+      @aftermath = proof_only(since)
+      if not clearing.is_overdue(@settings) { return Step { drive: :off } }
+
+      @clearing = clearing.again()
+      @aftermath = proof_only(since.again())
+      @current = none
+      return @counts.report(:aborted(:unsettled))
+    }
+
+    @clearing = none
+    @aftermath = proof_only(none)
+  }
+
   @history = proof_only(past.after(reading, :off))
-  @aftermath = proof_only(if @aftermath is some(since) { since.after(reading) } else { none })
   edit current = @current else return Step { drive: :off }
-  @aftermath = proof_only(none)
   current.step(reading, proof_only(past))
   @history = proof_only(past.after(reading, current.drive()))
   ending = current.ending() else return Step { drive: current.drive() }
 
-  if ending is :finished(outcome) and not outcome.is_disturbed { @learned = current.material }
-  if ending is :aborted(_) {
-    @aftermath = proof_only(Aftermath.of(@history, past.pulses > 0, @learned, @settings))
+  match ending {
+    :finished(outcome) => if not outcome.is_disturbed { @learned = current.material }
+    :aborted(_) => {
+      @clearing = Clearing.new(current.begin_wait(@learned))
+      @aftermath = proof_only(Aftermath.of(@history, current.top_ups > 0, @learned, @settings))
+    }
   }
 
   @current = none
-  @counts.count(ending)
-  Step { drive: :off, ending }
+  @counts.report(ending)
 }
 
 // Says that something upset the run in progress, such as a refill of the hopper. The run goes on
@@ -276,18 +336,31 @@ export fn Controller.abort(edit self) -> Step {
   claim @phase() == :done
     and result.drive == :off
     and result.ending is none | some(:aborted(:requested))
-  claim if result.ending is not none { @aftermath is not none }
 
-  if @current is none { return Step { drive: :off } }
-  ending = Ending.aborted(:requested)
-  @aftermath = proof_only(Aftermath.of(@history, @history.pulses > 0, @learned, @settings))
+  // The next run has to wait, even if this one was still waiting.
+  claim @aftermath
+    == if result.ending is none {
+      old @aftermath
+    } else if old @aftermath is some(since) {
+      some(since.again())
+    } else {
+      some(Aftermath.of(@history, @history.pulses > 0, @material(), @settings))
+    }
+
+  current = @current else return Step { drive: :off }
+  @clearing = @clearing?.again() else Clearing.new(current.begin_wait(@learned))
+  @aftermath = proof_only(
+    @aftermath?.again() else Aftermath.of(@history, @history.pulses > 0, @learned, @settings),
+  )
   @current = none
-  @counts.count(ending)
-  Step { drive: :off, ending }
+  @counts.report(:aborted(:requested))
 }
 
 // The phase of the run in progress, or `:done` if there isn't one.
-export fn Controller.phase(self) -> Phase { @current?.phase() else :done }
+export fn Controller.phase(self) -> Phase {
+  current = @current else return :done
+  if @clearing is none { current.phase() } else { :waiting }
+}
 
 // The target of the run in progress.
 export fn Controller.target(self) -> Target? { @current?.target }
@@ -312,7 +385,16 @@ spec fn Controller.watched_ticks(self) -> Int {
   @history.quiet.size - @history.ticks_in_air(@current?.material else @learned, @settings)
 }
 
-internal spec fn Controller.countdown(self) -> Countdown { @current?.countdown() else Countdown {} }
+internal spec fn Controller.countdown(self) -> Countdown {
+  run = @current?.countdown() else return Countdown {}
+  since = @aftermath else return run
+  Countdown { stages: run.stages, ticks: since.ticks_left(@settings) }
+}
+
+// Whether a step's reading went to the wait after an abort, and didn't end it.
+spec fn keeps_waiting(before: Controller, after: Controller) -> Bool {
+  before.aftermath is not none and after.aftermath is not none
+}
 
 // A step has an ending exactly when it ends a run, and the tally counts that ending and nothing
 // else.

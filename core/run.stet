@@ -16,8 +16,8 @@ import ./watch { Watch }
 // What the feed should do until the next reading.
 pub type Drive = fast | slow | off
 
-// A run goes through these in order, and may skip some.
-pub type Phase = fast | slow | settling | topping_up | done
+// A run goes through these in order, and may skip some. It's only `waiting` if it follows an abort.
+pub type Phase = waiting | fast | slow | settling | topping_up | done
 
 // The result of a run that finished.
 pub data Outcome {
@@ -60,7 +60,7 @@ pub type Run {
   legs: Legs = Legs {},
   // Whether any reading has shown product yet.
   has_arrived: Bool = false,
-  top_ups: Int = 0,
+  pub readonly top_ups: Int = 0,
 }
 
 pub fn Run.new(target: Target, material: Material, settings: Settings) -> Run {
@@ -169,7 +169,7 @@ fn Run.feed_slowly(edit self, reading: Int, flow: F64) -> Stage {
   if @has_enough(reading)
       or @material.should_stop(@legs.fast, @legs.slow, remaining, @settings)
       or (@is_disturbed and remaining <= @material.least_overrun(@legs.slow, @settings)) {
-    return :settling(@begin_wait())
+    return :settling(@begin_wait(@material))
   }
 
   @legs.slow.ticks += 1
@@ -193,9 +193,9 @@ fn Run.remaining(self, reading: Int) -> F64 { F64(rise(reading, @target.value)) 
 
 // One odd result can teach too short a lag, so a pulse also gets as long as the run's first product
 // took to show. No lag is as long as `stall_ticks`.
-fn Run.begin_wait(self) -> Settling {
+pub fn Run.begin_wait(self, known: Material) -> Settling {
   delay = if @top_ups > 0 { min(@legs.delay, @settings.stall_ticks) } else { 0 }
-  Settling.new(@material.response(@material.slow_or_guess(@settings)), delay)
+  Settling.new(known.response(known.slow_or_guess(@settings)), delay)
 }
 
 fn Run.settle(edit self, take wait: Settling, reading: Int) -> Stage {
@@ -234,7 +234,7 @@ fn Run.continue_pulse(self, pulse: Pulse, ticks_on: Int, reading: Int) -> Stage 
   if ticks_on < pulse.ticks and reading < @target.value { return :pulsing(pulse, ticks_on + 1) }
 
   // The next pulse is sized from this one, so it keeps the length that it really had.
-  :pausing(Pulse { ..pulse, ticks: ticks_on }, @begin_wait())
+  :pausing(Pulse { ..pulse, ticks: ticks_on }, @begin_wait(@material))
 }
 
 fn Run.settle_pulse(edit self, pulse: Pulse, take wait: Settling, reading: Int) -> Stage {

@@ -6,7 +6,7 @@ import ./target { rise }
 
 pub type Settling {
   // How many more readings to ignore.
-  blind_ticks: Int,
+  pub readonly blind_ticks: Int,
   watched_ticks: Int = 0,
   // The last `still_ticks` readings all lie between `low` and `high`.
   still_ticks: Int = 0,

@@ -1,6 +1,6 @@
 // A run is started after an abort, on the same bag, and the aborted run's product is still falling.
 
-import cutoff { AbortReason, Controller, Drive, Settings, Speed, Step, Tally }
+import cutoff { AbortReason, Controller, Drive, Material, Settings, Speed, Step, Tally }
 import random
 import ../demo/machine { Build, Machine }
 import ./rig { Record, after_plain_runs, between, practice, pretend, pretend_bag }
@@ -125,4 +125,59 @@ test "after any abort, the next run waits for what's falling, and then is a fres
   }
 
   expect controller.material() == fresh.material()
+}
+
+test "a waiting run can be disturbed by its caller, but not by its readings" {
+  var controller = after_plain_runs(5), filler = Machine.new(pretend)
+  abort_after(edit controller, edit filler, 100)
+  controller.start(pretend_bag)
+  give_readings(edit controller, edit filler, 25)
+  expect controller.phase() == :waiting
+
+  // The bag is changed for an empty one.
+  filler.level = 0.0
+  is_disturbed = each(false, true)
+  if is_disturbed { controller.disturb() }
+  outcome = complete(edit controller, edit filler).outcome()
+  expect outcome.grade == :good and outcome.is_disturbed == is_disturbed
+}
+
+test "a wait that ended between runs stays over, though the bag is then changed" {
+  var controller = after_plain_runs(5), filler = Machine.new(pretend)
+  abort_after(edit controller, edit filler, 100)
+  give_readings(edit controller, edit filler, 35)
+  filler.level = 0.0
+  expect restart(edit controller, edit filler).drives[0] == :fast
+}
+
+test "restless readings between runs don't use up a run's time to wait" {
+  var controller = after_plain_runs(5), filler = Machine.new(pretend)
+  abort_after(edit controller, edit filler, 0)
+  for tick in 0..2000 {
+    expect controller.step(10 + tick % 2 * 10) == Step { drive: :off }
+  }
+
+  record = restart(edit controller, edit filler)
+  expect record.drives.find(:fast) == 19 and record.outcome().grade == :good
+}
+
+test "an abort with no run in progress begins no wait" {
+  var controller = after_plain_runs(5), filler = Machine.new(pretend)
+  expect controller.abort() == Step { drive: :off }
+  expect restart(edit controller, edit filler).drives[0] == :fast
+}
+
+test "an aborted pulse is waited for as long as the run's first product took to show" {
+  var controller = Controller.new(material: Material { slow: Speed { flow: 2.0, lag: 5.0 } })
+  controller.start(pretend_bag)
+  for tick in 0..=60 {
+    _ = controller.step(if tick < 60 { 0 } else { 4990 })
+  }
+
+  while controller.step(4990).drive == :off {}
+  expect controller.abort().ending == :aborted(:requested)
+
+  controller.start(pretend_bag)
+  for _ in 1..59 + 20 { expect controller.step(0).drive == :off }
+  expect controller.step(0).drive != :off
 }
