@@ -1,7 +1,8 @@
 # Notes
 
 ## Open questions
-- **Should a longer slow lag be believed at once?** We move a quarter of the way, so one odd result does little harm, but several fills go over after a real change.
+- **Is a third over fill acceptable on a sluggish machine?** Rule 12 has that one known gap besides the scatter, and the README gives it. We take it that it is, since it's rare. Closing it would mean believing a longer lag than the fills showed, and so topping up for many runs after a rise in the flow.
+- **Does a run that began with enough count toward two overs in a row?** We say that it neither counts nor breaks the row, since it shows nothing about the lag.
 - **Do readings between runs use up the time that a run may wait after an abort?** We say no. They count toward the lag and the settling, but a run always gets its whole `settle_timeout`, or a caller who kept reading a restless scale would have the next run aborted at once.
 - **Do readings come at a steady rate?** The spec gives them no times, so we assume so. Every time is a count of readings, called ticks.
 - **Can a reading count down?** We assume that it rises toward the target. For a loss-in-weight feeder or a move backward, the caller negates the readings and the target.
@@ -20,6 +21,7 @@
 9. A feed that delivers nothing is shut off as stalled, even if the scale shakes or sways. If the run's top-ups run out first, it's under instead, and if rule 10 ends it first, it's lost.
 10. A run whose container is gone, by the README's rule, is aborted as lost, and is never classed.
 11. After an abort, the feed stays off until the reading has settled, so the aborted run's product teaches nothing.
+12. On an otherwise steady machine, within rule 7's limits, a lasting rise in the lag puts at most two fills in a row over.
 
 ## Other rules
 - A run that begins within tolerance, or over it, feeds nothing. It's still classed once it has settled, and is topped up if by then it's under.
@@ -30,7 +32,8 @@
 - A pulse is slow feed, and aims at the target. It's cut short if the reading gets there. A run that's under gets a pulse even if the shortest one may take it over.
 - A run that's all slow teaches a flow of no less than what it delivered per tick of feed.
 - A fast phase that's too short to measure teaches a flow on the high side, so on such targets it takes several runs to reach its full length.
-- Runs that finish under or over teach as good ones do. A phase or a pulse that delivered no more than the noise teaches nothing, so a fill of little more than the noise can keep needing top-ups after its flow has fallen.
+- A lag that's believed at once is believed for both speeds, and so is a longer delay. If the slow phase ended before any of it landed, the lag is taken on the long side, so the next few large fills may need top-ups.
+- Otherwise, runs that finish under or over teach as good ones do. A phase or a pulse that delivered no more than the noise teaches nothing, so a fill of little more than the noise can keep needing top-ups after its flow has fallen.
 - Once a run is disturbed, its flow is taken to be at least the learned one, or its mean so far if none is learned, so that it errs toward stopping early. Each of its pulses is no longer than the one before would suggest in proportion. A knock that seems about to reach the target stops the feed, and the run is under if its top-ups can't make that up.
 - A dip at a run's very first reading shows only as a jump, so it's a disturbance only if `max_rise` is set.
 - A reading that's held low, but not so low that the run is lost, keeps the feed on, and can overfill.

@@ -75,7 +75,9 @@ Time is counted in readings, called *ticks*. The *lag* is how many ticks' worth 
 | `max_rise` | none | If set, a larger rise in one tick is a disturbance. It has to cover the fast flow and its force. Without it, a lump isn't noticed, and its run teaches. |
 
 ## How it learns
-A material is a flow and a lag for each speed, and a lag for pulses. The overrun is the present flow times the learned lag, so the switch points follow the flow and carry over to other targets. **A new material's first run is all slow,** and its second may slow very early. After that, the fast phase leaves room for a slow one of at least three lags. Each result moves the figures a quarter of the way, except that a rise in the fast ones is taken at once. So after a sudden large rise in the lag or the flow, up to ten or so fills can be over. Start a new material if you know of one.
+A material is a flow and a lag for each speed, and a lag for pulses. The overrun is the present flow times the learned lag, so the switch points follow the flow and carry over to other targets. **A new material's first run is all slow,** and its second may slow very early. After that, the fast phase leaves room for a slow one of at least three lags. Each result moves the figures a quarter of the way, except that a rise in the fast ones is taken at once. After a sudden large rise in the flow, several fills can be over, so start a new material if you know of one.
+
+**When two fills in a row are over, a longer lag is believed at once,** so a lasting rise in the lag puts at most two in a row over. Runs that are aborted or disturbed, or that began with enough, neither count nor break the row. The material's `was_over` holds the row, so it's saved with the rest.
 
 **Give a new material a large target first,** of at least five times what the slow feed has in the air. With no flow known, the feed stays on until product shows, so a smaller one can go over whatever `lag_guess` is. Nor does it show the stream's force, and until a fill has, a fast one can stop far short and be under.
 
@@ -92,6 +94,7 @@ On a steady machine, fills come to be good without top-ups. Besides the force ab
 - **The slow flow has to stand out from the noise within `flow_ticks`.** If it doesn't, as with 0.1 a tick and the defaults, the lag is learned too short and an odd fill goes well over. Raise `flow_ticks` until the slow feed delivers four times `noise` in it.
 - **A valve that's slow to open upsets fills that are over within about two lags.** They can keep needing a top-up, and one that follows smaller ones can go over. Keep a controller for each such target. A short fast phase allows for the valve, but only once a top-up has shown how slow it is.
 - **A small fill on a sluggish machine with a strong force can keep needing a top-up,** and then is good. That's been seen for targets of one to two lags' worth of slow flow, with an inertia of 10 or more, and a force of over half of what's in the air.
+- **After the lag rises, a third fill can still be over by scatter, or on a sluggish machine.** With a flicker of 1, that's one or two rises in a hundred. On a sluggish machine, the fast flow's tail can be learned as slow flow, which makes the lag seem short. That's been seen in under one in a hundred sudden rises in inertia, with mixed targets, and far more rarely after a longer fall.
 - **A force that fades slowly can hide the flow.** If the reading sinks for all of `stall_ticks` after the fast phase, the run is stalled though product is arriving. A delay of 41, an inertia of 37 and a force of 72 do that on every fast run. Raise `stall_ticks`.
 
 ## Lost containers
@@ -154,6 +157,7 @@ The package's own arithmetic and indexes don't panic, short of a count reaching 
 ## What's only tested
 The proofs are about readings and answers. Beyond the above, they don't say when the feed slows or stops, how long a pulse is, or that anything is learned. These are tested on simulated machines, and not on real ones:
 - That fills land within tolerance, and come to need no top-ups, across flows, lags, stream forces, targets, drift and sudden changes, within [the limits above](#where-fills-dont-come-right).
+- That a longer lag is believed after two fills that are over, and not after one.
 - That a disturbed run errs toward too little, so that a brief knock, or a lump that's noticed and leaves room for what's in the air, doesn't overfill. A reading that stays low past the stop point does, and so can a knock in a small first run, or when the flow is well above the learned one.
 - That real knocks and lumps show as falls and jumps, that a container that's taken away meets the rule for a lost one, and that flowing product shows as a rise or a climb.
 - The exact tick of a stall that isn't the floor's, where the proofs leave room: after a rise that may be a bounce, or one of about the size of the noise. So is the stall of a shake that doesn't repeat.

@@ -3,7 +3,7 @@
 import ./material { Material, PulseLag }
 import ./settings { Settings }
 import ./speed { Flow, Lag, Leg, Speed }
-import ./target { rise }
+import ./target { Grade, rise }
 import ./top_up { Pulse }
 
 // How a run was fed. `handover` is the first part of `slow`, in which the fast flow died away.
@@ -14,6 +14,8 @@ internal data Legs {
   slow: Leg = Leg {},
   delay: Int = 0,
 }
+
+fn Legs.was_fed(self) -> Bool { @fast.ticks > 0 or @slow.ticks > 0 }
 
 // What one result showed about each speed.
 internal data Lesson { fast: Speed?, slow: Speed? }
@@ -35,7 +37,9 @@ internal fn lesson_of(known: Material, legs: Legs, settled: Int, settings: Setti
     known_slow.flow
   }
 
-  seen_slow = known_slow.observed(slow, slow_overrun, slow_flow, delay, settings)
+  // If the delay has just grown, going by the learned one would pass fast flow off as slow.
+  slow_delay = if known.delay is none { delay } else { max(delay, F64(legs.delay)) }
+  seen_slow = known_slow.observed(slow, slow_overrun, slow_flow, slow_delay, settings)
 
   // On a sluggish machine the meter can still be short of the real flow, and a fill that's timed by
   // that goes over. With no fast leg, the mean is exact.
@@ -87,8 +91,7 @@ internal fn learn(edit known: Material, lesson: Lesson) {
 }
 
 internal fn learn_delay(edit known: Material, legs: Legs, settled: Int, settings: Settings) {
-  was_fed = legs.fast.ticks > 0 or legs.slow.ticks > 0
-  has_delivered = was_fed and rise(legs.fast.from, settled) > settings.noise
+  has_delivered = legs.was_fed() and rise(legs.fast.from, settled) > settings.noise
   if settings.rebound == 0 or not has_delivered { return }
   seen = Lag.of(F64(legs.delay)) else return
   known.delay = blend(known.delay else seen, seen)
@@ -99,6 +102,55 @@ internal fn learn_from_pulse(edit known: Material, pulse: Pulse, settled: Int, s
   if rise(pulse.from, settled) <= settings.noise { return }
   seen = pulse.observed_lag(settled) else return
   known.pulse_lag = blend(known.pulse_lag else seen, seen)
+}
+
+// The lag that a result showed, in full. A lesson's is no longer than its leg, and rests on one
+// measurement of the flow, which is too rough to be believed at once.
+internal fn full_lag(
+  known: Material,
+  legs: Legs,
+  lesson: Lesson,
+  settled: Int,
+  settings: Settings,
+) -> F64 {
+  Legs { fast, slow, delay, handover: _ } = legs
+  overrun = F64(rise(slow.to, settled))
+
+  // The learned flow is the steadier one, if noise can explain the difference.
+  usual = known.slow_or_guess(settings).flow
+  measured = lesson.slow?.flow else usual
+  error = F64(settings.noise) / F64(settings.flow_ticks)
+  flow = min(max(usual, measured - error), measured + error)
+
+  // Fast feed is still landing as a short slow leg ends. Then a long fast leg shows the lag, and
+  // failing that, whatever arrived beyond what the slow leg sent.
+  if lesson.fast is some(seen) and not slow.shows_own_flow(overrun, delay, settings) {
+    if F64(fast.ticks) > max(seen.lag, F64(delay)) { return seen.lag }
+    excess = overrun - flow * F64(slow.ticks)
+    if excess > 0.0 { return F64(slow.ticks) + excess / seen.flow }
+  }
+
+  speed.lag_of(slow, overrun, flow)
+}
+
+// One fill that's over can be a fluke, but after two in a row a longer lag is believed at once.
+internal fn learn_from_grade(edit known: Material, legs: Legs, grade: Grade, shown_lag: F64) {
+  if not legs.was_fed() { return }
+  is_confirmed = known.was_over and grade == :over
+  known.was_over = grade == :over
+  slow = known.slow else return
+  if not is_confirmed { return }
+
+  // A slow leg that ended before any of it had landed shows only the delay. What a sluggish machine
+  // adds to that is unknown, but it's no more than the old lag.
+  delay = F64(legs.delay)
+  is_unseen = legs.slow.ticks <= legs.delay
+  lag = if is_unseen and delay > known.response(slow) { delay + slow.lag } else { shown_lag }
+
+  // The next fill may have a fast phase, even if these had none.
+  known.slow = slow.with_lag_of_at_least(lag)
+  known.fast = known.fast?.with_lag_of_at_least(lag)
+  if known.delay is some(usual) and usual < delay { known.delay = Lag.of(delay) }
 }
 
 fn blended(known: Speed, seen: Speed) -> Speed {

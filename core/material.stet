@@ -16,9 +16,11 @@ pub data Material {
   // How many ticks the reading stays still after the feed starts. It's only learned if `rebound` is
   // set, since the lags cover it unless the scale feels the stream.
   delay: Lag? = none,
+  // Whether the last fill that was learned from was over.
+  was_over: Bool = false,
 }
 
-Material is Json
+Material is Json { omits_defaults = true }
 
 // Whether one more fast tick would leave the slow phase too little of the `remaining` distance.
 internal fn Material.should_slow(self, fast: Leg, remaining: F64, settings: Settings) -> Bool {

@@ -60,6 +60,8 @@ pub type Run {
   legs: Legs = Legs {},
   // Whether any reading has shown product yet.
   has_arrived: Bool = false,
+  // The lag that the result showed, before any top-up.
+  shown_lag: F64 = 0.0,
   pub readonly top_ups: Int = 0,
 }
 
@@ -209,6 +211,7 @@ fn Run.settle(edit self, take wait: Settling, reading: Int) -> Stage {
 
   lesson = learning.lesson_of(@material, @legs, reading, @settings)
   if not @is_disturbed { learning.learn(edit @material, lesson) }
+  @shown_lag = learning.full_lag(@material, @legs, lesson, reading, @settings)
 
   // Pulses go by the flow that this run showed, unless a disturbance may have spoiled that.
   best = if @is_disturbed {
@@ -222,6 +225,7 @@ fn Run.settle(edit self, take wait: Settling, reading: Int) -> Stage {
 
 fn Run.top_up_or_finish(edit self, settled: Int, flow: F64, pulse_lag: F64?) -> Stage {
   if @target.grade(settled) != :under or @top_ups >= @settings.max_top_ups {
+    learning.learn_from_grade(edit @material, @legs, @target.grade(settled), @shown_lag)
     return :ended(:finished(@outcome(settled)))
   }
 

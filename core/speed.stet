@@ -19,6 +19,10 @@ internal fn Speed.raise_flow_to(edit self, least: F64) {
   @flow = Flow.of(max(@flow, least)) else @flow
 }
 
+internal fn Speed.with_lag_of_at_least(self, least: F64) -> Speed {
+  Speed { ..self, lag: Lag.of(max(@lag, least)) else @lag }
+}
+
 // The part of a run that's fed at one speed. It has been on for `ticks`, in which the reading went
 // from `from` to `to`, and `flow` was measured at `to`.
 internal data Leg { ticks: Int = 0, from: Int = 0, to: Int = 0, flow: F64 = 0.0 }
@@ -123,6 +127,6 @@ internal fn Speed.observed(
 }
 
 // No more can have been on its way than the leg sent, and no less than nothing.
-fn lag_of(leg: Leg, overrun: F64, flow: F64) -> F64 {
+internal fn lag_of(leg: Leg, overrun: F64, flow: F64) -> F64 {
   min(max(overrun / flow, 0.0), F64(leg.ticks))
 }

@@ -53,3 +53,12 @@ test "a reading that stays low past the stop point keeps the feed on" {
 
   expect record.outcome().is_disturbed and record.outcome().reading == 5020
 }
+
+test "on a sluggish machine, a much longer fall can put a third fill over" {
+  before = Build { ..pretend, fast: 36.0, delay: 0, inertia: 9.0, force: 7.0 }
+  var controller = Controller.new(Settings { rebound: 252, lag_guess: 50.0 })
+  practice(edit controller, 8, before, bag_of(2965))
+  after = Build { ..before, delay: 51 }
+  results = List.filled_by(4, _ => fill(edit controller, after, bag_of(2965)).outcome().reading)
+  expect results[2..] == [2972, 2970]
+}

@@ -1,6 +1,6 @@
 // The product starts to take longer to land.
 
-import cutoff { Controller, Material, Settings, Target }
+import cutoff { Controller, Material, Settings, Speed, Tally, Target }
 import json
 import random
 import ../demo/machine { Build }
@@ -57,4 +57,69 @@ test "on any steady machine, a longer fall puts at most two fills in a row over"
     overs = if outcome.grade == :over { overs + 1 } else { 0 }
     expect overs <= 2
   }
+}
+
+const longer = Build { ..pretend, delay: 20 }
+
+fn slow_lag(controller: Controller) -> F64? { controller.material().slow?.lag }
+
+type Interlude = aborted | disturbed | already_over | already_good
+
+// Each of these runs would be over if it fed, and went on to its end.
+fn Interlude.play(self, edit controller: Controller) {
+  _ = fill_while(edit controller, longer, pretend_bag, (tick, running, filler) => {
+    match self {
+      :aborted => if tick == 200 { filler.level = 0.0 }
+      :disturbed => running.disturb()
+      :already_over => filler.level = 5100.0
+      :already_good => filler.level = 5000.0
+    }
+  })
+}
+
+test "a run that's aborted, disturbed or not fed neither counts toward the two nor breaks the row" {
+  var controller = after_plain_runs(5)
+  interlude = each(Interlude.all)
+  for lag in [16.25, 20.0] {
+    interlude.play(edit controller)
+    expect fill(edit controller, longer, pretend_bag).outcome().grade == :over
+    expect slow_lag(controller) == lag
+  }
+}
+
+test "a fill that isn't over breaks the row" {
+  var controller = after_plain_runs(5)
+  for build in [longer, pretend, longer] { practice(edit controller, 1, build, pretend_bag) }
+  expect controller.tally().over == 2 and slow_lag(controller) is some(lag) and lag < 17.0
+}
+
+test "a shorter lag is learned a quarter at a time, even from fills that are over" {
+  var controller = Controller.new(material: Material { slow: Speed { flow: 2.0, lag: 31.0 } })
+  for lag in [27.0, 24.0, 21.75] {
+    // A pulse of even one tick is too much for this target.
+    target = Target { value: 301, minus: 0, plus: 0 }
+    expect fill(edit controller, pretend, target).outcome().grade == :over
+    expect slow_lag(controller) == lag
+  }
+}
+
+test "small fills that were topped up while in the air come right too" {
+  var controller = after_plain_runs(5)
+  build = Build { ..pretend, delay: 60 }
+  practice(edit controller, 10, build, Target { ..pretend_bag, value: 20 })
+  practice(edit controller, 3, build, pretend_bag)
+  expect controller.tally() == Tally { good: 16, over: 2 }
+}
+
+test "a flickering sensor seldom spoils the lag that's believed" {
+  var misses = 0
+  for delay in 20..90 {
+    var controller = Controller.new()
+    practice(edit controller, 5, Build { ..pretend, flicker: 1 }, pretend_bag)
+    build = Build { ..pretend, flicker: 1, delay }
+    practice(edit controller, 2, build, pretend_bag)
+    if fill(edit controller, build, pretend_bag).outcome().grade == :over { misses += 1 }
+  }
+
+  expect misses <= 2
 }

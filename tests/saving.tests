@@ -19,6 +19,7 @@ test "the saved form" {
   saved = each(
     `{"fast":{"flow":20.5,"lag":15.25},"slow":{"flow":0.5,"lag":14.5},"pulse_lag":-1.5}`,
     `{"slow":{"flow":0.5,"lag":2.5},"delay":15.25}`,
+    `{"slow":{"flow":0.5,"lag":2.5},"was_over":true}`,
   )
 
   expect json.encode(json.decode<Material>(saved)) == saved
