@@ -64,7 +64,7 @@ Time is counted in readings, called *ticks*. The *lag* is how many ticks' worth 
 | Setting | Default | Meaning |
 |-|-|-|
 | `noise` | 2 | How far apart two readings can be at rest. |
-| `settle_ticks` | 20 | The reading has settled when this many in a row are within `noise`. The count starts one lag after the feed goes off, and starts again at a reading that breaks it, so stillness can take up to twice this long to be seen. |
+| `settle_ticks` | 20 | The reading has settled when this many in a row are within `noise`. The count starts one lag after the feed goes off, and starts again at a reading that breaks it, so stillness can take up to twice this long to be seen. It's also how long a fall must last for a run to be [lost](#lost-containers). |
 | `flow_ticks` | 16 | The flow is measured over this, or half the lag if that's longer. |
 | `lag_guess` | 30.0 | The lag for a material's first run at each speed. Guess high: too low goes over. |
 | `speed_ratio_guess` | 30.0 | Fast flow divided by slow, for the first fast run. Guess high. |
@@ -101,7 +101,7 @@ On a steady machine, fills come to be good without top-ups. Besides the force ab
 A run's *level* is the highest that its reading has stayed at or above for `settle_ticks` in a row, and its *fill* is how far that's above its first reading. **A run is aborted as `lost` when over a quarter of its fill is missing for `settle_ticks` readings in a row, and over half of it at one of them.** A fall that's within `rebound` plus twice `noise` doesn't count. So a shorter knock of any height, a small spill and a force that `rebound` covers don't end a run.
 
 The limit is that the rule can be wrong either way while the fill is small:
-- It misses a container that's taken so early that the bare scale holds three quarters of the level again within `settle_ticks`. On the pretend filler that's up to tick 60, with 900 in the bag. It also misses one that never held more than `rebound` plus twice `noise`, so set `rebound` no higher than you need.
+- It misses a container that's taken so early that the bare scale holds three quarters of the level again within `settle_ticks`. On the pretend filler that's up to tick 60, with 900 in the bag. What has been on the scale for less than `settle_ticks` isn't in the level yet, so it can miss the loss of a very small fill, or of a part-filled container just as its run begins. It also misses one that never held more than `rebound` plus twice `noise`, so set `rebound` no higher than you need.
 - A hand that outweighs the product, rests for `settle_ticks` and is lifted is taken for a lost container. So is a long dip, a slow sway or a spill of over half the fill. What a container held when the run began isn't part of the fill.
 
 ## Stalls
@@ -133,7 +133,7 @@ These hold for any settings, readings and order of calls. The claims are on the 
 - A run gets at most `max_top_ups` pulses, each of at most `longest_pulse` ticks. Its outcome's `top_ups` is the number that it got, and it's classed as under only once it has had them all.
 
 **After an abort**
-- Every abort begins a wait, and nothing else does. Until the lag has passed and `settle_ticks` readings in a row are within `noise`, the feed is off and no run is classed. Readings between runs count, and it's over as promptly as any other wait.
+- Every abort begins a wait, and nothing else does, so a controller's first run has none. Until the lag has passed and `settle_ticks` readings in a row are within `noise`, the feed is off and no run is classed. Readings between runs count, and it's over as promptly as any other wait.
 - That lag is the one from before the aborted run. If the run was topping up, it's also at least as long as its reading took to first rise, up to `stall_ticks`.
 - The readings of the wait don't disturb a run or teach. In these rules, a run's readings begin with the one that ends its wait. That it then fills just as a fresh run would is only tested.
 

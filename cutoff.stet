@@ -114,6 +114,7 @@ export fn Controller.new(
 ) -> Controller {
   claim result.phase() == :done and result.tally() == Tally {}
   claim identical(result.material(), material) and identical(result.settings, settings)
+  claim result.aftermath is none
 
   Controller { settings, learned: material }
 }

@@ -13,7 +13,8 @@ pub data Settings {
   // How far apart two readings can be when nothing is moving.
   noise: Amount = 2,
   // The reading has settled once this many in a row are within `noise` of each other. The count
-  // starts again at a reading that breaks it.
+  // starts again at a reading that breaks it. A run is lost if most of its fill is missing for as
+  // long.
   settle_ticks: Ticks = 20,
   // The present flow is measured over this many ticks, or half the lag if that's longer.
   flow_ticks: Ticks = 16,

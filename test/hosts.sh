@@ -8,7 +8,7 @@ stet build --lib python -o "$dir/dist"
 python3 -m zipfile -e "$dir"/dist/*.whl "$dir/site"
 
 PYTHONPATH="$dir/site" python3 - <<'END'
-from stet_cutoff import Controller, Drive, Target
+from stet_cutoff import Controller, Drive, Phase, Target
 
 RATES = {Drive.fast: 20, Drive.slow: 2, Drive.off: 0}
 
@@ -31,4 +31,9 @@ with Controller() as controller:
 
 with Controller(material=learned) as controller:
     assert learned.slow.lag == 15 and fill(controller) == 5000
+
+    controller.start(Target(value=5000, minus=5, plus=5))
+    controller.abort()
+    controller.start(Target(value=5000, minus=5, plus=5))
+    assert controller.step(0).drive == Drive.off and controller.phase() == Phase.waiting
 END
