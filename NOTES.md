@@ -1,29 +1,29 @@
 # Notes
 
 ## Open questions
-- **Is a third over fill acceptable on a sluggish machine?** Rule 12 has that one known gap besides the scatter, and the README gives it. We take it that it is, since it's rare. Closing it would mean believing a longer lag than the fills showed, and so topping up for many runs after a rise in the flow.
-- **Does a run that began with enough count toward two overs in a row?** We say that it neither counts nor breaks the row, since it shows nothing about the lag.
-- **Do readings between runs use up the time that a run may wait after an abort?** We say no. They count toward the lag and the settling, but a run always gets its whole `settle_timeout`, or a caller who kept reading a restless scale would have the next run aborted at once.
-- **Do readings come at a steady rate?** The spec gives them no times, so we assume so. Every time is a count of readings, called ticks.
-- **Can a reading count down?** We assume that it rises toward the target. For a loss-in-weight feeder or a move backward, the caller negates the readings and the target.
-- **Where should a fill aim if its tolerances are uneven?** At the target, as the spec says. With no tolerance above it, many fills will be over.
-- **Is a disturbed run "finished"?** We say yes: it's topped up and classed, and marked as disturbed. An aborted run isn't finished, and gets no class.
+- **Is a resumed run lost while it's still waiting, if the scale goes bare?** We say yes, at once, since it has its tare, and the ticket says "at any reading". So lifting the bag during that wait ends it for good. Readings between runs belong to no run, and lose nothing.
+- **Do the readings of a wait count toward a container's level?** We say no, since the README's level is a run's, and a run's readings begin with the one that ends its wait. So what lands after an abort is in no level until a resumed run has held it for `settle_ticks`.
 
 ## Rules that must always hold
 1. A fill never goes back a phase: waiting, fast, slow, settling, topping up, done.
 2. No top-up starts before the reading has settled.
 3. No top-up starts once the reading is within tolerance, or over it.
 4. An aborted or disturbed run never changes what was learned.
-5. Each finished run is classed exactly once, as under, good or over, by its settled reading.
-6. The feed is never on at or past the target, or once a run has ended.
+5. Each finished run is classed exactly once, as under, good or over, by its settled reading. A net run is classed by that less its tare.
+6. The feed is never on at or past the target, or once a run has ended. In a net run, it's off whenever the net is at or past the target.
 7. On a steady machine, fills come to land within tolerance without top-ups. That includes one whose scale feels the stream, if `rebound` is set to cover that. The tolerance has to cover the scatter. A top-up can still be needed if the force is more than what's in the air plus the lower tolerance (18 or more on the README's pretend filler), or if it's strong and the fill is a small one on a sluggish machine. A small fill through a valve that's slow to open can need one too, or go over if it follows smaller ones.
 8. A run whose product keeps arriving isn't aborted as stalled, whatever the reading peaked at earlier. The product has to show in the reading within `stall_ticks`, and the README gives the dips and the fading force that can hide it.
 9. A feed that delivers nothing is shut off as stalled, even if the scale shakes or sways. If the run's top-ups run out first, it's under instead, and if rule 10 ends it first, it's lost.
-10. A run whose container is gone, by the README's rule, is aborted as lost, and is never classed.
+10. A run whose container is gone, by the README's rules, is aborted as lost, and is never classed.
 11. After an abort, the feed stays off until the reading has settled, so the aborted run's product teaches nothing.
 12. On an otherwise steady machine, within rule 7's limits, a lasting rise in the lag puts at most two fills in a row over.
+13. A net run never feeds, and is never classed, without a tare that settled within the range.
+14. A container's tare never changes, however often it's resumed.
 
 ## Other rules
+- Every time is a count of readings, which are taken to come at a steady rate.
+- A fill aims at the target even if its tolerances are uneven, so with no tolerance above it, many fills are over.
+- A disturbed run is still topped up and classed. An aborted one gets no class.
 - A run that begins within tolerance, or over it, feeds nothing. It's still classed once it has settled, and is topped up if by then it's under.
 - Once the reading has settled between runs, the wait after an abort is over, even if the reading then moves.
 - A target that's too small to leave room for the slow phase skips the fast one.
@@ -37,3 +37,8 @@
 - Once a run is disturbed, its flow is taken to be at least the learned one, or its mean so far if none is learned, so that it errs toward stopping early. Each of its pulses is no longer than the one before would suggest in proportion. A knock that seems about to reach the target stops the feed, and the run is under if its top-ups can't make that up.
 - A dip at a run's very first reading shows only as a jump, so it's a disturbance only if `max_rise` is set.
 - A reading that's held low, but not so low that the run is lost, keeps the feed on, and can overfill.
+- A net run that follows an abort counts the reading that ends that wait as the first of its wait for a tare, both for settling and for the timeout.
+- A net run that's aborted before it has a tare makes the next run wait, as any abort does.
+- If the wait after an abort ended between runs, a resumed run doesn't wait, and its first reading is the one that's checked against the tare and the levels.
+- Starting any other run gives up the container that could have been resumed. A start that's refused doesn't.
+- A start that's wrong in several ways is refused for the first of these: a run in progress, a backwards range, a target that doesn't fit.
