@@ -9,6 +9,7 @@ must only panic explicitly
 
 import ./core/aftermath { Aftermath }
 import ./core/clearing { Clearing }
+import ./core/container { Order }
 import ./core/history { History, is_still }
 import ./core/losses { is_lost, is_mostly_gone }
 import ./core/material
@@ -18,10 +19,12 @@ import ./core/settings
 import ./core/speed
 import ./core/stalls { has_shaken, is_flowing, is_swaying, may_feed, may_stall }
 import ./core/target
+import ./core/taring { Taring }
 
 pub type Target = target.Target
 pub type Amount = target.Amount
 pub type Grade = target.Grade
+pub type BadRange = container.BadRange
 
 pub type Settings = settings.Settings
 pub type Ticks = settings.Ticks
@@ -73,7 +76,9 @@ pub unique type Controller {
   current: Run? = none,
   // After an abort, this gets the readings until they've settled, and the run gets none of them.
   clearing: Clearing? = none,
-  // The readings and answers since the last `start`, apart from those.
+  // A net run's readings then go to this, until one of them is its tare.
+  taring: Taring? = none,
+  // The readings and answers since the last start, apart from those.
   history: ProofOnly<History> = proof_only(History {}),
   // What's been seen since the last abort, while the wait that follows it lasts.
   aftermath: ProofOnly<Aftermath?> = proof_only(none),
@@ -101,12 +106,12 @@ pub unique type Controller {
   claim every pub method { identical(@settings, old @settings) }
   claim every pub method except [step] { identical(@material(), (old self).material()) }
   claim every pub method except [step, abort] { @tally() == (old self).tally() }
-  claim every pub method except [step, start] { @history == old @history }
+  claim every pub method except [step, start, start_net] { @history == old @history }
 
   claim every pub method except [step, abort] { @aftermath == old @aftermath }
 
-  // Phases only move forward, and `start` is the only way out of `:done`.
-  claim every pub method except [start] { Int(@phase()) >= Int((old self).phase()) }
+  // Phases only move forward, and starting a run is the only way out of `:done`.
+  claim every pub method except [start, start_net] { Int(@phase()) >= Int((old self).phase()) }
 
 export fn Controller.new(
   settings: Settings = Settings {},
@@ -137,11 +142,27 @@ export fn Controller.start(edit self, target: Target) fails AlreadyRunning {
   @history = proof_only(History {})
 }
 
+// Begins a run whose `target` is for the contents alone. The feed stays off until the reading has
+// settled from `lightest` to `heaviest`, inclusive, and that reading is the tare.
+export fn Controller.start_net(edit self, target: Target, lightest: Int, heaviest: Int)
+    fails AlreadyRunning | BadRange {
+  if @current is not none { fail AlreadyRunning {} }
+  order = Order.new(target, lightest, heaviest)
+  @current = Run.new(target, @learned, @settings)
+  @taring = Taring.new(order)
+  @history = proof_only(History {})
+}
+
 // Takes the next reading, and says what the feed should do until the one after. Between runs,
 // that's always `:off`, and the reading counts toward any wait after an abort.
 export fn Controller.step(edit self, reading: Int) -> Step {
   spec before = old self
   spec past = old @history
+
+  // A plain run has no tare to take off, and a net run that has none yet can only take this
+  // reading.
+  spec tare = if before.taring is none { before.tare() else 0 } else { reading }
+  spec grade = before.target().map(goal => grade_of(goal, reading - tare))
 
   // A run gets none of the readings of the wait after an abort, until the one that ends it.
   claim @history
@@ -152,7 +173,7 @@ export fn Controller.step(edit self, reading: Int) -> Step {
   // The feed is fast only in the fast phase, and is off at the target and between runs.
   claim (result.drive == :fast) == (@phase() == :fast)
   claim if @phase() is :waiting | :settling | :done { result.drive == :off }
-  claim if before.target() is some(goal) and reading >= goal.value { result.drive == :off }
+  claim if before.target() is some(goal) and reading - tare >= goal.value { result.drive == :off }
 
   // After an abort, nothing is fed, classed or learned from until the reading has settled. The wait
   // goes on only while the reading moves, and a run that waits too long is unsettled.
@@ -183,19 +204,17 @@ export fn Controller.step(edit self, reading: Int) -> Step {
 
   // A new material is never fed fast, and a first reading that isn't under is never fed at all.
   claim if result.drive == :fast { before.material().slow is not none }
-  claim if past.readings.size == 0 and result.drive != :off {
-    before.target()?.grade(reading) == :under
-  }
+  claim if past.readings.size == 0 and result.drive != :off { grade == :under }
 
   // Once the feed has been off, only a settled reading that's under tolerance turns it on again.
   claim if past.quiet.size > 0 and result.drive != :off {
-    has_settled(past.quiet + [reading], @settings) and before.target()?.grade(reading) == :under
+    has_settled(past.quiet + [reading], @settings) and grade == :under
   }
 
   claim if result.ending is some(:finished(outcome)) {
     has_settled(past.quiet + [reading], @settings)
       and outcome.reading == reading
-      and before.target()?.grade(reading) == outcome.grade
+      and grade == outcome.grade
   }
 
   // What's in the air is waited for. After that, a wait goes on only while the reading moves.
@@ -253,10 +272,8 @@ export fn Controller.step(edit self, reading: Int) -> Step {
   // A stall never takes the place of a result.
   claim if result.ending == :aborted(:stalled) {
     before.target() is some(goal)
-      and reading < goal.value
-      and if past.quiet.size > 0 {
-        goal.grade(reading) == :under and past.pulses < @settings.max_top_ups
-      }
+      and reading - tare < goal.value
+      and if past.quiet.size > 0 { grade == :under and past.pulses < @settings.max_top_ups }
   }
 
   // Each step brings the run nearer to its end.
@@ -296,11 +313,22 @@ export fn Controller.step(edit self, reading: Int) -> Step {
       @clearing = clearing.again()
       @aftermath = proof_only(since.again())
       @current = none
+      @taring = none
       return @counts.report(:aborted(:unsettled))
     }
 
     @clearing = none
     @aftermath = proof_only(none)
+  }
+
+  if edit @taring is some(taring) and edit @current is some(current) {
+    match taring.observe(reading, @settings) {
+      :waiting => return Step { drive: :off }
+      :found(container) => current.fill_into(container)
+      :gave_up(reason) => return @give_up(reason)
+    }
+
+    @taring = none
   }
 
   @history = proof_only(past.after(reading, :off))
@@ -348,23 +376,35 @@ export fn Controller.abort(edit self) -> Step {
       some(Aftermath.of(@history, @history.pulses > 0, @material(), @settings))
     }
 
+  @give_up(:requested)
+}
+
+// Aborts any run in progress, and begins the wait that follows.
+fn Controller.give_up(edit self, reason: AbortReason) -> Step {
   current = @current else return Step { drive: :off }
   @clearing = @clearing?.again() else Clearing.new(current.begin_wait(@learned))
   @aftermath = proof_only(
     @aftermath?.again() else Aftermath.of(@history, @history.pulses > 0, @learned, @settings),
   )
   @current = none
-  @counts.report(:aborted(:requested))
+  @taring = none
+  @counts.report(:aborted(reason))
 }
 
 // The phase of the run in progress, or `:done` if there isn't one.
 export fn Controller.phase(self) -> Phase {
   current = @current else return :done
-  if @clearing is none { current.phase() } else { :waiting }
+  if @clearing is none and @taring is none { current.phase() } else { :waiting }
 }
 
-// The target of the run in progress.
-export fn Controller.target(self) -> Target? { @current?.target }
+// The target of the run in progress, as it was given.
+export fn Controller.target(self) -> Target? {
+  current = try @current
+  current.container?.order.target else current.target
+}
+
+// The tare of the run in progress, if it's a net run that has one.
+export fn Controller.tare(self) -> Int? { @current?.container?.tare }
 
 // Whether the run in progress has been disturbed.
 export fn Controller.is_disturbed(self) -> Bool { @current?.is_disturbed else false }
@@ -378,6 +418,16 @@ export fn Controller.tally(self) -> Tally { @counts }
 // each other. The first of `quiet` can't count, since the feed was on until then.
 spec fn has_settled(quiet: [Int], settings: Settings) -> Bool {
   quiet.size > settings.settle_ticks and is_still(quiet, settings.settle_ticks, settings)
+}
+
+spec fn grade_of(goal: Target, net: Int) -> Grade {
+  if net < goal.value - goal.minus {
+    :under
+  } else if net > goal.value + goal.plus {
+    :over
+  } else {
+    :good
+  }
 }
 
 // How long the feed will have been off at the next reading, less the time that product is in the

@@ -1,5 +1,6 @@
 // One run toward one target, as a state machine that takes a reading each tick.
 
+import ./container { Container }
 import ./flow { FlowMeter }
 import ./history { History, delay_of }
 import ./learning { Legs }
@@ -16,7 +17,8 @@ import ./watch { Watch }
 // What the feed should do until the next reading.
 pub type Drive = fast | slow | off
 
-// A run goes through these in order, and may skip some. It's only `waiting` if it follows an abort.
+// A run goes through these in order, and may skip some. It's only `waiting` if it follows an abort,
+// or is a net run with no tare yet.
 pub type Phase = waiting | fast | slow | settling | topping_up | done
 
 // The result of a run that finished.
@@ -30,11 +32,15 @@ pub data Outcome {
   top_ups: Int,
   // If so, nothing was learned from the run.
   is_disturbed: Bool,
+  // Only a net run has these. The net is `reading` less the tare, which an Int can't always hold.
+  tare: Int? = none,
+  net: i128? = none,
 }
 
 // The caller asked, or the feed was on and nothing came, or the reading wouldn't come to rest, or
-// most of what had been filled went missing.
-pub type AbortReason = requested | stalled | unsettled | lost
+// most of what had been filled went missing. A net run that times out with the scale at rest below
+// its range has `no_container`, and one that's above it is `not_empty`.
+pub type AbortReason = requested | stalled | unsettled | lost | no_container | not_empty
 
 pub type Ending = finished(Outcome) | aborted(AbortReason)
 
@@ -47,7 +53,9 @@ type Stage =
   | ended(Ending)
 
 pub type Run {
+  // The reading to land on, which includes the tare once there is one.
   pub readonly target: Target,
+  pub readonly container: Container? = none,
   pub readonly settings: Settings,
   // The run's own copy, which it refines as it goes.
   pub readonly material: Material,
@@ -68,6 +76,12 @@ pub type Run {
 pub fn Run.new(target: Target, material: Material, settings: Settings) -> Run {
   window = speed.flow_window(material.response(material.slow_or_guess(settings)), settings)
   Run { target, settings, material, meter: FlowMeter.new(window) }
+}
+
+// Makes this a net run, before its first reading.
+pub fn Run.fill_into(edit self, container: Container) {
+  @target = container.gross_target()
+  @container = container
 }
 
 pub fn Run.phase(self) -> Phase {
@@ -263,6 +277,8 @@ fn Run.outcome(self, reading: Int) -> Outcome {
     stopped_at: @legs.slow.to,
     top_ups: @top_ups,
     is_disturbed: @is_disturbed,
+    tare: @container?.tare,
+    net: @container?.net(reading),
   }
 }
 

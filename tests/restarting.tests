@@ -3,30 +3,14 @@
 import cutoff { AbortReason, Controller, Drive, Material, Settings, Speed, Step, Tally }
 import random
 import ../demo/machine { Build, Machine }
-import ./rig { Record, after_plain_runs, between, practice, pretend, pretend_bag }
-
-fn give_readings(edit controller: Controller, edit filler: Machine, count: Int) {
-  for _ in 0..count { filler.drive(controller.step(filler.read()).drive) }
+import ./rig {
+  Record, after_plain_runs, between, complete, give_readings, practice, pretend, pretend_bag,
 }
 
 fn abort_after(edit controller: Controller, edit filler: Machine, count: Int) {
   controller.start(pretend_bag)
   give_readings(edit controller, edit filler, count)
   expect controller.abort().ending == :aborted(:requested)
-}
-
-// Runs the fill that has been started to its end.
-fn complete(edit controller: Controller, edit filler: Machine) -> Record {
-  var readings = List<Int>(), drives = List<Drive>()
-  for tick in 0..100_000 {
-    readings.push(filler.read())
-    step = controller.step(readings[tick])
-    filler.drive(step.drive)
-    drives.push(step.drive)
-    if step.ending is some(ending) { return Record { readings, drives, ending } }
-  }
-
-  panic("the run didn't end")
 }
 
 fn restart(edit controller: Controller, edit filler: Machine) -> Record {
@@ -89,6 +73,7 @@ fn spoil(edit controller: Controller, edit filler: Machine, count: Int, reason: 
       :stalled => controller.step(stuck)
       :unsettled => controller.step(pretend_bag.value + tick % 2 * 10)
       :lost => controller.step(0)
+      :no_container | :not_empty => panic("only a net run ends so")
     }
 
     filler.drive(step.drive)
@@ -107,7 +92,7 @@ test "after any abort, the next run waits for what's falling, and then is a fres
   practice(edit controller, rng.below(3), build, pretend_bag)
   var fresh = Controller.new(settings, controller.material())
 
-  reason = each(AbortReason.all)
+  reason = each(AbortReason.requested, :stalled, :unsettled, :lost)
   count = between(edit rng, if reason == :requested { 0 } else { 150 }, 250)
   spoil(edit controller, edit filler, count, reason)
   for _ in 0..rng.below(3) { abort_after(edit controller, edit filler, rng.below(5)) }

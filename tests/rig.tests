@@ -10,6 +10,8 @@ pub data Record { readings: List<Int>, drives: List<Drive>, ending: Ending }
 
 pub fn Record.ticks_at(self, drive: Drive) -> Int { @drives.count(each => each == drive) }
 
+pub fn Record.first_fed(self) -> Int? { @drives.find_where(drive => drive != :off) }
+
 // A run's first reading is tick 0.
 pub fn Record.last_tick(self) -> Int { @drives.size - 1 }
 
@@ -100,8 +102,18 @@ pub fn fill_misread(
   target: Target,
   misread: fn(Int, Int) -> Int,
 ) -> Record {
-  var filler = Machine.new(build), readings = List<Int>(), drives = List<Drive>()
+  var filler = Machine.new(build)
   controller.start(target)
+  complete_misread(edit controller, edit filler, misread)
+}
+
+// Does the same for a run that has been started.
+pub fn complete_misread(
+  edit controller: Controller,
+  edit filler: Machine,
+  misread: fn(Int, Int) -> Int,
+) -> Record {
+  var readings = List<Int>(), drives = List<Drive>()
   for tick in 0..100_000 {
     readings.push(misread(tick, filler.read()))
     step = controller.step(readings[tick])
@@ -111,6 +123,27 @@ pub fn fill_misread(
   }
 
   panic("the run didn't end")
+}
+
+// Runs the fill that has been started to its end.
+pub fn complete(edit controller: Controller, edit filler: Machine) -> Record {
+  complete_misread(edit controller, edit filler, (_, reading) => reading)
+}
+
+pub fn give_readings(edit controller: Controller, edit filler: Machine, count: Int) {
+  for _ in 0..count { filler.drive(controller.step(filler.read()).drive) }
+}
+
+// Puts an empty bag on a filler, and starts a net run that takes bags of 100 to 140.
+pub fn start_bag(
+  edit controller: Controller,
+  weight: Int = 120,
+  build: Build = pretend,
+) -> Machine {
+  var filler = Machine.new(build)
+  filler.level = F64(weight)
+  controller.start_net(pretend_bag, 100, 140)
+  filler
 }
 
 // Tests draw evenly from a seed, since generated numbers lean toward small ones.

@@ -1,0 +1,56 @@
+// The container that a net run fills.
+
+import ./target { Target, rise }
+
+// What a net run was asked for: a target for the contents, and the lightest and heaviest reading of
+// an empty container.
+pub type Order {
+  pub readonly target: Target,
+  pub readonly lightest: Int,
+  pub readonly heaviest: Int,
+}
+  claim @lightest <= @heaviest
+  claim Int.min_value() <= @target.value + @lightest
+  claim @target.value + @heaviest <= Int.max_value()
+
+// The lightest container is heavier than the heaviest, or the target plus some reading in that
+// range wouldn't fit in a reading.
+pub type BadRange = backwards | target_does_not_fit
+
+BadRange is Shown {
+  fn text(self) -> Text {
+    match self {
+      :backwards => "the lightest container is heavier than the heaviest"
+      :target_does_not_fit => "the target plus a container wouldn't fit in a reading"
+    }
+  }
+}
+
+pub fn Order.new(target: Target, lightest: Int, heaviest: Int) -> Order fails BadRange {
+  if lightest > heaviest { fail BadRange.backwards }
+  if target.value.checked_add(lightest) is none or target.value.checked_add(heaviest) is none {
+    fail BadRange.target_does_not_fit
+  }
+
+  Order { target, lightest, heaviest }
+}
+
+// A container that has been tared.
+pub type Container { pub readonly order: Order, pub readonly tare: Int }
+  claim @order.lightest <= @tare <= @order.heaviest
+
+// This is none unless the `settled` reading is one of an empty container.
+pub fn Container.of(order: Order, settled: Int) -> Container? {
+  if order.lightest <= settled <= order.heaviest {
+    Container { order, tare: settled }
+  } else {
+    none
+  }
+}
+
+// The target as the scale will read it.
+pub fn Container.gross_target(self) -> Target {
+  Target { ..@order.target, value: @order.target.value + @tare }
+}
+
+pub fn Container.net(self, reading: Int) -> i128 { rise(@tare, reading) }
