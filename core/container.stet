@@ -1,5 +1,6 @@
 // The container that a net run fills.
 
+import ./settings { Settings }
 import ./target { Target, rise }
 
 // What a net run was asked for: a target for the contents, and the lightest and heaviest reading of
@@ -54,3 +55,8 @@ pub fn Container.gross_target(self) -> Target {
 }
 
 pub fn Container.net(self, reading: Int) -> i128 { rise(@tare, reading) }
+
+// Whether no container in the range could read so low.
+pub fn Container.is_missing(self, reading: Int, settings: Settings) -> Bool {
+  rise(reading, @order.lightest) > settings.allowed_fall()
+}

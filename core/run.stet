@@ -38,8 +38,8 @@ pub data Outcome {
 }
 
 // The caller asked, or the feed was on and nothing came, or the reading wouldn't come to rest, or
-// most of what had been filled went missing. A net run that times out with the scale at rest below
-// its range has `no_container`, and one that's above it is `not_empty`.
+// the container or most of what had been filled went missing. A net run that times out with the
+// scale at rest below its range has `no_container`, and one that's above it is `not_empty`.
 pub type AbortReason = requested | stalled | unsettled | lost | no_container | not_empty
 
 pub type Ending = finished(Outcome) | aborted(AbortReason)
@@ -123,7 +123,7 @@ pub fn Run.step(edit self, reading: Int, past: ProofOnly<History>) {
 
   @keep_watch(reading, past)
   @load.observe(reading, @settings, past)
-  if @load.is_gone(@settings) {
+  if @load.is_gone(@settings) or @container?.is_missing(reading, @settings) == true {
     @stage = :ended(:aborted(:lost))
     return
   }

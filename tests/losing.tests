@@ -4,7 +4,8 @@ import cutoff { Controller, Settings, Tally, Target }
 import random
 import ../demo/machine { Build }
 import ./rig {
-  Record, after_plain_runs, between, fill, fill_misread, fill_while, practice, pretend, pretend_bag,
+  Record, after_plain_runs, between, complete_misread, fill, fill_misread, fill_while, practice,
+  pretend, pretend_bag, start_bag,
 }
 
 // What lands afterwards piles up on the bare scale.
@@ -104,6 +105,44 @@ test "a full bag is lost if over half of it is spilled, and else is topped up" {
   })
 
   if left < 2500.0 { expect record.is_rightly_lost() } else { expect record.outcome().top_ups == 8 }
+}
+
+test "a net run is lost at once, however early or late its bag is taken" {
+  taught = after_plain_runs(5).material()
+  for at in 20..=394 {
+    var controller = Controller.new(material: taught), filler = start_bag(edit controller)
+    record = complete_misread(edit controller, edit filler, (tick, reading) => {
+      if tick >= at { 0 } else { reading }
+    })
+
+    expect record.ending == :aborted(:lost) and record.last_tick() == at
+    expect controller.tally() == Tally { aborted: 1 } and controller.material() == taught
+  }
+}
+
+test "a knock ends a net run only if it's further below the lightest bag than a fall may be" {
+  (rebound, low, is_lost) = each((0, 95, true), (0, 96, false), (10, 85, true), (10, 86, false))
+  var controller = Controller.new(Settings { rebound }, after_plain_runs(5).material())
+  var filler = start_bag(edit controller)
+  record = complete_misread(edit controller, edit filler, (tick, reading) => {
+    if tick == 150 { low } else { reading }
+  })
+
+  if is_lost {
+    expect record.ending == :aborted(:lost) and record.last_tick() == 150
+  } else {
+    outcome = record.outcome()
+    expect outcome.grade == :good and outcome.is_disturbed and outcome.net == 5000
+  }
+}
+
+test "a net run is also lost if most of its fill is spilled, though the bag stays" {
+  var controller = after_plain_runs(5), filler = start_bag(edit controller)
+  record = complete_misread(edit controller, edit filler, (tick, reading) => {
+    if tick >= 300 { 500 } else { reading }
+  })
+
+  expect record.is_rightly_lost() and record.last_tick() == 319
 }
 
 // The rest pin down the limit that the README gives.
