@@ -9,7 +9,7 @@ must only panic explicitly
 
 import ./core/aftermath { Aftermath }
 import ./core/clearing { Clearing }
-import ./core/container { Order }
+import ./core/container { Container, Order }
 import ./core/history { History, is_still }
 import ./core/losses { is_lost, is_mostly_gone }
 import ./core/material
@@ -67,6 +67,13 @@ AlreadyRunning is Shown {
   fn text(self) -> Text { "a run is already in progress" }
 }
 
+// Only a net run that was aborted with a tare, and wasn't lost, can be resumed.
+pub data NothingToResume {}
+
+NothingToResume is Shown {
+  fn text(self) -> Text { "the last run can't be resumed" }
+}
+
 // Runs the fills of one material on one machine. It can't be copied, since a copy would class the
 // same run again.
 pub unique type Controller {
@@ -78,6 +85,8 @@ pub unique type Controller {
   clearing: Clearing? = none,
   // A net run's readings then go to this, until one of them is its tare.
   taring: Taring? = none,
+  // The container that the last run to end left to be resumed.
+  leftover: Container? = none,
   // The readings and answers since the last start, apart from those.
   history: ProofOnly<History> = proof_only(History {}),
   // What's been seen since the last abort, while the wait that follows it lasts.
@@ -106,12 +115,14 @@ pub unique type Controller {
   claim every pub method { identical(@settings, old @settings) }
   claim every pub method except [step] { identical(@material(), (old self).material()) }
   claim every pub method except [step, abort] { @tally() == (old self).tally() }
-  claim every pub method except [step, start, start_net] { @history == old @history }
+  claim every pub method except [step, start, start_net, resume] { @history == old @history }
 
   claim every pub method except [step, abort] { @aftermath == old @aftermath }
 
   // Phases only move forward, and starting a run is the only way out of `:done`.
-  claim every pub method except [start, start_net] { Int(@phase()) >= Int((old self).phase()) }
+  claim every pub method except [start, start_net, resume] {
+    Int(@phase()) >= Int((old self).phase())
+  }
 
 export fn Controller.new(
   settings: Settings = Settings {},
@@ -150,6 +161,17 @@ export fn Controller.start_net(edit self, target: Target, lightest: Int, heavies
   order = Order.new(target, lightest, heaviest)
   @current = Run.new(target, @learned, @settings)
   @taring = Taring.new(order)
+  @history = proof_only(History {})
+}
+
+// Begins a new run that finishes the container of an aborted net run, with the same target, range
+// and tare. It waits as after any abort, and is lost if the scale then holds less than it did.
+export fn Controller.resume(edit self) fails AlreadyRunning | NothingToResume {
+  if @current is not none { fail AlreadyRunning {} }
+  container = @leftover else fail NothingToResume {}
+  var resumed = Run.new(container.order.target, @learned, @settings)
+  resumed.fill_into(container)
+  @current = resumed
   @history = proof_only(History {})
 }
 
@@ -303,6 +325,11 @@ export fn Controller.step(edit self, reading: Int) -> Step {
   claim if @phase() != :done { @is_disturbed() == is_upset }
   claim if result.ending is some(:finished(outcome)) { outcome.is_disturbed == is_upset }
 
+  // A resumed run has its tare while it waits, so a missing container ends it even then.
+  if @clearing is not none and @current?.container?.is_missing(reading, @settings) == true {
+    return @give_up(:lost)
+  }
+
   if edit @clearing is some(clearing) {
     spec since = (@aftermath else never).after(reading, @current is not none)
     clearing.observe(reading, @current is not none, @settings)
@@ -312,6 +339,7 @@ export fn Controller.step(edit self, reading: Int) -> Step {
 
       @clearing = clearing.again()
       @aftermath = proof_only(since.again())
+      @leftover = @current?.leftover(:unsettled)
       @current = none
       @taring = none
       return @counts.report(:aborted(:unsettled))
@@ -338,8 +366,12 @@ export fn Controller.step(edit self, reading: Int) -> Step {
   ending = current.ending() else return Step { drive: current.drive() }
 
   match ending {
-    :finished(outcome) => if not outcome.is_disturbed { @learned = current.material }
-    :aborted(_) => {
+    :finished(outcome) => {
+      if not outcome.is_disturbed { @learned = current.material }
+      @leftover = none
+    }
+    :aborted(reason) => {
+      @leftover = current.leftover(reason)
       @clearing = Clearing.new(current.begin_wait(@learned))
       @aftermath = proof_only(Aftermath.of(@history, current.top_ups > 0, @learned, @settings))
     }
@@ -386,6 +418,7 @@ fn Controller.give_up(edit self, reason: AbortReason) -> Step {
   @aftermath = proof_only(
     @aftermath?.again() else Aftermath.of(@history, @history.pulses > 0, @learned, @settings),
   )
+  @leftover = current.leftover(reason)
   @current = none
   @taring = none
   @counts.report(:aborted(reason))

@@ -37,13 +37,18 @@ pub fn Order.new(target: Target, lightest: Int, heaviest: Int) -> Order fails Ba
 }
 
 // A container that has been tared.
-pub type Container { pub readonly order: Order, pub readonly tare: Int }
+pub type Container {
+  pub readonly order: Order,
+  pub readonly tare: Int,
+  // The highest of the tare and the levels of the runs that have ended in it.
+  held: Int,
+}
   claim @order.lightest <= @tare <= @order.heaviest
 
 // This is none unless the `settled` reading is one of an empty container.
 pub fn Container.of(order: Order, settled: Int) -> Container? {
   if order.lightest <= settled <= order.heaviest {
-    Container { order, tare: settled }
+    Container { order, tare: settled, held: settled }
   } else {
     none
   }
@@ -59,4 +64,14 @@ pub fn Container.net(self, reading: Int) -> i128 { rise(@tare, reading) }
 // Whether no container in the range could read so low.
 pub fn Container.is_missing(self, reading: Int, settings: Settings) -> Bool {
   rise(reading, @order.lightest) > settings.allowed_fall()
+}
+
+// Whether a run's `first` reading is too low for this to be the container that was left.
+pub fn Container.is_lighter(self, first: Int, settings: Settings) -> Bool {
+  rise(first, @held) > settings.allowed_fall()
+}
+
+// The container once a run has reached this `level` in it.
+pub fn Container.having_held(self, level: Int?) -> Container {
+  Container { ..self, held: max(@held, level else @held) }
 }

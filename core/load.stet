@@ -11,7 +11,7 @@ internal type Load {
   // These cover the last `settle_ticks` readings.
   lows: Lows = Lows.new(),
   // The highest that the reading has stayed at or above for that long, which a knock can't raise.
-  level: Int? = none,
+  internal readonly level: Int? = none,
   // How many readings in a row have lacked over a quarter of the fill.
   short_ticks: Size = 0,
 }

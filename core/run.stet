@@ -121,9 +121,10 @@ pub fn Run.step(edit self, reading: Int, past: ProofOnly<History>) {
       and outcome.is_disturbed == @is_disturbed
   }
 
+  is_wrong_container = @is_wrong_container(reading)
   @keep_watch(reading, past)
   @load.observe(reading, @settings, past)
-  if @load.is_gone(@settings) or @container?.is_missing(reading, @settings) == true {
+  if @load.is_gone(@settings) or is_wrong_container {
     @stage = :ended(:aborted(:lost))
     return
   }
@@ -139,6 +140,18 @@ pub fn Run.step(edit self, reading: Int, past: ProofOnly<History>) {
   }
 
   if @fault() is some(reason) { @stage = :ended(:aborted(reason)) }
+}
+
+// Whether the next reading shows that a net run's container is gone, or has been swapped.
+fn Run.is_wrong_container(self, reading: Int) -> Bool {
+  container = @container else return false
+  container.is_missing(reading, @settings)
+    or (@watch is none and container.is_lighter(reading, @settings))
+}
+
+// The container that can be resumed, if the run is aborted now for this `reason`.
+pub fn Run.leftover(self, reason: AbortReason) -> Container? {
+  if reason == :lost { none } else { @container?.having_held(@load.level) }
 }
 
 fn Run.keep_watch(edit self, reading: Int, past: ProofOnly<History>) {

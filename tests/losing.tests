@@ -1,6 +1,6 @@
 // The container is taken away, or most of what's in it is spilled.
 
-import cutoff { Controller, Settings, Tally, Target }
+import cutoff { Controller, NothingToResume, Settings, Tally, Target }
 import random
 import ../demo/machine { Build }
 import ./rig {
@@ -117,6 +117,7 @@ test "a net run is lost at once, however early or late its bag is taken" {
 
     expect record.ending == :aborted(:lost) and record.last_tick() == at
     expect controller.tally() == Tally { aborted: 1 } and controller.material() == taught
+    expect controller.resume() fails NothingToResume {}
   }
 }
 

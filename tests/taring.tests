@@ -1,6 +1,8 @@
 // A net run waits for an empty container, and fills it by the weight of its contents.
 
-import cutoff { AbortReason, AlreadyRunning, BadRange, Controller, Settings, Step, Tally, Target }
+import cutoff {
+  AbortReason, AlreadyRunning, BadRange, Controller, NothingToResume, Settings, Step, Tally, Target,
+}
 import random
 import ../demo/machine { Build, Machine }
 import ./rig {
@@ -63,6 +65,7 @@ test "a run that gets no tare feeds nothing, says why, and makes the next one wa
 
   expect controller.step(odd) == Step { drive: :off, ending: :aborted(reason) }
   expect controller.tally() == Tally { good: 5, aborted: 1 }
+  expect controller.resume() fails NothingToResume {}
 
   var filler = start_bag(edit controller)
   expect complete(edit controller, edit filler).first_fed() == 53
