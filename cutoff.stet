@@ -13,6 +13,7 @@ import ./core/container { Container, Order }
 import ./core/history { History, is_still }
 import ./core/losses { is_lost, is_mostly_gone }
 import ./core/material
+import ./core/packing { Packing }
 import ./core/proofs/countdown { Countdown }
 import ./core/run { Run }
 import ./core/settings
@@ -91,6 +92,8 @@ pub unique type Controller {
   history: ProofOnly<History> = proof_only(History {}),
   // What's been seen since the last abort, while the wait that follows it lasts.
   aftermath: ProofOnly<Aftermath?> = proof_only(none),
+  // What's been seen of the container of a net run that's in progress, or that can be resumed.
+  packing: ProofOnly<Packing?> = proof_only(none),
 }
   claim if @current is some(current) {
     current.agrees_with(@history) and identical(current.settings, @settings)
@@ -107,6 +110,26 @@ pub unique type Controller {
       and if @current is none { since.run_ticks == 0 } else { @history == History {} }
   }
 
+  claim if @taring is some(taring) {
+    @packing is some(seen)
+      and taring.agrees_with(seen, @settings)
+      and seen.ticks_left(@settings) > 0
+      and (@clearing is none or seen.readings.size == 0)
+      and @history == History {}
+      and @current is some(current)
+      and current.container is none
+      and current.target == seen.target
+  } else {
+    match if @current is some(current) { current.container } else { @leftover } {
+      none => @packing is none
+      some(tared) => @packing is some(seen) and tared.agrees_with(seen) and seen.is_tared(@settings)
+    }
+  }
+
+  claim if @current is some(current) and current.container is some(tared) {
+    current.target == tared.gross_target()
+  }
+
   // Until its top-ups, a run goes by what earlier ones learned.
   claim if @current is some(current) and @history.pulses == 0 {
     identical(current.material, @learned)
@@ -118,6 +141,14 @@ pub unique type Controller {
   claim every pub method except [step, start, start_net, resume] { @history == old @history }
 
   claim every pub method except [step, abort] { @aftermath == old @aftermath }
+  claim every pub method except [step, abort, start, start_net] { @packing == old @packing }
+
+  // A container's tare never changes, however often it's resumed.
+  claim every pub method except [start, start_net] {
+    if old @packing is some(earlier) and earlier.tare is not none and @packing is some(seen) {
+      seen == Packing { ..earlier, levels: seen.levels }
+    }
+  }
 
   // Phases only move forward, and starting a run is the only way out of `:done`.
   claim every pub method except [start, start_net, resume] {
@@ -130,7 +161,7 @@ export fn Controller.new(
 ) -> Controller {
   claim result.phase() == :done and result.tally() == Tally {}
   claim identical(result.material(), material) and identical(result.settings, settings)
-  claim result.aftermath is none
+  claim result.aftermath is none and result.packing is none
 
   Controller { settings, learned: material }
 }
@@ -146,27 +177,59 @@ export fn Controller.start(edit self, target: Target) fails AlreadyRunning {
       and @target() == target
       and not @is_disturbed()
       and @history == History {}
+      and @packing is none
+      and @tare() is none
   }
 
   if @current is not none { fail AlreadyRunning {} }
   @current = Run.new(target, @learned, @settings)
   @history = proof_only(History {})
+  @packing = proof_only(none)
 }
 
 // Begins a run whose `target` is for the contents alone. The feed stays off until the reading has
 // settled from `lightest` to `heaviest`, inclusive, and that reading is the tare.
 export fn Controller.start_net(edit self, target: Target, lightest: Int, heaviest: Int)
     fails AlreadyRunning | BadRange {
+  claim fails
+    == ((old self).phase() != :done
+      or lightest > heaviest
+      or target.value + lightest < Int.min_value()
+      or target.value + heaviest > Int.max_value())
+  claim if fails {
+    identical(self, old self)
+  } else {
+    @phase() == :waiting
+      and @target() == target
+      and not @is_disturbed()
+      and @history == History {}
+      and @packing == Packing { target, lightest, heaviest }
+      and @tare() is none
+  }
+
   if @current is not none { fail AlreadyRunning {} }
   order = Order.new(target, lightest, heaviest)
   @current = Run.new(target, @learned, @settings)
   @taring = Taring.new(order)
   @history = proof_only(History {})
+  @packing = proof_only(Packing { target, lightest, heaviest })
 }
 
 // Begins a new run that finishes the container of an aborted net run, with the same target, range
 // and tare. It waits as after any abort, and is lost if the scale then holds less than it did.
 export fn Controller.resume(edit self) fails AlreadyRunning | NothingToResume {
+  claim fails == ((old self).phase() != :done or old @packing is none)
+  claim if fails {
+    identical(self, old self)
+  } else {
+    @phase() == (if @aftermath is none { :fast } else { :waiting })
+      and @target() == @packing?.target
+      and not @is_disturbed()
+      and @history == History {}
+      and @tare() == @packing?.tare
+      and @tare() is not none
+  }
+
   if @current is not none { fail AlreadyRunning {} }
   container = @leftover else fail NothingToResume {}
   var resumed = Run.new(container.order.target, @learned, @settings)
@@ -186,9 +249,12 @@ export fn Controller.step(edit self, reading: Int) -> Step {
   spec tare = if before.taring is none { before.tare() else 0 } else { reading }
   spec grade = before.target().map(goal => grade_of(goal, reading - tare))
 
-  // A run gets none of the readings of the wait after an abort, until the one that ends it.
-  claim @history
-    == if keeps_waiting(before, self) { past } else { past.after(reading, result.drive) }
+  // The container of the net run in progress.
+  spec packed = if before.phase() != :done { before.packing } else { none }
+  spec is_missing = packed?.is_missing(reading, before.settings) == true
+
+  // A run gets none of the readings of a wait, until the one that ends it.
+  claim @history == if is_withheld(before, self) { past } else { past.after(reading, result.drive) }
   claim ends_once(before, self, result)
   claim if result.ending is none { @target() == before.target() }
 
@@ -201,7 +267,9 @@ export fn Controller.step(edit self, reading: Int) -> Step {
   // goes on only while the reading moves, and a run that waits too long is unsettled.
   claim if old @aftermath is some(earlier) {
     since = earlier.after(reading, before.phase() != :done)
-    if @aftermath is none {
+    if is_missing {
+      keeps_waiting(before, self) and @aftermath == since.again()
+    } else if not keeps_waiting(before, self) {
       since.has_settled(@settings)
     } else {
       not since.is_plainly_still(@settings)
@@ -215,13 +283,60 @@ export fn Controller.step(edit self, reading: Int) -> Step {
   }
 
   // Any other abort begins such a wait, and nothing else does.
-  claim if old @aftermath is none {
+  claim if not keeps_waiting(before, self) {
     is_topping_up = past.pulses > 0 or (past.quiet.size > 0 and result.ending == :aborted(:stalled))
     if result.ending is some(:aborted(_)) {
       @aftermath == Aftermath.of(@history, is_topping_up, @material(), @settings)
     } else {
       @aftermath is none
     }
+  }
+
+  // A net run's tare is a reading that has settled within its range. The wait for one goes on only
+  // while there's plainly none, and only until its time is up.
+  claim if is_taring(before, self) and packed is some(earlier) {
+    seen = earlier.after(reading)
+    if @tare() is not none {
+      @tare() == reading and @packing == Packing { ..seen, tare: reading } and @phase() != :waiting
+    } else {
+      not seen.is_plainly_empty(@settings) and result.drive == :off and match result.ending {
+        none => @packing == seen and seen.ticks_left(@settings) > 0
+        some(:aborted(reason)) => seen.gives_up_as(reason, @settings)
+        some(:finished(_)) => false
+      }
+    }
+  }
+
+  claim if result.ending is some(:aborted(:no_container | :not_empty)) { is_taring(before, self) }
+  claim if result.ending is none and not is_taring(before, self) {
+    @packing == before.packing and @tare() == before.tare()
+  }
+
+  // Whatever those rules say, a net run is never fed or classed without such a tare.
+  claim if packed is not none and result.drive != :off {
+    @packing is some(seen) and seen.is_tared(@settings) and seen.tare == tare
+  }
+
+  claim if result.ending is some(:finished(outcome)) {
+    if packed is some(seen) {
+      seen.is_tared(@settings)
+        and seen.tare == tare
+        and outcome.tare == tare
+        and outcome.net is some(net)
+        and net == reading - tare
+    } else {
+      tare == 0 and outcome.tare is none and outcome.net is none
+    }
+  }
+
+  // A run leaves its container to be resumed only if it's aborted, with a tare, and isn't lost.
+  claim if result.ending is some(ending) {
+    @packing
+      == if ending is :finished(_) | :aborted(:lost) {
+        none
+      } else {
+        packed?.left_by(@history.readings, @settings)
+      }
   }
 
   // A new material is never fed fast, and a first reading that isn't under is never fed at all.
@@ -252,7 +367,7 @@ export fn Controller.step(edit self, reading: Int) -> Step {
 
   // A run is unsettled when a wait runs out of time, and no wait goes on past that.
   spec time_limit = before.settings.settle_ticks + before.settings.settle_timeout
-  claim if result.ending == :aborted(:unsettled) and not keeps_waiting(before, self) {
+  claim if result.ending == :aborted(:unsettled) and not is_withheld(before, self) {
     past.quiet.size > 0 and watched == time_limit
   }
 
@@ -263,13 +378,20 @@ export fn Controller.step(edit self, reading: Int) -> Step {
   claim result.ending != :aborted(:requested)
 
   // A run is lost exactly when its readings say that the container is gone, whatever else they say.
+  spec is_lighter = packed?.is_lighter(reading, before.settings) == true
   claim (result.ending == :aborted(:lost))
-    == (before.phase() != :done and is_lost(@history.readings, @settings))
+    == (before.phase() != :done
+      and (is_lost(@history.readings, @settings)
+        or is_missing
+        or (is_lighter and @history.readings.size == 1)))
 
   // Whatever that rule says, no run is classed or starts a top-up with most of its fill gone.
   claim if result.ending is some(:finished(_)) or (past.quiet.size > 0 and result.drive != :off) {
     not is_mostly_gone(@history.readings, @settings)
   } by {
+    prove @history.readings == past.readings + [reading]
+    prove has_settled(past.quiet + [reading], @settings)
+    prove past.quiet + [reading] == @history.readings[past.readings.size - past.quiet.size..]
     if is_mostly_gone(@history.readings, @settings) {
       losses.settled_loss_is_lost(@history.readings, @settings)
     }
@@ -340,6 +462,7 @@ export fn Controller.step(edit self, reading: Int) -> Step {
       @clearing = clearing.again()
       @aftermath = proof_only(since.again())
       @leftover = @current?.leftover(:unsettled)
+      @packing = proof_only(@packing?.left_by(@history.readings, @settings))
       @current = none
       @taring = none
       return @counts.report(:aborted(:unsettled))
@@ -349,12 +472,19 @@ export fn Controller.step(edit self, reading: Int) -> Step {
     @aftermath = proof_only(none)
   }
 
-  if edit @taring is some(taring) and edit @current is some(current) {
-    match taring.observe(reading, @settings) {
-      :waiting => return Step { drive: :off }
+  if @taring is some(taring) and edit @current is some(current) {
+    spec earlier = @packing else never
+    match taring.after(reading, @settings, proof_only(earlier)) {
+      :waiting(next) => {
+        @taring = next
+        @packing = proof_only(earlier.after(reading))
+        return Step { drive: :off }
+      }
       :found(container) => current.fill_into(container)
       :gave_up(reason) => return @give_up(reason)
     }
+
+    @packing = proof_only(Packing { ..earlier.after(reading), tare: reading })
 
     @taring = none
   }
@@ -369,9 +499,11 @@ export fn Controller.step(edit self, reading: Int) -> Step {
     :finished(outcome) => {
       if not outcome.is_disturbed { @learned = current.material }
       @leftover = none
+      @packing = proof_only(none)
     }
     :aborted(reason) => {
       @leftover = current.leftover(reason)
+      @packing = proof_only(left_to_resume(@packing, reason, @history, @settings))
       @clearing = Clearing.new(current.begin_wait(@learned))
       @aftermath = proof_only(Aftermath.of(@history, current.top_ups > 0, @learned, @settings))
     }
@@ -385,6 +517,7 @@ export fn Controller.step(edit self, reading: Int) -> Step {
 // and is classed, but nothing is learned from it. Between runs, this does nothing.
 export fn Controller.disturb(edit self) {
   claim @phase() == (old self).phase() and @target() == (old self).target()
+  claim @tare() == (old self).tare()
   claim @is_disturbed() == (@phase() != :done)
 
   if edit @current is some(current) { current.disturb() }
@@ -408,6 +541,13 @@ export fn Controller.abort(edit self) -> Step {
       some(Aftermath.of(@history, @history.pulses > 0, @material(), @settings))
     }
 
+  claim @packing
+    == if result.ending is none {
+      old @packing
+    } else {
+      (old @packing)?.left_by(@history.readings, @settings)
+    }
+
   @give_up(:requested)
 }
 
@@ -419,6 +559,7 @@ fn Controller.give_up(edit self, reason: AbortReason) -> Step {
     @aftermath?.again() else Aftermath.of(@history, @history.pulses > 0, @learned, @settings),
   )
   @leftover = current.leftover(reason)
+  @packing = proof_only(left_to_resume(@packing, reason, @history, @settings))
   @current = none
   @taring = none
   @counts.report(:aborted(reason))
@@ -471,13 +612,34 @@ spec fn Controller.watched_ticks(self) -> Int {
 
 internal spec fn Controller.countdown(self) -> Countdown {
   run = @current?.countdown() else return Countdown {}
-  since = @aftermath else return run
-  Countdown { stages: run.stages, ticks: since.ticks_left(@settings) }
+  if @phase() != :waiting { return run }
+  ticks = (@aftermath?.ticks_left(@settings) else 0) + (@packing?.ticks_left(@settings) else 0)
+  Countdown { stages: run.stages, ticks }
 }
 
-// Whether a step's reading went to the wait after an abort, and didn't end it.
+// Whether a step's reading went to the wait after an abort, and didn't end it. One that ends it
+// can be a run's first and lose it, which begins another wait.
 spec fn keeps_waiting(before: Controller, after: Controller) -> Bool {
-  before.aftermath is not none and after.aftermath is not none
+  before.aftermath is not none and after.aftermath is not none and after.history == before.history
+}
+
+// Whether a step's reading went to the wait for a tare.
+spec fn is_taring(before: Controller, after: Controller) -> Bool {
+  before.packing is some(seen) and seen.tare is none and not keeps_waiting(before, after)
+}
+
+// Whether it went to either wait, and didn't end it.
+spec fn is_withheld(before: Controller, after: Controller) -> Bool {
+  keeps_waiting(before, after) or (is_taring(before, after) and after.tare() is none)
+}
+
+spec fn left_to_resume(
+  packing: Packing?,
+  reason: AbortReason,
+  run: History,
+  settings: Settings,
+) -> Packing? {
+  if reason == :lost { none } else { packing?.left_by(run.readings, settings) }
 }
 
 // A step has an ending exactly when it ends a run, and the tally counts that ending and nothing

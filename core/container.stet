@@ -1,5 +1,6 @@
 // The container that a net run fills.
 
+import ./packing { Packing }
 import ./settings { Settings }
 import ./target { Target, rise }
 
@@ -74,4 +75,17 @@ pub fn Container.is_lighter(self, first: Int, settings: Settings) -> Bool {
 // The container once a run has reached this `level` in it.
 pub fn Container.having_held(self, level: Int?) -> Container {
   Container { ..self, held: max(@held, level else @held) }
+}
+
+pub spec fn Order.agrees_with(self, packing: Packing) -> Bool {
+  @target == packing.target and @lightest == packing.lightest and @heaviest == packing.heaviest
+}
+
+// Whether this is the container that the caller has seen.
+pub spec fn Container.agrees_with(self, packing: Packing) -> Bool {
+  @order.agrees_with(packing)
+    and packing.tare == @tare
+    and @tare <= @held
+    and (every level in packing.levels { level <= @held })
+    and (@held == @tare or packing.levels.has(@held))
 }

@@ -111,7 +111,8 @@ pub fn Run.disturb(edit self) { @is_disturbed = true }
 pub fn Run.step(edit self, reading: Int, past: ProofOnly<History>) {
   proved require @agrees_with(past)
 
-  claim @target == old @target and identical(@settings, old @settings)
+  claim @target == old @target and @container == old @container
+  claim identical(@settings, old @settings)
   claim Int(@phase()) >= Int((old self).phase())
   claim if reading >= @target.value { @drive() == :off }
   claim if old @is_disturbed { @is_disturbed }
@@ -119,6 +120,11 @@ pub fn Run.step(edit self, reading: Int, past: ProofOnly<History>) {
     outcome.reading == reading
       and outcome.grade == @target.grade(reading)
       and outcome.is_disturbed == @is_disturbed
+      and outcome.top_ups == past.pulses
+  }
+
+  claim if @ending() is none {
+    @agrees_with(past.after(reading, @drive())) and @countdown().is_below((old self).countdown())
   }
 
   is_wrong_container = @is_wrong_container(reading)

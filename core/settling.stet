@@ -9,7 +9,7 @@ pub type Settling {
   pub readonly blind_ticks: Int,
   watched_ticks: Int = 0,
   // The last `still_ticks` readings all lie between `low` and `high`.
-  still_ticks: Int = 0,
+  pub readonly still_ticks: Int = 0,
   low: Int = 0,
   high: Int = 0,
 }
@@ -47,9 +47,22 @@ pub fn Settling.is_overdue(self, settings: Settings) -> Bool {
   @watched_ticks >= i128(settings.settle_ticks) + settings.settle_timeout
 }
 
+// Whether a wait that ends as soon as it has settled fits the `quiet` readings.
+pub spec fn Settling.agrees_with(self, quiet: [Int], in_air: Int, settings: Settings) -> Bool {
+  @counts_agree_with(quiet, in_air, settings)
+    // The count only started again because the reading moved.
+    and (@still_ticks == @watched_ticks
+      or not is_still(quiet, min(@still_ticks + settings.settle_ticks, @watched_ticks), settings))
+}
+
 // Whether the counts are borne out by the `quiet` readings, which begin with the one at which the
 // feed was turned off. The next `in_air` of them are to be ignored.
-pub spec fn Settling.agrees_with(self, quiet: [Int], in_air: Int, settings: Settings) -> Bool {
+pub spec fn Settling.counts_agree_with(
+  self,
+  quiet: [Int],
+  in_air: Int,
+  settings: Settings,
+) -> Bool {
   first = quiet.size - @still_ticks
   max(@blind_ticks, 0) == max(in_air - (quiet.size - 1), 0)
     and @watched_ticks == max(quiet.size - 1 - in_air, 0)
@@ -58,9 +71,6 @@ pub spec fn Settling.agrees_with(self, quiet: [Int], in_air: Int, settings: Sett
     and (every i in first..quiet.size { @low <= quiet[i] <= @high })
     and (@still_ticks == 0 or any i in first..quiet.size { quiet[i] == @low })
     and (@still_ticks == 0 or any i in first..quiet.size { quiet[i] == @high })
-    // The count only started again because the reading moved.
-    and (@still_ticks == @watched_ticks
-      or not is_still(quiet, min(@still_ticks + settings.settle_ticks, @watched_ticks), settings))
 }
 
 // How long it is until the wait is overdue.
