@@ -110,6 +110,7 @@ pub unique type Controller {
       and if @current is none { since.run_ticks == 0 } else { @history == History {} }
   }
 
+  // A net run is either waiting for its tare, or has one that settled within its range.
   claim if @taring is some(taring) {
     @packing is some(seen)
       and taring.agrees_with(seen, @settings)
@@ -485,7 +486,6 @@ export fn Controller.step(edit self, reading: Int) -> Step {
     }
 
     @packing = proof_only(Packing { ..earlier.after(reading), tare: reading })
-
     @taring = none
   }
 

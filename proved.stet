@@ -34,3 +34,18 @@ pub fn run_to_end(edit controller: Controller) -> Ending? {
 
   step.ending
 }
+
+// A run that has a tare can be aborted and resumed any number of times, and keeps its tare and its
+// target. No other run can be resumed at all.
+pub fn abort_and_resume(edit controller: Controller) {
+  require controller.phase() != :done
+
+  claim succeeds == ((old controller).tare() is not none)
+  claim if succeeds {
+    controller.tare() == (old controller).tare()
+      and controller.target() == (old controller).target()
+  }
+
+  _ = controller.abort()
+  controller.resume()
+}

@@ -65,3 +65,42 @@ test "extreme settings, materials and readings don't panic" (
     expect step.drive == :off or reading < target.value
   }
 }
+
+test "a net run keeps its tare, and is fed and classed by the net" (
+  events: List<Event>,
+  value: i8,
+) {
+  target = Target { value, minus: 3, plus: 3 }
+  var controller = Controller.new(brisk), tare: Int? = none
+  for event in events {
+    if controller.phase() == :done {
+      controller.resume() catch _ {
+        controller.start_net(target, -20, 20)
+        tare = none
+      }
+    }
+
+    var readings = List<Int>()
+    match event {
+      :near(reading, ticks) => readings.grow_by(ticks, reading)
+      :anywhere(reading) => readings.push(reading)
+      :disturb => controller.disturb()
+      :abort => _ = controller.abort()
+    }
+
+    for reading in readings {
+      step = controller.step(reading)
+      if tare is none { tare = controller.tare() }
+      if controller.phase() != :done { expect controller.tare() == tare }
+      if step.drive != :off {
+        expect tare is some(empty) and -20 <= empty <= 20 and reading < value + empty
+      }
+
+      if step.ending is some(:finished(outcome)) {
+        empty = tare else panic("it was classed with no tare")
+        expect outcome.tare == empty and outcome.net == i128(reading) - empty
+        expect (outcome.grade == :good) == (value + empty - 3 <= reading <= value + empty + 3)
+      }
+    }
+  }
+}

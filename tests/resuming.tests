@@ -1,9 +1,11 @@
 // A net run is aborted, and its part-filled bag is finished without being tared again.
 
 import cutoff { AlreadyRunning, Controller, NothingToResume, Settings, Step, Tally }
+import random
 import ../demo/machine { Build, Machine }
 import ./rig {
-  after_plain_runs, complete, complete_misread, give_readings, pretend, pretend_bag, start_bag,
+  after_plain_runs, between, complete, complete_misread, give_readings, practice, pretend,
+  pretend_bag, start_bag,
 }
 
 fn abort_after(edit controller: Controller, edit filler: Machine, count: Int) {
@@ -150,4 +152,27 @@ test "a bag that's lifted while a resumed run waits is lost at once, but not bet
 
   filler = start_bag(edit controller)
   expect complete(edit controller, edit filler).first_fed() == 53
+}
+
+test "on a noisy machine, a bag that stays put is never lost, however often it's resumed" (
+  seed: Int,
+) {
+  var rng = random.new(seed)
+  build = Build { delay: rng.below(25), inertia: F64(rng.below(4)), force: F64(rng.below(5)) }
+  var controller = Controller.new(Settings { rebound: 100 })
+  practice(edit controller, 2, build, pretend_bag)
+  weight = between(edit rng, 101, 139)
+  var filler = start_bag(edit controller, weight, build)
+  give_readings(edit controller, edit filler, 20)
+  tare = controller.tare() else panic("the bag wasn't tared")
+
+  for _ in 0..between(edit rng, 1, 3) {
+    abort_after(edit controller, edit filler, rng.below(100))
+    give_readings(edit controller, edit filler, rng.below(2) * rng.below(100))
+    controller.resume()
+  }
+
+  outcome = complete(edit controller, edit filler).outcome()
+  expect outcome.tare == tare and outcome.net == outcome.reading - tare
+  expect not outcome.is_disturbed
 }
