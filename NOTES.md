@@ -16,12 +16,11 @@
 9. A feed that delivers nothing is shut off as stalled, even if the scale shakes or sways. If the run's top-ups run out first, it's under instead, and if rule 10 ends it first, it's lost.
 10. A run whose container is gone, by the README's rules, is aborted as lost, and is never classed.
 11. After an abort, the feed stays off until the reading has settled, so the aborted run's product teaches nothing.
-12. On an otherwise steady machine, within rule 7's limits, a lasting rise in the lag puts at most two fills in a row over.
+12. On an otherwise steady machine, within rule 7's limits, a lasting rise in the lag puts at most two fills in a row over. The README gives the two accepted gaps, which are scatter and a sluggish machine.
 13. A net run never feeds, and is never classed, without a tare that settled within the range.
 14. A container's tare never changes, however often it's resumed.
 
 ## Other rules
-- Every time is a count of readings, which are taken to come at a steady rate.
 - A fill aims at the target even if its tolerances are uneven, so with no tolerance above it, many fills are over.
 - A disturbed run is still topped up and classed. An aborted one gets no class.
 - A run that begins within tolerance, or over it, feeds nothing. It's still classed once it has settled, and is topped up if by then it's under.
@@ -37,8 +36,5 @@
 - Once a run is disturbed, its flow is taken to be at least the learned one, or its mean so far if none is learned, so that it errs toward stopping early. Each of its pulses is no longer than the one before would suggest in proportion. A knock that seems about to reach the target stops the feed, and the run is under if its top-ups can't make that up.
 - A dip at a run's very first reading shows only as a jump, so it's a disturbance only if `max_rise` is set.
 - A reading that's held low, but not so low that the run is lost, keeps the feed on, and can overfill.
-- A net run that follows an abort counts the reading that ends that wait as the first of its wait for a tare, both for settling and for the timeout.
-- A net run that's aborted before it has a tare makes the next run wait, as any abort does.
-- If the wait after an abort ended between runs, a resumed run doesn't wait, and its first reading is the one that's checked against the tare and the levels.
 - Starting any other run gives up the container that could have been resumed. A start that's refused doesn't.
 - A start that's wrong in several ways is refused for the first of these: a run in progress, a backwards range, a target that doesn't fit.

@@ -44,19 +44,70 @@ demo/main.stet does the same on a noisy machine whose product changes.
 |-|-|
 | `Controller.new(settings, material)` | Both are optional. Keep one controller for each material on each machine. |
 | `start(target)` | Begins a run. It fails if one is in progress. After an abort, the run [waits for rest](#after-an-abort) first. |
+| `start_net(target, lightest, heaviest)` | Begins a [net run](#net-runs), whose target is for the contents alone. |
+| `resume()` | Begins a run that [finishes the container](#resuming) of an aborted net run. |
 | `step(reading)` | Says what the feed should do until the next reading, and once per run, how the run ended. |
 | `disturb()` | Says that something upset this run. It goes on, but teaches nothing. |
 | `abort()` | Ends the run at once. Turn the feed off. |
 | `material()` | What's been learned. Save it with `json.encode`, and pass it to `new` next time. |
 | `tally()` | How many runs were under, good, over and aborted. |
-| `phase()`, `target()`, `is_disturbed()` | The state of the run in progress. |
+| `phase()`, `target()`, `tare()`, `is_disturbed()` | The state of the run in progress. The target is as you gave it. |
 
-The target is a reading, so tare first, and the reading has to rise toward it. If yours falls, negate both. Start a run with the reading at rest.
+A plain run's target is a reading, so tare first or use a net run. The reading has to rise toward it, and if yours falls, negate both. Start a plain run with the reading at rest.
 
 ### After an abort
-Whatever the reason, the next run keeps the feed off until the lag has passed and the reading has settled, and its phase is `:waiting` until then. It takes the settled reading as its first, and knows nothing of the others. Readings that you give between the runs count toward the wait, but not toward `settle_timeout`. Aborting a run that's waiting starts the wait again.
+Whatever the reason, the next run keeps the feed off until the lag has passed and the reading has settled, and its phase is `:waiting` until then. It takes the settled reading as its first, and knows nothing of the others. A new net run goes on to wait for its tare. Readings that you give between the runs count toward the wait, but not toward `settle_timeout`. Aborting a run that's waiting starts the wait again.
 
 A new controller knows of no abort, and starts at once. And if product takes longer to show than the lag plus `settle_ticks`, as when `lag_guess` is far too low, the wait can end while some is in the air.
+
+## Net runs
+A net run tares each container itself. Give it the target for the contents, and the lightest and heaviest reading of an empty container.
+
+```stet
+import fill/cutoff { Controller, Target }
+
+fn main() {
+  var controller = Controller.new()
+  for empty in [100, 137, 0] {
+    controller.start_net(Target { value: 5000, minus: 5, plus: 5 }, 100, 140)
+
+    var weight = empty, falling = List.filled(15, 0)
+    loop {
+      step = controller.step(weight)
+      falling.push(match step.drive { :fast => 20; :slow => 2; :off => 0 })
+      weight += falling.remove(0)
+
+      match step.ending else continue {
+        :finished(bag) => if bag.net is some(net) {
+          Console.print("{net} is {bag.grade}, and the scale reads {bag.reading}")
+        }
+        :aborted(reason) => Console.print("aborted: {reason}")
+      }
+
+      break
+    }
+  }
+}
+```
+```text
+5000 is good, and the scale reads 5100
+5000 is good, and the scale reads 5137
+aborted: no_container
+```
+`start_net` fails, and changes nothing, if a run is in progress (`AlreadyRunning`), or if the range is backwards or the target plus some reading in it wouldn't fit in an Int (`BadRange`).
+
+The run is `:waiting`, with the feed off, until the reading has settled within the range, both ends included. That reading is the *tare*. There's no lag to wait for, and readings from before the start don't count. After an abort, that wait comes first, and the count begins with the reading that ends it. So you can start while the scale is bare or still holds the last bag, and nothing that it reads before the tare disturbs the run, loses it or teaches. With no tare after `settle_ticks` plus `settle_timeout` readings, it's aborted: as `no_container` if the reading has settled below the range, as `not_empty` if above, and otherwise as `unsettled`.
+
+**Anything that rests within the range passes for an empty container,** such as a hand, spilled product or a light bag with a little in it. Keep the range narrow, and leave the bare scale's reading out of it.
+
+From the tare on, it's a plain run whose target is that much higher, so one material serves both kinds. Its outcome has the `tare` and the `net`, and its other readings are as the scale gave them. The net is an i128, since the difference of two readings may not fit in an Int. A plain run has neither.
+
+### Resuming
+If a net run is aborted after it has its tare, as when the hopper runs dry, `resume()` finishes the same container. It's a new run, counted by itself and not yet disturbed, with the same target, range and tare, and it can be resumed in turn. It waits as after any abort, and fills from the reading that ends the wait, or from its first if the wait is already over. **It's lost at that reading, having fed nothing, if that's more than `rebound` plus twice `noise` below the tare, or below any [level](#lost-containers) that a run has reached in this container.**
+
+That can't notice a swap for something that weighs as much as those, and the last of the product to land is in no level yet. So resume only if the container hasn't been changed.
+
+`resume` fails, and changes nothing, if a run is in progress (`AlreadyRunning`), or unless the last run had a tare and was aborted without being lost (`NothingToResume`).
 
 ## Settings
 Time is counted in readings, called *ticks*. The *lag* is how many ticks' worth of flow still arrive after a stop. The defaults suit 10 to 100 readings a second. Set `noise` for your sensor, and scale the times if you read faster.
@@ -100,7 +151,9 @@ On a steady machine, fills come to be good without top-ups. Besides the force ab
 ## Lost containers
 A run's *level* is the highest that its reading has stayed at or above for `settle_ticks` in a row, and its *fill* is how far that's above its first reading. **A run is aborted as `lost` when over a quarter of its fill is missing for `settle_ticks` readings in a row, and over half of it at one of them.** A fall that's within `rebound` plus twice `noise` doesn't count. So a shorter knock of any height, a small spill and a force that `rebound` covers don't end a run.
 
-The limit is that the rule can be wrong either way while the fill is small:
+**A net run that has its tare is also lost at once, at any reading that's more than `rebound` plus twice `noise` below the lightest container.** A knock that deep ends it too, and so does lifting the container while a resumed run waits. This rule misses a container if the bare scale, with what has landed on it by the next reading, isn't that low.
+
+The limit of the first rule is that it can be wrong either way while the fill is small:
 - It misses a container that's taken so early that the bare scale holds three quarters of the level again within `settle_ticks`. On the pretend filler that's up to tick 60, with 900 in the bag. What has been on the scale for less than `settle_ticks` isn't in the level yet, so it can miss the loss of a very small fill, or of a part-filled container just as its run begins. It also misses one that never held more than `rebound` plus twice `noise`, so set `rebound` no higher than you need.
 - A hand that outweighs the product, rests for `settle_ticks` and is lifted is taken for a lost container. So is a long dip, a slow sway or a spill of over half the fill. What a container held when the run began isn't part of the fill.
 
@@ -116,7 +169,7 @@ The floor's limit is that the upswing of a sway looks like flow, and deep dips l
 - Flowing product can be taken for shaking if, while still below an earlier peak, the reading more than once loses all that it gained in the last `stall_ticks`. Raise `stall_ticks` if yours does.
 
 ## What's proved
-These hold for any settings, readings and order of calls. The claims are on the calls in cutoff.stet, in terms that history.stet, aftermath.stet, losses.stet and stalls.stet in core/ define.
+These hold for any settings, readings and order of calls. The claims are on the calls in cutoff.stet, in terms that history.stet, aftermath.stet, packing.stet, losses.stet and stalls.stet in core/ define. In a net run, a reading is compared with the target and its tolerance after the tare is taken off.
 
 **Phases and results**
 - A run's phase never goes back, and the feed is fast only in the fast phase.
@@ -129,16 +182,24 @@ These hold for any settings, readings and order of calls. The claims are on the 
 - Once the feed has been off, it comes on again only at a reading that's under tolerance and has settled: the last `settle_ticks` readings were taken with the feed off, and are within `noise` of each other.
 - The readings in the first lag after a stop don't count toward that. The lag is the learned slow one (at first `lag_guess`), or the delay if that's longer, and between pulses it includes this run's result. After a pulse, it's also at least as long as the run's reading took to first rise by more than `noise`, up to `stall_ticks`. That it covers what's really in the air is only tested.
 - After that lag, a wait is over if the first `settle_ticks` readings are within `noise` of each other, or any twice that many in a row. The run then finishes, unless it's under and has top-ups left.
-- A run is aborted as unsettled when it's still waiting after the lag, `settle_ticks` and `settle_timeout`, and at no other time.
+- A run is aborted as unsettled when it's still waiting after the lag, `settle_ticks` and `settle_timeout`, and at no other time. The wait for a tare has its own rule, below.
 - A run gets at most `max_top_ups` pulses, each of at most `longest_pulse` ticks. Its outcome's `top_ups` is the number that it got, and it's classed as under only once it has had them all.
 
 **After an abort**
 - Every abort begins a wait, and nothing else does, so a controller's first run has none. Until the lag has passed and `settle_ticks` readings in a row are within `noise`, the feed is off and no run is classed. Readings between runs count, and it's over as promptly as any other wait.
 - That lag is the one from before the aborted run. If the run was topping up, it's also at least as long as its reading took to first rise, up to `stall_ticks`.
-- The readings of the wait don't disturb a run or teach. In these rules, a run's readings begin with the one that ends its wait. That it then fills just as a fresh run would is only tested.
+- The readings of the wait don't disturb a run or teach. In these rules, a run's readings begin with the one that ends its wait, or with its tare if it had to take one. Only the rule for a missing container also looks at those of a resumed run's wait. That it then fills just as a fresh run would is only tested.
+
+**Net runs**
+- A net run is never fed or classed without a tare. That's a reading within the range, and the last of `settle_ticks` in a row that are within `noise` of each other, all given since the start, and none before the one that ends any wait after an abort.
+- The wait for a tare is over if its first `settle_ticks` readings are within the range and within `noise` of each other, or any twice that many in a row. The readings before the tare don't disturb the run or lose it, and nothing is learned during them.
+- With no tare, the run is aborted at exactly `settle_ticks` plus `settle_timeout` of those readings. It's `no_container` only if the reading has settled below the range, `not_empty` only if above, and `unsettled` only if it moved by more than `noise` during the wait.
+- A net run is classed by its settled reading less its tare, and its outcome gives that net and that tare. A plain run's gives neither. The feed is off whenever the net is at or past the target.
+- A container's tare, target and range never change, however often it's resumed.
+- `start_net` and `resume` are refused in just the cases given above, and then change nothing. Which failure they give is only tested.
 
 **Lost containers**
-- A run is aborted as lost at the first reading that meets [the rule](#lost-containers), in any phase, and at no other. That comes before any other ending, and cuts a wait short.
+- A run is aborted as lost at the first reading that meets [either rule](#lost-containers), or [the one for resuming](#resuming), in any phase, and at no other. That comes before any other ending, and cuts a wait short.
 - No run is classed, or starts a top-up, at a reading that lacks over half of its fill, if that's more than `rebound` plus three times `noise`.
 
 **Stalls**
@@ -157,6 +218,7 @@ The package's own arithmetic and indexes don't panic, short of a count reaching 
 ## What's only tested
 The proofs are about readings and answers. Beyond the above, they don't say when the feed slows or stops, how long a pulse is, or that anything is learned. These are tested on simulated machines, and not on real ones:
 - That fills land within tolerance, and come to need no top-ups, across flows, lags, stream forces, targets, drift and sudden changes, within [the limits above](#where-fills-dont-come-right).
+- That from its tare on, a net run fills and teaches just as a plain one would, that a resumed one lands within tolerance, and that a scale which comes to rest outside the range partway through the wait isn't called `unsettled`.
 - That a longer lag is believed after two fills that are over, and not after one.
 - That a disturbed run errs toward too little, so that a brief knock, or a lump that's noticed and leaves room for what's in the air, doesn't overfill. A reading that stays low past the stop point does, and so can a knock in a small first run, or when the flow is well above the learned one.
 - That real knocks and lumps show as falls and jumps, that a container that's taken away meets the rule for a lost one, and that flowing product shows as a rise or a climb.

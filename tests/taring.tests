@@ -71,6 +71,17 @@ test "a run that gets no tare feeds nothing, says why, and makes the next one wa
   expect complete(edit controller, edit filler).first_fed() == 53
 }
 
+test "the reason goes by where the reading has come to rest when the time is up" {
+  (first, last, reason) =
+    each<(Int, Int, AbortReason)>((5120, 0, :no_container), (0, 500, :not_empty))
+  var controller = after_plain_runs(5), filler = start_bag(edit controller)
+  record = complete_misread(edit controller, edit filler, (tick, _) => {
+    if tick < 1000 { first } else { last }
+  })
+
+  expect record.ending == :aborted(reason) and record.last_tick() == 1019
+}
+
 test "a tare can come at the last reading, and the time for it begins as an abort's wait ends" {
   (is_after_abort, last) = each((false, 1019), (true, 34 + 1019))
   lateness = each(0, 1)
