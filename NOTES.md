@@ -1,11 +1,10 @@
 # Notes
 
 ## Open questions
-- **Is a resumed run lost while it's still waiting, if the scale goes bare?** We say yes, at once, since it has its tare, and the ticket says "at any reading". So lifting the bag during that wait ends it for good. Readings between runs belong to no run, and lose nothing.
-- **Do the readings of a wait count toward a container's level?** We say no, since the README's level is a run's, and a run's readings begin with the one that ends its wait. So what lands after an abort is in no level until a resumed run has held it for `settle_ticks`.
+- **Should a target that's raised after the feed has stopped be refused, if top-ups can't reach it?** We accept it, since the ticket lists no such refusal. But rule 1 outranks "fills to the new target", so the run gets only the top-ups that it has left, and is under if those aren't enough. Likewise, a target that's raised in the slow phase is filled slowly.
 
 ## Rules that must always hold
-1. A fill never goes back a phase: waiting, fast, slow, settling, topping up, done.
+1. A fill never goes back a phase, even if its target is raised: waiting, fast, slow, settling, topping up, done.
 2. No top-up starts before the reading has settled.
 3. No top-up starts once the reading is within tolerance, or over it.
 4. An aborted or disturbed run never changes what was learned.
@@ -18,7 +17,10 @@
 11. After an abort, the feed stays off until the reading has settled, so the aborted run's product teaches nothing.
 12. On an otherwise steady machine, within rule 7's limits, a lasting rise in the lag puts at most two fills in a row over. The README gives the two accepted gaps, which are scatter and a sluggish machine.
 13. A net run never feeds, and is never classed, without a tare that settled within the range.
-14. A container's tare never changes, however often it's resumed.
+14. A container's tare never changes, however often it's resumed or its target is changed.
+15. A run is classed by the last target that it accepted.
+16. A run whose target is never changed answers as it would if targets couldn't be changed. Giving a run the target that it already has makes no difference to it.
+17. A change of target isn't a disturbance, and doesn't clear one. One that's refused changes nothing.
 
 ## Other rules
 - A fill aims at the target even if its tolerances are uneven, so with no tolerance above it, many fills are over.
@@ -38,3 +40,5 @@
 - A reading that's held low, but not so low that the run is lost, keeps the feed on, and can overfill.
 - Starting any other run gives up the container that could have been resumed. A start that's refused doesn't.
 - A start that's wrong in several ways is refused for the first of these: a run in progress, a backwards range, a target that doesn't fit.
+- Readings between runs belong to no run, so a bare scale then doesn't lose a container that could be resumed.
+- The readings of a wait don't count toward a container's level. So what lands after an abort is in no level until a resumed run has held it for `settle_ticks`.
