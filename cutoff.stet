@@ -68,6 +68,13 @@ AlreadyRunning is Shown {
   fn text(self) -> Text { "a run is already in progress" }
 }
 
+// Only a run that's in progress has a target to change.
+pub data NotRunning {}
+
+NotRunning is Shown {
+  fn text(self) -> Text { "no run is in progress" }
+}
+
 // Only a net run that was aborted with a tare, and wasn't lost, can be resumed.
 pub data NothingToResume {}
 
@@ -142,13 +149,20 @@ pub unique type Controller {
   claim every pub method except [step, start, start_net, resume] { @history == old @history }
 
   claim every pub method except [step, abort] { @aftermath == old @aftermath }
-  claim every pub method except [step, abort, start, start_net] { @packing == old @packing }
+  claim every pub method except [step, abort, start, start_net, change_target] {
+    @packing == old @packing
+  }
 
-  // A container's tare never changes, however often it's resumed.
+  // A container's tare and range never change, however often it's resumed.
   claim every pub method except [start, start_net] {
     if old @packing is some(earlier) and earlier.tare is not none and @packing is some(seen) {
-      seen == Packing { ..earlier, levels: seen.levels }
+      seen == Packing { ..earlier, target: seen.target, levels: seen.levels }
     }
+  }
+
+  // Nor does its target, unless the caller changes it.
+  claim every pub method except [start, start_net, change_target] {
+    if old @packing is some(earlier) and @packing is some(seen) { seen.target == earlier.target }
   }
 
   // Phases only move forward, and starting a run is the only way out of `:done`.
@@ -237,6 +251,16 @@ export fn Controller.resume(edit self) fails AlreadyRunning | NothingToResume {
   resumed.fill_into(container)
   @current = resumed
   @history = proof_only(History {})
+}
+
+// Gives the run in progress a new target, which it fills to from the next reading on. In a net run,
+// that's for the contents. The run never goes back a phase, so once the feed has stopped, only its
+// top-ups can make up a higher target.
+export fn Controller.change_target(edit self, target: Target) fails NotRunning | BadRange {
+  edit current = @current else fail NotRunning {}
+  @taring = @taring?.with_target(target)
+  current.change_target(target)
+  @packing = proof_only(@packing.map(seen => Packing { ..seen, target }))
 }
 
 // Takes the next reading, and says what the feed should do until the one after. Between runs,
@@ -571,7 +595,7 @@ export fn Controller.phase(self) -> Phase {
   if @clearing is none and @taring is none { current.phase() } else { :waiting }
 }
 
-// The target of the run in progress, as it was given.
+// The target of the run in progress, as it was last given.
 export fn Controller.target(self) -> Target? {
   current = try @current
   current.container?.order.target else current.target

@@ -37,6 +37,10 @@ pub fn Order.new(target: Target, lightest: Int, heaviest: Int) -> Order fails Ba
   Order { target, lightest, heaviest }
 }
 
+pub fn Order.with_target(self, target: Target) -> Order fails BadRange {
+  Order.new(target, @lightest, @heaviest)
+}
+
 // A container that has been tared.
 pub type Container {
   pub readonly order: Order,
@@ -53,6 +57,10 @@ pub fn Container.of(order: Order, settled: Int) -> Container? {
   } else {
     none
   }
+}
+
+pub fn Container.with_target(self, target: Target) -> Container fails BadRange {
+  Container { ..self, order: @order.with_target(target) }
 }
 
 // The target as the scale will read it.

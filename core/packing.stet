@@ -8,7 +8,7 @@ import ./settings { Settings }
 import ./target { Target }
 
 pub spec data Packing {
-  // What `start_net` was given.
+  // What `start_net` was given, or for the target, the last change that was accepted.
   target: Target,
   lightest: Int,
   heaviest: Int,

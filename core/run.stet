@@ -1,6 +1,6 @@
 // One run toward one target, as a state machine that takes a reading each tick.
 
-import ./container { Container }
+import ./container { BadRange, Container }
 import ./flow { FlowMeter }
 import ./history { History, delay_of }
 import ./learning { Legs }
@@ -82,6 +82,12 @@ pub fn Run.new(target: Target, material: Material, settings: Settings) -> Run {
 pub fn Run.fill_into(edit self, container: Container) {
   @target = container.gross_target()
   @container = container
+}
+
+// In a net run that has its tare, the `target` is for the contents.
+pub fn Run.change_target(edit self, target: Target) fails BadRange {
+  @container = @container?.with_target(target)
+  @target = @container?.gross_target() else target
 }
 
 pub fn Run.phase(self) -> Phase {

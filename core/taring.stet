@@ -1,16 +1,21 @@
 // A net run's wait for an empty container to come to rest on the scale.
 
-import ./container { Container, Order }
+import ./container { BadRange, Container, Order }
 import ./history { is_still }
 import ./packing { Packing }
 import ./run { AbortReason }
 import ./settings { Settings }
 import ./settling { Settling }
+import ./target { Target }
 
 pub type Taring { pub readonly order: Order, wait: Settling }
 
 // Nothing has been fed, so there's no lag to wait for.
 pub fn Taring.new(order: Order) -> Taring { Taring { order, wait: Settling.new(0.0) } }
+
+pub fn Taring.with_target(self, target: Target) -> Taring fails BadRange {
+  Taring { ..self, order: @order.with_target(target) }
+}
 
 pub type Finding = waiting(Taring) | found(Container) | gave_up(AbortReason)
 

@@ -3,9 +3,7 @@
 
 import cutoff { Controller, Settings, Target }
 import ../demo/machine { Build }
-import ./rig { fill, fill_misread, practice, pretend, pretend_bag }
-
-fn bag_of(value: Int) -> Target { Target { ..pretend_bag, value } }
+import ./rig { bag_of, fill, fill_misread, practice, pretend, pretend_bag }
 
 test "a flicker of 1 leaves no more than one fill in a hundred over or topped up" {
   var misses = 0

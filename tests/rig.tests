@@ -89,6 +89,8 @@ pub const cautious = Material {
 pub const pretend = Build { delay: 15, inertia: 0.0, flicker: 0, ripple: 0.0 }
 pub const pretend_bag = Target { value: 5000, minus: 5, plus: 5 }
 
+pub fn bag_of(value: Int) -> Target { Target { ..pretend_bag, value } }
+
 pub fn after_plain_runs(runs: Int) -> Controller {
   var controller = Controller.new()
   practice(edit controller, runs, pretend, pretend_bag)
