@@ -13,6 +13,9 @@ internal data Legs {
   handover: Leg = Leg {},
   slow: Leg = Leg {},
   delay: Int = 0,
+  // Whether the target has been lowered since the first leg was last fed. If so, the slow leg may
+  // not have had the room that was planned for it.
+  is_lowered_late: Bool = false,
 }
 
 fn Legs.was_fed(self) -> Bool { @fast.ticks > 0 or @slow.ticks > 0 }
@@ -22,7 +25,7 @@ internal data Lesson { fast: Speed?, slow: Speed? }
 
 // Shares out what arrived between the two legs, now that the reading has `settled`.
 internal fn lesson_of(known: Material, legs: Legs, settled: Int, settings: Settings) -> Lesson {
-  Legs { fast, handover, slow, delay: _ } = legs
+  Legs { fast, handover, slow, .. } = legs
   known_slow = known.slow_or_guess(settings)
   delay = known.delay else 0.0
   since_slowing = F64(rise(slow.from, settled))
@@ -113,7 +116,7 @@ internal fn full_lag(
   settled: Int,
   settings: Settings,
 ) -> F64 {
-  Legs { fast, slow, delay, handover: _ } = legs
+  Legs { fast, slow, delay, .. } = legs
   overrun = F64(rise(slow.to, settled))
 
   // The learned flow is the steadier one, if noise can explain the difference.

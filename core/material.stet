@@ -3,6 +3,7 @@
 import json { Json }
 import ./settings { Settings }
 import ./speed { Lag, Leg, Speed }
+import ./target { rise }
 
 // How many ticks' worth of slow flow a pulse delivers beyond its length. It's negative for a valve
 // that's slower to open than to close.
@@ -80,6 +81,26 @@ internal fn Material.should_stop(
   }
 
   remaining <= forecast.overrun + forecast.flow / 2.0
+}
+
+// Whether to stop while a fast leg is still landing. `should_stop` leaves that product out, since
+// the slow phase outlasts it unless the target is lowered.
+internal fn Material.has_sent_enough(
+  self,
+  fast: Leg,
+  slow: Leg,
+  remaining: F64,
+  settings: Settings,
+) -> Bool {
+  if fast.ticks == 0 or speed.is_steady(slow, @longest_response(settings), settings) {
+    return false
+  }
+
+  // The guess at the fast speed is so high that stopping by it could leave too much to top up.
+  known = @slow_or_guess(settings)
+  at_slowing = (@fast else known).forecast_from_rest(fast, @delay else 0.0, settings).overrun
+  overrun = at_slowing + known.flow * F64(slow.ticks) - F64(rise(slow.from, slow.to))
+  remaining <= overrun + known.flow / 2.0
 }
 
 // What a slow leg has on its way, whatever has arrived. A short leg's forecast takes off what has,

@@ -87,7 +87,9 @@ pub fn Run.fill_into(edit self, container: Container) {
 // In a net run that has its tare, the `target` is for the contents.
 pub fn Run.change_target(edit self, target: Target) fails BadRange {
   @container = @container?.with_target(target)
-  @target = @container?.gross_target() else target
+  gross = @container?.gross_target() else target
+  if gross.value < @target.value { @legs.is_lowered_late = true }
+  @target = gross
 }
 
 pub fn Run.phase(self) -> Phase {
@@ -197,6 +199,7 @@ fn Run.feed_fast(edit self, reading: Int, flow: F64) -> Stage {
   }
 
   @legs.fast.ticks += 1
+  @legs.is_lowered_late = false
   :fast
 }
 
@@ -209,11 +212,14 @@ fn Run.feed_slowly(edit self, reading: Int, flow: F64) -> Stage {
   remaining = @remaining(reading)
   if @has_enough(reading)
       or @material.should_stop(@legs.fast, @legs.slow, remaining, @settings)
-      or (@is_disturbed and remaining <= @material.least_overrun(@legs.slow, @settings)) {
+      or (@is_disturbed and remaining <= @material.least_overrun(@legs.slow, @settings))
+      or (@legs.is_lowered_late
+        and @material.has_sent_enough(@legs.fast, @legs.slow, remaining, @settings)) {
     return :settling(@begin_wait(@material))
   }
 
   @legs.slow.ticks += 1
+  if @legs.fast.ticks == 0 { @legs.is_lowered_late = false }
   :slow
 }
 

@@ -83,7 +83,7 @@ fn Speed.forecast_at(self, flow: F64) -> Forecast { Forecast { overrun: flow * @
 
 // Whether the measured flow is this leg's own. One lag would do for a pure delay, but a machine
 // with inertia is only two thirds of the way to its new speed by then.
-fn is_steady(leg: Leg, lag: F64, settings: Settings) -> Bool {
+internal fn is_steady(leg: Leg, lag: F64, settings: Settings) -> Bool {
   F64(leg.ticks) >= 2.0 * lag + F64(flow_window(lag, settings))
 }
 

@@ -3,20 +3,8 @@
 import cutoff { BadRange, Controller, NotRunning, Speed, Tally, Target }
 import ../demo/machine { Machine }
 import ./rig {
-  Record, after_plain_runs, bag_of, complete, fill, fill_while, give_readings, pretend, pretend_bag,
+  after_plain_runs, bag_of, complete, fill, fill_changing, give_readings, pretend, pretend_bag,
   start_bag,
-}
-
-// Fills toward 5000 on the pretend filler, and makes each change just before its tick's reading.
-fn fill_changing(edit controller: Controller, changes: [(Int, Target)]) -> Record {
-  fill_while(edit controller, pretend, pretend_bag, (tick, running, _) => {
-    for (at, target) in changes {
-      if at == tick {
-        running.change_target(target) catch e { panic("refused: {e}") }
-        expect running.target() == target
-      }
-    }
-  })
 }
 
 test "a raised target is filled to, and the run is counted once" {

@@ -97,6 +97,23 @@ pub fn after_plain_runs(runs: Int) -> Controller {
   controller
 }
 
+// Makes one run, and changes its target just before the reading of each tick that's listed.
+pub fn fill_changing(
+  edit controller: Controller,
+  changes: [(Int, Target)],
+  build: Build = pretend,
+  first: Target = pretend_bag,
+) -> Record {
+  fill_while(edit controller, build, first, (tick, running, _) => {
+    for (at, target) in changes {
+      if at == tick {
+        running.change_target(target) catch e { panic("refused: {e}") }
+        expect running.target() == target
+      }
+    }
+  })
+}
+
 // Makes one run, in which `misread` turns each tick and its true reading into the one that's given.
 pub fn fill_misread(
   edit controller: Controller,

@@ -1,0 +1,88 @@
+// A target is changed too late for the run to go as one that began with it would. After five plain
+// runs, the pretend filler slows at tick 240, stops at tick 340 and has settled at tick 375.
+
+import cutoff { Controller, Tally }
+import random
+import ../demo/machine { Build }
+import ./rig {
+  Record, after_plain_runs, bag_of, between, fill, fill_changing, practice, pretend, pretend_bag,
+}
+
+// How much a run had sent before a tick, on the pretend filler.
+fn sent_before(record: Record, tick: Int) -> Int {
+  record.drives[..tick].sum(drive => match drive {
+    :fast => 20
+    :slow => 2
+    :off => 0
+  })
+}
+
+test "a target that's lowered to what's been sent or more is met, however little room that leaves" {
+  var practiced = after_plain_runs(5)
+  taught = practiced.material()
+  plain = fill(edit practiced, pretend, pretend_bag)
+  for tick in [2, 10, 30, 100, 239, 240, 241, 250, 260, 320] {
+    for room in 0..=40 by 2 {
+      value = sent_before(plain, tick) + room
+      var controller = Controller.new(material: taught)
+      outcome = fill_changing(edit controller, [(tick, bag_of(value))]).outcome()
+      expect outcome.reading == value and outcome.top_ups == 0
+    }
+  }
+}
+
+test "if less fast feed was sent than the slow feed's overrun, the run stops short and tops up" {
+  var controller = after_plain_runs(5)
+  outcome = fill_changing(edit controller, [(1, bag_of(30))]).outcome()
+  expect outcome.reading == 30 and outcome.top_ups == 1
+}
+
+test "a target that's lowered below what's been sent stops the feed at once, and is over" {
+  value = each(0, 1700, 1990)
+  var controller = after_plain_runs(5)
+  record = fill_changing(edit controller, [(100, bag_of(value))])
+  expect record.ticks_at(:fast) == 100 and record.ticks_at(:slow) == 0
+  expect record.outcome().reading == 2000 and not record.outcome().is_disturbed
+  expect controller.tally() == Tally { good: 5, over: 1 }
+}
+
+test "a material's first fast run is stopped by the flow that it measures, and not by the guess" {
+  value = each(2000, 2010, 2500)
+  var controller = after_plain_runs(1)
+  outcome = fill_changing(edit controller, [(100, bag_of(value))]).outcome()
+  expect outcome.reading == value and outcome.top_ups == 0
+}
+
+test "a target that's raised in the slow phase is filled slowly" {
+  var controller = after_plain_runs(5)
+  record = fill_changing(edit controller, [(300, bag_of(6000))])
+  expect record.ticks_at(:fast) == 240 and record.ticks_at(:slow) == 600
+  expect record.outcome().reading == 6000 and record.outcome().top_ups == 0
+}
+
+test "a target that's raised after the stop gets only top-ups" {
+  (value, reading, top_ups) = each((5005, 5000, 0), (5100, 5100, 2), (6000, 5400, 8))
+  var controller = after_plain_runs(5)
+  outcome = fill_changing(edit controller, [(each(341, 375), bag_of(value))]).outcome()
+  expect outcome.reading == reading and outcome.top_ups == top_ups
+  expect outcome.grade == if value == 6000 { :under } else { :good }
+}
+
+test "a target that's lowered just before the last reading is the one that's classed by" {
+  var controller = after_plain_runs(5)
+  expect fill_changing(edit controller, [(375, bag_of(4994))]).outcome().grade == :over
+}
+
+test "a change that comes before either run would slow makes it a run to the new target" (
+  seed: Int,
+) {
+  var rng = random.new(seed), changed = Controller.new()
+  build = Build { delay: rng.below(25), inertia: F64(rng.below(6)) }
+  practice(edit changed, between(edit rng, 2, 4), build, pretend_bag)
+  var plain = Controller.new(material: changed.material())
+  changed = Controller.new(material: plain.material())
+
+  target = bag_of(between(edit rng, 4000, 6000))
+  record = fill_changing(edit changed, [(rng.below(30), target)], build)
+  expect record == fill(edit plain, build, target) and changed.material() == plain.material()
+}
