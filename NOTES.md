@@ -30,7 +30,7 @@
 - A target that's too small to leave room for the slow phase skips the fast one.
 - If the stream's force leaves a slow lag of under one tick, its size is unknown, so a target that has no room for the whole `rebound` skips the fast phase too.
 - A run is classed by the last of its settled readings, and not by their mean.
-- A pulse is slow feed, and aims at the target. It's cut short if the reading gets there. A run that's under gets a pulse even if the shortest one may take it over.
+- A pulse is slow feed, and aims at the target. It's cut short if the reading gets there, and resized if the target changes, though a disturbed run's is never made longer. A run that's under gets a pulse even if the shortest one may take it over.
 - A run that's all slow teaches a flow of no less than what it delivered per tick of feed.
 - A fast phase that's too short to measure teaches a flow on the high side, so on such targets it takes several runs to reach its full length.
 - A lag that's believed at once is believed for both speeds, and so is a longer delay. If the slow phase ended before any of it landed, the lag is taken on the long side, so the next few large fills may need top-ups.

@@ -280,7 +280,11 @@ fn Run.top_up_or_finish(edit self, settled: Int, flow: F64, pulse_lag: F64?) -> 
 }
 
 fn Run.continue_pulse(self, pulse: Pulse, ticks_on: Int, reading: Int) -> Stage {
-  if ticks_on < pulse.ticks and reading < @target.value { return :pulsing(pulse, ticks_on + 1) }
+  // The target may have changed since the pulse began. A disturbed run's flow is in doubt, so its
+  // pulse gets no longer.
+  wanted = Pulse.plan(pulse.from, @remaining(pulse.from), pulse.flow, pulse.lag, @settings).ticks
+  ticks = if @is_disturbed { min(wanted, pulse.ticks) } else { wanted }
+  if ticks_on < ticks and reading < @target.value { return :pulsing(pulse, ticks_on + 1) }
 
   // The next pulse is sized from this one, so it keeps the length that it really had.
   :pausing(Pulse { ..pulse, ticks: ticks_on }, @begin_wait(@material))
@@ -340,9 +344,8 @@ spec fn Run.legs_agree_with(self, readings: [Int]) -> Bool {
 spec fn Run.stage_agrees_with(self, history: History) -> Bool {
   match @stage {
     :fast | :slow => history.quiet.size == 0
-    :pulsing(pulse, ticks_on) => {
-      history.quiet.size == 0
-        and history.ticks_on == ticks_on <= pulse.ticks <= @settings.longest_pulse
+    :pulsing(_, ticks_on) => {
+      history.quiet.size == 0 and history.ticks_on == ticks_on <= @settings.longest_pulse
     }
     :settling(wait) | :pausing(_, wait) => {
       wait.agrees_with(history.quiet, history.ticks_in_air(@material, @settings), @settings)
@@ -358,7 +361,9 @@ pub spec fn Run.countdown(self) -> Countdown {
   watch = @watch else return Countdown { stages: stages + 2 }
   match @stage {
     :fast | :slow => Countdown { ..watch.countdown(@settings), stages: stages + 1 }
-    :pulsing(pulse, ticks_on) => Countdown { stages: stages + 1, ticks: pulse.ticks - ticks_on }
+    :pulsing(_, ticks_on) => {
+      Countdown { stages: stages + 1, ticks: @settings.longest_pulse - ticks_on }
+    }
     :settling(wait) | :pausing(_, wait) => Countdown { stages, ticks: wait.ticks_left(@settings) }
     :ended(_) => Countdown {}
   }

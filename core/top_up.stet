@@ -10,6 +10,8 @@ internal data Pulse {
   ticks: Int,
   // The slow flow that this run measured, or 0 if that's unknown.
   flow: F64,
+  // The lag that it was sized with.
+  lag: F64 = 0.0,
 }
 
 // The pulse that should come nearest to delivering what's `remaining`.
@@ -23,7 +25,7 @@ internal fn Pulse.plan(
   claim 1 <= result.ticks <= settings.longest_pulse
 
   ideal = if flow > 0.0 { remaining / flow - lag } else { 1.0 }
-  Pulse { from, ticks: ideal.round().to_int_clamped(1, settings.longest_pulse), flow }
+  Pulse { from, ticks: ideal.round().to_int_clamped(1, settings.longest_pulse), flow, lag }
 }
 
 // The lag that this pulse showed, or none if the flow is unknown. One that was too short to open

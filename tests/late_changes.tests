@@ -5,7 +5,8 @@ import cutoff { Controller, Tally }
 import random
 import ../demo/machine { Build }
 import ./rig {
-  Record, after_plain_runs, bag_of, between, fill, fill_changing, practice, pretend, pretend_bag,
+  Record, after_plain_runs, bag_of, between, fill, fill_changing, fill_while, practice, pretend,
+  pretend_bag,
 }
 
 // How much a run had sent before a tick, on the pretend filler.
@@ -71,6 +72,29 @@ test "a target that's raised after the stop gets only top-ups" {
 test "a target that's lowered just before the last reading is the one that's classed by" {
   var controller = after_plain_runs(5)
   expect fill_changing(edit controller, [(375, bag_of(4994))]).outcome().grade == :over
+}
+
+test "a pulse that's under way is resized for the new target" {
+  // The raise to 5030 begins a pulse of 15 ticks at tick 375, and 10 of it is sent by tick 380.
+  (value, reading) = each((5000, 5010), (5016, 5016), (5030, 5030), (5050, 5050))
+  var controller = after_plain_runs(5)
+  outcome = fill_changing(edit controller, [(350, bag_of(5030)), (380, bag_of(value))]).outcome()
+  expect outcome.reading == reading and outcome.top_ups == 1
+}
+
+test "a disturbed run's pulse is made shorter, but no longer" {
+  (value, top_ups) = each((5016, 1), (5050, 2))
+  var controller = after_plain_runs(5)
+  outcome = fill_while(edit controller, pretend, pretend_bag, (tick, running, _) => {
+    if tick == 350 { running.disturb() }
+    if tick is 350 | 380 {
+      running.change_target(bag_of(if tick == 350 { 5030 } else { value })) catch _ {
+        panic("refused")
+      }
+    }
+  }).outcome()
+
+  expect outcome.reading == value and outcome.top_ups == top_ups
 }
 
 test "a change that comes before either run would slow makes it a run to the new target" (
