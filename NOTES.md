@@ -10,12 +10,12 @@
 4. An aborted or disturbed run never changes what was learned.
 5. Each finished run is classed exactly once, as under, good or over, by its settled reading. A net run is classed by that less its tare.
 6. The feed is never on at or past the target, or once a run has ended. In a net run, it's off whenever the net is at or past the target.
-7. On a steady machine, fills come to land within tolerance without top-ups. That includes one whose scale feels the stream, if `rebound` is set to cover that. The tolerance has to cover the scatter. A top-up can still be needed if the force is more than what's in the air plus the lower tolerance (18 or more on the README's pretend filler), or if it's strong and the fill is a small one on a sluggish machine. A small fill through a valve that's slow to open can need one too, or go over if it follows smaller ones.
+7. On a steady machine, fills come to land within tolerance without top-ups. That includes one whose scale feels the stream, if `rebound` is set to cover that. The tolerance has to cover the scatter. A top-up can still be needed if the force is more than what's in the air plus the lower tolerance (18 or more on the README's pretend filler), or if it's strong and the fill is a small one on a sluggish machine. A small fill through a valve that's slow to open can need one too, or go over if it follows smaller ones. A run whose target is changed late can miss, as the README says, but mustn't spoil the runs after it.
 8. A run whose product keeps arriving isn't aborted as stalled, whatever the reading peaked at earlier. The product has to show in the reading within `stall_ticks`, and the README gives the dips and the fading force that can hide it.
 9. A feed that delivers nothing is shut off as stalled, even if the scale shakes or sways. If the run's top-ups run out first, it's under instead, and if rule 10 ends it first, it's lost.
 10. A run whose container is gone, by the README's rules, is aborted as lost, and is never classed.
 11. After an abort, the feed stays off until the reading has settled, so the aborted run's product teaches nothing.
-12. On an otherwise steady machine, within rule 7's limits, a lasting rise in the lag puts at most two fills in a row over. The README gives the two accepted gaps, which are scatter and a sluggish machine.
+12. On an otherwise steady machine, within rule 7's limits, a lasting rise in the lag puts at most two fills in a row over. The README gives the two accepted gaps, which are scatter and a sluggish machine. A fill whose target is lowered below what's been sent is over whatever the lag.
 13. A net run never feeds, and is never classed, without a tare that settled within the range.
 14. A container's tare never changes, however often it's resumed or its target is changed.
 15. A run is classed by the last target that it accepted.

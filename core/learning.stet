@@ -20,6 +20,12 @@ internal data Legs {
 
 fn Legs.was_fed(self) -> Bool { @fast.ticks > 0 or @slow.ticks > 0 }
 
+// Whether the target was lowered, and the slow leg hasn't lasted long enough to show its own flow.
+// This goes by the learned lag, so that a longer one is still learned if every target is trimmed.
+internal fn Legs.is_cut_short(self, known: Material, settings: Settings) -> Bool {
+  @is_lowered_late and not speed.is_steady(@slow, known.longest_response(settings), settings)
+}
+
 // What one result showed about each speed.
 internal data Lesson { fast: Speed?, slow: Speed? }
 
@@ -42,7 +48,10 @@ internal fn lesson_of(known: Material, legs: Legs, settled: Int, settings: Setti
 
   // If the delay has just grown, going by the learned one would pass fast flow off as slow.
   slow_delay = if known.delay is none { delay } else { max(delay, F64(legs.delay)) }
-  seen_slow = known_slow.observed(slow, slow_overrun, slow_flow, slow_delay, settings)
+  var seen_slow = known_slow.observed(slow, slow_overrun, slow_flow, slow_delay, settings)
+
+  // So would a slow leg that was cut short while the fast one was still landing.
+  if fast.ticks > 0 and legs.is_cut_short(known, settings) { seen_slow = none }
 
   // On a sluggish machine the meter can still be short of the real flow, and a fill that's timed by
   // that goes over. With no fast leg, the mean is exact.
@@ -136,13 +145,20 @@ internal fn full_lag(
   speed.lag_of(slow, overrun, flow)
 }
 
-// One fill that's over can be a fluke, but after two in a row a longer lag is believed at once.
-internal fn learn_from_grade(edit known: Material, legs: Legs, grade: Grade, shown_lag: F64) {
+// One fill that's over can be a fluke, but after two in a row a longer lag is believed at once. A
+// fill that was cut short is no sign of one.
+internal fn learn_from_grade(
+  edit known: Material,
+  legs: Legs,
+  grade: Grade,
+  shown_lag: F64,
+  settings: Settings,
+) {
   if not legs.was_fed() { return }
   is_confirmed = known.was_over and grade == :over
   known.was_over = grade == :over
   slow = known.slow else return
-  if not is_confirmed { return }
+  if not is_confirmed or legs.is_cut_short(known, settings) { return }
 
   // A slow leg that ended before any of it had landed shows only the delay. What a sluggish machine
   // adds to that is unknown, but it's no more than the old lag.

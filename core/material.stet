@@ -60,7 +60,7 @@ internal fn Material.planned_slow_ticks(self, settings: Settings) -> F64 {
 // and not by the lag, which the stream's force shortens.
 internal fn Material.response(self, known: Speed) -> F64 { max(known.lag, @delay else 0.0) }
 
-fn Material.longest_response(self, settings: Settings) -> F64 {
+internal fn Material.longest_response(self, settings: Settings) -> F64 {
   max(@response(@slow_or_guess(settings)), @response(@fast_or_guess(settings)))
 }
 
@@ -92,9 +92,7 @@ internal fn Material.has_sent_enough(
   remaining: F64,
   settings: Settings,
 ) -> Bool {
-  if fast.ticks == 0 or speed.is_steady(slow, @longest_response(settings), settings) {
-    return false
-  }
+  if fast.ticks == 0 { return false }
 
   // The guess at the fast speed is so high that stopping by it could leave too much to top up.
   known = @slow_or_guess(settings)

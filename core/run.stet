@@ -213,7 +213,7 @@ fn Run.feed_slowly(edit self, reading: Int, flow: F64) -> Stage {
   if @has_enough(reading)
       or @material.should_stop(@legs.fast, @legs.slow, remaining, @settings)
       or (@is_disturbed and remaining <= @material.least_overrun(@legs.slow, @settings))
-      or (@legs.is_lowered_late
+      or (@legs.is_cut_short(@material, @settings)
         and @material.has_sent_enough(@legs.fast, @legs.slow, remaining, @settings)) {
     return :settling(@begin_wait(@material))
   }
@@ -270,7 +270,7 @@ fn Run.settle(edit self, take wait: Settling, reading: Int) -> Stage {
 
 fn Run.top_up_or_finish(edit self, settled: Int, flow: F64, pulse_lag: F64?) -> Stage {
   if @target.grade(settled) != :under or @top_ups >= @settings.max_top_ups {
-    learning.learn_from_grade(edit @material, @legs, @target.grade(settled), @shown_lag)
+    learning.learn_from_grade(edit @material, @legs, @target.grade(settled), @shown_lag, @settings)
     return :ended(:finished(@outcome(settled)))
   }
 

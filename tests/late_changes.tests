@@ -110,3 +110,47 @@ test "a change that comes before either run would slow makes it a run to the new
   record = fill_changing(edit changed, [(rng.below(30), target)], build)
   expect record == fill(edit plain, build, target) and changed.material() == plain.material()
 }
+
+test "fills that are over from being cut short don't lengthen the lag" {
+  // In each, the first product takes longer to show than the lag, as it would after a rise.
+  (build, first, tick) = each((Build { ..pretend, sticking: 5 }, 5000, 100), (pretend, 120, 10))
+  var controller = Controller.new()
+  practice(edit controller, 5, build, pretend_bag)
+  for _ in 0..3 {
+    record = fill_changing(edit controller, [(tick, bag_of(0))], build, bag_of(first))
+    expect record.outcome().grade == :over
+  }
+
+  outcome = fill(edit controller, build, pretend_bag).outcome()
+  expect outcome.reading == 5000 and outcome.top_ups == 0
+}
+
+test "on a sluggish machine, the fast flow's tail isn't learned from a slow phase that's cut short" {
+  build = Build { ..pretend, fast: 40.0, inertia: 10.0 }
+  var practiced = Controller.new()
+  practice(edit practiced, 10, build, pretend_bag)
+  for value in 2000..2300 by 10 {
+    var controller = Controller.new(material: practiced.material())
+    for _ in 0..2 {
+      _ = fill_changing(edit controller, [(50, bag_of(value))], build)
+    }
+
+    outcome = fill(edit controller, build, pretend_bag).outcome()
+    expect outcome.grade == :good and outcome.top_ups == 0
+  }
+}
+
+test "a longer lag puts at most two fills in a row over, even if every target is trimmed" {
+  build = Build { ..pretend, delay: each(25, 60) }
+  (first, tick) = each((5000, 50), (5000, 260), (200, 10), (160, 10))
+  taught = after_plain_runs(5).material()
+  for trim in [5, 20, 50, 100] {
+    var controller = Controller.new(material: taught)
+    grades = List.filled_by(6, _ => {
+      changes = [(tick, bag_of(first - trim))]
+      fill_changing(edit controller, changes, build, bag_of(first)).outcome().grade
+    })
+
+    expect grades[2..].all(grade => grade == :good)
+  }
+}
