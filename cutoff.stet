@@ -257,6 +257,27 @@ export fn Controller.resume(edit self) fails AlreadyRunning | NothingToResume {
 // that's for the contents. The run never goes back a phase, so once the feed has stopped, only its
 // top-ups can make up a higher target.
 export fn Controller.change_target(edit self, target: Target) fails NotRunning | BadRange {
+  spec before = old self
+
+  claim if before.phase() == :done {
+    fails NotRunning
+  } else if before.packing is some(seen)
+      and (target.value + seen.lightest < Int.min_value()
+        or target.value + seen.heaviest > Int.max_value()) {
+    fails BadRange
+  } else {
+    succeeds
+      and @target() == target
+      and @packing == before.packing.map(seen => Packing { ..seen, target })
+  }
+
+  claim if fails or before.target() == target { identical(self, before) }
+
+  // It's the same run, and is no further from its end.
+  claim @phase() == before.phase() and @tare() == before.tare()
+  claim @is_disturbed() == before.is_disturbed()
+  claim @countdown() == before.countdown()
+
   edit current = @current else fail NotRunning {}
   @taring = @taring?.with_target(target)
   current.change_target(target)
