@@ -46,12 +46,13 @@ demo/main.stet does the same on a noisy machine whose product changes.
 | `start(target)` | Begins a run. It fails if one is in progress. After an abort, the run [waits for rest](#after-an-abort) first. |
 | `start_net(target, lightest, heaviest)` | Begins a [net run](#net-runs), whose target is for the contents alone. |
 | `resume()` | Begins a run that [finishes the container](#resuming) of an aborted net run. |
+| `change_target(target)` | Gives the run in progress a [new target](#changing-the-target). |
 | `step(reading)` | Says what the feed should do until the next reading, and once per run, how the run ended. |
 | `disturb()` | Says that something upset this run. It goes on, but teaches nothing. |
 | `abort()` | Ends the run at once. Turn the feed off. |
 | `material()` | What's been learned. Save it with `json.encode`, and pass it to `new` next time. |
 | `tally()` | How many runs were under, good, over and aborted. |
-| `phase()`, `target()`, `tare()`, `is_disturbed()` | The state of the run in progress. The target is as you gave it. |
+| `phase()`, `target()`, `tare()`, `is_disturbed()` | The state of the run in progress. The target is as you last gave it. |
 
 A plain run's target is a reading, so tare first or use a net run. The reading has to rise toward it, and if yours falls, negate both. Start a plain run with the reading at rest.
 
@@ -103,11 +104,29 @@ The run is `:waiting`, with the feed off, until the reading has settled within t
 From the tare on, it's a plain run whose target is that much higher, so one material serves both kinds. Its outcome has the `tare` and the `net`, and its other readings are as the scale gave them. The net is an i128, since the difference of two readings may not fit in an Int. A plain run has neither.
 
 ### Resuming
-If a net run is aborted after it has its tare, as when the hopper runs dry, `resume()` finishes the same container. It's a new run, counted by itself and not yet disturbed, with the same target, range and tare, and it can be resumed in turn. It waits as after any abort, and fills from the reading that ends the wait, or from its first if the wait is already over. **It's lost at that reading, having fed nothing, if that's more than `rebound` plus twice `noise` below the tare, or below any [level](#lost-containers) that a run has reached in this container.**
+If a net run is aborted after it has its tare, as when the hopper runs dry, `resume()` finishes the same container. It's a new run, counted by itself and not yet disturbed, with the target, range and tare that the aborted run last had, and it can be resumed in turn. It waits as after any abort, and fills from the reading that ends the wait, or from its first if the wait is already over. **It's lost at that reading, having fed nothing, if that's more than `rebound` plus twice `noise` below the tare, or below any [level](#lost-containers) that a run has reached in this container.**
 
 That can't notice a swap for something that weighs as much as those, and the last of the product to land is in no level yet. So resume only if the container hasn't been changed.
 
 `resume` fails, and changes nothing, if a run is in progress (`AlreadyRunning`), or unless the last run had a tare and was aborted without being lost (`NothingToResume`).
+
+## Changing the target
+`change_target` gives the run in progress a new target, with its tolerances. It can be higher or lower, and can be changed any number of times, in any phase.
+
+```stet
+controller.change_target(Target { value: 6000, minus: 5, plus: 5 })
+```
+`target()` gives the new one at once, and from the next reading on, the run fills to it and is classed by it. It's still the same run, and is counted once. A change isn't a disturbance and doesn't clear one, and the target that a run already has makes no difference to it. In a net run, the new target is for the contents. The range and any tare stay as they are, and a resumed run keeps the new target.
+
+It fails, and changes nothing, if no run is in progress, even if the last one could be resumed (`NotRunning`), or if a net target plus some reading in the range wouldn't fit in an Int (`BadRange`).
+
+**Change it as early as you can, since a run never goes back a phase.** A change that's made while both targets still leave room for the fast phase costs nothing. A later one is accepted too, with these limits:
+- **Raised in the slow phase,** the rest is filled slowly.
+- **Raised once the feed has stopped,** it's made up only by the top-ups that the run has left, and the run is under if they aren't enough. On the pretend filler, they can add 400. To add more, abort after the change, and then resume a net run or start another plain one.
+- **Lowered to less than has been sent,** the run stops as soon as it can tell, and is over unless the tolerance covers the difference.
+- **Lowered to little more than that,** the run stops by what it reckons is still in the air. That's rougher than a full slow phase, so it may need a top-up, or go over by up to about what the slow feed has in the air. Over is likeliest early in a material's first fast phase.
+
+A run is *cut short* if its target is lowered after the first phase that fed, or so far that this phase ends at once, and the slow phase lasts less than two lags plus the time that the flow is measured over. It still teaches, but not the slow speed if it had a fast phase. If it's over, it counts toward [two in a row](#how-it-learns), but its own lag isn't believed at once.
 
 ## Settings
 Time is counted in readings, called *ticks*. The *lag* is how many ticks' worth of flow still arrive after a stop. The defaults suit 10 to 100 readings a second. Set `noise` for your sensor, and scale the times if you read faster.
@@ -128,7 +147,7 @@ Time is counted in readings, called *ticks*. The *lag* is how many ticks' worth 
 ## How it learns
 A material is a flow and a lag for each speed, and a lag for pulses. The overrun is the present flow times the learned lag, so the switch points follow the flow and carry over to other targets. **A new material's first run is all slow,** and its second may slow very early. After that, the fast phase leaves room for a slow one of at least three lags. Each result moves the figures a quarter of the way, except that a rise in the fast ones is taken at once. After a sudden large rise in the flow, several fills can be over, so start a new material if you know of one.
 
-**When two fills in a row are over, a longer lag is believed at once,** so a lasting rise in the lag puts at most two in a row over. Runs that are aborted or disturbed, or that began with enough, neither count nor break the row. The material's `was_over` holds the row, so it's saved with the rest.
+**When two fills in a row are over, a longer lag is believed at once,** so a lasting rise in the lag puts at most two in a row over. Runs that are aborted or disturbed, or that began with enough, neither count nor break the row, and one that's [cut short](#changing-the-target) leaves the lag to the next. The material's `was_over` holds the row, so it's saved with the rest.
 
 **Give a new material a large target first,** of at least five times what the slow feed has in the air. With no flow known, the feed stays on until product shows, so a smaller one can go over whatever `lag_guess` is. Nor does it show the stream's force, and until a fill has, a fast one can stop far short and be under.
 
@@ -169,13 +188,13 @@ The floor's limit is that the upswing of a sway looks like flow, and deep dips l
 - Flowing product can be taken for shaking if, while still below an earlier peak, the reading more than once loses all that it gained in the last `stall_ticks`. Raise `stall_ticks` if yours does.
 
 ## What's proved
-These hold for any settings, readings and order of calls. The claims are on the calls in cutoff.stet, in terms that history.stet, aftermath.stet, packing.stet, losses.stet and stalls.stet in core/ define. In a net run, a reading is compared with the target and its tolerance after the tare is taken off.
+These hold for any settings, readings and order of calls. The claims are on the calls in cutoff.stet, in terms that history.stet, aftermath.stet, packing.stet, losses.stet and stalls.stet in core/ define. In a net run, a reading is compared with the target and its tolerance after the tare is taken off. A run's target is the last one that it accepted.
 
 **Phases and results**
 - A run's phase never goes back, and the feed is fast only in the fast phase.
 - The answer is `:off` to any reading at or past the target, on a run's last step, and between runs.
 - A material with no slow flow learned is never fed fast, and a run's first reading is answered with `:off` unless it's under.
-- Every run ends by itself if the readings keep coming (proved.stet). That sets no time limit on the fast and slow phases, which go on while the reading creeps up.
+- Every run ends by itself if the readings keep coming, however often its target is changed (proved.stet). That sets no time limit on the fast and slow phases, which go on while the reading creeps up.
 - Each run that ends is reported and counted exactly once. A finished one is classed by its settled reading, with both ends of the tolerance good.
 
 **Settling and top-ups**
@@ -195,8 +214,13 @@ These hold for any settings, readings and order of calls. The claims are on the 
 - The wait for a tare is over if its first `settle_ticks` readings are within the range and within `noise` of each other, or any twice that many in a row. The readings before the tare don't disturb the run or lose it, and nothing is learned during them.
 - With no tare, the run is aborted at exactly `settle_ticks` plus `settle_timeout` of those readings. It's `no_container` only if the reading has settled below the range, `not_empty` only if above, and `unsettled` only if it moved by more than `noise` during the wait.
 - A net run is classed by its settled reading less its tare, and its outcome gives that net and that tare. A plain run's gives neither. The feed is off whenever the net is at or past the target.
-- A container's tare, target and range never change, however often it's resumed.
+- A container's tare and range never change, however often it's resumed, and its target changes only by `change_target`.
 - `start_net` and `resume` are refused in just the cases given above, and then change nothing. Which failure they give is only tested.
+
+**Changing the target**
+- `change_target` is refused in just the cases given above, with the failure that's given, and then changes nothing. Nor does giving a run the target that it already has.
+- Otherwise `target()` is the new one at once. The phase, the tare, the range, the mark of a disturbance, the tally and what's been learned stay as they were.
+- A run is classed by the last target that it accepted (proved.stet).
 
 **Lost containers**
 - A run is aborted as lost at the first reading that meets [either rule](#lost-containers), or [the one for resuming](#resuming), in any phase, and at no other. That comes before any other ending, and cuts a wait short.
@@ -219,6 +243,7 @@ The package's own arithmetic and indexes don't panic, short of a count reaching 
 The proofs are about readings and answers. Beyond the above, they don't say when the feed slows or stops, how long a pulse is, or that anything is learned. These are tested on simulated machines, and not on real ones:
 - That fills land within tolerance, and come to need no top-ups, across flows, lags, stream forces, targets, drift and sudden changes, within [the limits above](#where-fills-dont-come-right).
 - That from its tare on, a net run fills and teaches just as a plain one would, that a resumed one lands within tolerance, and that a scale which comes to rest outside the range partway through the wait isn't called `unsettled`.
+- That a run lands on a changed target, within [the limits for late changes](#changing-the-target), and that one that's cut short doesn't spoil the next.
 - That a longer lag is believed after two fills that are over, and not after one.
 - That a disturbed run errs toward too little, so that a brief knock, or a lump that's noticed and leaves room for what's in the air, doesn't overfill. A reading that stays low past the stop point does, and so can a knock in a small first run, or when the flow is well above the learned one.
 - That real knocks and lumps show as falls and jumps, that a container that's taken away meets the rule for a lost one, and that flowing product shows as a rise or a climb.

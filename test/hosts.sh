@@ -53,4 +53,9 @@ with Controller(material=learned) as controller:
     controller.resume()
     bag = complete(controller, 120)
     assert (bag.reading, bag.tare, bag.net) == (5120, 120, 5000)
+
+with Controller(material=learned) as controller:
+    controller.start(Target(value=5000, minus=5, plus=5))
+    controller.change_target(Target(value=6000, minus=5, plus=5))
+    assert controller.target().value == 6000 and complete(controller, 0).reading == 6000
 END

@@ -5,8 +5,8 @@ import cutoff { Controller, Tally }
 import random
 import ../demo/machine { Build }
 import ./rig {
-  Record, after_plain_runs, bag_of, between, fill, fill_changing, fill_while, practice, pretend,
-  pretend_bag,
+  Record, after_plain_runs, bag_of, between, complete, fill, fill_changing, fill_while,
+  give_readings, practice, pretend, pretend_bag, start_bag,
 }
 
 // How much a run had sent before a tick, on the pretend filler.
@@ -54,6 +54,11 @@ test "a material's first fast run is stopped by the flow that it measures, and n
   expect outcome.reading == value and outcome.top_ups == 0
 }
 
+test "early in its first fast phase, a material can go over by what the slow feed has in the air" {
+  var controller = after_plain_runs(1)
+  expect fill_changing(edit controller, [(10, bag_of(200))]).outcome().reading == 228
+}
+
 test "a target that's raised in the slow phase is filled slowly" {
   var controller = after_plain_runs(5)
   record = fill_changing(edit controller, [(300, bag_of(6000))])
@@ -67,6 +72,16 @@ test "a target that's raised after the stop gets only top-ups" {
   outcome = fill_changing(edit controller, [(each(341, 375), bag_of(value))]).outcome()
   expect outcome.reading == reading and outcome.top_ups == top_ups
   expect outcome.grade == if value == 6000 { :under } else { :good }
+}
+
+test "a net run that's raised too far for top-ups can be aborted and resumed" {
+  var controller = after_plain_runs(5), filler = start_bag(edit controller)
+  give_readings(edit controller, edit filler, 380)
+  expect controller.phase() == :settling
+  controller.change_target(bag_of(6000))
+  _ = controller.abort()
+  controller.resume()
+  expect complete(edit controller, edit filler).outcome().net == 6000
 }
 
 test "a target that's lowered just before the last reading is the one that's classed by" {
