@@ -188,60 +188,76 @@ The floor's limit is that the upswing of a sway looks like flow, and deep dips l
 - Flowing product can be taken for shaking if, while still below an earlier peak, the reading more than once loses all that it gained in the last `stall_ticks`. Raise `stall_ticks` if yours does.
 
 ## What's proved
-These hold for any settings, readings and order of calls. The claims are on the calls in cutoff.stet, in terms that history.stet, aftermath.stet, packing.stet, losses.stet and stalls.stet in core/ define. In a net run, a reading is compared with the target and its tolerance after the tare is taken off. A run's target is the last one that it accepted.
+These hold for any settings, readings and order of calls. They're about the readings that you give and the answers that you get. **That a fill lands on its target isn't proved,** and nor is anything else about what's really in the air or on the scale. Those are [only tested](#whats-only-tested).
+
+In these rules:
+- A run's *target* is the last one that it accepted. In a net run, the tare is taken off a reading before it's compared with that.
+- A run's *readings* begin with the one that ends any wait after an abort, or with its tare if it had to take one.
+- The reading has *settled* when the last `settle_ticks` readings were taken with the feed off, and are within `noise` of each other.
+- Being [lost](#lost-containers) comes before any other ending, and cuts a wait short.
 
 **Phases and results**
 - A run's phase never goes back, and the feed is fast only in the fast phase.
 - The answer is `:off` to any reading at or past the target, on a run's last step, and between runs.
-- A material with no slow flow learned is never fed fast, and a run's first reading is answered with `:off` unless it's under.
-- Every run ends by itself if the readings keep coming, however often its target is changed (proved.stet). That sets no time limit on the fast and slow phases, which go on while the reading creeps up.
-- Each run that ends is reported and counted exactly once. A finished one is classed by its settled reading, with both ends of the tolerance good.
+- A material with no slow flow learned is never fed fast.
+- A run's first reading is answered with `:off` unless it's under.
+- Every run ends by itself if the readings keep coming, however often its target is changed. That sets no time limit on the fast and slow phases, which go on while the reading creeps up.
+- Each run that ends is reported and counted exactly once. A finished one is classed by its settled reading and its target, with both ends of the tolerance good.
 
 **Settling and top-ups**
-- Once the feed has been off, it comes on again only at a reading that's under tolerance and has settled: the last `settle_ticks` readings were taken with the feed off, and are within `noise` of each other.
-- The readings in the first lag after a stop don't count toward that. The lag is the learned slow one (at first `lag_guess`), or the delay if that's longer, and between pulses it includes this run's result. After a pulse, it's also at least as long as the run's reading took to first rise by more than `noise`, up to `stall_ticks`. That it covers what's really in the air is only tested.
-- After that lag, a wait is over if the first `settle_ticks` readings are within `noise` of each other, or any twice that many in a row. The run then finishes, unless it's under and has top-ups left.
-- A run is aborted as unsettled when it's still waiting after the lag, `settle_ticks` and `settle_timeout`, and at no other time. The wait for a tare has its own rule, below.
+- Once a run has turned the feed off, it turns it on again only at a reading that has settled and is under tolerance.
+- The readings in the first lag after a stop don't count toward settling. At a run's first stop, that lag is the learned slow one (at first `lag_guess`), or the delay if that's longer.
+- After a pulse, the lag is at least as long as the run's reading took to first rise by more than `noise`, up to `stall_ticks`. That it's also as long as the learned one isn't proved.
+- A wait ends promptly. After the lag, it's over if the first `settle_ticks` readings are within `noise` of each other, or once twice that many in a row are. The run then finishes, unless it's under and has top-ups left.
+- A run is aborted as unsettled when it's still waiting after the lag plus `settle_ticks` plus `settle_timeout`, and at no other time. The wait for a tare has its own rule, below.
 - A run gets at most `max_top_ups` pulses, each of at most `longest_pulse` ticks. Its outcome's `top_ups` is the number that it got, and it's classed as under only once it has had them all.
 
 **After an abort**
-- Every abort begins a wait, and nothing else does, so a controller's first run has none. Until the lag has passed and `settle_ticks` readings in a row are within `noise`, the feed is off and no run is classed. Readings between runs count, and it's over as promptly as any other wait.
-- That lag is the one from before the aborted run. If the run was topping up, it's also at least as long as its reading took to first rise, up to `stall_ticks`.
-- The readings of the wait don't disturb a run or teach. In these rules, a run's readings begin with the one that ends its wait, or with its tare if it had to take one. Only the rule for a missing container also looks at those of a resumed run's wait. That it then fills just as a fresh run would is only tested.
+- Every abort begins a wait, so the feed is off and no run is classed until the lag has passed and the reading has settled. Nothing else begins this wait, so a controller's first run has none.
+- Readings between runs count toward the wait, and it ends as promptly as any other.
+- Its lag is the one that was learned before the aborted run. If that run was topping up, it's also at least as long as its reading took to first rise, up to `stall_ticks`.
+- The readings of the wait don't disturb a run, and nothing is learned during it. They can lose only a resumed run, by being too far below the lightest container.
 
 **Net runs**
-- A net run is never fed or classed without a tare. That's a reading within the range, and the last of `settle_ticks` in a row that are within `noise` of each other, all given since the start, and none before the one that ends any wait after an abort.
-- The wait for a tare is over if its first `settle_ticks` readings are within the range and within `noise` of each other, or any twice that many in a row. The readings before the tare don't disturb the run or lose it, and nothing is learned during them.
-- With no tare, the run is aborted at exactly `settle_ticks` plus `settle_timeout` of those readings. It's `no_container` only if the reading has settled below the range, `not_empty` only if above, and `unsettled` only if it moved by more than `noise` during the wait.
-- A net run is classed by its settled reading less its tare, and its outcome gives that net and that tare. A plain run's gives neither. The feed is off whenever the net is at or past the target.
+- A net run is never fed or classed without a tare, which is a reading that has settled within the range. Only readings since the start count toward that, beginning with the one that ends any wait after an abort.
+- The wait for a tare is over if its first `settle_ticks` readings are within the range and within `noise` of each other, or once twice that many in a row are.
+- The readings before the tare don't disturb the run or lose it, and nothing is learned during them.
+- With no tare, the run is aborted after exactly `settle_ticks` plus `settle_timeout` of those readings. It's `no_container` only if the reading has settled below the range, `not_empty` only if above, and `unsettled` only if it moved by more than `noise` during the wait.
+- A net run is classed by its settled reading less its tare, and its outcome gives that net and that tare. A plain run's gives neither.
 - A container's tare and range never change, however often it's resumed, and its target changes only by `change_target`.
-- `start_net` and `resume` are refused in just the cases given above, and then change nothing. Which failure they give is only tested.
+- `start_net` and `resume` are refused in just the cases given under [Net runs](#net-runs), and then change nothing. Which failure they give is only tested.
 
 **Changing the target**
-- `change_target` is refused in just the cases given above, with the failure that's given, and then changes nothing. Nor does giving a run the target that it already has.
-- Otherwise `target()` is the new one at once. The phase, the tare, the range, the mark of a disturbance, the tally and what's been learned stay as they were.
-- A run is classed by the last target that it accepted (proved.stet).
+- `change_target` is refused in just the cases given under [Changing the target](#changing-the-target), with the failure named there.
+- A change that's refused changes nothing. Nor does giving a run the target that it already has.
+- After a change that's accepted, `target()` is the new one at once. The phase, the tare, the range, the mark of a disturbance, the tally and what's been learned stay as they were.
+- The run is classed by the new target, and the feed is off at or past it. That the run gets that far is only tested.
 
 **Lost containers**
-- A run is aborted as lost at the first reading that meets [either rule](#lost-containers), or [the one for resuming](#resuming), in any phase, and at no other. That comes before any other ending, and cuts a wait short.
-- No run is classed, or starts a top-up, at a reading that lacks over half of its fill, if that's more than `rebound` plus three times `noise`.
+- A run is aborted as lost at the first reading that meets [either rule](#lost-containers), or [the one for resuming](#resuming), whatever its phase. It's never lost otherwise.
+- No run is classed, or starts a top-up, at a reading that lacks over half of its fill, if what's missing is more than `rebound` plus three times `noise`.
 
 **Stalls**
-- A run isn't stalled before the feed has been on for `stall_ticks` in all, or at a reading that's more than `noise` above all that were taken at least that much feed ago.
-- However high it read earlier, it isn't stalled at the top of a climb. A climb is a rise of more than `noise`, and then a reading more than twice `noise` above all of that rise, both within the last `stall_ticks` of feed.
-- It's stalled only by the floor's rule, or if the last `stall_ticks` of feed held no climb at all.
-- The feed never stays on once the floor's rule is met. Nor does it after `stall_ticks` of feed in which the reading never went up, or twice that in which it never rose by more than `noise`.
+- A run isn't stalled before the feed has been on for `stall_ticks` in all.
+- It isn't stalled at a reading that's more than `noise` above every reading from `stall_ticks` or more of feed ago.
+- However high it read earlier, it isn't stalled at the top of a climb. A *climb* is a rise of more than `noise`, and then a reading more than twice `noise` above all of that rise, both within the last `stall_ticks` of feed.
+- It's stalled only by [the floor's rule](#stalls), or if the last `stall_ticks` of feed held no climb at all.
+- The feed never stays on once the floor's rule is met. The floor is measured afresh whenever the feed has been off, so that rule doesn't add up across top-ups.
+- The feed never stays on after `stall_ticks` of feed in which the reading never went up, or twice that in which it never rose by more than `noise`.
 - A shake or sway that repeats exactly, of any shape and height, never keeps the feed on for twice `stall_ticks` plus three of its periods.
 
 **Disturbances and learning**
 - A run is marked as disturbed by `disturb()`, by a reading more than `rebound` plus twice `noise` below an earlier one, or by a rise of more than `max_rise` in one tick, and by nothing else. The mark stays until the run ends.
-- What was learned changes only on the step that finishes a run, and never if that run was marked as disturbed. So an aborted run changes nothing.
+- What was learned changes only on the step that finishes a run, and never if that run was marked as disturbed. So an aborted run teaches nothing.
 
 The package's own arithmetic and indexes don't panic, short of a count reaching 2^56.
 
+The claims are in cutoff.stet and proved.stet. Their terms are defined in core/, by history.stet, aftermath.stet, packing.stet, losses.stet and stalls.stet.
+
 ## What's only tested
-The proofs are about readings and answers. Beyond the above, they don't say when the feed slows or stops, how long a pulse is, or that anything is learned. These are tested on simulated machines, and not on real ones:
+Beyond the above, the proofs don't say when the feed slows or stops, how long a pulse is, or that anything is learned. These are tested on simulated machines, and not on real ones:
 - That fills land within tolerance, and come to need no top-ups, across flows, lags, stream forces, targets, drift and sudden changes, within [the limits above](#where-fills-dont-come-right).
+- That the lag covers what's really in the air, and that a run which has waited after an abort then fills just as a fresh one would.
 - That from its tare on, a net run fills and teaches just as a plain one would, that a resumed one lands within tolerance, and that a scale which comes to rest outside the range partway through the wait isn't called `unsettled`.
 - That a run lands on a changed target, within [the limits for late changes](#changing-the-target), and that one that's cut short doesn't spoil the next.
 - That a longer lag is believed after two fills that are over, and not after one.
