@@ -69,3 +69,4 @@ These aren't in the list above. I didn't count them as bugs, since each is withi
 - **With no tolerance above the target, 41 fills in 100 were over,** given a flicker of 1, a ripple of 0.05 and 10 to spare below.
 - **A restart forgets an abort.** Abort at tick 10, make a new controller from the saved material, and start a run to 200 at once. It ends at 264.
 - **A sudden fourfold flow puts three fills over.** After it, fills to 1000, give or take 10, end at 1736, 1096 and 1016.
+- **A strong force with almost no fall leaves every fill under,** where the README says only that each needs a top-up. With a fall of 1, a force of 20 and a `rebound` of 400, a new material's 30th fill to 5000 still ends at 4994, after all 8 top-ups.
