@@ -40,6 +40,13 @@ pub fn Machine.read(edit self) -> Int {
   felt.round().to_int_clamped() + @rng.below(2 * @build.flicker + 1) - @build.flicker
 }
 
+// What will be on the scale once everything that's been sent has landed.
+pub fn Machine.held(self) -> Int {
+  var total = @level + @build.inertia * @flow
+  for amount in @falling { total += amount }
+  total.round().to_int_clamped()
+}
+
 // Sets the valve, and lets one tick pass.
 pub fn Machine.drive(edit self, drive: Drive) {
   @open_ticks = if drive == :off { 0 } else { @open_ticks + 1 }

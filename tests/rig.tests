@@ -6,7 +6,8 @@ import ../demo/machine { Build, Machine }
 
 pub const bag = Target { value: 5000, minus: 6, plus: 6 }
 
-pub data Record { readings: List<Int>, drives: List<Drive>, ending: Ending }
+// `held` includes whatever lands after the run has ended.
+pub data Record { readings: List<Int>, drives: List<Drive>, ending: Ending, held: Int }
 
 pub fn Record.ticks_at(self, drive: Drive) -> Int { @drives.count(each => each == drive) }
 
@@ -53,7 +54,9 @@ pub fn fill_while(
     step = controller.step(readings[tick])
     filler.drive(step.drive)
     drives.push(step.drive)
-    if step.ending is some(ending) { return Record { readings, drives, ending } }
+    if step.ending is some(ending) {
+      return Record { readings, drives, ending, held: filler.held() }
+    }
   }
 
   panic("the run didn't end")
@@ -138,7 +141,9 @@ pub fn complete_misread(
     step = controller.step(readings[tick])
     filler.drive(step.drive)
     drives.push(step.drive)
-    if step.ending is some(ending) { return Record { readings, drives, ending } }
+    if step.ending is some(ending) {
+      return Record { readings, drives, ending, held: filler.held() }
+    }
   }
 
   panic("the run didn't end")
