@@ -411,6 +411,11 @@ export fn Controller.step(edit self, reading: Int) -> Step {
     }
   }
 
+  // Whatever lag was learned, no run is classed or topped up while its product has yet to show.
+  claim if result.ending is some(:finished(_)) or (past.quiet.size > 0 and result.drive != :off) {
+    not past.with_reading(reading).may_be_in_air(@settings)
+  }
+
   // A run is unsettled when a wait runs out of time, and no wait goes on past that.
   spec time_limit = before.settings.settle_ticks + before.settings.settle_timeout
   claim if result.ending == :aborted(:unsettled) and not is_withheld(before, self) {

@@ -13,6 +13,8 @@ pub spec data History {
   lull: List<Int> = [],
   // The readings that were answered with `:off`, since the feed was last on.
   quiet: List<Int> = [],
+  // The readings since the feed last came on, beginning with the one that it came on at.
+  spell: List<Int> = [],
   // How many answers in a row have kept the feed on.
   ticks_on: Int = 0,
   // How many times the feed has come on after an `:off`.
@@ -28,6 +30,7 @@ pub spec fn History.with_reading(self, reading: Int) -> History {
     readings: @readings + [reading],
     feed_times: @feed_times + [if was_on { @feed_time() + 1 } else { @feed_time() }],
     lull: if was_on and not is_peak { @lull + [reading] } else { [] },
+    spell: if @spell.size > 0 { @spell + [reading] } else { [] },
   }
 }
 
@@ -36,8 +39,10 @@ pub spec fn History.after(self, reading: Int, drive: Drive) -> History {
   claim if @is_consistent() { result.is_consistent() }
 
   is_on = drive != :off
+  taken = @with_reading(reading)
   History {
-    ..@with_reading(reading),
+    ..taken,
+    spell: if is_on and @ticks_on == 0 { [reading] } else { taken.spell },
     quiet: if is_on { [] } else { @quiet + [reading] },
     ticks_on: if is_on { @ticks_on + 1 } else { 0 },
     pulses: if is_on and @quiet.size > 0 { @pulses + 1 } else { @pulses },
@@ -77,6 +82,13 @@ pub spec fn History.is_fall(self, reading: Int, settings: Settings) -> Bool {
 // Whether the next reading is too far above the one before.
 pub spec fn History.is_jump(self, reading: Int, settings: Settings) -> Bool {
   settings.max_rise is some(most) and @readings.last() is some(last) and reading - last > most
+}
+
+// Whether the feed has been on, and all that it last sent could still be falling, for all that the
+// readings show.
+pub spec fn History.may_be_in_air(self, settings: Settings) -> Bool {
+  0 < @spell.size <= settings.stall_ticks + settings.settle_ticks
+    and every reading in @spell { reading - @spell[0] <= settings.noise }
 }
 
 // Whether the last `count` readings are all within the noise of each other.

@@ -1,8 +1,11 @@
 // A small fill can be all in the air when the feed stops, with nothing on the scale to show it.
 
-import cutoff { Tally }
+import cutoff { Controller, Settings, Tally }
+import random
 import ../demo/machine { Build, Machine }
-import ./rig { Record, after_plain_runs, bag_of, complete, fill, pretend, pretend_bag }
+import ./rig {
+  Record, after_plain_runs, bag_of, between, complete, fill, practice, pretend, pretend_bag,
+}
 
 // The records are of runs to one target, in order.
 fn expect_to_come_right(records: [Record]) {
@@ -49,6 +52,20 @@ test "after the fall gets longer, two small targets that take turns both come ri
   for records in [firsts, seconds] {
     expect_to_come_right(records)
     expect_no_top_ups(records[40..])
+  }
+}
+
+test "whatever the fall becomes, every run is classed by what its bag holds" (seed: Int) {
+  var rng = random.new(seed)
+  before = Build { ..pretend, delay: rng.below(30), sticking: rng.below(2) * rng.below(6) }
+  var controller = Controller.new(Settings { settle_ticks: between(edit rng, 5, 30) })
+  practice(edit controller, 3, before, bag_of(2000))
+
+  after = Build { ..before, delay: rng.below(91) }
+  for _ in 0..10 {
+    target = bag_of(between(edit rng, 6, [40, 40, 200, 2000][rng.below(4)]))
+    record = fill(edit controller, after, target)
+    expect record.outcome().reading == record.held
   }
 }
 
