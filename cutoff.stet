@@ -401,7 +401,7 @@ export fn Controller.step(edit self, reading: Int) -> Step {
   }
 
   // What's in the air is waited for. After that, a wait goes on only while the reading moves.
-  spec watched = before.watched_ticks()
+  spec watched = before.watched_ticks(reading)
   claim if past.quiet.size > 0 and before.phase() != :done and result.ending != :aborted(:lost) {
     if @phase() != :done and result.drive == :off or result.ending == :aborted(:unsettled) {
       watched < @settings.settle_ticks
@@ -656,8 +656,9 @@ spec fn grade_of(goal: Target, net: Int) -> Grade {
 
 // How long the feed will have been off at the next reading, less the time that product is in the
 // air.
-spec fn Controller.watched_ticks(self) -> Int {
-  @history.quiet.size - @history.ticks_in_air(@current?.material else @learned, @settings)
+spec fn Controller.watched_ticks(self, reading: Int) -> Int {
+  next = @history.after(reading, :off)
+  @history.quiet.size - next.ticks_in_air(@current?.material else @learned, @settings)
 }
 
 internal spec fn Controller.countdown(self) -> Countdown {

@@ -99,12 +99,19 @@ pub spec fn is_still(readings: [Int], count: Int, settings: Settings) -> Bool {
   }
 }
 
-// How long product is taken to be in the air once the feed is off. Whatever was learned, a pulse
-// gets as long as the run's first product took to show.
+// How long product is taken to be in the air once the feed is off. Whatever was learned, that's
+// until some of it has shown, and a pulse gets as long as the run's first product took to show.
 pub spec fn History.ticks_in_air(self, material: Material, settings: Settings) -> Int {
-  learned = learned_ticks(material, settings)
+  least = max(learned_ticks(material, settings), @ticks_unseen(settings))
   delay_at_stop = min(delay_of(@readings, settings), @readings.size - @quiet.size)
-  if @pulses > 0 { max(learned, min(delay_at_stop, settings.stall_ticks)) } else { learned }
+  if @pulses > 0 { max(least, min(delay_at_stop, settings.stall_ticks)) } else { least }
+}
+
+// How many readings since the stop came before any product of the last spell had shown, counting
+// only up to `stall_ticks` from when the feed came on.
+spec fn History.ticks_unseen(self, settings: Settings) -> Int {
+  if @spell.size == 0 { return 0 }
+  min(delay_of(@spell, settings), settings.stall_ticks) - (@spell.size - @quiet.size)
 }
 
 // The slow lag, or the delay if that's longer, in whole ticks.

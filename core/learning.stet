@@ -160,6 +160,9 @@ internal fn learn_from_grade(
   slow = known.slow else return
   if not is_confirmed or legs.is_cut_short(known, settings) { return }
 
+  // If the first feed never showed, as when it's too short to open the valve, its delay is no lag.
+  if legs.delay > settings.stall_ticks { return }
+
   // A slow leg that ended before any of it had landed shows only the delay. What a sluggish machine
   // adds to that is unknown, but it's no more than the old lag.
   delay = F64(legs.delay)

@@ -80,3 +80,9 @@ test "the fast speed's figures rise at once, and fall by a quarter" {
   learn(edit known, Lesson { fast: Speed { flow: 40.0, lag: 8.0 }, slow: none })
   expect known.fast == Speed { flow: 40.0, lag: 11.0 }
 }
+
+test "a second fill that's over shows no lag if only its top-up delivered anything" {
+  var known = Material { ..rice, was_over: true }
+  learn_from_grade(edit known, Legs { slow: Leg { ticks: 4 }, delay: 140 }, :over, 0.0, usual)
+  expect known == Material { ..rice, was_over: true }
+}

@@ -10,6 +10,7 @@ import ./proofs/countdown { Countdown }
 import ./settings { Settings }
 import ./settling { Settling }
 import ./speed { Leg, Speed }
+import ./spell { Spell }
 import ./target { Grade, Target, rise }
 import ./top_up { Pulse }
 import ./watch { Watch }
@@ -68,6 +69,8 @@ pub type Run {
   legs: Legs = Legs {},
   // Whether any reading has shown product yet.
   has_arrived: Bool = false,
+  // The latest spell of feed. This is none until the feed has been on.
+  spell: Spell? = none,
   // The lag that the result showed, before any top-up.
   shown_lag: F64 = 0.0,
   pub readonly top_ups: Int = 0,
@@ -135,6 +138,7 @@ pub fn Run.step(edit self, reading: Int, past: ProofOnly<History>) {
     @agrees_with(past.after(reading, @drive())) and @countdown().is_below((old self).countdown())
   }
 
+  was_off = @spell is none or @drive() == :off
   is_wrong_container = @is_wrong_container(reading)
   @keep_watch(reading, past)
   @load.observe(reading, @settings, past)
@@ -143,6 +147,7 @@ pub fn Run.step(edit self, reading: Int, past: ProofOnly<History>) {
     return
   }
 
+  if edit @spell is some(spell) { spell.observe(reading, @settings) }
   flow = @meter.measure(reading)
   @stage = match @stage {
     :fast => @feed_fast(reading, flow)
@@ -153,6 +158,7 @@ pub fn Run.step(edit self, reading: Int, past: ProofOnly<History>) {
     :ended(_) => never
   }
 
+  if was_off and @drive() != :off { @spell = Spell.new(reading) }
   if @fault() is some(reason) { @stage = :ended(:aborted(reason)) }
 }
 
@@ -245,8 +251,14 @@ pub fn Run.begin_wait(self, known: Material) -> Settling {
   Settling.new(known.response(known.slow_or_guess(@settings)), delay)
 }
 
-fn Run.settle(edit self, take wait: Settling, reading: Int) -> Stage {
+// The lag may have grown since it was learned, so stillness isn't rest until the product has shown.
+fn Run.keep_waiting(self, edit wait: Settling, reading: Int) {
+  if @spell?.is_awaited(@settings) == true { wait.ignore_next(1) }
   wait.observe(reading, @settings)
+}
+
+fn Run.settle(edit self, take wait: Settling, reading: Int) -> Stage {
+  @keep_waiting(edit wait, reading)
   if not wait.has_settled(@settings) { return :settling(wait) }
 
   // The delay comes first, since the legs are judged by it.
@@ -291,7 +303,7 @@ fn Run.continue_pulse(self, pulse: Pulse, ticks_on: Int, reading: Int) -> Stage 
 }
 
 fn Run.settle_pulse(edit self, pulse: Pulse, take wait: Settling, reading: Int) -> Stage {
-  wait.observe(reading, @settings)
+  @keep_waiting(edit wait, reading)
   if not wait.has_settled(@settings) { return :pausing(pulse, wait) }
 
   learning.learn_from_pulse(edit @material, pulse, reading, @settings)
@@ -321,7 +333,9 @@ fn Run.outcome(self, reading: Int) -> Outcome {
 pub spec fn Run.agrees_with(self, history: History) -> Bool {
   if not @legs_agree_with(history.readings) { return false }
   if not @load.agrees_with(history.readings, @settings) { return false }
-  watch = @watch else return history == History {} and @stage is :fast and @top_ups == 0
+  watch = @watch
+    else return history == History {} and @stage is :fast and @top_ups == 0 and @spell is none
+
   is_feeding = @drive() != :off
   watch.agrees_with(history, @settings)
     and (if is_feeding { not watch.has_stalled(@settings) })
@@ -329,6 +343,7 @@ pub spec fn Run.agrees_with(self, history: History) -> Bool {
     and @top_ups == history.pulses
     and 0 <= @top_ups <= @settings.max_top_ups
     and (@top_ups > 0) == (@phase() == :topping_up)
+    and @spell_agrees_with(history)
     and @stage_agrees_with(history)
 }
 
@@ -339,6 +354,11 @@ spec fn Run.legs_agree_with(self, readings: [Int]) -> Bool {
       none => @legs.fast.ticks == 0 and @legs.slow.ticks == 0
       some(first) => @legs.fast.from == first and (@stage is not :fast or @legs.fast.ticks > 0)
     }
+}
+
+spec fn Run.spell_agrees_with(self, history: History) -> Bool {
+  spell = @spell else return history.spell.size == 0 and history.ticks_on == 0
+  spell.agrees_with(history.spell, @settings) and history.spell.size > history.quiet.size
 }
 
 spec fn Run.stage_agrees_with(self, history: History) -> Bool {
@@ -364,7 +384,10 @@ pub spec fn Run.countdown(self) -> Countdown {
     :pulsing(_, ticks_on) => {
       Countdown { stages: stages + 1, ticks: @settings.longest_pulse - ticks_on }
     }
-    :settling(wait) | :pausing(_, wait) => Countdown { stages, ticks: wait.ticks_left(@settings) }
+    :settling(wait) | :pausing(_, wait) => {
+      awaited = @spell?.ticks_left(@settings) else 0
+      Countdown { stages, ticks: awaited + wait.ticks_left(@settings) }
+    }
     :ended(_) => Countdown {}
   }
 }

@@ -21,6 +21,9 @@ pub fn Settling.new(lag: F64, delay: Int = 0) -> Settling {
   Settling { blind_ticks: max(lag.ceil().to_int_clamped(), delay) }
 }
 
+// Makes sure that the next `count` readings don't count either.
+pub fn Settling.ignore_next(edit self, count: Int) { @blind_ticks = max(@blind_ticks, count) }
+
 pub fn Settling.observe(edit self, reading: Int, settings: Settings) {
   if @blind_ticks > 0 {
     @blind_ticks -= 1
