@@ -168,9 +168,34 @@ internal fn learn_from_grade(
   delay = F64(legs.delay)
   is_unseen = legs.slow.ticks <= legs.delay
   lag = if is_unseen and delay > known.response(slow) { delay + slow.lag } else { shown_lag }
+  believe_at_once(edit known, lag, delay)
+}
 
-  // The next fill may have a fast phase, even if these had none.
-  known.slow = slow.with_lag_of_at_least(lag)
+// A small fill is timed by its flow alone, so it's good however long the lag has grown, and the
+// next large one would be far over. But product that shows only after the feed has been off for the
+// lag and `settle_ticks` is no fluke.
+internal fn learn_from_late_product(
+  edit known: Material,
+  legs: Legs,
+  settled: Int,
+  settings: Settings,
+) {
+  slow = known.slow else return
+  delay = F64(legs.delay)
+  unseen_ticks = delay - F64(legs.fast.ticks) - F64(legs.slow.ticks)
+  if unseen_ticks < known.response(slow) + F64(settings.settle_ticks) { return }
+
+  // On a sluggish machine, little more than the noise takes much longer than the lag to show.
+  if rise(legs.fast.from, settled) <= 2 * i128(settings.noise) { return }
+  if legs.is_cut_short(known, settings) { return }
+
+  // The lag has grown by as much as the delay. If the old delay is unknown, this errs long.
+  believe_at_once(edit known, slow.lag + delay - (known.delay else 0.0), delay)
+}
+
+fn believe_at_once(edit known: Material, lag: F64, delay: F64) {
+  // The next fill may have a fast phase, even if this one had none.
+  known.slow = known.slow?.with_lag_of_at_least(lag)
   known.fast = known.fast?.with_lag_of_at_least(lag)
   if known.delay is some(usual) and usual < delay { known.delay = Lag.of(delay) }
 }

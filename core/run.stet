@@ -263,6 +263,7 @@ fn Run.settle(edit self, take wait: Settling, reading: Int) -> Stage {
 
   // The delay comes first, since the legs are judged by it.
   if not @is_disturbed {
+    learning.learn_from_late_product(edit @material, @legs, reading, @settings)
     learning.learn_delay(edit @material, @legs, reading, @settings)
   }
 

@@ -103,12 +103,24 @@ test "a shorter lag is learned a quarter at a time, even from fills that are ove
   }
 }
 
-test "small fills that were topped up while in the air come right too" {
-  var controller = after_plain_runs(5)
-  build = Build { ..pretend, delay: 60 }
-  practice(edit controller, 10, build, Target { ..pretend_bag, value: 20 })
-  practice(edit controller, 3, build, pretend_bag)
-  expect controller.tally() == Tally { good: 16, over: 2 }
+test "a small fill whose product is late teaches the longer lag, so no large one goes over" {
+  force = each(0, 12)
+  before = Build { ..pretend, force: F64(force) }
+  var controller = Controller.new(Settings { rebound: 20 * force })
+  practice(edit controller, 5, before, pretend_bag)
+
+  after = Build { ..before, delay: each(50, 60, 90) }
+  practice(edit controller, each(1, 10), after, Target { ..pretend_bag, value: 20 })
+  practice(edit controller, 3, after, pretend_bag)
+  expect controller.tally() is Tally { under: 0, over: 0, aborted: 0, .. }
+}
+
+test "on a sluggish machine, a fill of little more than the noise doesn't lengthen the lag" {
+  build = Build { ..pretend, slow: 0.9, inertia: 25.0 }
+  var controller = Controller.new(Settings { lag_guess: 40.0 })
+  practice(edit controller, 5, build, pretend_bag)
+  practice(edit controller, 1, build, Target { value: 3, minus: 1, plus: 1 })
+  expect slow_lag(controller) is some(lag) and lag < 45.0
 }
 
 test "a flickering sensor seldom spoils the lag that's believed" {
