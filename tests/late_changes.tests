@@ -1,7 +1,7 @@
 // A target is changed too late for the run to go as one that began with it would. After five plain
 // runs, the pretend filler slows at tick 240, stops at tick 340 and has settled at tick 375.
 
-import cutoff { Controller, Tally }
+import cutoff { Controller, Settings, Tally }
 import random
 import ../demo/machine { Build }
 import ./rig {
@@ -57,6 +57,24 @@ test "a material's first fast run is stopped by the flow that it measures, and n
 test "early in its first fast phase, a material can go over by what the slow feed has in the air" {
   var controller = after_plain_runs(1)
   expect fill_changing(edit controller, [(10, bag_of(200))]).outcome().reading == 228
+}
+
+test "a lowered target that's still far off is met, while the learned fast flow is still too high" {
+  var controller = Controller.new()
+  practice(edit controller, 2, pretend, bag_of(2000))
+  changes = [(each(32..=80), bag_of(1700))]
+  outcome = fill_changing(edit controller, changes, pretend, bag_of(2000)).outcome()
+  expect outcome.grade == :good and not outcome.is_disturbed
+}
+
+test "so it is after more runs, or if the scale feels the stream, and the next run is good" {
+  (force, runs, first, tick, value) = each((0, 5, 2000, 45, 1500), (10, 2, 3000, 44, 2200))
+  build = Build { ..pretend, force: F64(force) }
+  var controller = Controller.new(Settings { rebound: 20 * force })
+  practice(edit controller, runs, build, bag_of(first))
+  _ = fill_changing(edit controller, [(tick, bag_of(value))], build, bag_of(first))
+  practice(edit controller, 1, build, bag_of(first))
+  expect controller.tally() == Tally { good: runs + 2 }
 }
 
 test "a target that's raised in the slow phase is filled slowly" {
