@@ -77,6 +77,48 @@ test "so it is after more runs, or if the scale feels the stream, and the next r
   expect controller.tally() == Tally { good: runs + 2 }
 }
 
+test "whatever has been learned, a target that's lowered to well above what's sent is met" (
+  seed: Int,
+) {
+  var rng = random.new(seed)
+  fast = between(edit rng, 4, 60)
+  delay = between(edit rng, 1, 25)
+  force = rng.below(2) * rng.below(delay + 1)
+  taught_on = Build {
+    ..pretend,
+    fast: F64(fast),
+    delay,
+    force: F64(force),
+    inertia: F64(rng.below(2) * rng.below(5)),
+  }
+
+  settings = Settings { rebound: force * fast }
+  first = bag_of(between(edit rng, 1000, 4000))
+  var teacher = Controller.new(settings)
+  practice(edit teacher, between(edit rng, 1, 5), taught_on, first)
+
+  // The machine may also have changed since, so that less is in the air than was learned.
+  build = [
+    taught_on,
+    Build { ..taught_on, fast: F64(fast) / 2.0 },
+    Build { ..taught_on, delay: force },
+  ][rng.below(3)]
+  for _ in 0..3 {
+    tick = between(edit rng, 1, 80)
+    room = force * fast + between(edit rng, 100, 1000)
+    var controller = Controller.new(settings, teacher.material())
+    record = fill_while(edit controller, build, first, (at, running, filler) => {
+      if at == tick {
+        running.change_target(bag_of(min(filler.held() + room, first.value))) catch e {
+          panic("refused: {e}")
+        }
+      }
+    })
+
+    expect record.outcome().grade == :good
+  }
+}
+
 test "a target that's raised in the slow phase is filled slowly" {
   var controller = after_plain_runs(5)
   record = fill_changing(edit controller, [(300, bag_of(6000))])
