@@ -81,8 +81,7 @@ internal fn lesson_of(known: Material, legs: Legs, settled: Int, settings: Setti
 // The flow of a fast leg that was too short to measure it. This errs high, since too low a flow
 // keeps the next fast phase on for too long, with nothing yet on the scale to show it.
 fn cautious_fast_flow(known: Material, legs: Legs, sent: F64, settings: Settings) -> F64 {
-  // Pulses show how long the valve takes to open.
-  open_ticks = F64(legs.fast.ticks) + min(known.pulse_lag else 0.0, 0.0)
+  open_ticks = F64(legs.fast.ticks) - known.opening_ticks()
   flow = sent / max(open_ticks, 1.0)
 
   // A first lesson is taken whole, and a leg that had barely begun to land is too rough for that.

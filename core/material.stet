@@ -41,12 +41,17 @@ internal fn Material.should_slow(self, fast: Leg, remaining: F64, settings: Sett
   remaining <= overrun + force + forecast.flow + slow.flow * @planned_slow_ticks(settings)
 }
 
-// How much to allow for the force of the fast stream. It shows in how far the lag falls short of
-// the delay.
+// How many ticks' worth of flow the stream's force adds to the reading. It shows in how far the lag
+// falls short of the delay.
+fn Material.force_ticks(self, settings: Settings) -> F64 {
+  max((@delay else 0.0) - @slow_or_guess(settings).lag, 0.0)
+}
+
+// How much to allow for the force of the fast stream.
 fn Material.stream_force(self, fast: Leg, flow: F64, settings: Settings) -> F64 {
   delay = @delay else return 0.0
   lag = @slow_or_guess(settings).lag
-  force = flow * max(delay - lag, 0.0)
+  force = flow * @force_ticks(settings)
 
   // A force that leaves no lag at all may be larger still, and until it lands nothing shows that.
   if lag < 1.0 and F64(fast.ticks) < delay { max(force, F64(settings.rebound)) } else { force }
@@ -84,11 +89,13 @@ internal fn Material.should_stop(
 }
 
 // Whether to stop while a fast leg is still landing. `should_stop` leaves that product out, since
-// the slow phase outlasts it unless the target is lowered.
+// the slow phase outlasts it unless the target is lowered. The run's own product took `delay` ticks
+// to show.
 internal fn Material.has_sent_enough(
   self,
   fast: Leg,
   slow: Leg,
+  delay: Int,
   remaining: F64,
   settings: Settings,
 ) -> Bool {
@@ -97,9 +104,45 @@ internal fn Material.has_sent_enough(
   // The guess at the fast speed is so high that stopping by it could leave too much to top up.
   known = @slow_or_guess(settings)
   at_slowing = (@fast else known).forecast_from_rest(fast, @delay else 0.0, settings).overrun
-  overrun = at_slowing + known.flow * F64(slow.ticks) - F64(rise(slow.from, slow.to))
+  expected = at_slowing + known.flow * F64(slow.ticks) - F64(rise(slow.from, slow.to))
+
+  // The learned fast figures err high too, and a stop is final. So they're trusted only as far as
+  // top-ups could make up for their being wrong.
+  shown = @shown_overrun(fast, slow, delay, settings)
+  overrun = if expected - shown <= @top_up_reach(settings) { expected } else { shown }
   remaining <= overrun + known.flow / 2.0
 }
+
+// What's on its way soon after a fast leg, going by the flow that this run has shown. It errs low.
+fn Material.shown_overrun(self, fast: Leg, slow: Leg, delay: Int, settings: Settings) -> F64 {
+  known = @slow_or_guess(settings)
+  fall = F64(delay) - @opening_ticks()
+  lag = min((@fast else known).lag, max(fall - @force_ticks(settings), 0.0))
+  fast_ticks = F64(fast.ticks)
+  slow_ticks = F64(slow.ticks)
+  arrived = F64(rise(fast.from, slow.to))
+
+  // The fast stream's part is negative after one lag, since the reading may still include its
+  // force.
+  flow = arrived / max(fast_ticks + slow_ticks - lag, 1.0)
+  falling = flow * (lag - min(slow_ticks, F64(delay))) + known.flow * min(known.lag, slow_ticks)
+  if not speed.is_steady(fast, F64(delay), settings) { return falling }
+
+  // A sluggish machine holds back more than that. A steady leg shows how much, by what it sent.
+  open_ticks = fast_ticks - (F64(delay) - lag)
+  max(falling, fast.flow * open_ticks + known.flow * slow_ticks - arrived)
+}
+
+// How much a run's top-ups can add, with one to spare. Until a pulse has shown otherwise, the valve
+// may take half of each to open.
+fn Material.top_up_reach(self, settings: Settings) -> F64 {
+  longest = F64(settings.longest_pulse)
+  open_ticks = if @pulse_lag is none { longest / 2.0 } else { max(longest - @opening_ticks(), 0.0) }
+  @slow_or_guess(settings).flow * open_ticks * F64(max(settings.max_top_ups - 1, 0))
+}
+
+// How long the valve takes to open, as far as pulses have shown.
+internal fn Material.opening_ticks(self) -> F64 { max(-(@pulse_lag else 0.0), 0.0) }
 
 // What a slow leg has on its way, whatever has arrived. A short leg's forecast takes off what has,
 // and a lump makes that too much.

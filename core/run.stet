@@ -220,7 +220,7 @@ fn Run.feed_slowly(edit self, reading: Int, flow: F64) -> Stage {
       or @material.should_stop(@legs.fast, @legs.slow, remaining, @settings)
       or (@is_disturbed and remaining <= @material.least_overrun(@legs.slow, @settings))
       or (@legs.is_cut_short(@material, @settings)
-        and @material.has_sent_enough(@legs.fast, @legs.slow, remaining, @settings)) {
+        and @material.has_sent_enough(@legs.fast, @legs.slow, @legs.delay, remaining, @settings)) {
     return :settling(@begin_wait(@material))
   }
 

@@ -59,6 +59,13 @@ test "early in its first fast phase, a material can go over by what the slow fee
   expect fill_changing(edit controller, [(10, bag_of(200))]).outcome().reading == 228
 }
 
+test "so can any material, if more than top-ups could make up has been sent and hasn't landed" {
+  build = Build { ..pretend, fast: 40.0 }
+  var controller = Controller.new()
+  practice(edit controller, 5, build, pretend_bag)
+  expect fill_changing(edit controller, [(10, bag_of(400))], build).outcome().reading == 412
+}
+
 test "a lowered target that's still far off is met, while the learned fast flow is still too high" {
   var controller = Controller.new()
   practice(edit controller, 2, pretend, bag_of(2000))
@@ -75,6 +82,19 @@ test "so it is after more runs, or if the scale feels the stream, and the next r
   _ = fill_changing(edit controller, [(tick, bag_of(value))], build, bag_of(first))
   practice(edit controller, 1, build, bag_of(first))
   expect controller.tally() == Tally { good: runs + 2 }
+}
+
+test "the stream's force isn't taken for product in the air, as it fades or after a shorter fall" {
+  (build, delay, runs, first, tick, value) = each(
+    (Build { ..pretend, fast: 26.0, delay: 24, inertia: 4.0, force: 9.0 }, 24, 5, 1938, 50, 1471),
+    (Build { ..pretend, fast: 29.0, delay: 25, force: 14.0 }, 14, 3, 3120, 38, 1754),
+  )
+
+  var controller = Controller.new(Settings { rebound: 500 })
+  practice(edit controller, runs, build, bag_of(first))
+  changes = [(tick, bag_of(value))]
+  record = fill_changing(edit controller, changes, Build { ..build, delay }, bag_of(first))
+  expect record.outcome().grade == :good
 }
 
 test "whatever has been learned, a target that's lowered to well above what's sent is met" (
