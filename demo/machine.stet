@@ -7,8 +7,9 @@ pub data Build {
   // How much leaves the hopper in a tick.
   fast: F64 = 20.0,
   slow: F64 = 2.0,
-  // How many ticks it takes to fall.
+  // How many ticks it takes to fall, and how many the fast feed takes if that's different.
   delay: Size = 12,
+  fast_delay: Size? = none,
   // How gradually the flow changes, in ticks. It's large for a winder, or a filtered scale.
   inertia: F64 = 3.0,
   // How many ticks the valve takes to open.
@@ -26,6 +27,7 @@ pub type Machine {
   // What's really on the scale.
   pub level: F64 = 0.0,
   rng: random.Rng,
+  // What will land on each of the coming ticks.
   falling: Deque<F64> = Deque(),
   flow: F64 = 0.0,
   open_ticks: Int = 0,
@@ -52,9 +54,11 @@ pub fn Machine.drive(edit self, drive: Drive) {
   @open_ticks = if drive == :off { 0 } else { @open_ticks + 1 }
   rate = if drive == :fast { @build.fast } else { @build.slow }
   ripple = 1.0 - @build.ripple + 2.0 * @build.ripple * @rng.float()
-  @falling.push_back(if @open_ticks > @build.sticking { rate * ripple } else { 0.0 })
+  delay = if drive == :fast { @build.fast_delay else @build.delay } else { @build.delay }
+  while @falling.size <= delay { @falling.push_back(0.0) }
+  if @open_ticks > @build.sticking { @falling[delay] += rate * ripple }
 
-  landing = if @falling.size > @build.delay { @falling.remove(0) } else { 0.0 }
+  landing = @falling.remove(0)
   @flow += (landing - @flow) / (1.0 + @build.inertia)
   @level += @flow
 }

@@ -3,7 +3,7 @@
 import cutoff { Controller, Settings, Tally, Target }
 import random
 import ../demo/machine { Build }
-import ./rig { between, practice, pretend, pretend_bag }
+import ./rig { after_plain_runs, bag_of, between, fill, practice, pretend, pretend_bag }
 
 test "a first fast phase of a few ticks doesn't make the next fill go over" {
   var controller = Controller.new()
@@ -52,4 +52,21 @@ test "no target teaches a fast flow that's far below the real one" (seed: Int) {
 
     expect controller.material().fast is some(fast) and fast.flow > 0.9 * build.fast
   }
+}
+
+test "a small fill doesn't make the next large one go over, though the fast feed falls for longer" {
+  (fast_delay, delay) = each((25, 15), (28, 5))
+  build = Build { ..pretend, fast: each(20.0, 40.0), fast_delay, delay }
+  small_fills = each(0, 1, 30)
+  var controller = Controller.new()
+  practice(edit controller, 1, build, pretend_bag)
+  practice(edit controller, small_fills, build, bag_of(500))
+  practice(edit controller, 3, build, pretend_bag)
+  expect controller.tally() == Tally { good: small_fills + 4 }
+}
+
+test "nor does it make the next large one slower, if the two falls are the same" {
+  var controller = after_plain_runs(1)
+  practice(edit controller, each(1, 30), pretend, bag_of(500))
+  expect fill(edit controller, pretend, pretend_bag).last_tick() == 375
 }
