@@ -1,6 +1,7 @@
 // A fast phase can be over before any of it has landed, and is then timed only by what was learned.
 
-import cutoff { Controller, Settings, Tally, Target }
+import cutoff { Controller, Material, Settings, Tally, Target }
+import json
 import random
 import ../demo/machine { Build }
 import ./rig { after_plain_runs, bag_of, between, fill, practice, pretend, pretend_bag }
@@ -69,4 +70,31 @@ test "nor does it make the next large one slower, if the two falls are the same"
   var controller = after_plain_runs(1)
   practice(edit controller, each(1, 30), pretend, bag_of(500))
   expect fill(edit controller, pretend, pretend_bag).last_tick() == 375
+}
+
+test "whatever the two falls, fills after a large first one are good in any order" (seed: Int) {
+  var rng = random.new(seed)
+  build = Build {
+    ..pretend,
+    fast: F64(between(edit rng, 4, 60)),
+    fast_delay: rng.below(60),
+    delay: rng.below(60),
+    inertia: F64(rng.below(2) * rng.below(5)),
+  }
+
+  // The material is saved and restored between fills.
+  settings = Settings { lag_guess: F64(max(build.delay, build.fast_delay else 0)) + build.inertia }
+  var material = Material {}
+  for run in 0..12 {
+    value = if run == 0 {
+      2000
+    } else {
+      between(edit rng, 10, [100, 1000, 1000, 5000][rng.below(4)])
+    }
+
+    var controller = Controller.new(settings, material)
+    record = fill(edit controller, build, bag_of(value))
+    expect record.outcome().grade == :good and (record.held - value).abs() <= 5
+    material = json.decode<Material>(json.encode(controller.material()))
+  }
 }
