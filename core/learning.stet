@@ -26,6 +26,11 @@ internal fn Legs.is_cut_short(self, known: Material, settings: Settings) -> Bool
   @is_lowered_late and not speed.is_steady(@slow, known.longest_response(settings), settings)
 }
 
+// Whether the fast leg had barely begun to land when it ended, if it had at all.
+fn Legs.is_fast_rough(self, settings: Settings) -> Bool {
+  @fast.ticks < i128(@delay) + settings.flow_ticks
+}
+
 // What one result showed about each speed.
 internal data Lesson { fast: Speed?, slow: Speed? }
 
@@ -85,7 +90,7 @@ fn cautious_fast_flow(known: Material, legs: Legs, sent: F64, settings: Settings
   flow = sent / max(open_ticks, 1.0)
 
   // A first lesson is taken whole, and a leg that had barely begun to land is too rough for that.
-  is_rough = legs.fast.ticks < i128(legs.delay) + settings.flow_ticks
+  is_rough = legs.is_fast_rough(settings)
   guess = known.fast_or_guess(settings).flow
   if known.fast is none and is_rough and 0.0 <= flow < guess { blend(guess, flow) } else { flow }
 }
@@ -98,6 +103,27 @@ internal fn learn(edit known: Material, lesson: Lesson) {
   if lesson.fast is some(seen) {
     usual = blended(known.fast else seen, seen)
     known.fast = Speed { flow: max(usual.flow, seen.flow), lag: max(usual.lag, seen.lag) }
+  }
+}
+
+// A short first fast leg teaches the slow lag as its own, though the fast one may be longer. This
+// keeps a bound on it until a leg has been long enough to tell. It goes before `learn`.
+internal fn learn_longest_fast_lag(
+  edit known: Material,
+  legs: Legs,
+  lesson: Lesson,
+  settings: Settings,
+) {
+  is_timed = known.fast is not none and known.longest_fast_lag is none
+  if lesson.fast is none or is_timed { return }
+
+  known.longest_fast_lag = if not legs.is_fast_rough(settings) {
+    none
+  } else if legs.fast.ticks > legs.delay {
+    // The fall has shown, and what a sluggish machine adds to it is no more than the slow lag.
+    Lag.of(F64(legs.delay) + known.slow_or_guess(settings).lag)
+  } else {
+    some(known.longest_fast_lag else settings.lag_guess)
   }
 }
 

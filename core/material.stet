@@ -19,6 +19,8 @@ pub data Material {
   delay: Lag? = none,
   // Whether the last fill that was learned from was over.
   was_over: Bool = false,
+  // While every fast phase has been too short to show its lag, this is the most that it may be.
+  longest_fast_lag: Lag? = none,
 }
 
 Material is Json { omits_defaults = true }
@@ -30,7 +32,13 @@ internal fn Material.should_slow(self, fast: Leg, remaining: F64, settings: Sett
   slow = @slow else return true
 
   known = @fast_or_guess(settings)
-  forecast = known.forecast_from_rest(fast, @delay else 0.0, settings)
+  var forecast = known.forecast_from_rest(fast, max(@delay else 0.0, @untimed_response()), settings)
+
+  // If the fast lag hasn't been timed, what this leg has yet to land may show that it's longer.
+  if @longest_fast_lag is some(longest) {
+    unlanded = fast.unlanded(forecast.flow)
+    forecast.overrun = max(forecast.overrun, min(unlanded, forecast.flow * longest))
+  }
 
   // If the two speeds are far apart, a forecast that's a little low uses up much of the slow phase.
   // So this takes the higher of two estimates, and adds a tenth.
@@ -58,8 +66,13 @@ fn Material.stream_force(self, fast: Leg, flow: F64, settings: Settings) -> F64 
 }
 
 internal fn Material.planned_slow_ticks(self, settings: Settings) -> F64 {
-  speed.ticks_after_fast(@longest_response(settings), settings)
+  usual = speed.ticks_after_fast(@longest_response(settings), settings)
+  max(usual, speed.ticks_to_steady(@untimed_response(), settings))
 }
+
+// A leg is steady after two responses, so by this one it outlasts the longest that the fast lag may
+// be. Going by all of that lag would slow every fill whose fast phase is short.
+fn Material.untimed_response(self) -> F64 { (@longest_fast_lag else 0.0) / 2.0 }
 
 // How many ticks a command takes to show in the reading at the `known` speed. Time things by this
 // and not by the lag, which the stream's force shortens.
@@ -82,7 +95,8 @@ internal fn Material.should_stop(
     delay = @delay else 0.0
     known.forecast_from_rest(known.without_impact(slow, delay, settings), delay, settings)
   } else {
-    known.forecast_after_fast(slow, @longest_response(settings), settings)
+    response = max(@longest_response(settings), @untimed_response())
+    known.forecast_after_fast(slow, response, settings)
   }
 
   remaining <= forecast.overrun + forecast.flow / 2.0

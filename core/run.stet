@@ -268,7 +268,11 @@ fn Run.settle(edit self, take wait: Settling, reading: Int) -> Stage {
   }
 
   lesson = learning.lesson_of(@material, @legs, reading, @settings)
-  if not @is_disturbed { learning.learn(edit @material, lesson) }
+  if not @is_disturbed {
+    learning.learn_longest_fast_lag(edit @material, @legs, lesson, @settings)
+    learning.learn(edit @material, lesson)
+  }
+
   @shown_lag = learning.full_lag(@material, @legs, lesson, reading, @settings)
 
   // Pulses go by the flow that this run showed, unless a disturbance may have spoiled that.

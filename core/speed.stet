@@ -39,6 +39,9 @@ internal fn Leg.mean_flow(self, reading: Int, delay: Int) -> F64 {
   F64(rise(@from, reading)) / (F64(@ticks) - F64(delay))
 }
 
+// What a leg from rest has sent at this `flow`, less what has arrived.
+internal fn Leg.unlanded(self, flow: F64) -> F64 { flow * F64(@ticks) - F64(rise(@from, @to)) }
+
 // What would still arrive if a leg ended now, and how much each further tick would add to that.
 internal data Forecast { overrun: F64, flow: F64 }
 
@@ -48,7 +51,7 @@ internal fn Speed.forecast_from_rest(self, leg: Leg, delay: F64, settings: Setti
 
   // The measured flow is still building up, so count what was sent, less what has arrived.
   flow = max(@flow, leg.flow)
-  Forecast { overrun: max(flow * F64(leg.ticks) - F64(rise(leg.from, leg.to)), 0.0), flow }
+  Forecast { overrun: max(leg.unlanded(flow), 0.0), flow }
 }
 
 // The reading jumps by the stream's force as it first lands, which the meter takes for flow. This
@@ -84,7 +87,11 @@ fn Speed.forecast_at(self, flow: F64) -> Forecast { Forecast { overrun: flow * @
 // Whether the measured flow is this leg's own. One lag would do for a pure delay, but a machine
 // with inertia is only two thirds of the way to its new speed by then.
 internal fn is_steady(leg: Leg, lag: F64, settings: Settings) -> Bool {
-  F64(leg.ticks) >= 2.0 * lag + F64(flow_window(lag, settings))
+  F64(leg.ticks) >= ticks_to_steady(lag, settings)
+}
+
+internal fn ticks_to_steady(lag: F64, settings: Settings) -> F64 {
+  2.0 * lag + F64(flow_window(lag, settings))
 }
 
 // Whether a finished leg was steady, going only by its `overrun` and by the `delay` that its own

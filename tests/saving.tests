@@ -20,6 +20,7 @@ test "the saved form" {
     `{"fast":{"flow":20.5,"lag":15.25},"slow":{"flow":0.5,"lag":14.5},"pulse_lag":-1.5}`,
     `{"slow":{"flow":0.5,"lag":2.5},"delay":15.25}`,
     `{"slow":{"flow":0.5,"lag":2.5},"was_over":true}`,
+    `{"fast":{"flow":50,"lag":15},"slow":{"flow":2,"lag":15},"longest_fast_lag":30}`,
   )
 
   expect json.encode(json.decode<Material>(saved)) == saved
@@ -33,6 +34,7 @@ test "a material that no machine could have is refused" {
     `{"slow":{"flow":1}}`,
     `{"pulse_lag":1e300}`,
     `{"delay":-1}`,
+    `{"longest_fast_lag":-1}`,
   )
 
   expect json.decode<Material>(damaged) fails json.Error { .. }
