@@ -1,6 +1,6 @@
 import cutoff { Controller, Drive, Material, Settings, Speed, Tally, Target }
 import ../demo/machine { Build }
-import ./rig { bag, fill, fill_misread, fill_while, practice, pretend, pretend_bag }
+import ./rig { bag, bag_of, fill, fill_misread, fill_while, practice, pretend, pretend_bag }
 
 // The lengths of the pulses that followed the first stop.
 fn pulses(drives: [Drive]) -> List<Int> {
@@ -41,6 +41,28 @@ test "pulses lengthen until they open a sticking valve, and that's remembered" {
   record = fill(edit controller, Build { sticking: 8, flicker: 0 })
   expect record.outcome().grade == :good and record.outcome().top_ups > 1
   expect controller.material().pulse_lag is some(lag) and (lag + 8.0).abs() <= 1.0
+}
+
+test "through a valve that's slow to open, a small fill after large ones isn't topped up to over" {
+  (sticking, least, most) = each((5, 14, 30), (10, 24, 91))
+  build = Build { ..pretend, sticking }
+  var teacher = Controller.new()
+  practice(edit teacher, 5, build, pretend_bag)
+  for value in least..=most {
+    var controller = Controller.new(material: teacher.material())
+    expect fill(edit controller, build, bag_of(value)).outcome().grade == :good
+  }
+}
+
+test "nor is it in any round of five large fills and a small one" {
+  build = Build { ..pretend, sticking: 5 }
+  var controller = Controller.new()
+  for _ in 0..30 {
+    practice(edit controller, 5, build, pretend_bag)
+    practice(edit controller, 1, build, bag_of(15))
+  }
+
+  expect controller.tally() == Tally { good: 180 }
 }
 
 test "a pulse is waited for, though it's in the air for longer than the settling time" {
