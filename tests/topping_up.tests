@@ -1,6 +1,9 @@
 import cutoff { Controller, Drive, Material, Settings, Speed, Tally, Target }
+import random
 import ../demo/machine { Build }
-import ./rig { bag, bag_of, fill, fill_misread, fill_while, practice, pretend, pretend_bag }
+import ./rig {
+  bag, bag_of, between, fill, fill_misread, fill_while, practice, pretend, pretend_bag,
+}
 
 // The lengths of the pulses that followed the first stop.
 fn pulses(drives: [Drive]) -> List<Int> {
@@ -63,6 +66,27 @@ test "nor is it in any round of five large fills and a small one" {
   }
 
   expect controller.tally() == Tally { good: 180 }
+}
+
+test "whatever leaves a small fill short, its top-ups make it good" (seed: Int) {
+  var rng = random.new(seed)
+  delay = between(edit rng, 5, 40)
+  taught_on = Build {
+    ..pretend,
+    delay,
+    inertia: F64(rng.below(2) * rng.below(5)),
+    sticking: rng.below(11),
+  }
+
+  // With a guess that's right, no top-up has shown how long the valve takes to open.
+  var controller =
+    Controller.new(Settings { lag_guess: F64(delay + each(0, 20)) + taught_on.inertia })
+  practice(edit controller, 3, taught_on, bag_of(2000))
+
+  // The valve may have got worse since, or the flow may have fallen.
+  build =
+    [taught_on, Build { ..taught_on, sticking: 10 }, Build { ..taught_on, slow: 1.0 }][rng.below(3)]
+  expect fill(edit controller, build, bag_of(between(edit rng, 6, 100))).outcome().grade == :good
 }
 
 test "a pulse is waited for, though it's in the air for longer than the settling time" {
