@@ -95,6 +95,23 @@ fn cautious_fast_flow(known: Material, legs: Legs, sent: F64, settings: Settings
   if known.fast is none and is_rough and 0.0 <= flow < guess { blend(guess, flow) } else { flow }
 }
 
+// How high the slow flow may be, if its leg was too short to show it, or else 0. Such a leg teaches
+// its mean, which a valve that's slow to open makes far too low.
+internal fn possible_slow_flow(
+  known: Material,
+  legs: Legs,
+  settled: Int,
+  settings: Settings,
+) -> F64 {
+  Legs { fast, slow, delay, .. } = legs
+  if fast.ticks > 0 or slow.shows_own_flow(F64(rise(slow.to, settled)), delay, settings) {
+    return 0.0
+  }
+
+  open_ticks = F64(slow.ticks) - known.opening_ticks()
+  max(known.slow?.flow else 0.0, F64(rise(slow.from, settled)) / max(open_ticks, 1.0))
+}
+
 internal fn learn(edit known: Material, lesson: Lesson) {
   if lesson.slow is some(seen) { known.slow = blended(known.slow else seen, seen) }
 

@@ -73,6 +73,8 @@ pub type Run {
   spell: Spell? = none,
   // The lag that the result showed, before any top-up.
   shown_lag: F64 = 0.0,
+  // Whether the run was too short to tell a lower flow from a valve that's slow to open.
+  is_flow_in_doubt: Bool = false,
   pub readonly top_ups: Int = 0,
 }
 
@@ -267,6 +269,7 @@ fn Run.settle(edit self, take wait: Settling, reading: Int) -> Stage {
     learning.learn_delay(edit @material, @legs, reading, @settings)
   }
 
+  possible_flow = learning.possible_slow_flow(@material, @legs, reading, @settings)
   lesson = learning.lesson_of(@material, @legs, reading, @settings)
   if not @is_disturbed {
     learning.learn_longest_fast_lag(edit @material, @legs, lesson, @settings)
@@ -282,7 +285,10 @@ fn Run.settle(edit self, take wait: Settling, reading: Int) -> Stage {
     lesson.slow else @material.slow
   }
 
-  @top_up_or_finish(reading, best?.flow else 0.0, @material.pulse_lag)
+  // Too low a flow makes a pulse go over, while too high a one only takes another pulse.
+  flow = best?.flow else 0.0
+  @is_flow_in_doubt = possible_flow > flow
+  @top_up_or_finish(reading, max(flow, possible_flow), @material.pulse_lag)
 }
 
 fn Run.top_up_or_finish(edit self, settled: Int, flow: F64, pulse_lag: F64?) -> Stage {
@@ -311,8 +317,11 @@ fn Run.settle_pulse(edit self, pulse: Pulse, take wait: Settling, reading: Int) 
   @keep_waiting(edit wait, reading)
   if not wait.has_settled(@settings) { return :pausing(pulse, wait) }
 
-  learning.learn_from_pulse(edit @material, pulse, reading, @settings)
-  lag = if @is_disturbed {
+  if not @is_flow_in_doubt {
+    learning.learn_from_pulse(edit @material, pulse, reading, @settings)
+  }
+
+  lag = if @is_disturbed or @is_flow_in_doubt {
     pulse.cautious_lag(reading, @remaining(reading))
   } else {
     pulse.observed_lag(reading)

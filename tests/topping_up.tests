@@ -68,6 +68,14 @@ test "nor is it in any round of five large fills and a small one" {
   expect controller.tally() == Tally { good: 180 }
 }
 
+test "nor once many small fills have lowered the learned flow" {
+  build = Build { ..pretend, delay: 9, sticking: 12 }
+  var controller = Controller.new()
+  practice(edit controller, 3, build, pretend_bag)
+  practice(edit controller, 20, build, bag_of(60))
+  expect controller.tally() == Tally { good: 23 }
+}
+
 test "whatever leaves a small fill short, its top-ups make it good" (seed: Int) {
   var rng = random.new(seed)
   delay = between(edit rng, 5, 40)
