@@ -4,7 +4,8 @@ import cutoff { Controller, Settings, Tally }
 import random
 import ../demo/machine { Build, Machine }
 import ./rig {
-  Record, after_plain_runs, bag_of, between, complete, fill, practice, pretend, pretend_bag,
+  Record, after_plain_runs, bag_of, between, complete, fill, fill_changing, practice, pretend,
+  pretend_bag,
 }
 
 // The records are of runs to one target, in order.
@@ -67,6 +68,14 @@ test "whatever the fall becomes, every run is classed by what its bag holds" (se
     record = fill(edit controller, after, target)
     expect record.outcome().reading == record.held
   }
+}
+
+test "a run that's cut short waits for the fast feed, though the slow feed landed long before" {
+  build = Build { ..pretend, fast_delay: 60, delay: 5 }
+  var controller = Controller.new(Settings { lag_guess: 60.0 })
+  practice(edit controller, 20, build, pretend_bag)
+  record = fill_changing(edit controller, [(each(1, 2), bag_of(each(50, 60)))], build)
+  expect record.outcome().reading == record.held and record.outcome().grade == :good
 }
 
 test "a fill whose product shows on time waits only for the lag and settle_ticks" {
