@@ -78,6 +78,25 @@ test "a run that's cut short waits for the fast feed, though the slow feed lande
   expect record.outcome().reading == record.held and record.outcome().grade == :good
 }
 
+test "whatever the two falls, a lowered run is topped up or classed only once all has landed" (
+  seed: Int,
+) {
+  var rng = random.new(seed), controller = Controller.new(Settings { lag_guess: 70.0 })
+  build = Build { ..pretend, fast_delay: rng.below(71), delay: rng.below(each(15, 71)) }
+  practice(edit controller, 1, build, bag_of(1000))
+  practice(edit controller, rng.below(12), build, bag_of(between(edit rng, 400, 4000)))
+
+  tick = between(edit rng, 1, 8)
+  target = bag_of(20 * tick + between(edit rng, -20, 100))
+  record = fill_changing(edit controller, [(tick, target)], build)
+  expect record.outcome().reading == record.held
+  for at in 1..record.drives.size {
+    if record.drives[at - 1] == :off and record.drives[at] != :off {
+      expect record.readings[at] == record.sent_before(at)
+    }
+  }
+}
+
 test "a fill whose product shows on time waits only for the lag and settle_ticks" {
   (value, last_tick) = each((5000, 375), (20, 45), (6, 38))
   var controller = after_plain_runs(4)

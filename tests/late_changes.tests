@@ -5,17 +5,8 @@ import cutoff { Controller, Settings, Tally }
 import random
 import ../demo/machine { Build }
 import ./rig {
-  Record, after_plain_runs, bag_of, between, complete, fill, fill_changing, fill_while,
-  give_readings, practice, pretend, pretend_bag, start_bag,
-}
-
-// How much a run had sent before a tick, on the pretend filler.
-fn sent_before(record: Record, tick: Int) -> Int {
-  record.drives[..tick].sum(drive => match drive {
-    :fast => 20
-    :slow => 2
-    :off => 0
-  })
+  after_plain_runs, bag_of, between, complete, fill, fill_changing, fill_while, give_readings,
+  practice, pretend, pretend_bag, start_bag,
 }
 
 test "a target that's lowered to what's been sent or more is met, however little room that leaves" {
@@ -24,7 +15,7 @@ test "a target that's lowered to what's been sent or more is met, however little
   plain = fill(edit practiced, pretend, pretend_bag)
   for tick in [2, 10, 30, 100, 239, 240, 241, 250, 260, 320] {
     for room in 0..=40 by 2 {
-      value = sent_before(plain, tick) + room
+      value = plain.sent_before(tick) + room
       var controller = Controller.new(material: taught)
       outcome = fill_changing(edit controller, [(tick, bag_of(value))]).outcome()
       expect outcome.reading == value and outcome.top_ups == 0

@@ -16,6 +16,15 @@ pub fn Record.first_fed(self) -> Int? { @drives.find_where(drive => drive != :of
 // A run's first reading is tick 0.
 pub fn Record.last_tick(self) -> Int { @drives.size - 1 }
 
+// How much a run had sent before a tick, on the pretend filler.
+pub fn Record.sent_before(self, tick: Int) -> Int {
+  @drives[..tick].sum(drive => match drive {
+    :fast => 20
+    :slow => 2
+    :off => 0
+  })
+}
+
 pub fn Record.outcome(self) -> Outcome {
   :finished(outcome) = @ending else panic("the run was aborted")
   outcome
