@@ -19,6 +19,9 @@ pub spec data History {
   ticks_on: Int = 0,
   // How many times the feed has come on after an `:off`.
   pulses: Int = 0,
+  // How many answers have been `:fast`, and how many `:slow`.
+  fast_ticks: Int = 0,
+  slow_ticks: Int = 0,
 }
 
 // The history once `reading` has been taken, but not yet answered.
@@ -46,6 +49,8 @@ pub spec fn History.after(self, reading: Int, drive: Drive) -> History {
     quiet: if is_on { [] } else { @quiet + [reading] },
     ticks_on: if is_on { @ticks_on + 1 } else { 0 },
     pulses: if is_on and @quiet.size > 0 { @pulses + 1 } else { @pulses },
+    fast_ticks: if drive == :fast { @fast_ticks + 1 } else { @fast_ticks },
+    slow_ticks: if drive == :slow { @slow_ticks + 1 } else { @slow_ticks },
   }
 }
 
@@ -101,10 +106,17 @@ pub spec fn is_still(readings: [Int], count: Int, settings: Settings) -> Bool {
 
 // How long product is taken to be in the air once the feed is off. Whatever was learned, that's
 // until some of it has shown, and a pulse gets as long as the run's first product took to show.
+// The first stop also outlasts the fast lag, which counts from the end of the fast phase.
 pub spec fn History.ticks_in_air(self, material: Material, settings: Settings) -> Int {
   least = max(learned_ticks(material, settings), @ticks_unseen(settings))
   delay_at_stop = min(delay_of(@readings, settings), @readings.size - @quiet.size)
-  if @pulses > 0 { max(least, min(delay_at_stop, settings.stall_ticks)) } else { least }
+  if @pulses > 0 {
+    max(least, min(delay_at_stop, settings.stall_ticks))
+  } else if @fast_ticks > 0 {
+    max(least, learned_fast_ticks(material, settings) - @slow_ticks)
+  } else {
+    least
+  }
 }
 
 // How many readings since the stop came before any product of the last spell had shown, counting
@@ -118,6 +130,13 @@ spec fn History.ticks_unseen(self, settings: Settings) -> Int {
 pub spec fn learned_ticks(material: Material, settings: Settings) -> Int {
   lag = material.slow?.lag else settings.lag_guess
   max(max(lag, material.delay else 0.0).ceil().to_int_clamped(), 0)
+}
+
+// The same for the fast lag, taking the longest that it may be.
+spec fn learned_fast_ticks(material: Material, settings: Settings) -> Int {
+  guess = max(material.slow?.lag else settings.lag_guess, settings.lag_guess)
+  lag = max(material.fast?.lag else guess, material.delay else 0.0)
+  max(lag, material.longest_fast_lag else 0.0).ceil().to_int_clamped(0)
 }
 
 // How many readings followed the first, before one was more than the noise above it.

@@ -82,6 +82,11 @@ internal fn Material.longest_response(self, settings: Settings) -> F64 {
   max(@response(@slow_or_guess(settings)), @response(@fast_or_guess(settings)))
 }
 
+// How long after a fast leg its product may still be landing.
+internal fn Material.fast_ticks_in_air(self, settings: Settings) -> Int {
+  max(@response(@fast_or_guess(settings)), @longest_fast_lag else 0.0).ceil().to_int_clamped(0)
+}
+
 // Whether stopping now would land nearer the target than stopping a tick later.
 internal fn Material.should_stop(
   self,

@@ -223,7 +223,7 @@ fn Run.feed_slowly(edit self, reading: Int, flow: F64) -> Stage {
       or (@is_disturbed and remaining <= @material.least_overrun(@legs.slow, @settings))
       or (@legs.is_cut_short(@material, @settings)
         and @material.has_sent_enough(@legs.fast, @legs.slow, @legs.delay, remaining, @settings)) {
-    return :settling(@begin_wait(@material))
+    return :settling(@begin_first_wait())
   }
 
   @legs.slow.ticks += 1
@@ -251,6 +251,16 @@ fn Run.remaining(self, reading: Int) -> F64 { F64(rise(reading, @target.value)) 
 pub fn Run.begin_wait(self, known: Material) -> Settling {
   delay = if @top_ups > 0 { min(@legs.delay, @settings.stall_ticks) } else { 0 }
   Settling.new(known.response(known.slow_or_guess(@settings)), delay)
+}
+
+// If the slow leg was cut short, the fast one's product can be the last to land.
+fn Run.begin_first_wait(self) -> Settling {
+  var wait = @begin_wait(@material)
+  if @legs.fast.ticks > 0 {
+    wait.ignore_next(@material.fast_ticks_in_air(@settings) - @legs.slow.ticks)
+  }
+
+  wait
 }
 
 // The lag may have grown since it was learned, so stillness isn't rest until the product has shown.
@@ -357,6 +367,9 @@ pub spec fn Run.agrees_with(self, history: History) -> Bool {
     and @top_ups == history.pulses
     and 0 <= @top_ups <= @settings.max_top_ups
     and (@top_ups > 0) == (@phase() == :topping_up)
+    and (if @top_ups == 0 {
+      @legs.fast.ticks == history.fast_ticks and @legs.slow.ticks == history.slow_ticks
+    })
     and @spell_agrees_with(history)
     and @stage_agrees_with(history)
 }

@@ -25,7 +25,7 @@ internal fn Speed.with_lag_of_at_least(self, least: F64) -> Speed {
 
 // The part of a run that's fed at one speed. It has been on for `ticks`, in which the reading went
 // from `from` to `to`, and `flow` was measured at `to`.
-internal data Leg { ticks: Int = 0, from: Int = 0, to: Int = 0, flow: F64 = 0.0 }
+internal data Leg { ticks: Size = 0, from: Int = 0, to: Int = 0, flow: F64 = 0.0 }
 
 internal fn Leg.observe(edit self, reading: Int, flow: F64) {
   if @ticks == 0 { @from = reading }
