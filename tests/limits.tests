@@ -1,9 +1,11 @@
 // Pins down the limits that the README gives, and what happens beyond them. Those of a scale that
 // feels the stream are in stream_force.tests.
 
-import cutoff { Controller, Settings, Target }
+import cutoff { Controller, Grade, Settings, Target }
 import ../demo/machine { Build }
-import ./rig { bag_of, fill, fill_misread, practice, pretend, pretend_bag }
+import ./rig {
+  after_plain_runs, bag_of, fill, fill_changing, fill_misread, practice, pretend, pretend_bag,
+}
 
 test "a flicker of 1 leaves no more than one fill in a hundred over or topped up" {
   var misses = 0
@@ -59,4 +61,50 @@ test "on a sluggish machine, a much longer fall can put a third fill over" {
   after = Build { ..before, delay: 51 }
   results = List.filled_by(4, _ => fill(edit controller, after, bag_of(2965)).outcome().reading)
   expect results[2..] == [2972, 2970]
+}
+
+test "a rise in the slow feed's fall alone can put a third fill over" {
+  var controller = after_plain_runs(5)
+  after = Build { ..pretend, fast_delay: 15, delay: 75 }
+  results = List.filled_by(4, _ => fill(edit controller, after, pretend_bag).outcome().reading)
+  expect results == [5120, 5090, 5068, 5000]
+}
+
+test "until that rise is learned, a run that's cut short can be classed with product in the air" {
+  var controller = after_plain_runs(5)
+  after = Build { ..pretend, fast_delay: 15, delay: 75 }
+  record = fill_changing(edit controller, [(100, bag_of(2050))], after)
+  expect record.outcome().reading == 2050 and record.held == 2100
+}
+
+test "so can a run whose fall is well beyond stall_ticks" {
+  var controller = after_plain_runs(5)
+  record = fill(edit controller, Build { ..pretend, delay: 130 }, bag_of(20))
+  expect record.outcome().reading == 20 and record.held == 40
+}
+
+test "and so can one whose stream passes for rest, after the fall has grown" {
+  before = Build { ..pretend, fast: 0.8, slow: 0.08 }
+  var controller = Controller.new(Settings { flow_ticks: 100 })
+  practice(edit controller, 5, before, bag_of(300))
+  record = fill(edit controller, Build { ..before, delay: 65 }, bag_of(10))
+  expect record.held > record.outcome().reading
+}
+
+test "a lowered target that the stream's force carries the reading past can end under" {
+  (value, grade) = each((2300, Grade.good), (2500, :under), (2700, :good))
+  build = Build { ..pretend, fast: 40.0, force: 15.0 }
+  var controller = Controller.new(Settings { rebound: 600 })
+  practice(edit controller, 5, build, pretend_bag)
+  expect fill_changing(edit controller, [(50, bag_of(value))], build).outcome().grade == grade
+}
+
+test "a first run that's lowered to a small target teaches no more than a small first fill" {
+  build = Build { ..pretend, fast: 40.0, force: 15.0 }
+  var lowered = Controller.new(Settings { rebound: 600 })
+  var small = Controller.new(Settings { rebound: 600 })
+  _ = fill_changing(edit lowered, [(16, bag_of(90))], build, bag_of(1000))
+  _ = fill(edit small, build, bag_of(90))
+  expect lowered.material() == small.material()
+  expect fill(edit lowered, build, bag_of(1000)).outcome().grade == :under
 }
