@@ -1,7 +1,7 @@
 # Notes
 
 ## Open questions
-- **Should a target that's raised after the feed has stopped be refused, if top-ups can't reach it?** We accept it, since the ticket lists no such refusal. But rule 1 outranks "fills to the new target", so the run gets only the top-ups that it has left, and is under if those aren't enough. Likewise, a target that's raised in the slow phase is filled slowly.
+- **Is a large rise in the fast feed's fall alone also an accepted gap in rule 12?** The ticket accepts it for the slow feed's. With mixed targets, a fast fall that goes from 5 to 52 can put more than two in a row over too. We give both as limits in the README.
 
 ## Rules that must always hold
 1. A fill never goes back a phase, even if its target is raised: waiting, fast, slow, settling, topping up, done.
@@ -10,19 +10,23 @@
 4. An aborted or disturbed run never changes what was learned.
 5. Each finished run is classed exactly once, as under, good or over, by its settled reading. A net run is classed by that less its tare.
 6. The feed is never on at or past the target, or once a run has ended. In a net run, it's off whenever the net is at or past the target.
-7. On a steady machine, fills come to land within tolerance without top-ups. That includes one whose scale feels the stream, if `rebound` is set to cover that. The tolerance has to cover the scatter. A top-up can still be needed if the force is more than what's in the air plus the lower tolerance (18 or more on the README's pretend filler), or if it's strong and the fill is a small one on a sluggish machine. A small fill through a valve that's slow to open can need one too, or go over if it follows smaller ones. A run whose target is changed late can miss, as the README says, but mustn't spoil the runs after it.
+7. On a steady machine, fills come to land within tolerance without top-ups. That includes one whose scale feels the stream, if `rebound` is set to cover that. The tolerance has to cover the scatter. A top-up can still be needed if the force is more than what's in the air plus the lower tolerance (18 or more on the README's pretend filler), or if it's strong and the fill is a small one on a sluggish machine. A small fill through a valve that's slow to open can need one too, or go over if it follows smaller ones. A run whose target is changed late can miss, as the README says, but mustn't spoil the runs after it. The one exception is a new material's first run that's lowered to a small target, which counts as a small first fill.
 8. A run whose product keeps arriving isn't aborted as stalled, whatever the reading peaked at earlier. The product has to show in the reading within `stall_ticks`, and the README gives the dips and the fading force that can hide it.
 9. A feed that delivers nothing is shut off as stalled, even if the scale shakes or sways. If the run's top-ups run out first, it's under instead, and if rule 10 ends it first, it's lost.
 10. A run whose container is gone, by the README's rules, is aborted as lost, and is never classed.
 11. After an abort, the feed stays off until the reading has settled, so the aborted run's product teaches nothing.
-12. On an otherwise steady machine, within rule 7's limits, a lasting rise in the lag puts at most two fills in a row over. The README gives the two accepted gaps, which are scatter and a sluggish machine. A fill whose target is lowered below what's been sent is over whatever the lag.
+12. On an otherwise steady machine, within rule 7's limits, a lasting rise in the lag puts at most two fills in a row over. The README gives the three accepted gaps, which are scatter, a sluggish machine and a rise in the slow feed's fall alone. A fill whose target is lowered below what's been sent is over whatever the lag.
 13. A net run never feeds, and is never classed, without a tare that settled within the range.
 14. A container's tare never changes, however often it's resumed or its target is changed.
 15. A run is classed by the last target that it accepted.
 16. A run whose target is never changed answers as it would if targets couldn't be changed. Giving a run the target that it already has makes no difference to it.
 17. A change of target isn't a disturbance, and doesn't clear one. One that's refused changes nothing.
+18. If the fall is within `stall_ticks`, a run that isn't disturbed is classed by what the container holds once everything has landed, within the README's limits. A run may wait longer for that only if its product may still be in the air.
+19. On a steady machine, once a material has had a large first fill, later fills come to be good in whatever order large and small targets come, within the README's limits.
+20. A run whose target is lowered to well above what's been sent lands on the new target. Rule 6 outranks this, so "well above" has to cover the stream's force.
 
 ## Other rules
+- A target that's raised after the feed has stopped is accepted, and may end under.
 - A fill aims at the target even if its tolerances are uneven, so with no tolerance above it, many fills are over.
 - A disturbed run is still topped up and classed. An aborted one gets no class.
 - A run that begins within tolerance, or over it, feeds nothing. It's still classed once it has settled, and is topped up if by then it's under.
@@ -31,8 +35,10 @@
 - If the stream's force leaves a slow lag of under one tick, its size is unknown, so a target that has no room for the whole `rebound` skips the fast phase too.
 - A run is classed by the last of its settled readings, and not by their mean.
 - A pulse is slow feed, and aims at the target. It's cut short if the reading gets there, and resized if the target changes, though a disturbed run's is never made longer. A run that's under gets a pulse even if the shortest one may take it over.
+- If a run that's all slow is too short to show its flow, its pulses go by the highest flow that could explain it, so it may take several. They teach no pulse lag unless that's the run's own mean flow.
 - A run that's all slow teaches a flow of no less than what it delivered per tick of feed.
 - A fast phase that's too short to measure teaches a flow on the high side, so on such targets it takes several runs to reach its full length.
+- Until the fast lag has shown, the slow phase is planned to outlast the most that it may be, and the flow's measurement after that. That lengthens fills only if the slow lag is far below `lag_guess`.
 - A lag that's believed at once is believed for both speeds, and so is a longer delay. If the slow phase ended before any of it landed, the lag is taken on the long side, so the next few large fills may need top-ups.
 - Otherwise, runs that finish under or over teach as good ones do. A phase or a pulse that delivered no more than the noise teaches nothing, so a fill of little more than the noise can keep needing top-ups after its flow has fallen.
 - Once a run is disturbed, its flow is taken to be at least the learned one, or its mean so far if none is learned, so that it errs toward stopping early. Each of its pulses is no longer than the one before would suggest in proportion. A knock that seems about to reach the target stops the feed, and the run is under if its top-ups can't make that up.

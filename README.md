@@ -59,7 +59,7 @@ A plain run's target is a reading, so tare first or use a net run. The reading h
 ### After an abort
 Whatever the reason, the next run keeps the feed off until the lag has passed and the reading has settled, and its phase is `:waiting` until then. It takes the settled reading as its first, and knows nothing of the others. A new net run goes on to wait for its tare. Readings that you give between the runs count toward the wait, but not toward `settle_timeout`. Aborting a run that's waiting starts the wait again.
 
-A new controller knows of no abort, and starts at once. And if product takes longer to show than the lag plus `settle_ticks`, as when `lag_guess` is far too low, the wait can end while some is in the air.
+A new controller knows of no abort, and starts at once. And if product takes longer to show than the lag plus `settle_ticks`, as when `lag_guess` is far too low, the fall has just grown or the fast feed's is much longer than the slow one's, the wait can end while some is in the air.
 
 ## Net runs
 A net run tares each container itself. Give it the target for the contents, and the lightest and heaviest reading of an empty container.
@@ -120,11 +120,13 @@ controller.change_target(Target { value: 6000, minus: 5, plus: 5 })
 
 It fails, and changes nothing, if no run is in progress, even if the last one could be resumed (`NotRunning`), or if a net target plus some reading in the range wouldn't fit in an Int (`BadRange`).
 
-**Change it as early as you can, since a run never goes back a phase.** A change that's made while both targets still leave room for the fast phase costs nothing. A later one is accepted too, with these limits:
+**Change it as early as you can, since a run never goes back a phase.** A change that's made while both targets still leave room for the fast phase costs nothing. A later one is accepted too, and a target that's lowered to well above what's been sent is met, with top-ups if need be. These are the limits:
 - **Raised in the slow phase,** the rest is filled slowly.
 - **Raised once the feed has stopped,** it's made up only by the top-ups that the run has left, and the run is under if they aren't enough. On the pretend filler, they can add 400. To add more, abort after the change, and then resume a net run or start another plain one.
 - **Lowered to less than has been sent,** the run stops as soon as it can tell, and is over unless the tolerance covers the difference.
-- **Lowered to little more than that,** the run stops by what it reckons is still in the air. That's rougher than a full slow phase, so it may need a top-up, or go over by up to about what the slow feed has in the air. Over is likeliest early in a material's first fast phase.
+- **Lowered to little more than that,** the run stops by what it reckons is still in the air. That's rougher than a full slow phase, so it may need a top-up, or go over by up to about what the slow feed has in the air. Over is likeliest early in a fast phase, since the run won't stop by the learned fast flow alone if being wrong would leave more than its top-ups can add.
+- **Lowered to less than what's been sent plus the stream's force,** on a [scale that feels it](#a-scale-that-feels-the-stream), the reading gets to the target too soon and the feed has to stop. The run is under if its top-ups can't make up the difference. A valve that's slow to open leaves them less to add, and then a large fast flow can do the same without a force.
+- **Lowered to a small target in a new material's first run,** it counts as a [small first fill](#how-it-learns), with the same limits. That's the one late change that can spoil later runs.
 
 A run is *cut short* if its target is lowered after the first phase that fed, or so far that this phase ends at once, and the slow phase lasts less than two lags plus the time that the flow is measured over. It still teaches, but not the slow speed if it had a fast phase. If it's over, it counts toward [two in a row](#how-it-learns), but its own lag isn't believed at once.
 
@@ -134,20 +136,31 @@ Time is counted in readings, called *ticks*. The *lag* is how many ticks' worth 
 | Setting | Default | Meaning |
 |-|-|-|
 | `noise` | 2 | How far apart two readings can be at rest. |
-| `settle_ticks` | 20 | The reading has settled when this many in a row are within `noise`. The count starts one lag after the feed goes off, and starts again at a reading that breaks it, so stillness can take up to twice this long to be seen. It's also how long a fall must last for a run to be [lost](#lost-containers). |
+| `settle_ticks` | 20 | The reading has settled when this many in a row are within `noise`. The count starts one lag after the feed goes off, or [once the product has shown](#waiting-for-product) if that's later, and starts again at a reading that breaks it, so stillness can take up to twice this long to be seen. It's also how long a fall must last for a run to be [lost](#lost-containers). |
 | `flow_ticks` | 16 | The flow is measured over this, or half the lag if that's longer. |
-| `lag_guess` | 30.0 | The lag for a material's first run at each speed. Guess high: too low goes over. |
+| `lag_guess` | 30.0 | The lag for a material's first run at each speed, and the most that the fast one is taken to be until it has shown. Guess high: too low goes over. |
 | `speed_ratio_guess` | 30.0 | Fast flow divided by slow, for the first fast run. Guess high. |
 | `max_top_ups`, `longest_pulse` | 8, 25 | How many pulses a run gets, and how many ticks each may last. |
-| `stall_ticks` | 100 | Abort if the feed is on this long with no rise (see [Stalls](#stalls)). It has to be longer than the lag, and than the slow feed takes to show from rest. |
+| `stall_ticks` | 100 | Abort if the feed is on this long with no rise (see [Stalls](#stalls)). It has to be longer than the lag, and than the slow feed takes to show from rest. It's also how long a run [waits for product](#waiting-for-product) to show. |
 | `settle_timeout` | 1000 | Abort if settling takes this many extra ticks. |
 | `rebound` | 0 | A fall from the peak of more than this plus twice the noise is a disturbance. Raise it for a scale that rings, or to cover how high the fast stream's force makes it read, or nothing will be learned. |
 | `max_rise` | none | If set, a larger rise in one tick is a disturbance. It has to cover the fast flow and its force. Without it, a lump isn't noticed, and its run teaches. |
 
+## Waiting for product
+A run is meant to be classed by what its container holds once everything has landed, even if the *fall*, the time that product takes to land, has grown since the lag was learned. So **stillness doesn't count until the reading has risen by more than `noise` since the feed came on,** for the first feed and for each pulse. If nothing shows within `stall_ticks` of the feed coming on, the run goes on as though nothing was sent. That makes a run slower only if its product is late, or if a feed or a pulse delivers no more than `noise`, as when it's too short to open the valve.
+
+A run that isn't disturbed can still be classed or topped up with product in the air, in these cases:
+- **The fall is longer than `stall_ticks`,** counting any time that the valve takes to open.
+- **The product that showed isn't the last to land.** A run waits out the learned lag of each speed that it used. But if one speed's fall has grown by more than `settle_ticks` and that's not yet learned, the other's product can end the wait. That's been seen in runs that are [cut short](#changing-the-target), and on a scale that feels the stream. An unnoticed lump can end it too.
+- **The stream passes for rest,** since it delivers no more than `noise` in `settle_ticks`, and the learned lag is too short. Raise `settle_ticks`.
+- **The product is an aborted run's,** and the [wait after the abort](#after-an-abort) was too short for it.
+
 ## How it learns
 A material is a flow and a lag for each speed, and a lag for pulses. The overrun is the present flow times the learned lag, so the switch points follow the flow and carry over to other targets. **A new material's first run is all slow,** and its second may slow very early. After that, the fast phase leaves room for a slow one of at least three lags. Each result moves the figures a quarter of the way, except that a rise in the fast ones is taken at once. After a sudden large rise in the flow, several fills can be over, so start a new material if you know of one.
 
-**When two fills in a row are over, a longer lag is believed at once,** so a lasting rise in the lag puts at most two in a row over. Runs that are aborted or disturbed, or that began with enough, neither count nor break the row, and one that's [cut short](#changing-the-target) leaves the lag to the next. The material's `was_over` holds the row, so it's saved with the rest.
+A short fast phase doesn't show the fast lag. Until a longer one has, the material's `longest_fast_lag` holds the most that it may be, and runs allow for that. So small and large targets can come in any order, so long as `lag_guess` covers both speeds.
+
+**When two fills in a row are over, a longer lag is believed at once,** so a lasting rise in the lag puts at most two in a row over, within [these limits](#where-fills-dont-come-right). Runs that are aborted or disturbed, or that began with enough, neither count nor break the row, and one that's [cut short](#changing-the-target) leaves the lag to the next. The material's `was_over` holds the row, so it's saved with the rest. A longer lag is also believed at once from a single fill that isn't cut short, if its product showed only after the feed had been off for the lag and `settle_ticks`.
 
 **Give a new material a large target first,** of at least five times what the slow feed has in the air. With no flow known, the feed stays on until product shows, so a smaller one can go over whatever `lag_guess` is. Nor does it show the stream's force, and until a fill has, a fast one can stop far short and be under.
 
@@ -162,9 +175,11 @@ The feed is always off once the reading is at the target. So if the slow stream'
 On a steady machine, fills come to be good without top-ups. Besides the force above, these are the limits that simulation has shown. *Inertia* is how many ticks the flow takes to get two thirds of the way to a new speed.
 - **The tolerance has to cover the scatter.** A stop can only be made on a tick, and the lag multiplies any error in the measured flow. With a slow flow of 2 and a tolerance of 5, a sensor that flickers by 1 leaves up to one fill in a hundred over or topped up, across lags of up to 95. With an inertia of 45, a quiet one can do so too.
 - **The slow flow has to stand out from the noise within `flow_ticks`.** If it doesn't, as with 0.1 a tick and the defaults, the lag is learned too short and an odd fill goes well over. Raise `flow_ticks` until the slow feed delivers four times `noise` in it.
-- **A valve that's slow to open upsets fills that are over within about two lags.** They can keep needing a top-up, and one that follows smaller ones can go over. Keep a controller for each such target. A short fast phase allows for the valve, but only once a top-up has shown how slow it is.
+- **A valve that's slow to open upsets fills that are over within about two lags.** They can keep needing a top-up, and one that follows smaller ones can go over. They also teach too low a slow flow, so a large fill that follows several of them can miss, mostly if the lag is long. Keep a controller for each such target. A short fast phase allows for the valve, but only once a top-up has shown how slow it is.
 - **A small fill on a sluggish machine with a strong force can keep needing a top-up,** and then is good. That's been seen for targets of one to two lags' worth of slow flow, with an inertia of 10 or more, and a force of over half of what's in the air.
 - **After the lag rises, a third fill can still be over by scatter, or on a sluggish machine.** With a flicker of 1, that's one or two rises in a hundred. On a sluggish machine, the fast flow's tail can be learned as slow flow, which makes the lag seem short. That's been seen in under one in a hundred sudden rises in inertia, with mixed targets, and far more rarely after a longer fall.
+- **A large rise in just one speed's fall can put more than two fills in a row over.** On the pretend filler, a slow fall that goes from 15 to 75 puts three fills to 5000 over. A much longer fast fall can do it too, with mixed targets. On a scale that feels the stream, fills may not come right after such a rise, so start a new material.
+- **A strong force is underrated if the slow feed's fall is much longer than the fast one's,** so an odd fill can be under.
 - **A force that fades slowly can hide the flow.** If the reading sinks for all of `stall_ticks` after the fast phase, the run is stalled though product is arriving. A delay of 41, an inertia of 37 and a force of 72 do that on every fast run. Raise `stall_ticks`.
 
 ## Lost containers
@@ -206,7 +221,8 @@ In these rules:
 
 **Settling and top-ups**
 - Once a run has turned the feed off, it turns it on again only at a reading that has settled and is under tolerance.
-- The readings in the first lag after a stop don't count toward settling. At a run's first stop, that lag is the learned slow one (at first `lag_guess`), or the delay if that's longer.
+- The readings in the first lag after a stop don't count toward settling. At a run's first stop, that lag is the learned slow one (at first `lag_guess`), or the delay if that's longer. After a fast phase, it also lasts until the fast lag has passed since that phase ended.
+- Whatever the lag, no run is classed or topped up until the reading has risen by more than `noise` since the feed last came on, or `stall_ticks` plus `settle_ticks` have passed since then. The readings before that rise, up to `stall_ticks`, count as part of the lag in these rules.
 - After a pulse, the lag is at least as long as the run's reading took to first rise by more than `noise`, up to `stall_ticks`. That it's also as long as the learned one isn't proved.
 - A wait ends promptly. After the lag, it's over if the first `settle_ticks` readings are within `noise` of each other, or once twice that many in a row are. The run then finishes, unless it's under and has top-ups left.
 - A run is aborted as unsettled when it's still waiting after the lag plus `settle_ticks` plus `settle_timeout`, and at no other time. The wait for a tare has its own rule, below.
@@ -257,10 +273,10 @@ The claims are in cutoff.stet and proved.stet. Their terms are defined in core/,
 ## What's only tested
 Beyond the above, the proofs don't say when the feed slows or stops, how long a pulse is, or that anything is learned. These are tested on simulated machines, and not on real ones:
 - That fills land within tolerance, and come to need no top-ups, across flows, lags, stream forces, targets, drift and sudden changes, within [the limits above](#where-fills-dont-come-right).
-- That the lag covers what's really in the air, and that a run which has waited after an abort then fills just as a fresh one would.
+- That a run is classed by what its container really holds, within [the limits for waiting](#waiting-for-product), and that a run which has waited after an abort then fills just as a fresh one would.
 - That from its tare on, a net run fills and teaches just as a plain one would, that a resumed one lands within tolerance, and that a scale which comes to rest outside the range partway through the wait isn't called `unsettled`.
 - That a run lands on a changed target, within [the limits for late changes](#changing-the-target), and that one that's cut short doesn't spoil the next.
-- That a longer lag is believed after two fills that are over, and not after one.
+- That a longer lag is believed after two fills that are over, and not after one, and at once from product that's late.
 - That a disturbed run errs toward too little, so that a brief knock, or a lump that's noticed and leaves room for what's in the air, doesn't overfill. A reading that stays low past the stop point does, and so can a knock in a small first run, or when the flow is well above the learned one.
 - That real knocks and lumps show as falls and jumps, that a container that's taken away meets the rule for a lost one, and that flowing product shows as a rise or a climb.
 - The exact tick of a stall that isn't the floor's, where the proofs leave room: after a rise that may be a bounce, or one of about the size of the noise. So is the stall of a shake that doesn't repeat.

@@ -28,7 +28,7 @@ pub data Settings {
   longest_pulse: Ticks = 25,
   // A run is aborted if the feed is on for this long in all, and the reading doesn't rise by more
   // than `noise`. A reading that only shakes gets about twice as long. It has to be longer than the
-  // lag.
+  // lag, and is also how long a run waits for its product to show.
   stall_ticks: Ticks = 100,
   // A run is aborted if the reading is still moving this long after it could first have settled.
   settle_timeout: Ticks = 1000,
