@@ -491,6 +491,9 @@ export fn Controller.step(edit self, reading: Int) -> Step {
       and not before.is_disturbed())
   claim if before.is_disturbed() and result.ending is none { @is_disturbed() }
 
+  // Nor does a run teach if it never turned the feed on, whatever its readings do.
+  claim if not @history.was_fed() { identical(@material(), before.material()) }
+
   // A fall or a jump marks a run as disturbed, and no other reading does.
   spec is_upset = before.is_disturbed()
     or past.is_fall(reading, old @settings)

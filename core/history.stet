@@ -68,6 +68,8 @@ pub spec fn History.is_consistent(self) -> Bool {
     })
     and (count == 0 or @feed_times[0] == 0)
     and 0 <= @ticks_on <= count
+    and min(@fast_ticks, @slow_ticks) >= 0
+    and (if @pulses > 0 { @was_fed() })
     and (@lull.size >= @ticks_on - 1
       or every at in 0..start - 1 { @readings[at] < @readings[start - 1] })
     and every at in start..count {
@@ -78,6 +80,8 @@ pub spec fn History.is_consistent(self) -> Bool {
 
 // How many ticks the feed had been on in all, at the latest reading.
 pub spec fn History.feed_time(self) -> Int { @feed_times.last() else 0 }
+
+pub spec fn History.was_fed(self) -> Bool { @fast_ticks > 0 or @slow_ticks > 0 }
 
 // Whether the next reading is too far below an earlier one.
 pub spec fn History.is_fall(self, reading: Int, settings: Settings) -> Bool {
