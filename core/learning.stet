@@ -222,6 +222,7 @@ internal fn learn_from_late_product(
   settled: Int,
   settings: Settings,
 ) {
+  if not legs.was_fed() { return }
   slow = known.slow else return
   delay = F64(legs.delay)
   unseen_ticks = delay - F64(legs.fast.ticks) - F64(legs.slow.ticks)
