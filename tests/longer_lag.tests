@@ -115,6 +115,18 @@ test "a small fill whose product is late teaches the longer lag, so no large one
   expect controller.tally() is Tally { under: 0, over: 0, aborted: 0, .. }
 }
 
+test "it does so right up to the stall time" {
+  var controller = after_plain_runs(5)
+
+  // After a fall of 98, the slow feed first shows at tick 100.
+  after = Build { ..pretend, delay: each(60, 80, 95, 98) }
+  small = fill(edit controller, after, Target { ..pretend_bag, value: 20 }).outcome()
+  expect small.grade == :good and small.top_ups == 0
+  for _ in 0..3 {
+    expect fill(edit controller, after, pretend_bag).outcome().grade == :good
+  }
+}
+
 test "on a sluggish machine, a fill of little more than the noise doesn't lengthen the lag" {
   build = Build { ..pretend, slow: 0.9, inertia: 25.0 }
   var controller = Controller.new(Settings { lag_guess: 40.0 })
