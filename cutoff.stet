@@ -10,7 +10,7 @@ must only panic explicitly
 import ./core/aftermath { Aftermath }
 import ./core/clearing { Clearing }
 import ./core/container { Container, Order }
-import ./core/history { History, is_still }
+import ./core/history { History, delay_of, has_no_longer_lag, is_still }
 import ./core/losses { is_lost, is_mostly_gone }
 import ./core/material
 import ./core/packing { Packing }
@@ -493,6 +493,11 @@ export fn Controller.step(edit self, reading: Int) -> Step {
 
   // Nor does a run teach if it never turned the feed on, whatever its readings do.
   claim if not @history.was_fed() { identical(@material(), before.material()) }
+
+  // If nothing shows within `stall_ticks` of the first reading, no later rise is taken for a lag.
+  claim if delay_of(@history.readings, @settings) >= @settings.stall_ticks {
+    has_no_longer_lag(@material(), before.material(), @settings)
+  }
 
   // A fall or a jump marks a run as disturbed, and no other reading does.
   spec is_upset = before.is_disturbed()

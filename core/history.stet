@@ -143,6 +143,17 @@ spec fn learned_fast_ticks(material: Material, settings: Settings) -> Int {
   max(lag, material.longest_fast_lag else 0.0).ceil().to_int_clamped(0)
 }
 
+// Whether each speed's lag, the bound on the fast one and the delay are no longer than `before`.
+// A lag that hasn't been learned counts as its guess.
+pub spec fn has_no_longer_lag(after: Material, before: Material, settings: Settings) -> Bool {
+  slow = before.slow?.lag else settings.lag_guess
+  fast = before.fast?.lag else max(slow, settings.lag_guess)
+  (after.slow?.lag else settings.lag_guess) <= slow
+    and (after.fast?.lag else 0.0) <= fast
+    and (after.longest_fast_lag else 0.0) <= (before.longest_fast_lag else fast)
+    and (after.delay else 0.0) <= (before.delay else 0.0)
+}
+
 // How many readings followed the first, before one was more than the noise above it.
 pub spec fn delay_of(readings: [Int], settings: Settings) -> Int {
   claim 0 <= result <= max(readings.size - 1, 0)

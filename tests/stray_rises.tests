@@ -1,10 +1,11 @@
 // The reading rises, but not by anything that the feed sent.
 
-import cutoff { Controller, Settings }
+import cutoff { Controller, Drive, Material, Settings }
+import random
 import ../demo/machine { Machine }
 import ./rig {
-  Record, after_plain_runs, bag_of, complete_misread, fill, fill_misread, fill_while, practice,
-  pretend, pretend_bag,
+  Record, after_plain_runs, bag_of, between, complete_misread, fill, fill_misread, fill_while,
+  practice, pretend, pretend_bag,
 }
 
 fn sway(from: Int, tick: Int) -> Int {
@@ -150,4 +151,60 @@ test "nor a lag for pulses, if it comes that long after a top-up" {
 
   expect record.outcome().top_ups == 1 and record.outcome().grade == :over
   expect controller.material().pulse_lag == learned.pulse_lag
+}
+
+// A lag that hasn't been learned counts as its guess, which is 30 in the test below.
+fn all_lags(material: Material) -> [F64; 5] {
+  slow = material.slow?.lag else 30.0
+  fast = material.fast?.lag else max(slow, 30.0)
+  longest = material.longest_fast_lag else if material.fast is none { fast } else { 0.0 }
+  [slow, fast, longest, material.delay else 0.0, material.pulse_lag else 0.0]
+}
+
+test "no lag is lengthened by a rise that comes after the stall time, in any spell of feed" (
+  seed: Int,
+) {
+  var rng = random.new(seed)
+  settings = Settings { stall_ticks: between(edit rng, 40, 120), rebound: each(0, 200) }
+  var controller = Controller.new(settings)
+  practice(edit controller, rng.below(4), pretend, bag_of([300, 2000][rng.below(2)]))
+
+  for _ in 0..4 {
+    before = controller.material()
+    value = between(edit rng, 6, [40, 100, 5000][rng.below(3)])
+    controller.start(bag_of(value))
+
+    // Nothing comes of the first few spells. In the next, the reading dips and climbs back over and
+    // over, which can keep the feed on, and then it rises for good.
+    dry_spells = rng.below(2) * rng.below(3)
+    depth = between(edit rng, 3, 4 + settings.rebound / 10)
+    rises_at = settings.stall_ticks + 1 + rng.below([1, 30, 500][rng.below(3)])
+    added = between(edit rng, 3, [value, 2 * value][rng.below(2)])
+    lowered_at = between(edit rng, 1, 200)
+    var spells = 0, ticks = 0, reading = 0, drive = Drive.off
+    for tick in 0..100_000 {
+      if tick == lowered_at {
+        controller.change_target(bag_of(between(edit rng, 6, value)))
+      }
+
+      if spells > dry_spells and reading != added {
+        reading = if ticks >= rises_at { added } else { ticks % (depth + 1) - depth }
+      }
+
+      step = controller.step(reading)
+      if step.ending is not none { break }
+      if drive == :off and step.drive != :off {
+        spells += 1
+        ticks = 0
+      }
+
+      ticks += 1
+      drive = step.drive
+    }
+
+    for i, lag in all_lags(controller.material()) { expect lag <= all_lags(before)[i] }
+
+    // This ends any wait after an abort.
+    for _ in 0..200 { _ = controller.step(0) }
+  }
 }
