@@ -10,7 +10,7 @@ must only panic explicitly
 import ./core/aftermath { Aftermath }
 import ./core/clearing { Clearing }
 import ./core/container { Container, Order }
-import ./core/history { History, delay_of, has_no_longer_lag, is_still }
+import ./core/history { History, has_no_longer_lag, is_still }
 import ./core/losses { is_lost, is_mostly_gone }
 import ./core/material
 import ./core/packing { Packing }
@@ -141,6 +141,11 @@ pub unique type Controller {
   // Until its top-ups, a run goes by what earlier ones learned.
   claim if @current is some(current) and @history.pulses == 0 {
     identical(current.material, @learned)
+  }
+
+  // During them, it has no longer lag than that unless its first feed showed in time.
+  claim if @current is some(current) and not @history.has_shown_in_time(@settings) {
+    has_no_longer_lag(current.material, @learned, @settings)
   }
 
   claim every pub method { identical(@settings, old @settings) }
@@ -495,7 +500,7 @@ export fn Controller.step(edit self, reading: Int) -> Step {
   claim if not @history.was_fed() { identical(@material(), before.material()) }
 
   // If nothing shows within `stall_ticks` of the first reading, no later rise is taken for a lag.
-  claim if delay_of(@history.readings, @settings) >= @settings.stall_ticks {
+  claim if not @history.has_shown_in_time(@settings) {
     has_no_longer_lag(@material(), before.material(), @settings)
   }
 

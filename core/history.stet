@@ -83,6 +83,11 @@ pub spec fn History.feed_time(self) -> Int { @feed_times.last() else 0 }
 
 pub spec fn History.was_fed(self) -> Bool { @fast_ticks > 0 or @slow_ticks > 0 }
 
+// Whether any of the `stall_ticks` readings after the first was more than the noise above it.
+pub spec fn History.has_shown_in_time(self, settings: Settings) -> Bool {
+  delay_of(@readings, settings) < min(settings.stall_ticks, @readings.size - 1)
+}
+
 // Whether the next reading is too far below an earlier one.
 pub spec fn History.is_fall(self, reading: Int, settings: Settings) -> Bool {
   any earlier in @readings { earlier - reading > 2 * settings.noise + settings.rebound }

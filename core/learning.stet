@@ -3,6 +3,7 @@
 import ./material { Material, PulseLag }
 import ./settings { Settings }
 import ./speed { Flow, Lag, Leg, Speed }
+import ./spell
 import ./target { Grade, rise }
 import ./top_up { Pulse }
 
@@ -18,7 +19,12 @@ internal data Legs {
   is_lowered_late: Bool = false,
 }
 
-fn Legs.was_fed(self) -> Bool { @fast.ticks > 0 or @slow.ticks > 0 }
+internal fn Legs.was_fed(self) -> Bool { @fast.ticks > 0 or @slow.ticks > 0 }
+
+// A rise is no sign of a lag if the run sent nothing, or if it came too late to be what was sent.
+internal fn Legs.can_show_lag(self, settings: Settings) -> Bool {
+  @was_fed() and not spell.is_too_late(@delay, settings)
+}
 
 // Whether the target was lowered, and the slow leg hasn't lasted long enough to show its own flow.
 // This goes by the learned lag, so that a longer one is still learned if every target is trimmed.
@@ -33,6 +39,14 @@ fn Legs.is_fast_rough(self, settings: Settings) -> Bool {
 
 // What one result showed about each speed.
 internal data Lesson { fast: Speed?, slow: Speed? }
+
+internal fn Lesson.with_no_longer_lags(self, known: Material, settings: Settings) -> Lesson {
+  slow = known.slow_or_guess(settings)
+  Lesson {
+    fast: @fast?.with_lag_of_at_most((known.fast else slow).lag),
+    slow: @slow?.with_lag_of_at_most(slow.lag),
+  }
+}
 
 // Shares out what arrived between the two legs, now that the reading has `settled`.
 internal fn lesson_of(known: Material, legs: Legs, settled: Int, settings: Settings) -> Lesson {
@@ -134,27 +148,35 @@ internal fn learn_longest_fast_lag(
   is_timed = known.fast is not none and known.longest_fast_lag is none
   if lesson.fast is none or is_timed { return }
 
-  known.longest_fast_lag = if not legs.is_fast_rough(settings) {
-    none
-  } else if legs.fast.ticks > legs.delay {
+  known.longest_fast_lag = if legs.fast.ticks <= legs.delay or not legs.can_show_lag(settings) {
+    some(known.longest_fast_lag else settings.lag_guess)
+  } else if legs.is_fast_rough(settings) {
     // The fall has shown, and what a sluggish machine adds to it is no more than the slow lag.
     Lag.of(F64(legs.delay) + known.slow_or_guess(settings).lag)
   } else {
-    some(known.longest_fast_lag else settings.lag_guess)
+    none
   }
 }
 
 internal fn learn_delay(edit known: Material, legs: Legs, settled: Int, settings: Settings) {
-  has_delivered = legs.was_fed() and rise(legs.fast.from, settled) > settings.noise
+  has_delivered = legs.can_show_lag(settings) and rise(legs.fast.from, settled) > settings.noise
   if settings.rebound == 0 or not has_delivered { return }
   seen = Lag.of(F64(legs.delay)) else return
   known.delay = blend(known.delay else seen, seen)
 }
 
-internal fn learn_from_pulse(edit known: Material, pulse: Pulse, settled: Int, settings: Settings) {
+// The pulse took `delay` ticks to show.
+internal fn learn_from_pulse(
+  edit known: Material,
+  pulse: Pulse,
+  delay: Int,
+  settled: Int,
+  settings: Settings,
+) {
   // A pulse that delivered nothing may have met a blockage, which says nothing about the next run.
   if rise(pulse.from, settled) <= settings.noise { return }
   seen = pulse.observed_lag(settled) else return
+  if spell.is_too_late(delay, settings) and seen > (known.pulse_lag else 0.0) { return }
   known.pulse_lag = blend(known.pulse_lag else seen, seen)
 }
 
@@ -203,7 +225,7 @@ internal fn learn_from_grade(
   if not is_confirmed or legs.is_cut_short(known, settings) { return }
 
   // If the first feed never showed, as when it's too short to open the valve, its delay is no lag.
-  if legs.delay > settings.stall_ticks { return }
+  if not legs.can_show_lag(settings) { return }
 
   // A slow leg that ended before any of it had landed shows only the delay. What a sluggish machine
   // adds to that is unknown, but it's no more than the old lag.
@@ -222,7 +244,7 @@ internal fn learn_from_late_product(
   settled: Int,
   settings: Settings,
 ) {
-  if not legs.was_fed() { return }
+  if not legs.can_show_lag(settings) { return }
   slow = known.slow else return
   delay = F64(legs.delay)
   unseen_ticks = delay - F64(legs.fast.ticks) - F64(legs.slow.ticks)

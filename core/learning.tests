@@ -55,7 +55,7 @@ test "a rise within the noise shows nothing" {
 test "a pulse or a delay is learned only from a rise of more than the noise" {
   settled = each(2, 3)
   var known = rice
-  learn_from_pulse(edit known, Pulse { from: 0, ticks: 1, flow: 2.0 }, settled, usual)
+  learn_from_pulse(edit known, Pulse { from: 0, ticks: 1, flow: 2.0 }, 9, settled, usual)
   legs = Legs { slow: Leg { ticks: 1 }, delay: 9 }
   learn_delay(edit known, legs, settled, Settings { ..usual, rebound: 1 })
   expect known == if settled == 2 { rice } else { Material { ..rice, pulse_lag: 0.5, delay: 9.0 } }

@@ -2,7 +2,7 @@
 
 import ./container { BadRange, Container }
 import ./flow { FlowMeter }
-import ./history { History, delay_of }
+import ./history { History, delay_of, has_no_longer_lag }
 import ./learning { Legs }
 import ./load { Load }
 import ./material { Material }
@@ -138,6 +138,18 @@ pub fn Run.step(edit self, reading: Int, past: ProofOnly<History>) {
 
   claim if @ending() is none {
     @agrees_with(past.after(reading, @drive())) and @countdown().is_below((old self).countdown())
+  }
+
+  claim if not past.with_reading(reading).has_shown_in_time(@settings) {
+    if past.pulses == 0 {
+      has_no_longer_lag(@material, old @material, @settings)
+    } else {
+      identical(@material, Material {
+        ..old @material,
+        pulse_lag: @material.pulse_lag,
+        was_over: @material.was_over,
+      })
+    }
   }
 
   was_off = @spell is none or @drive() == :off
@@ -280,7 +292,8 @@ fn Run.settle(edit self, take wait: Settling, reading: Int) -> Stage {
   }
 
   possible_flow = learning.possible_slow_flow(@material, @legs, reading, @settings)
-  lesson = learning.lesson_of(@material, @legs, reading, @settings)
+  var lesson = learning.lesson_of(@material, @legs, reading, @settings)
+  if not @legs.can_show_lag(@settings) { lesson = lesson.with_no_longer_lags(@material, @settings) }
   if not @is_disturbed {
     learning.learn_longest_fast_lag(edit @material, @legs, lesson, @settings)
     learning.learn(edit @material, lesson)
@@ -327,8 +340,8 @@ fn Run.settle_pulse(edit self, pulse: Pulse, take wait: Settling, reading: Int) 
   @keep_waiting(edit wait, reading)
   if not wait.has_settled(@settings) { return :pausing(pulse, wait) }
 
-  if not @is_flow_in_doubt {
-    learning.learn_from_pulse(edit @material, pulse, reading, @settings)
+  if not @is_flow_in_doubt and @spell is some(spell) {
+    learning.learn_from_pulse(edit @material, pulse, spell.delay, reading, @settings)
   }
 
   lag = if @is_disturbed or @is_flow_in_doubt {
@@ -370,6 +383,10 @@ pub spec fn Run.agrees_with(self, history: History) -> Bool {
     and (if @top_ups == 0 {
       @legs.fast.ticks == history.fast_ticks and @legs.slow.ticks == history.slow_ticks
     })
+    and (if @legs.was_fed() { @spell is not none })
+    and (if @legs.was_fed() and @top_ups > 0 {
+      @has_arrived or @legs.delay >= @settings.stall_ticks
+    })
     and @spell_agrees_with(history)
     and @stage_agrees_with(history)
 }
@@ -385,7 +402,9 @@ spec fn Run.legs_agree_with(self, readings: [Int]) -> Bool {
 
 spec fn Run.spell_agrees_with(self, history: History) -> Bool {
   spell = @spell else return history.spell.size == 0 and history.ticks_on == 0
-  spell.agrees_with(history.spell, @settings) and history.spell.size > history.quiet.size
+  spell.agrees_with(history.spell, @settings)
+    and history.spell.size > history.quiet.size
+    and (if @top_ups == 0 { history.spell == history.readings })
 }
 
 spec fn Run.stage_agrees_with(self, history: History) -> Bool {

@@ -23,6 +23,10 @@ internal fn Speed.with_lag_of_at_least(self, least: F64) -> Speed {
   Speed { ..self, lag: Lag.of(max(@lag, least)) else @lag }
 }
 
+internal fn Speed.with_lag_of_at_most(self, most: Lag) -> Speed {
+  Speed { ..self, lag: min(@lag, most) }
+}
+
 // The part of a run that's fed at one speed. It has been on for `ticks`, in which the reading went
 // from `from` to `to`, and `flow` was measured at `to`.
 internal data Leg { ticks: Size = 0, from: Int = 0, to: Int = 0, flow: F64 = 0.0 }

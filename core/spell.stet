@@ -8,7 +8,7 @@ import ./target { rise }
 internal type Spell {
   // The reading at which the feed came on, and how many followed it before any product showed.
   from: Int,
-  delay: Size = 0,
+  internal readonly delay: Size = 0,
   has_shown: Bool = false,
 }
 
@@ -24,6 +24,10 @@ internal fn Spell.observe(edit self, reading: Int, settings: Settings) {
 internal fn Spell.is_awaited(self, settings: Settings) -> Bool {
   not @has_shown and @delay <= settings.stall_ticks
 }
+
+// Whether a spell with this `delay` showed nothing within `stall_ticks` of the feed coming on. Its
+// first rise comes one reading after the delay.
+internal fn is_too_late(delay: Int, settings: Settings) -> Bool { delay >= settings.stall_ticks }
 
 // Whether this fits the `readings` since the feed came on.
 internal spec fn Spell.agrees_with(self, readings: [Int], settings: Settings) -> Bool {
