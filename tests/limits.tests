@@ -1,7 +1,7 @@
 // Pins down the limits that the README gives, and what happens beyond them. Those of a scale that
 // feels the stream are in stream_force.tests.
 
-import cutoff { Controller, Grade, Settings, Target }
+import cutoff { Controller, Grade, Settings, Speed, Target }
 import ../demo/machine { Build }
 import ./rig {
   after_plain_runs, bag_of, fill, fill_changing, fill_misread, practice, pretend, pretend_bag,
@@ -89,6 +89,39 @@ test "and so can one whose stream passes for rest, after the fall has grown" {
   practice(edit controller, 5, before, bag_of(300))
   record = fill(edit controller, Build { ..before, delay: 65 }, bag_of(10))
   expect record.held > record.outcome().reading
+}
+
+test "a rise in the fast feed's fall alone can put a third fill over, with mixed targets" {
+  var controller = after_plain_runs(5)
+  after = Build { ..pretend, fast_delay: 40 }
+  results = [300, 300, 5000, 5000].map(value => {
+    fill(edit controller, after, bag_of(value)).outcome().reading
+  })
+
+  expect results == [306, 306, 5216, 5000]
+}
+
+test "what's added by hand within the stall time is taken for late product" {
+  var controller = after_plain_runs(5)
+  _ = fill_misread(edit controller, pretend, bag_of(20), (tick, _) => if tick < 100 {
+    0
+  } else {
+    20
+  })
+
+  expect controller.material().slow?.lag == 114.0
+  expect fill(edit controller, pretend, pretend_bag).outcome().top_ups > 0
+}
+
+test "what's added after it teaches a flow, as any unnoticed lump does" {
+  var controller = after_plain_runs(5)
+  _ = fill_misread(edit controller, pretend, bag_of(20), (tick, _) => if tick < 110 {
+    0
+  } else {
+    60
+  })
+
+  expect controller.material().slow == Speed { flow: 3.0, lag: 15.0 }
 }
 
 test "a lowered target that the stream's force carries the reading past can end under" {
