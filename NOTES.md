@@ -1,7 +1,7 @@
 # Notes
 
 ## Open questions
-- **Is a large rise in the fast feed's fall alone also an accepted gap in rule 12?** The ticket accepts it for the slow feed's. With mixed targets, a fast fall that goes from 5 to 52 can put more than two in a row over too. We give both as limits in the README.
+- **Should a rise that first shows after the stall time teach nothing at all?** The ticket rules out a longer lag, and says that no other answer should change. So it still teaches a flow, as an unnoticed lump does, and still counts toward two in a row if it's over. On the pretend filler, 60 added by hand to a run to 20 takes the slow flow from 2 to 3.
 
 ## Rules that must always hold
 1. A fill never goes back a phase, even if its target is raised: waiting, fast, slow, settling, topping up, done.
@@ -15,7 +15,7 @@
 9. A feed that delivers nothing is shut off as stalled, even if the scale shakes or sways. If the run's top-ups run out first, it's under instead, and if rule 10 ends it first, it's lost.
 10. A run whose container is gone, by the README's rules, is aborted as lost, and is never classed.
 11. After an abort, the feed stays off until the reading has settled, so the aborted run's product teaches nothing.
-12. On an otherwise steady machine, within rule 7's limits, a lasting rise in the lag puts at most two fills in a row over. The README gives the three accepted gaps, which are scatter, a sluggish machine and a rise in the slow feed's fall alone. A fill whose target is lowered below what's been sent is over whatever the lag.
+12. On an otherwise steady machine, within rule 7's limits, a lasting rise in the lag puts at most two fills in a row over. The README gives the three accepted gaps, which are scatter, a sluggish machine and a large rise in one feed's fall alone, whether the fast or the slow. A fill whose target is lowered below what's been sent is over whatever the lag.
 13. A net run never feeds, and is never classed, without a tare that settled within the range.
 14. A container's tare never changes, however often it's resumed or its target is changed.
 15. A run is classed by the last target that it accepted.
@@ -24,12 +24,14 @@
 18. If the fall is within `stall_ticks`, a run that isn't disturbed is classed by what the container holds once everything has landed, within the README's limits. A run may wait longer for that only if its product may still be in the air.
 19. On a steady machine, once a material has had a large first fill, later fills come to be good in whatever order large and small targets come, within the README's limits.
 20. A run whose target is lowered to well above what's been sent lands on the new target. Rule 6 outranks this, so "well above" has to cover the stream's force.
+21. A run that never turned the feed on leaves what was learned exactly as it was.
+22. A rise that first shows more than `stall_ticks` after the feed came on is never believed as a longer lag. That goes for each speed's lag, the delay and the lag for pulses. A pulse's time counts from when it came on.
 
 ## Other rules
 - A target that's raised after the feed has stopped is accepted, and may end under.
 - A fill aims at the target even if its tolerances are uneven, so with no tolerance above it, many fills are over.
 - A disturbed run is still topped up and classed. An aborted one gets no class.
-- A run that begins within tolerance, or over it, feeds nothing. It's still classed once it has settled, and is topped up if by then it's under.
+- A run that begins within tolerance, or over it, feeds nothing. It's still classed once it has settled, and is topped up if by then it's under. Then only its pulses teach.
 - Once the reading has settled between runs, the wait after an abort is over, even if the reading then moves.
 - A target that's too small to leave room for the slow phase skips the fast one.
 - If the stream's force leaves a slow lag of under one tick, its size is unknown, so a target that has no room for the whole `rebound` skips the fast phase too.

@@ -149,6 +149,8 @@ Time is counted in readings, called *ticks*. The *lag* is how many ticks' worth 
 ## Waiting for product
 A run is meant to be classed by what its container holds once everything has landed, even if the *fall*, the time that product takes to land, has grown since the lag was learned. So **stillness doesn't count until the reading has risen by more than `noise` since the feed came on,** for the first feed and for each pulse. If nothing shows within `stall_ticks` of the feed coming on, the run goes on as though nothing was sent. That makes a run slower only if its product is late, or if a feed or a pulse delivers no more than `noise`, as when it's too short to open the valve.
 
+**A rise that first shows later than that lengthens no lag,** and nor does it lengthen the [delay](#a-scale-that-feels-the-stream). The run is still classed by its settled reading, and can still teach a flow, as with any lump that isn't noticed. **Something that's added by hand within `stall_ticks` can't be told from late product, and may be taken for it.** The lag is then learned too long, and the next few fills can be slow, need top-ups or be under. Call `disturb()` when you add anything.
+
 A run that isn't disturbed can still be classed or topped up with product in the air, in these cases:
 - **The fall is longer than `stall_ticks`,** counting any time that the valve takes to open.
 - **The product that showed isn't the last to land.** A run waits out the learned lag of each speed that it used. But if one speed's fall has grown by more than `settle_ticks` and that's not yet learned, the other's product can end the wait. That's been seen in runs that are [cut short](#changing-the-target), and on a scale that feels the stream. An unnoticed lump can end it too.
@@ -160,7 +162,7 @@ A material is a flow and a lag for each speed, and a lag for pulses. The overrun
 
 A short fast phase doesn't show the fast lag. Until a longer one has, the material's `longest_fast_lag` holds the most that it may be, and runs allow for that. So small and large targets can come in any order, so long as `lag_guess` covers both speeds.
 
-**When two fills in a row are over, a longer lag is believed at once,** so a lasting rise in the lag puts at most two in a row over, within [these limits](#where-fills-dont-come-right). Runs that are aborted or disturbed, or that began with enough, neither count nor break the row, and one that's [cut short](#changing-the-target) leaves the lag to the next. The material's `was_over` holds the row, so it's saved with the rest. A longer lag is also believed at once from a single fill that isn't cut short, if its product showed only after the feed had been off for the lag and `settle_ticks`.
+**When two fills in a row are over, a longer lag is believed at once,** so a lasting rise in the lag puts at most two in a row over, within [these limits](#where-fills-dont-come-right). Runs that are aborted or disturbed, or that began with enough, neither count nor break the row, and one that's [cut short](#changing-the-target) leaves the lag to the next. The material's `was_over` holds the row, so it's saved with the rest. A longer lag is also believed at once from a single fill that isn't cut short, if its product showed only after the feed had been off for the lag and `settle_ticks`. Either way, the product has to show [within `stall_ticks`](#waiting-for-product). A run that never turned the feed on teaches nothing.
 
 **Give a new material a large target first,** of at least five times what the slow feed has in the air. With no flow known, the feed stays on until product shows, so a smaller one can go over whatever `lag_guess` is. Nor does it show the stream's force, and until a fill has, a fast one can stop far short and be under.
 
@@ -178,7 +180,7 @@ On a steady machine, fills come to be good without top-ups. Besides the force ab
 - **A valve that's slow to open upsets fills that are over within about two lags.** They can keep needing a top-up, and one that follows smaller ones can go over. They also teach too low a slow flow, so a large fill that follows several of them can miss, mostly if the lag is long. Keep a controller for each such target. A short fast phase allows for the valve, but only once a top-up has shown how slow it is.
 - **A small fill on a sluggish machine with a strong force can keep needing a top-up,** and then is good. That's been seen for targets of one to two lags' worth of slow flow, with an inertia of 10 or more, and a force of over half of what's in the air.
 - **After the lag rises, a third fill can still be over by scatter, or on a sluggish machine.** With a flicker of 1, that's one or two rises in a hundred. On a sluggish machine, the fast flow's tail can be learned as slow flow, which makes the lag seem short. That's been seen in under one in a hundred sudden rises in inertia, with mixed targets, and far more rarely after a longer fall.
-- **A large rise in just one speed's fall can put more than two fills in a row over.** On the pretend filler, a slow fall that goes from 15 to 75 puts three fills to 5000 over. A much longer fast fall can do it too, with mixed targets. On a scale that feels the stream, fills may not come right after such a rise, so start a new material.
+- **A large rise in just one speed's fall can put more than two fills in a row over.** On the pretend filler, a slow fall that goes from 15 to 75 puts three fills to 5000 over. A fast fall that goes from 15 to 40 does it too, with targets of 300, 300 and 5000. Both are accepted limits of the two-in-a-row rule. On a scale that feels the stream, fills may not come right after such a rise, so start a new material.
 - **A strong force is underrated if the slow feed's fall is much longer than the fast one's,** so an odd fill can be under.
 - **A force that fades slowly can hide the flow.** If the reading sinks for all of `stall_ticks` after the fast phase, the run is stalled though product is arriving. A delay of 41, an inertia of 37 and a force of 72 do that on every fast run. Raise `stall_ticks`.
 
@@ -265,6 +267,8 @@ In these rules:
 **Disturbances and learning**
 - A run is marked as disturbed by `disturb()`, by a reading more than `rebound` plus twice `noise` below an earlier one, or by a rise of more than `max_rise` in one tick, and by nothing else. The mark stays until the run ends.
 - What was learned changes only on the step that finishes a run, and never if that run was marked as disturbed. So an aborted run teaches nothing.
+- A run that never turned the feed on leaves what was learned exactly as it was.
+- If none of the `stall_ticks` readings after a run's first is more than `noise` above it, the run lengthens neither speed's lag, nor `longest_fast_lag`, nor the delay. A lag that hasn't been learned counts as its guess. The lag for pulses is only tested.
 
 The package's own arithmetic and indexes don't panic, short of a count reaching 2^56.
 
@@ -276,7 +280,8 @@ Beyond the above, the proofs don't say when the feed slows or stops, how long a 
 - That a run is classed by what its container really holds, within [the limits for waiting](#waiting-for-product), and that a run which has waited after an abort then fills just as a fresh one would.
 - That from its tare on, a net run fills and teaches just as a plain one would, that a resumed one lands within tolerance, and that a scale which comes to rest outside the range partway through the wait isn't called `unsettled`.
 - That a run lands on a changed target, within [the limits for late changes](#changing-the-target), and that one that's cut short doesn't spoil the next.
-- That a longer lag is believed after two fills that are over, and not after one, and at once from product that's late.
+- That a longer lag is believed after two fills that are over, and not after one, and at once from product that's late but shows within `stall_ticks`.
+- That a rise which first shows more than `stall_ticks` after a pulse came on doesn't lengthen the lag for pulses.
 - That a disturbed run errs toward too little, so that a brief knock, or a lump that's noticed and leaves room for what's in the air, doesn't overfill. A reading that stays low past the stop point does, and so can a knock in a small first run, or when the flow is well above the learned one.
 - That real knocks and lumps show as falls and jumps, that a container that's taken away meets the rule for a lost one, and that flowing product shows as a rise or a climb.
 - The exact tick of a stall that isn't the floor's, where the proofs leave room: after a rise that may be a bounce, or one of about the size of the noise. So is the stall of a shake that doesn't repeat.
