@@ -1,31 +1,24 @@
 # Notes
-
-## Open questions
-- **Should a rise that first shows after the stall time teach nothing at all?** The ticket rules out a longer lag, and says that no other answer should change. So it still teaches a flow, as an unnoticed lump does, and still counts toward two in a row if it's over. On the pretend filler, 60 added by hand to a run to 20 takes the slow flow from 2 to 3.
+README.md explains the terms, and gives the limits that some of these rules refer to.
 
 ## Rules that must always hold
-1. A fill never goes back a phase, even if its target is raised: waiting, fast, slow, settling, topping up, done.
-2. No top-up starts before the reading has settled.
-3. No top-up starts once the reading is within tolerance, or over it.
-4. An aborted or disturbed run never changes what was learned.
-5. Each finished run is classed exactly once, as under, good or over, by its settled reading. A net run is classed by that less its tare.
-6. The feed is never on at or past the target, or once a run has ended. In a net run, it's off whenever the net is at or past the target.
-7. On a steady machine, fills come to land within tolerance without top-ups. That includes one whose scale feels the stream, if `rebound` is set to cover that. The tolerance has to cover the scatter. A top-up can still be needed if the force is more than what's in the air plus the lower tolerance (18 or more on the README's pretend filler), or if it's strong and the fill is a small one on a sluggish machine. A small fill through a valve that's slow to open can need one too, or go over if it follows smaller ones. A run whose target is changed late can miss, as the README says, but mustn't spoil the runs after it. The one exception is a new material's first run that's lowered to a small target, which counts as a small first fill.
-8. A run whose product keeps arriving isn't aborted as stalled, whatever the reading peaked at earlier. The product has to show in the reading within `stall_ticks`, and the README gives the dips and the fading force that can hide it.
-9. A feed that delivers nothing is shut off as stalled, even if the scale shakes or sways. If the run's top-ups run out first, it's under instead, and if rule 10 ends it first, it's lost.
-10. A run whose container is gone, by the README's rules, is aborted as lost, and is never classed.
-11. After an abort, the feed stays off until the reading has settled, so the aborted run's product teaches nothing.
-12. On an otherwise steady machine, within rule 7's limits, a lasting rise in the lag puts at most two fills in a row over. The README gives the three accepted gaps, which are scatter, a sluggish machine and a large rise in one feed's fall alone, whether the fast or the slow. A fill whose target is lowered below what's been sent is over whatever the lag.
-13. A net run never feeds, and is never classed, without a tare that settled within the range.
-14. A container's tare never changes, however often it's resumed or its target is changed.
-15. A run is classed by the last target that it accepted.
-16. A run whose target is never changed answers as it would if targets couldn't be changed. Giving a run the target that it already has makes no difference to it.
-17. A change of target isn't a disturbance, and doesn't clear one. One that's refused changes nothing.
-18. If the fall is within `stall_ticks`, a run that isn't disturbed is classed by what the container holds once everything has landed, within the README's limits. A run may wait longer for that only if its product may still be in the air.
-19. On a steady machine, once a material has had a large first fill, later fills come to be good in whatever order large and small targets come, within the README's limits.
-20. A run whose target is lowered to well above what's been sent lands on the new target. Rule 6 outranks this, so "well above" has to cover the stream's force.
-21. A run that never turned the feed on leaves what was learned exactly as it was.
-22. A rise that first shows more than `stall_ticks` after the feed came on is never believed as a longer lag. That goes for each speed's lag, the delay and the lag for pulses. A pulse's time counts from when it came on.
+1. A run never goes back a phase, even if its target is raised: waiting, fast, slow, settling, topping up, done.
+2. No top-up starts before the reading has settled, or once it's within tolerance or over it.
+3. The feed is never on at or past the target, or once a run has ended. In a net run, it's off whenever the net is at or past the target.
+4. Each finished run is classed exactly once, as under, good or over, by its settled reading and the last target that it accepted. A net run is classed by that reading less its tare.
+5. If the fall is within `stall_ticks`, a run that isn't disturbed is classed by what the container holds once everything has landed, within the README's limits. A run may wait longer for that only if its product may still be in the air.
+6. A run that's aborted or disturbed, or that never turned the feed on, leaves what was learned exactly as it was.
+7. After an abort, the feed stays off until the reading has settled, so the aborted run's product teaches nothing.
+8. A rise that first shows more than `stall_ticks` after the feed came on is never believed as a longer lag. That goes for each speed's lag, the delay and the lag for pulses. A pulse's time counts from when it came on.
+9. On a steady machine, fills come to land within tolerance without top-ups, within the README's limits. That includes a scale that feels the stream, if `rebound` covers its force. Once a material has had a large first fill, large and small targets may come in any order.
+10. On an otherwise steady machine, a lasting rise in the lag puts at most two fills in a row over, within the README's limits.
+11. A run whose product keeps arriving isn't aborted as stalled, whatever the reading peaked at earlier. The product has to show in the reading within `stall_ticks`, and the README gives what can hide it.
+12. A feed that delivers nothing is shut off as stalled, even if the scale shakes or sways. If the run's top-ups run out first, it's under instead, and if rule 13 ends it first, it's lost.
+13. A run whose container is gone, by the README's rules, is aborted as lost, and is never classed.
+14. A net run never feeds, and is never classed, without a tare that settled within the range. That tare never changes, however often the container is resumed or its target is changed.
+15. A change of target isn't a disturbance, and doesn't clear one. One that's refused changes nothing, and nor does giving a run the target that it already has.
+16. A run whose target is lowered to well above what's been sent lands on the new target. Rule 3 outranks this, so "well above" has to cover the stream's force.
+17. A run whose target is changed late may miss, but mustn't spoil the runs after it. The one exception is a new material's first run that's lowered to a small target, which counts as a small first fill.
 
 ## Other rules
 - A target that's raised after the feed has stopped is accepted, and may end under.

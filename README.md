@@ -149,7 +149,7 @@ Time is counted in readings, called *ticks*. The *lag* is how many ticks' worth 
 ## Waiting for product
 A run is meant to be classed by what its container holds once everything has landed, even if the *fall*, the time that product takes to land, has grown since the lag was learned. So **stillness doesn't count until the reading has risen by more than `noise` since the feed came on,** for the first feed and for each pulse. If nothing shows within `stall_ticks` of the feed coming on, the run goes on as though nothing was sent. That makes a run slower only if its product is late, or if a feed or a pulse delivers no more than `noise`, as when it's too short to open the valve.
 
-**A rise that first shows later than that lengthens no lag,** and nor does it lengthen the [delay](#a-scale-that-feels-the-stream). The run is still classed by its settled reading, and can still teach a flow, as with any lump that isn't noticed. **Something that's added by hand within `stall_ticks` can't be told from late product, and may be taken for it.** The lag is then learned too long, and the next few fills can be slow, need top-ups or be under. Call `disturb()` when you add anything.
+**A rise that first shows later than that lengthens no lag,** and nor does it lengthen the [delay](#a-scale-that-feels-the-stream). The run is still classed by its settled reading, and can still teach a flow, as with any lump that isn't noticed. If it's over, it still counts toward two in a row. **Something that's added by hand within `stall_ticks` can't be told from late product, and may be taken for it.** The lag is then learned too long, and the next few fills can be slow, need top-ups or be under. Call `disturb()` when you add anything.
 
 A run that isn't disturbed can still be classed or topped up with product in the air, in these cases:
 - **The fall is longer than `stall_ticks`,** counting any time that the valve takes to open.
