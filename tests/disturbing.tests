@@ -47,6 +47,19 @@ test "a lump is noticed if max_rise is set" {
   expect record.outcome().is_disturbed == (max_rise is not none)
 }
 
+test "a dip at the first reading alone doesn't spoil the fill, and disturbs it only by max_rise" {
+  max_rise: Int? = each(none, some(50))
+  var controller = Controller.new(Settings { max_rise })
+  practice(edit controller, 5, pretend, pretend_bag)
+  record = fill_misread(edit controller, pretend, pretend_bag, (tick, reading) => {
+    if tick == 0 { -100 } else { reading }
+  })
+
+  outcome = record.outcome()
+  expect outcome.grade == :good and outcome.reading == 5000 and outcome.top_ups == 0
+  expect record.last_tick() == 375 and outcome.is_disturbed == (max_rise is not none)
+}
+
 test "the reading may fall back by the rebound and twice the noise, and no more" {
   var controller = Controller.new(Settings { noise: 2, rebound: 10 })
   controller.start(bag)

@@ -1,6 +1,8 @@
 import cutoff { AlreadyRunning, Controller, Material, Settings, Step, Tally, Target }
 import ../demo/machine { Build }
-import ./rig { bag, fill, fill_misread, fill_while, practice, pretend, pretend_bag }
+import ./rig {
+  after_plain_runs, bag, bag_of, fill, fill_misread, fill_while, practice, pretend, pretend_bag,
+}
 
 test "the first run is slow, and the next goes fast, then slow, then off" {
   var controller = Controller.new()
@@ -61,6 +63,27 @@ test "a run that begins with enough feeds nothing, and learns nothing" {
   expect record.drives.all(drive => drive == :off)
   expect record.outcome().grade == if level == 5007 { :over } else { :good }
   expect controller.material() == Material {}
+}
+
+test "a run is classed by the last of its settled readings" {
+  (earlier, last, grade) = each((5004, 5006, cutoff.Grade.over), (5006, 5004, :good))
+  var controller = after_plain_runs(5)
+  record = fill_misread(edit controller, pretend, pretend_bag, (tick, _) => {
+    if tick <= 34 { earlier } else { last }
+  })
+
+  expect record.first_fed() is none and record.last_tick() == 35
+  expect record.outcome().grade == grade and record.outcome().reading == last
+}
+
+test "a fill whose readings are all negative lands on its target" {
+  var controller = after_plain_runs(5)
+  learned = controller.material()
+  record = fill_misread(edit controller, pretend, bag_of(-1000), (_, reading) => reading - 6000)
+  outcome = record.outcome()
+  expect outcome.slowed_at == -1500 and outcome.stopped_at == -1030
+  expect outcome.grade == :good and outcome.reading == -1000 and outcome.top_ups == 0
+  expect record.last_tick() == 375 and controller.material() == learned
 }
 
 test "an outcome gives the readings at which the feed slowed and stopped" {

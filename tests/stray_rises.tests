@@ -117,6 +117,14 @@ test "nor does it on a still scale, however soon after the stall time it comes" 
   expect_usual_fill(edit controller)
 }
 
+test "a rise after the stall time that's over teaches a flow, and counts toward two in a row" {
+  var controller = after_plain_runs(5)
+  record = still_then_rest(edit controller, 20, 110, 30)
+  expect record.outcome().grade == :over and record.outcome().top_ups == 0
+  expect record.last_tick() == 129 and lags(controller) == (15.0, 15.0)
+  expect controller.material().slow?.flow == 2.25 and controller.material().was_over
+}
+
 test "nor if the feed was on for longer than the lag" {
   var controller = after_plain_runs(5)
   expect sway_then_rest(edit controller, 80, 0, 900, 80).outcome().grade == :good
