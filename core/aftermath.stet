@@ -1,6 +1,6 @@
 // What a caller has seen since an abort. Like History, this is only for claims.
 
-import ./history { History, delay_of, is_still }
+import ./history { History, unseen_ticks_of, is_still }
 import ./material { Material }
 import ./settings { Settings }
 
@@ -21,13 +21,13 @@ pub spec fn Aftermath.of(
   learned: Material,
   settings: Settings,
 ) -> Aftermath {
-  delay = if is_topping_up {
-    min(delay_of(run.readings, settings), settings.stall_ticks)
+  unseen = if is_topping_up {
+    min(unseen_ticks_of(run.readings, settings), settings.stall_ticks)
   } else {
     0
   }
 
-  Aftermath { ticks_in_air: max(history.learned_ticks(learned, settings), delay) }
+  Aftermath { ticks_in_air: max(history.learned_ticks(learned, settings), unseen) }
 }
 
 pub spec fn Aftermath.after(self, reading: Int, is_in_run: Bool) -> Aftermath {

@@ -85,7 +85,7 @@ pub spec fn History.was_fed(self) -> Bool { @fast_ticks > 0 or @slow_ticks > 0 }
 
 // Whether any of the `stall_ticks` readings after the first was more than the noise above it.
 pub spec fn History.has_shown_in_time(self, settings: Settings) -> Bool {
-  delay_of(@readings, settings) < min(settings.stall_ticks, @readings.size - 1)
+  unseen_ticks_of(@readings, settings) < min(settings.stall_ticks, @readings.size - 1)
 }
 
 // Whether the next reading is too far below an earlier one.
@@ -117,10 +117,10 @@ pub spec fn is_still(readings: [Int], count: Int, settings: Settings) -> Bool {
 // until some of it has shown, and a pulse gets as long as the run's first product took to show.
 // The first stop also outlasts the fast lag, which counts from the end of the fast phase.
 pub spec fn History.ticks_in_air(self, material: Material, settings: Settings) -> Int {
-  least = max(learned_ticks(material, settings), @ticks_unseen(settings))
-  delay_at_stop = min(delay_of(@readings, settings), @readings.size - @quiet.size)
+  least = max(learned_ticks(material, settings), @ticks_awaited(settings))
+  unseen_at_stop = min(unseen_ticks_of(@readings, settings), @readings.size - @quiet.size)
   if @pulses > 0 {
-    max(least, min(delay_at_stop, settings.stall_ticks))
+    max(least, min(unseen_at_stop, settings.stall_ticks))
   } else if @fast_ticks > 0 {
     max(least, learned_fast_ticks(material, settings) - @slow_ticks)
   } else {
@@ -130,9 +130,9 @@ pub spec fn History.ticks_in_air(self, material: Material, settings: Settings) -
 
 // How many readings since the stop came before any product of the last spell had shown, counting
 // only up to `stall_ticks` from when the feed came on.
-spec fn History.ticks_unseen(self, settings: Settings) -> Int {
+spec fn History.ticks_awaited(self, settings: Settings) -> Int {
   if @spell.size == 0 { return 0 }
-  min(delay_of(@spell, settings), settings.stall_ticks) - (@spell.size - @quiet.size)
+  min(unseen_ticks_of(@spell, settings), settings.stall_ticks) - (@spell.size - @quiet.size)
 }
 
 // The slow lag, or the delay if that's longer, in whole ticks.
@@ -160,11 +160,11 @@ pub spec fn has_no_longer_lag(after: Material, before: Material, settings: Setti
 }
 
 // How many readings followed the first, before one was more than the noise above it.
-pub spec fn delay_of(readings: [Int], settings: Settings) -> Int {
+pub spec fn unseen_ticks_of(readings: [Int], settings: Settings) -> Int {
   claim 0 <= result <= max(readings.size - 1, 0)
 
   last = readings.size - 1
   if last <= 0 { return 0 }
-  before = delay_of(readings[..last], settings)
+  before = unseen_ticks_of(readings[..last], settings)
   if before == last - 1 and readings[last] - readings[0] <= settings.noise { last } else { before }
 }

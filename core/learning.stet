@@ -1,19 +1,19 @@
 // Refines a material from a settled result.
 
+import ./arrival { Arrival }
 import ./material { Material, PulseLag }
 import ./settings { Settings }
 import ./speed { Flow, Lag, Leg, Speed }
-import ./spell
 import ./target { Grade, rise }
 import ./top_up { Pulse }
 
 // How a run was fed. `handover` is the first part of `slow`, in which the fast flow died away.
-// `delay` counts the readings after the first that came before any product did.
 internal data Legs {
   fast: Leg = Leg {},
   handover: Leg = Leg {},
   slow: Leg = Leg {},
-  delay: Int = 0,
+  // This counts from the run's first reading.
+  arrival: Arrival = Arrival.new(0),
   // Whether the target has been lowered since the first leg was last fed. If so, the slow leg may
   // not have had the room that was planned for it.
   is_lowered_late: Bool = false,
@@ -23,7 +23,7 @@ internal fn Legs.was_fed(self) -> Bool { @fast.ticks > 0 or @slow.ticks > 0 }
 
 // A rise is no sign of a lag if the run sent nothing, or if it came too late to be what was sent.
 internal fn Legs.can_show_lag(self, settings: Settings) -> Bool {
-  @was_fed() and not spell.is_too_late(@delay, settings)
+  @was_fed() and @arrival.has_shown_in_time(settings)
 }
 
 // Whether the target was lowered, and the slow leg hasn't lasted long enough to show its own flow.
@@ -34,7 +34,7 @@ internal fn Legs.is_cut_short(self, known: Material, settings: Settings) -> Bool
 
 // Whether the fast leg had barely begun to land when it ended, if it had at all.
 fn Legs.is_fast_rough(self, settings: Settings) -> Bool {
-  @fast.ticks < i128(@delay) + settings.flow_ticks
+  @fast.ticks < i128(@arrival.unseen_ticks) + settings.flow_ticks
 }
 
 // What one result showed about each speed.
@@ -59,14 +59,14 @@ internal fn lesson_of(known: Material, legs: Legs, settled: Int, settings: Setti
   // After a fast leg, the learned flow is a last resort, since it can't show that it's wrong.
   slow_flow = if fast.ticks == 0 {
     since_slowing / F64(slow.ticks)
-  } else if slow.shows_own_flow(slow_overrun, legs.delay, settings) {
+  } else if slow.shows_own_flow(slow_overrun, legs.arrival, settings) {
     slow.flow
   } else {
     known_slow.flow
   }
 
   // If the delay has just grown, going by the learned one would pass fast flow off as slow.
-  slow_delay = if known.delay is none { delay } else { max(delay, F64(legs.delay)) }
+  slow_delay = if known.delay is none { delay } else { max(delay, F64(legs.arrival.unseen_ticks)) }
   var seen_slow = known_slow.observed(slow, slow_overrun, slow_flow, slow_delay, settings)
 
   // So would a slow leg that was cut short while the fast one was still landing.
@@ -90,7 +90,8 @@ internal fn lesson_of(known: Material, legs: Legs, settled: Int, settings: Setti
   var seen_fast =
     (known.fast else known_slow).observed(fast, fast_overrun, fast_flow, delay, settings)
 
-  if edit seen_fast is some(seen) and not fast.shows_own_flow(fast_overrun, legs.delay, settings) {
+  if edit seen_fast is some(seen)
+      and not fast.shows_own_flow(fast_overrun, legs.arrival, settings) {
     seen.raise_flow_to(cautious_fast_flow(known, legs, fast_sent, settings))
   }
 
@@ -117,8 +118,8 @@ internal fn possible_slow_flow(
   settled: Int,
   settings: Settings,
 ) -> F64 {
-  Legs { fast, slow, delay, .. } = legs
-  if fast.ticks > 0 or slow.shows_own_flow(F64(rise(slow.to, settled)), delay, settings) {
+  Legs { fast, slow, arrival, .. } = legs
+  if fast.ticks > 0 or slow.shows_own_flow(F64(rise(slow.to, settled)), arrival, settings) {
     return 0.0
   }
 
@@ -148,11 +149,12 @@ internal fn learn_longest_fast_lag(
   is_timed = known.fast is not none and known.longest_fast_lag is none
   if lesson.fast is none or is_timed { return }
 
-  known.longest_fast_lag = if legs.fast.ticks <= legs.delay or not legs.can_show_lag(settings) {
+  known.longest_fast_lag = if legs.fast.ticks <= legs.arrival.unseen_ticks
+      or not legs.can_show_lag(settings) {
     some(known.longest_fast_lag else settings.lag_guess)
   } else if legs.is_fast_rough(settings) {
     // The fall has shown, and what a sluggish machine adds to it is no more than the slow lag.
-    Lag.of(F64(legs.delay) + known.slow_or_guess(settings).lag)
+    Lag.of(F64(legs.arrival.unseen_ticks) + known.slow_or_guess(settings).lag)
   } else {
     none
   }
@@ -161,22 +163,21 @@ internal fn learn_longest_fast_lag(
 internal fn learn_delay(edit known: Material, legs: Legs, settled: Int, settings: Settings) {
   has_delivered = legs.can_show_lag(settings) and rise(legs.fast.from, settled) > settings.noise
   if settings.rebound == 0 or not has_delivered { return }
-  seen = Lag.of(F64(legs.delay)) else return
+  seen = Lag.of(F64(legs.arrival.unseen_ticks)) else return
   known.delay = blend(known.delay else seen, seen)
 }
 
-// The pulse took `delay` ticks to show.
 internal fn learn_from_pulse(
   edit known: Material,
   pulse: Pulse,
-  delay: Int,
+  arrival: Arrival,
   settled: Int,
   settings: Settings,
 ) {
   // A pulse that delivered nothing may have met a blockage, which says nothing about the next run.
   if rise(pulse.from, settled) <= settings.noise { return }
   seen = pulse.observed_lag(settled) else return
-  if spell.is_too_late(delay, settings) and seen > (known.pulse_lag else 0.0) { return }
+  if not arrival.has_shown_in_time(settings) and seen > (known.pulse_lag else 0.0) { return }
   known.pulse_lag = blend(known.pulse_lag else seen, seen)
 }
 
@@ -189,7 +190,7 @@ internal fn full_lag(
   settled: Int,
   settings: Settings,
 ) -> F64 {
-  Legs { fast, slow, delay, .. } = legs
+  Legs { fast, slow, arrival, .. } = legs
   overrun = F64(rise(slow.to, settled))
 
   // The learned flow is the steadier one, if noise can explain the difference.
@@ -200,8 +201,8 @@ internal fn full_lag(
 
   // Fast feed is still landing as a short slow leg ends. Then a long fast leg shows the lag, and
   // failing that, whatever arrived beyond what the slow leg sent.
-  if lesson.fast is some(seen) and not slow.shows_own_flow(overrun, delay, settings) {
-    if F64(fast.ticks) > max(seen.lag, F64(delay)) { return seen.lag }
+  if lesson.fast is some(seen) and not slow.shows_own_flow(overrun, arrival, settings) {
+    if F64(fast.ticks) > max(seen.lag, F64(arrival.unseen_ticks)) { return seen.lag }
     excess = overrun - flow * F64(slow.ticks)
     if excess > 0.0 { return F64(slow.ticks) + excess / seen.flow }
   }
@@ -229,8 +230,8 @@ internal fn learn_from_grade(
 
   // A slow leg that ended before any of it had landed shows only the delay. What a sluggish machine
   // adds to that is unknown, but it's no more than the old lag.
-  delay = F64(legs.delay)
-  is_unseen = legs.slow.ticks <= legs.delay
+  delay = F64(legs.arrival.unseen_ticks)
+  is_unseen = legs.slow.ticks <= legs.arrival.unseen_ticks
   lag = if is_unseen and delay > known.response(slow) { delay + slow.lag } else { shown_lag }
   believe_at_once(edit known, lag, delay)
 }
@@ -246,9 +247,9 @@ internal fn learn_from_late_product(
 ) {
   if not legs.can_show_lag(settings) { return }
   slow = known.slow else return
-  delay = F64(legs.delay)
-  unseen_ticks = delay - F64(legs.fast.ticks) - F64(legs.slow.ticks)
-  if unseen_ticks < known.response(slow) + F64(settings.settle_ticks) { return }
+  delay = F64(legs.arrival.unseen_ticks)
+  off_ticks = delay - F64(legs.fast.ticks) - F64(legs.slow.ticks)
+  if off_ticks < known.response(slow) + F64(settings.settle_ticks) { return }
 
   // On a sluggish machine, little more than the noise takes much longer than the lag to show.
   if rise(legs.fast.from, settled) <= 2 * i128(settings.noise) { return }

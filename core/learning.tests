@@ -7,6 +7,13 @@ fn lesson_from(known: Material, fast: Leg, slow: Leg, settled: Int) -> Lesson {
   lesson_of(known, Legs { fast, handover: slow, slow }, settled, usual)
 }
 
+fn shown_after(unseen_ticks: Int) -> Arrival {
+  var arrival = Arrival.new(0)
+  for _ in 0..unseen_ticks { arrival.observe(0, usual) }
+  arrival.observe(100, usual)
+  arrival
+}
+
 test "a slow run shows its flow and its lag" {
   slow = Leg { ticks: 100, from: 0, to: 180, flow: 2.0 }
   expect lesson_from(Material {}, Leg {}, slow, 200) == Lesson { fast: none, slow: slowly }
@@ -55,8 +62,14 @@ test "a rise within the noise shows nothing" {
 test "a pulse or a delay is learned only from a rise of more than the noise" {
   settled = each(2, 3)
   var known = rice
-  learn_from_pulse(edit known, Pulse { from: 0, ticks: 1, flow: 2.0 }, 9, settled, usual)
-  legs = Legs { slow: Leg { ticks: 1 }, delay: 9 }
+  learn_from_pulse(
+    edit known,
+    Pulse { from: 0, ticks: 1, flow: 2.0 },
+    shown_after(9),
+    settled,
+    usual,
+  )
+  legs = Legs { slow: Leg { ticks: 1 }, arrival: shown_after(9) }
   learn_delay(edit known, legs, settled, Settings { ..usual, rebound: 1 })
   expect known == if settled == 2 { rice } else { Material { ..rice, pulse_lag: 0.5, delay: 9.0 } }
 }
@@ -83,6 +96,12 @@ test "the fast speed's figures rise at once, and fall by a quarter" {
 
 test "a second fill that's over shows no lag if only its top-up delivered anything" {
   var known = Material { ..rice, was_over: true }
-  learn_from_grade(edit known, Legs { slow: Leg { ticks: 4 }, delay: 140 }, :over, 0.0, usual)
+  learn_from_grade(
+    edit known,
+    Legs { slow: Leg { ticks: 4 }, arrival: shown_after(140) },
+    :over,
+    0.0,
+    usual,
+  )
   expect known == Material { ..rice, was_over: true }
 }

@@ -108,13 +108,13 @@ internal fn Material.should_stop(
 }
 
 // Whether to stop while a fast leg is still landing. `should_stop` leaves that product out, since
-// the slow phase outlasts it unless the target is lowered. The run's own product took `delay` ticks
-// to show.
+// the slow phase outlasts it unless the target is lowered. The run's own product took `unseen`
+// ticks to show.
 internal fn Material.has_sent_enough(
   self,
   fast: Leg,
   slow: Leg,
-  delay: Int,
+  unseen: Int,
   remaining: F64,
   settings: Settings,
 ) -> Bool {
@@ -127,15 +127,15 @@ internal fn Material.has_sent_enough(
 
   // The learned fast figures err high too, and a stop is final. So they're trusted only as far as
   // top-ups could make up for their being wrong.
-  shown = @shown_overrun(fast, slow, delay, settings)
+  shown = @shown_overrun(fast, slow, unseen, settings)
   overrun = if expected - shown <= @top_up_reach(settings) { expected } else { shown }
   remaining <= overrun + known.flow / 2.0
 }
 
 // What's on its way soon after a fast leg, going by the flow that this run has shown. It errs low.
-fn Material.shown_overrun(self, fast: Leg, slow: Leg, delay: Int, settings: Settings) -> F64 {
+fn Material.shown_overrun(self, fast: Leg, slow: Leg, unseen: Int, settings: Settings) -> F64 {
   known = @slow_or_guess(settings)
-  fall = F64(delay) - @opening_ticks()
+  fall = F64(unseen) - @opening_ticks()
   lag = min((@fast else known).lag, max(fall - @force_ticks(settings), 0.0))
   fast_ticks = F64(fast.ticks)
   slow_ticks = F64(slow.ticks)
@@ -144,11 +144,11 @@ fn Material.shown_overrun(self, fast: Leg, slow: Leg, delay: Int, settings: Sett
   // The fast stream's part is negative after one lag, since the reading may still include its
   // force.
   flow = arrived / max(fast_ticks + slow_ticks - lag, 1.0)
-  falling = flow * (lag - min(slow_ticks, F64(delay))) + known.flow * min(known.lag, slow_ticks)
-  if not speed.is_steady(fast, F64(delay), settings) { return falling }
+  falling = flow * (lag - min(slow_ticks, F64(unseen))) + known.flow * min(known.lag, slow_ticks)
+  if not speed.is_steady(fast, F64(unseen), settings) { return falling }
 
   // A sluggish machine holds back more than that. A steady leg shows how much, by what it sent.
-  open_ticks = fast_ticks - (F64(delay) - lag)
+  open_ticks = fast_ticks - (F64(unseen) - lag)
   max(falling, fast.flow * open_ticks + known.flow * slow_ticks - arrived)
 }
 

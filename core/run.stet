@@ -1,8 +1,9 @@
 // One run toward one target, as a state machine that takes a reading each tick.
 
+import ./arrival { Arrival }
 import ./container { BadRange, Container }
 import ./flow { FlowMeter }
-import ./history { History, delay_of, has_no_longer_lag }
+import ./history { History, has_no_longer_lag }
 import ./learning { Legs }
 import ./load { Load }
 import ./material { Material }
@@ -10,7 +11,6 @@ import ./proofs/countdown { Countdown }
 import ./settings { Settings }
 import ./settling { Settling }
 import ./speed { Leg, Speed }
-import ./spell { Spell }
 import ./target { Grade, Target, rise }
 import ./top_up { Pulse }
 import ./watch { Watch }
@@ -67,10 +67,8 @@ pub type Run {
   load: Load = Load.new(),
   stage: Stage = :fast,
   legs: Legs = Legs {},
-  // Whether any reading has shown product yet.
-  has_arrived: Bool = false,
-  // The latest spell of feed. This is none until the feed has been on.
-  spell: Spell? = none,
+  // This counts from when the feed last came on, and is none until it has.
+  latest_arrival: Arrival? = none,
   // The lag that the result showed, before any top-up.
   shown_lag: F64 = 0.0,
   // Whether the run was too short to tell a lower flow from a valve that's slow to open.
@@ -152,7 +150,7 @@ pub fn Run.step(edit self, reading: Int, past: ProofOnly<History>) {
     }
   }
 
-  was_off = @spell is none or @drive() == :off
+  was_off = @latest_arrival is none or @drive() == :off
   is_wrong_container = @is_wrong_container(reading)
   @keep_watch(reading, past)
   @load.observe(reading, @settings, past)
@@ -161,7 +159,6 @@ pub fn Run.step(edit self, reading: Int, past: ProofOnly<History>) {
     return
   }
 
-  if edit @spell is some(spell) { spell.observe(reading, @settings) }
   flow = @meter.measure(reading)
   @stage = match @stage {
     :fast => @feed_fast(reading, flow)
@@ -172,7 +169,7 @@ pub fn Run.step(edit self, reading: Int, past: ProofOnly<History>) {
     :ended(_) => never
   }
 
-  if was_off and @drive() != :off { @spell = Spell.new(reading) }
+  if was_off and @drive() != :off { @latest_arrival = Arrival.new(reading) }
   if @fault() is some(reason) { @stage = :ended(:aborted(reason)) }
 }
 
@@ -194,14 +191,15 @@ fn Run.keep_watch(edit self, reading: Int, past: ProofOnly<History>) {
   was_feeding = @drive() != :off
   edit watch = @watch else {
     @watch = Watch.new(reading)
+    @legs.arrival = Arrival.new(reading)
     return
   }
 
   if watch.is_disturbance(reading, @settings) { @is_disturbed = true }
   watch.observe(reading, was_feeding, @settings, past)
 
-  if rise(@legs.fast.from, reading) > @settings.noise { @has_arrived = true }
-  if not @has_arrived { @legs.delay += 1 }
+  @legs.arrival.observe(reading, @settings)
+  if edit @latest_arrival is some(arrival) { arrival.observe(reading, @settings) }
 }
 
 fn Run.fault(self) -> AbortReason? {
@@ -234,7 +232,9 @@ fn Run.feed_slowly(edit self, reading: Int, flow: F64) -> Stage {
       or @material.should_stop(@legs.fast, @legs.slow, remaining, @settings)
       or (@is_disturbed and remaining <= @material.least_overrun(@legs.slow, @settings))
       or (@legs.is_cut_short(@material, @settings)
-        and @material.has_sent_enough(@legs.fast, @legs.slow, @legs.delay, remaining, @settings)) {
+        and @material.has_sent_enough(
+          @legs.fast, @legs.slow, @legs.arrival.unseen_ticks, remaining, @settings,
+        )) {
     return :settling(@begin_first_wait())
   }
 
@@ -246,7 +246,7 @@ fn Run.feed_slowly(edit self, reading: Int, flow: F64) -> Stage {
 // A knock can make the flow seem to have stopped, and believing that would overfill.
 fn Run.safe_flow(self, measured: F64, known: Speed?, leg: Leg, reading: Int) -> F64 {
   if not @is_disturbed { return measured }
-  max(measured, known?.flow else leg.mean_flow(reading, @legs.delay))
+  max(measured, known?.flow else leg.mean_flow(reading, @legs.arrival))
 }
 
 // This overrides any forecast. A run that begins within tolerance feeds nothing, since even one
@@ -261,8 +261,8 @@ fn Run.remaining(self, reading: Int) -> F64 { F64(rise(reading, @target.value)) 
 // One odd result can teach too short a lag, so a pulse also gets as long as the run's first product
 // took to show. No lag is as long as `stall_ticks`.
 pub fn Run.begin_wait(self, known: Material) -> Settling {
-  delay = if @top_ups > 0 { min(@legs.delay, @settings.stall_ticks) } else { 0 }
-  Settling.new(known.response(known.slow_or_guess(@settings)), delay)
+  least = if @top_ups > 0 { min(@legs.arrival.unseen_ticks, @settings.stall_ticks) } else { 0 }
+  Settling.new(known.response(known.slow_or_guess(@settings)), least)
 }
 
 // If the slow leg was cut short, the fast one's product can be the last to land.
@@ -277,7 +277,7 @@ fn Run.begin_first_wait(self) -> Settling {
 
 // The lag may have grown since it was learned, so stillness isn't rest until the product has shown.
 fn Run.keep_waiting(self, edit wait: Settling, reading: Int) {
-  if @spell?.is_awaited(@settings) == true { wait.ignore_next(1) }
+  if @latest_arrival?.is_awaited(@settings) == true { wait.ignore_next(1) }
   wait.observe(reading, @settings)
 }
 
@@ -340,8 +340,8 @@ fn Run.settle_pulse(edit self, pulse: Pulse, take wait: Settling, reading: Int) 
   @keep_waiting(edit wait, reading)
   if not wait.has_settled(@settings) { return :pausing(pulse, wait) }
 
-  if not @is_flow_in_doubt and @spell is some(spell) {
-    learning.learn_from_pulse(edit @material, pulse, spell.delay, reading, @settings)
+  if not @is_flow_in_doubt and @latest_arrival is some(arrival) {
+    learning.learn_from_pulse(edit @material, pulse, arrival, reading, @settings)
   }
 
   lag = if @is_disturbed or @is_flow_in_doubt {
@@ -371,7 +371,10 @@ pub spec fn Run.agrees_with(self, history: History) -> Bool {
   if not @legs_agree_with(history.readings) { return false }
   if not @load.agrees_with(history.readings, @settings) { return false }
   watch = @watch
-    else return history == History {} and @stage is :fast and @top_ups == 0 and @spell is none
+    else return history == History {}
+      and @stage is :fast
+      and @top_ups == 0
+      and @latest_arrival is none
 
   is_feeding = @drive() != :off
   watch.agrees_with(history, @settings)
@@ -383,26 +386,24 @@ pub spec fn Run.agrees_with(self, history: History) -> Bool {
     and (if @top_ups == 0 {
       @legs.fast.ticks == history.fast_ticks and @legs.slow.ticks == history.slow_ticks
     })
-    and (if @legs.was_fed() { @spell is not none })
+    and (if @legs.was_fed() { @latest_arrival is not none })
     and (if @legs.was_fed() and @top_ups > 0 {
-      @has_arrived or @legs.delay >= @settings.stall_ticks
+      @legs.arrival.has_shown or @legs.arrival.unseen_ticks >= @settings.stall_ticks
     })
     and @spell_agrees_with(history)
     and @stage_agrees_with(history)
 }
 
 spec fn Run.legs_agree_with(self, readings: [Int]) -> Bool {
-  @legs.delay == delay_of(readings, @settings)
-    and @has_arrived == (@legs.delay < readings.size - 1)
-    and match readings.first() {
-      none => @legs.fast.ticks == 0 and @legs.slow.ticks == 0
-      some(first) => @legs.fast.from == first and (@stage is not :fast or @legs.fast.ticks > 0)
-    }
+  first = readings.first() else return not @legs.was_fed() and @legs.arrival.unseen_ticks == 0
+  @legs.arrival.agrees_with(readings, @settings)
+    and @legs.fast.from == first
+    and (@stage is not :fast or @legs.fast.ticks > 0)
 }
 
 spec fn Run.spell_agrees_with(self, history: History) -> Bool {
-  spell = @spell else return history.spell.size == 0 and history.ticks_on == 0
-  spell.agrees_with(history.spell, @settings)
+  arrival = @latest_arrival else return history.spell.size == 0 and history.ticks_on == 0
+  arrival.agrees_with(history.spell, @settings)
     and history.spell.size > history.quiet.size
     and (if @top_ups == 0 { history.spell == history.readings })
 }
@@ -431,7 +432,7 @@ pub spec fn Run.countdown(self) -> Countdown {
       Countdown { stages: stages + 1, ticks: @settings.longest_pulse - ticks_on }
     }
     :settling(wait) | :pausing(_, wait) => {
-      awaited = @spell?.ticks_left(@settings) else 0
+      awaited = @latest_arrival?.ticks_left(@settings) else 0
       Countdown { stages, ticks: awaited + wait.ticks_left(@settings) }
     }
     :ended(_) => Countdown {}

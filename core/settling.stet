@@ -14,11 +14,11 @@ pub type Settling {
   high: Int = 0,
 }
 
-// The first `lag` ticks don't count, or the first `delay` if that's longer. The reading is
+// The first `lag` ticks don't count, or the first `least` if that's longer. The reading is
 // perfectly still while a short pulse is in the air, and taking that for rest would send a second
 // pulse after it.
-pub fn Settling.new(lag: F64, delay: Int = 0) -> Settling {
-  Settling { blind_ticks: max(lag.ceil().to_int_clamped(), delay) }
+pub fn Settling.new(lag: F64, least: Int = 0) -> Settling {
+  Settling { blind_ticks: max(lag.ceil().to_int_clamped(), least) }
 }
 
 // Makes sure that the next `count` readings don't count either.

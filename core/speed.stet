@@ -1,5 +1,6 @@
 // The model of one speed of the feed: its overrun is its flow times its lag.
 
+import ./arrival { Arrival }
 import ./settings { Settings, Ticks }
 import ./target { rise }
 
@@ -37,10 +38,10 @@ internal fn Leg.observe(edit self, reading: Int, flow: F64) {
   @flow = flow
 }
 
-// The rise per tick up to `reading`, for a leg from rest whose product took `delay` ticks to show.
-internal fn Leg.mean_flow(self, reading: Int, delay: Int) -> F64 {
-  if @ticks <= delay { return 0.0 }
-  F64(rise(@from, reading)) / (F64(@ticks) - F64(delay))
+// The rise per tick up to `reading`, for a leg from rest, counted from when its product showed.
+internal fn Leg.mean_flow(self, reading: Int, arrival: Arrival) -> F64 {
+  if @ticks <= arrival.unseen_ticks { return 0.0 }
+  F64(rise(@from, reading)) / (F64(@ticks) - F64(arrival.unseen_ticks))
 }
 
 // What a leg from rest has sent at this `flow`, less what has arrived.
@@ -98,10 +99,11 @@ internal fn ticks_to_steady(lag: F64, settings: Settings) -> F64 {
   2.0 * lag + F64(flow_window(lag, settings))
 }
 
-// Whether a finished leg was steady, going only by its `overrun` and by the `delay` that its own
-// run showed.
-internal fn Leg.shows_own_flow(self, overrun: F64, delay: Int, settings: Settings) -> Bool {
-  @flow > 0.0 and is_steady(self, max(lag_of(self, overrun, @flow), F64(delay)), settings)
+// Whether a finished leg was steady, going only by its `overrun` and by how long its own run's
+// product took to show.
+internal fn Leg.shows_own_flow(self, overrun: F64, arrival: Arrival, settings: Settings) -> Bool {
+  if not (@flow > 0.0) { return false }
+  is_steady(self, max(lag_of(self, overrun, @flow), F64(arrival.unseen_ticks)), settings)
 }
 
 // How many ticks the flow is measured over. The lag multiplies any error in the flow, so a long lag
