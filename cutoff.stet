@@ -504,9 +504,9 @@ export fn Controller.step(edit self, reading: Int) -> Step {
     has_no_longer_lag(@material(), before.material(), @settings)
   }
 
-  // A fall or a jump marks a run as disturbed, and no other reading does.
+  // A drop or a jump marks a run as disturbed, and no other reading does.
   spec is_upset = before.is_disturbed()
-    or past.is_fall(reading, old @settings)
+    or past.is_drop(reading, old @settings)
     or past.is_jump(reading, old @settings)
   claim if @phase() != :done { @is_disturbed() == is_upset }
   claim if result.ending is some(:finished(outcome)) { outcome.is_disturbed == is_upset }

@@ -72,12 +72,12 @@ pub fn Container.net(self, reading: Int) -> i128 { rise(@tare, reading) }
 
 // Whether no container in the range could read so low.
 pub fn Container.is_missing(self, reading: Int, settings: Settings) -> Bool {
-  rise(reading, @order.lightest) > settings.allowed_fall()
+  rise(reading, @order.lightest) > settings.allowed_drop()
 }
 
 // Whether a run's `first` reading is too low for this to be the container that was left.
 pub fn Container.is_lighter(self, first: Int, settings: Settings) -> Bool {
-  rise(first, @held) > settings.allowed_fall()
+  rise(first, @held) > settings.allowed_drop()
 }
 
 // The container once a run has reached this `level` in it.

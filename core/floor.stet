@@ -61,13 +61,14 @@ internal spec fn Floor.agrees_with(self, readings: [Int], settings: Settings) ->
 
 // Until the floor is stuck, each reading either lifts it or makes it older.
 internal spec fn Floor.countdown(self, settings: Settings) -> Countdown {
-  spell = settings.stall_ticks - @lows.ticks
-  best = @best else return Countdown { until_first_floor: max(spell, 0) }
+  // The reading at this tick is `stall_ticks` old. It's negative until there have been that many.
+  old_tick = @lows.ticks - settings.stall_ticks
+  best = @best else return Countdown { until_first_floor: max(-old_tick, 0) }
   floor = @lows.lowest() else return Countdown {}
   Countdown {
     high_room: Int.max_value() - best.reading,
-    until_high_is_old: max(best.tick + spell, 0),
+    until_high_is_old: max(best.tick - old_tick, 0),
     floor_room: Int.max_value() - floor.reading,
-    until_floor_is_old: max(floor.tick + spell, 0),
+    until_floor_is_old: max(floor.tick - old_tick, 0),
   }
 }

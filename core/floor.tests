@@ -11,7 +11,7 @@ fn sticks_at(readings: [Int]) -> Int? {
   none
 }
 
-test "a shake takes one spell to show its floor, and another to fail to lift it" {
+test "a shake takes stall_ticks to show its floor, and as long again to fail to lift it" {
   expect sticks_at([9, 0, 9, 0, 9, 0]) == 5
 }
 

@@ -13,7 +13,8 @@ pub spec data History {
   lull: List<Int> = [],
   // The readings that were answered with `:off`, since the feed was last on.
   quiet: List<Int> = [],
-  // The readings since the feed last came on, beginning with the one that it came on at.
+  // A spell of feed is a run's fast and slow phases together, or one pulse. These are the readings
+  // since the latest spell began, starting with the one that it began at.
   spell: List<Int> = [],
   // How many answers in a row have kept the feed on.
   ticks_on: Int = 0,
@@ -89,7 +90,7 @@ pub spec fn History.has_shown_in_time(self, settings: Settings) -> Bool {
 }
 
 // Whether the next reading is too far below an earlier one.
-pub spec fn History.is_fall(self, reading: Int, settings: Settings) -> Bool {
+pub spec fn History.is_drop(self, reading: Int, settings: Settings) -> Bool {
   any earlier in @readings { earlier - reading > 2 * settings.noise + settings.rebound }
 }
 

@@ -74,7 +74,7 @@ test "a pulse or a delay is learned only from a rise of more than the noise" {
   expect known == if settled == 2 { rice } else { Material { ..rice, pulse_lag: 0.5, delay: 9.0 } }
 }
 
-test "a reading that falls back after the stop shows no lag" {
+test "a reading that drops back after the stop shows no lag" {
   slow = Leg { ticks: 100, from: 0, to: 200, flow: 2.0 }
   expect lesson_from(rice, Leg {}, slow, 197).slow == Speed { flow: 2.0, lag: 0.0 }
 }
@@ -88,7 +88,7 @@ test "the first lesson is taken whole, and later ones by a quarter" {
   expect known == Material { fast: quickly, slow: Speed { flow: 3.0, lag: 8.0 } }
 }
 
-test "the fast speed's figures rise at once, and fall by a quarter" {
+test "the fast speed's figures rise at once, and come down by a quarter" {
   var known = rice
   learn(edit known, Lesson { fast: Speed { flow: 40.0, lag: 8.0 }, slow: none })
   expect known.fast == Speed { flow: 40.0, lag: 11.0 }

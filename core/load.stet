@@ -1,7 +1,7 @@
 // Follows how much is on the scale, to tell when the container is gone.
 
 import ./history { History }
-import ./losses { is_lost, is_missing, level_of }
+import ./losses { is_lost, lacks, level_of }
 import ./lows { Lows }
 import ./settings { Settings }
 import ./target { rise }
@@ -44,8 +44,8 @@ internal fn Load.is_gone(self, settings: Settings) -> Bool {
 
 fn Load.lacks(self, reading: Int, parts: u8, settings: Settings) -> Bool {
   level = @level else return false
-  fall = rise(reading, level)
-  fall * parts > rise(@first, level) and fall > settings.allowed_fall()
+  drop = rise(reading, level)
+  drop * parts > rise(@first, level) and drop > settings.allowed_drop()
 }
 
 // Whether this is the load that these `readings` show.
@@ -59,9 +59,7 @@ internal spec fn Load.agrees_with(self, readings: [Int], settings: Settings) -> 
       none => readings.size < settings.settle_ticks and @short_ticks == 0
       some(level) => level == level_of(readings, settings)
         and settings.settle_ticks <= short_from <= readings.size
-        and not is_missing(readings, readings[short_from - 1], 4, settings)
-        and every at in short_from..readings.size {
-          is_missing(readings, readings[at], 4, settings)
-        }
+        and not lacks(readings, readings[short_from - 1], 4, settings)
+        and every at in short_from..readings.size { lacks(readings, readings[at], 4, settings) }
     }
 }

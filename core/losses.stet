@@ -12,13 +12,13 @@ pub spec fn is_lost(readings: [Int], settings: Settings) -> Bool {
 
   first = readings.size - settings.settle_ticks
   first >= 0
-    and (every at in first..readings.size { is_missing(readings, readings[at], 4, settings) })
-    and any at in first..readings.size { is_missing(readings, readings[at], 2, settings) }
+    and (every at in first..readings.size { lacks(readings, readings[at], 4, settings) })
+    and any at in first..readings.size { lacks(readings, readings[at], 2, settings) }
 }
 
-// Whether a `reading` lacks over one in so many `parts` of what the run has filled. A fall that's
+// Whether a `reading` lacks over one in so many `parts` of what the run has filled. A drop that's
 // too small to be a disturbance doesn't count.
-pub spec fn is_missing(readings: [Int], reading: Int, parts: Int, settings: Settings) -> Bool {
+pub spec fn lacks(readings: [Int], reading: Int, parts: Int, settings: Settings) -> Bool {
   level = level_of(readings, settings)
   readings.size >= settings.settle_ticks
     and parts * (level - reading) > level - readings[0]

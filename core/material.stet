@@ -49,8 +49,8 @@ internal fn Material.should_slow(self, fast: Leg, remaining: F64, settings: Sett
   remaining <= overrun + force + forecast.flow + slow.flow * @planned_slow_ticks(settings)
 }
 
-// How many ticks' worth of flow the stream's force adds to the reading. It shows in how far the lag
-// falls short of the delay.
+// How many ticks' worth of flow the stream's force adds to the reading. It shows in how much
+// shorter the lag is than the delay.
 fn Material.force_ticks(self, settings: Settings) -> F64 {
   max((@delay else 0.0) - @slow_or_guess(settings).lag, 0.0)
 }

@@ -32,12 +32,12 @@ pub data Settings {
   stall_ticks: Ticks = 100,
   // A run is aborted if the reading is still moving this long after it could first have settled.
   settle_timeout: Ticks = 1000,
-  // A run is disturbed if the reading falls from its peak by more than this plus twice the noise.
+  // A run is disturbed if the reading drops from its peak by more than this plus twice the noise.
   // Raise it for a scale that rings, or that feels the force of the falling stream.
   rebound: Amount = 0,
   // If this is set, a run is disturbed if the reading rises by more in one tick.
   max_rise: Amount? = none,
 }
 
-// How far the reading can fall with nothing wrong.
-internal fn Settings.allowed_fall(self) -> i128 { 2 * i128(@noise) + @rebound }
+// How far the reading can drop with nothing wrong.
+internal fn Settings.allowed_drop(self) -> i128 { 2 * i128(@noise) + @rebound }

@@ -27,12 +27,12 @@ internal fn Watch.new(first: Int) -> Watch {
   Watch { previous: first, peak: first, mark: first, trough: first, floor: Floor.new() }
 }
 
-// Whether the feed alone can't explain the next reading. A knock shows as a fall, if only on its
+// Whether the feed alone can't explain the next reading. A knock shows as a drop, if only on its
 // way back, but something that's left on the scale shows just as a jump.
 internal fn Watch.is_disturbance(self, reading: Int, settings: Settings) -> Bool {
-  has_fallen = rise(reading, @peak) > settings.allowed_fall()
+  has_dropped = rise(reading, @peak) > settings.allowed_drop()
   has_jumped = settings.max_rise is some(most) and rise(@previous, reading) > most
-  has_fallen or has_jumped
+  has_dropped or has_jumped
 }
 
 internal fn Watch.observe(

@@ -8,8 +8,8 @@ pub data Build {
   fast: F64 = 20.0,
   slow: F64 = 2.0,
   // How many ticks it takes to fall, and how many the fast feed takes if that's different.
-  delay: Size = 12,
-  fast_delay: Size? = none,
+  fall: Size = 12,
+  fast_fall: Size? = none,
   // How gradually the flow changes, in ticks. It's large for a winder, or a filtered scale.
   inertia: F64 = 3.0,
   // How many ticks the valve takes to open.
@@ -54,9 +54,9 @@ pub fn Machine.drive(edit self, drive: Drive) {
   @open_ticks = if drive == :off { 0 } else { @open_ticks + 1 }
   rate = if drive == :fast { @build.fast } else { @build.slow }
   ripple = 1.0 - @build.ripple + 2.0 * @build.ripple * @rng.float()
-  delay = if drive == :fast { @build.fast_delay else @build.delay } else { @build.delay }
-  while @falling.size <= delay { @falling.push_back(0.0) }
-  if @open_ticks > @build.sticking { @falling[delay] += rate * ripple }
+  fall = if drive == :fast { @build.fast_fall else @build.fall } else { @build.fall }
+  while @falling.size <= fall { @falling.push_back(0.0) }
+  if @open_ticks > @build.sticking { @falling[fall] += rate * ripple }
 
   landing = @falling.remove(0)
   @flow += (landing - @flow) / (1.0 + @build.inertia)

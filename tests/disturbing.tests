@@ -60,13 +60,13 @@ test "a dip at the first reading alone doesn't spoil the fill, and disturbs it o
   expect record.last_tick() == 375 and outcome.is_disturbed == (max_rise is not none)
 }
 
-test "the reading may fall back by the rebound and twice the noise, and no more" {
+test "the reading may drop back by the rebound and twice the noise, and no more" {
   var controller = Controller.new(Settings { noise: 2, rebound: 10 })
   controller.start(bag)
-  fall = each(14, 15)
-  var step = controller.step(bag.value + fall)
+  drop = each(14, 15)
+  var step = controller.step(bag.value + drop)
   while step.ending is none { step = controller.step(bag.value) }
-  expect step.ending is some(:finished(outcome)) and outcome.is_disturbed == (fall == 15)
+  expect step.ending is some(:finished(outcome)) and outcome.is_disturbed == (drop == 15)
 }
 
 // The lag is 15, so the stop is 15.5 ticks' worth of flow short of the target.
@@ -105,7 +105,7 @@ test "a knock doesn't overfill a new material's first run" {
 
 test "no knock or lump that's noticed overfills, however much has been learned" (seed: Int) {
   var rng = random.new(seed)
-  build = Build { ..pretend, fast: F64(between(edit rng, 4, 60)), delay: between(edit rng, 5, 30) }
+  build = Build { ..pretend, fast: F64(between(edit rng, 4, 60)), fall: between(edit rng, 5, 30) }
   settings = Settings { max_rise: 60 }
   var teacher = Controller.new(settings)
   practice(edit teacher, each(0, 1, 4), build, Target { ..pretend_bag, value: 2000 })

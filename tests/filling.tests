@@ -22,13 +22,7 @@ test "the first run is slow, and the next goes fast, then slow, then off" {
 // real one.
 test "with a quiet sensor, what's learned is the machine's real flow and lag" {
   var controller = Controller.new(Settings { lag_guess: each(0.0, 30.0, 200.0) })
-  practice(edit controller, 10, Build {
-    fast: 20.0,
-    slow: 2.0,
-    delay: 12,
-    inertia: 3.0,
-    flicker: 0,
-  })
+  practice(edit controller, 10, Build { fast: 20.0, slow: 2.0, fall: 12, inertia: 3.0, flicker: 0 })
 
   Material { fast: some(fast), slow: some(slow), .. } = controller.material() else panic("untaught")
   expect (fast.flow - 20.0).abs() < 0.5 and (fast.lag - 15.0).abs() < 1.0
@@ -149,8 +143,8 @@ test "a coarse sensor and a noisy one both do, given tolerances to match" {
 
 // These fills are only just long enough for the measured flow to count as steady.
 test "a small fill on a sluggish machine comes to be good without top-ups" {
-  (delay, inertia) = each((0, 15.0), (5, 15.0), (0, 20.0), (15, 20.0), (12, 30.0))
-  build = Build { ..pretend, delay, inertia }
+  (fall, inertia) = each((0, 15.0), (5, 15.0), (0, 20.0), (15, 20.0), (12, 30.0))
+  build = Build { ..pretend, fall, inertia }
   for value in 60..=220 by 4 {
     var controller = Controller.new()
     target = Target { ..pretend_bag, value }

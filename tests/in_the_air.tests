@@ -20,9 +20,9 @@ fn expect_no_top_ups(records: [Record]) {
 }
 
 test "after the fall gets much longer, small fills are classed by what they hold, and come right" {
-  (delay, value) = each((80, 20), (70, 10), (95, 30))
+  (fall, value) = each((80, 20), (70, 10), (95, 30))
   var controller = after_plain_runs(5)
-  build = Build { ..pretend, delay }
+  build = Build { ..pretend, fall }
   records = List.filled_by(100, _ => fill(edit controller, build, bag_of(value)))
   expect_to_come_right(records)
   expect_no_top_ups(records[80..])
@@ -31,7 +31,7 @@ test "after the fall gets much longer, small fills are classed by what they hold
 test "so are small net runs" {
   var controller = after_plain_runs(5)
   records = List.filled_by(100, _ => {
-    var filler = Machine.new(Build { ..pretend, delay: 80 })
+    var filler = Machine.new(Build { ..pretend, fall: 80 })
     filler.level = 120.0
     controller.start_net(bag_of(20), 100, 140) catch e { panic("refused: {e}") }
     complete(edit controller, edit filler)
@@ -43,11 +43,11 @@ test "so are small net runs" {
 }
 
 test "after the fall gets longer, two small targets that take turns both come right" {
-  (delay, first, second) = each((50, 30, 10), (60, 50, 15))
+  (fall, first, second) = each((50, 30, 10), (60, 50, 15))
   var controller = after_plain_runs(5), firsts = List<Record>(), seconds = List<Record>()
   for _ in 0..50 {
-    firsts.push(fill(edit controller, Build { ..pretend, delay }, bag_of(first)))
-    seconds.push(fill(edit controller, Build { ..pretend, delay }, bag_of(second)))
+    firsts.push(fill(edit controller, Build { ..pretend, fall }, bag_of(first)))
+    seconds.push(fill(edit controller, Build { ..pretend, fall }, bag_of(second)))
   }
 
   for records in [firsts, seconds] {
@@ -58,11 +58,11 @@ test "after the fall gets longer, two small targets that take turns both come ri
 
 test "whatever the fall becomes, every run is classed by what its bag holds" (seed: Int) {
   var rng = random.new(seed)
-  before = Build { ..pretend, delay: rng.below(30), sticking: rng.below(2) * rng.below(6) }
+  before = Build { ..pretend, fall: rng.below(30), sticking: rng.below(2) * rng.below(6) }
   var controller = Controller.new(Settings { settle_ticks: between(edit rng, 5, 30) })
   practice(edit controller, 3, before, bag_of(2000))
 
-  after = Build { ..before, delay: rng.below(91) }
+  after = Build { ..before, fall: rng.below(91) }
   for _ in 0..10 {
     target = bag_of(between(edit rng, 6, [40, 40, 200, 2000][rng.below(4)]))
     record = fill(edit controller, after, target)
@@ -71,7 +71,7 @@ test "whatever the fall becomes, every run is classed by what its bag holds" (se
 }
 
 test "a run that's cut short waits for the fast feed, though the slow feed landed long before" {
-  build = Build { ..pretend, fast_delay: 60, delay: 5 }
+  build = Build { ..pretend, fast_fall: 60, fall: 5 }
   var controller = Controller.new(Settings { lag_guess: 60.0 })
   practice(edit controller, 20, build, pretend_bag)
   record = fill_changing(edit controller, [(each(1, 2), bag_of(each(50, 60)))], build)
@@ -82,7 +82,7 @@ test "whatever the two falls, a lowered run is topped up or classed only once al
   seed: Int,
 ) {
   var rng = random.new(seed), controller = Controller.new(Settings { lag_guess: 70.0 })
-  build = Build { ..pretend, fast_delay: rng.below(71), delay: rng.below(each(15, 71)) }
+  build = Build { ..pretend, fast_fall: rng.below(71), fall: rng.below(each(15, 71)) }
   practice(edit controller, 1, build, bag_of(1000))
   practice(edit controller, rng.below(12), build, bag_of(between(edit rng, 400, 4000)))
 

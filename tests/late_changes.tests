@@ -76,15 +76,15 @@ test "so it is after more runs, or if the scale feels the stream, and the next r
 }
 
 test "the stream's force isn't taken for product in the air, as it fades or after a shorter fall" {
-  (build, delay, runs, first, tick, value) = each(
-    (Build { ..pretend, fast: 26.0, delay: 24, inertia: 4.0, force: 9.0 }, 24, 5, 1938, 50, 1471),
-    (Build { ..pretend, fast: 29.0, delay: 25, force: 14.0 }, 14, 3, 3120, 38, 1754),
+  (build, fall, runs, first, tick, value) = each(
+    (Build { ..pretend, fast: 26.0, fall: 24, inertia: 4.0, force: 9.0 }, 24, 5, 1938, 50, 1471),
+    (Build { ..pretend, fast: 29.0, fall: 25, force: 14.0 }, 14, 3, 3120, 38, 1754),
   )
 
   var controller = Controller.new(Settings { rebound: 500 })
   practice(edit controller, runs, build, bag_of(first))
   changes = [(tick, bag_of(value))]
-  record = fill_changing(edit controller, changes, Build { ..build, delay }, bag_of(first))
+  record = fill_changing(edit controller, changes, Build { ..build, fall }, bag_of(first))
   expect record.outcome().grade == :good
 }
 
@@ -93,12 +93,12 @@ test "whatever has been learned, a target that's lowered to well above what's se
 ) {
   var rng = random.new(seed)
   fast = between(edit rng, 4, 60)
-  delay = between(edit rng, 1, 25)
-  force = rng.below(2) * rng.below(delay + 1)
+  fall = between(edit rng, 1, 25)
+  force = rng.below(2) * rng.below(fall + 1)
   taught_on = Build {
     ..pretend,
     fast: F64(fast),
-    delay,
+    fall,
     force: F64(force),
     inertia: F64(rng.below(2) * rng.below(5)),
   }
@@ -112,7 +112,7 @@ test "whatever has been learned, a target that's lowered to well above what's se
   build = [
     taught_on,
     Build { ..taught_on, fast: F64(fast) / 2.0 },
-    Build { ..taught_on, delay: force },
+    Build { ..taught_on, fall: force },
   ][rng.below(3)]
   for _ in 0..3 {
     tick = between(edit rng, 1, 80)
@@ -187,7 +187,7 @@ test "a change that comes before either run would slow makes it a run to the new
   seed: Int,
 ) {
   var rng = random.new(seed), changed = Controller.new()
-  build = Build { delay: rng.below(25), inertia: F64(rng.below(6)) }
+  build = Build { fall: rng.below(25), inertia: F64(rng.below(6)) }
   practice(edit changed, between(edit rng, 2, 4), build, pretend_bag)
   var plain = Controller.new(material: changed.material())
   changed = Controller.new(material: plain.material())
@@ -227,7 +227,7 @@ test "on a sluggish machine, the fast flow's tail isn't learned from a slow phas
 }
 
 test "a longer lag puts at most two fills in a row over, even if every target is trimmed" {
-  build = Build { ..pretend, delay: each(25, 60) }
+  build = Build { ..pretend, fall: each(25, 60) }
   (first, tick) = each((5000, 50), (5000, 260), (200, 10), (160, 10))
   taught = after_plain_runs(5).material()
   for trim in [5, 20, 50, 100] {

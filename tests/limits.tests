@@ -9,8 +9,8 @@ import ./rig {
 
 test "a flicker of 1 leaves no more than one fill in a hundred over or topped up" {
   var misses = 0
-  for delay in 0..=95 by 5 {
-    build = Build { ..pretend, delay, flicker: 1 }
+  for fall in 0..=95 by 5 {
+    build = Build { ..pretend, fall, flicker: 1 }
     var controller = Controller.new(Settings { lag_guess: 100.0 })
     practice(edit controller, 10, build, pretend_bag)
     for _ in 0..50 {
@@ -55,31 +55,31 @@ test "a reading that stays low past the stop point keeps the feed on" {
 }
 
 test "on a sluggish machine, a much longer fall can put a third fill over" {
-  before = Build { ..pretend, fast: 36.0, delay: 0, inertia: 9.0, force: 7.0 }
+  before = Build { ..pretend, fast: 36.0, fall: 0, inertia: 9.0, force: 7.0 }
   var controller = Controller.new(Settings { rebound: 252, lag_guess: 50.0 })
   practice(edit controller, 8, before, bag_of(2965))
-  after = Build { ..before, delay: 51 }
+  after = Build { ..before, fall: 51 }
   results = List.filled_by(4, _ => fill(edit controller, after, bag_of(2965)).outcome().reading)
   expect results[2..] == [2972, 2970]
 }
 
 test "a rise in the slow feed's fall alone can put a third fill over" {
   var controller = after_plain_runs(5)
-  after = Build { ..pretend, fast_delay: 15, delay: 75 }
+  after = Build { ..pretend, fast_fall: 15, fall: 75 }
   results = List.filled_by(4, _ => fill(edit controller, after, pretend_bag).outcome().reading)
   expect results == [5120, 5090, 5068, 5000]
 }
 
 test "until that rise is learned, a run that's cut short can be classed with product in the air" {
   var controller = after_plain_runs(5)
-  after = Build { ..pretend, fast_delay: 15, delay: 75 }
+  after = Build { ..pretend, fast_fall: 15, fall: 75 }
   record = fill_changing(edit controller, [(100, bag_of(2050))], after)
   expect record.outcome().reading == 2050 and record.held == 2100
 }
 
 test "so can a run whose fall is well beyond stall_ticks" {
   var controller = after_plain_runs(5)
-  record = fill(edit controller, Build { ..pretend, delay: 130 }, bag_of(20))
+  record = fill(edit controller, Build { ..pretend, fall: 130 }, bag_of(20))
   expect record.outcome().reading == 20 and record.held == 40
 }
 
@@ -87,13 +87,13 @@ test "and so can one whose stream passes for rest, after the fall has grown" {
   before = Build { ..pretend, fast: 0.8, slow: 0.08 }
   var controller = Controller.new(Settings { flow_ticks: 100 })
   practice(edit controller, 5, before, bag_of(300))
-  record = fill(edit controller, Build { ..before, delay: 65 }, bag_of(10))
+  record = fill(edit controller, Build { ..before, fall: 65 }, bag_of(10))
   expect record.held > record.outcome().reading
 }
 
 test "a rise in the fast feed's fall alone can put a third fill over, with mixed targets" {
   var controller = after_plain_runs(5)
-  after = Build { ..pretend, fast_delay: 40 }
+  after = Build { ..pretend, fast_fall: 40 }
   results = [300, 300, 5000, 5000].map(value => {
     fill(edit controller, after, bag_of(value)).outcome().reading
   })

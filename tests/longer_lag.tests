@@ -8,7 +8,7 @@ import ./rig { after_plain_runs, between, fill, fill_while, practice, pretend, p
 
 test "after the fall gets longer, fills are good from the third on" {
   var controller = after_plain_runs(5)
-  build = Build { ..pretend, delay: each(20, 30, 45, 60) }
+  build = Build { ..pretend, fall: each(20, 30, 45, 60) }
   for run in 1..=14 {
     grade = fill(edit controller, build, pretend_bag).outcome().grade
     if run >= 3 { expect grade == :good }
@@ -35,11 +35,11 @@ test "one fill that's over moves the lag only a quarter of the way" {
 test "on any steady machine, a longer fall puts at most two fills in a row over" (seed: Int) {
   var rng = random.new(seed)
   fast = between(edit rng, 4, 60)
-  delay = rng.below(40)
-  force = rng.below(2) * rng.below(delay + 1)
+  fall = rng.below(40)
+  force = rng.below(2) * rng.below(fall + 1)
   inertia = rng.below(2) * rng.below(5)
-  before = Build { ..pretend, fast: F64(fast), delay, force: F64(force), inertia: F64(inertia) }
-  after = Build { ..before, delay: between(edit rng, delay + 1, 90) }
+  before = Build { ..pretend, fast: F64(fast), fall, force: F64(force), inertia: F64(inertia) }
+  after = Build { ..before, fall: between(edit rng, fall + 1, 90) }
   settings = Settings { rebound: force * fast, lag_guess: 50.0 }
   var controller = Controller.new(settings)
   practice(edit controller, 4, before, Target { ..pretend_bag, value: 2000 })
@@ -59,7 +59,7 @@ test "on any steady machine, a longer fall puts at most two fills in a row over"
   }
 }
 
-const longer = Build { ..pretend, delay: 20 }
+const longer = Build { ..pretend, fall: 20 }
 
 fn slow_lag(controller: Controller) -> F64? { controller.material().slow?.lag }
 
@@ -109,7 +109,7 @@ test "a small fill whose product is late teaches the longer lag, so no large one
   var controller = Controller.new(Settings { rebound: 20 * force })
   practice(edit controller, 5, before, pretend_bag)
 
-  after = Build { ..before, delay: each(50, 60, 90) }
+  after = Build { ..before, fall: each(50, 60, 90) }
   practice(edit controller, each(1, 10), after, Target { ..pretend_bag, value: 20 })
   practice(edit controller, 3, after, pretend_bag)
   expect controller.tally() is Tally { under: 0, over: 0, aborted: 0, .. }
@@ -119,7 +119,7 @@ test "it does so right up to the stall time" {
   var controller = after_plain_runs(5)
 
   // After a fall of 98, the slow feed first shows at tick 100.
-  after = Build { ..pretend, delay: each(60, 80, 95, 98) }
+  after = Build { ..pretend, fall: each(60, 80, 95, 98) }
   small = fill(edit controller, after, Target { ..pretend_bag, value: 20 }).outcome()
   expect small.grade == :good and small.top_ups == 0
   for _ in 0..3 {
@@ -137,10 +137,10 @@ test "on a sluggish machine, a fill of little more than the noise doesn't length
 
 test "a flickering sensor seldom spoils the lag that's believed" {
   var misses = 0
-  for delay in 20..90 {
+  for fall in 20..90 {
     var controller = Controller.new()
     practice(edit controller, 5, Build { ..pretend, flicker: 1 }, pretend_bag)
-    build = Build { ..pretend, flicker: 1, delay }
+    build = Build { ..pretend, flicker: 1, fall }
     practice(edit controller, 2, build, pretend_bag)
     if fill(edit controller, build, pretend_bag).outcome().grade == :over { misses += 1 }
   }

@@ -57,7 +57,7 @@ test "on any machine, a bag that's taken away once it's well begun is lost in ti
   var rng = random.new(seed)
   build = Build {
     fast: F64(between(edit rng, 4, 30)),
-    delay: rng.below(30),
+    fall: rng.below(30),
     inertia: F64(rng.below(5)),
     force: F64(rng.below(2) * rng.below(10)),
   }
@@ -121,7 +121,7 @@ test "a net run is lost at once, however early or late its bag is taken" {
   }
 }
 
-test "a knock ends a net run only if it's further below the lightest bag than a fall may be" {
+test "a knock ends a net run only if it's further below the lightest bag than a drop may be" {
   (rebound, low, is_lost) = each((0, 95, true), (0, 96, false), (10, 85, true), (10, 86, false))
   var controller = Controller.new(Settings { rebound }, after_plain_runs(5).material())
   var filler = start_bag(edit controller)

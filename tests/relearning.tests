@@ -23,7 +23,7 @@ test "whatever the flow was before, fills come right, and the real flow is learn
     ..pretend,
     fast: F64(between(edit rng, 20, 300)),
     slow: 10.0,
-    delay: between(edit rng, 5, 50),
+    fall: between(edit rng, 5, 50),
     inertia: F64(rng.below(2) * rng.below(10)),
   }
 

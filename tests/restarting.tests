@@ -86,7 +86,7 @@ fn spoil(edit controller: Controller, edit filler: Machine, count: Int, reason: 
 
 test "after any abort, the next run waits for what's falling, and then is a fresh run" (seed: Int) {
   var rng = random.new(seed)
-  build = Build { ..pretend, fast: F64(between(edit rng, 4, 12)), delay: between(edit rng, 1, 60) }
+  build = Build { ..pretend, fast: F64(between(edit rng, 4, 12)), fall: between(edit rng, 1, 60) }
   settings = Settings { settle_ticks: between(edit rng, 5, 30), lag_guess: 60.0, max_rise: 20 }
   var controller = Controller.new(settings), filler = Machine.new(build)
   practice(edit controller, rng.below(3), build, pretend_bag)
@@ -101,7 +101,7 @@ test "after any abort, the next run waits for what's falling, and then is a fres
 
   // Nothing more lands until this run's own product does.
   began = record.drives.find_where(drive => drive != :off) else panic("it never fed")
-  expect record.readings[began + build.delay] == record.readings[began]
+  expect record.readings[began + build.fall] == record.readings[began]
 
   fresh.start(pretend_bag)
   for tick in began..record.drives.size {

@@ -112,10 +112,10 @@ test "a resumed run whose wait never ends can be resumed, and forgets a disturba
   expect outcome.net == 5000 and not outcome.is_disturbed
 }
 
-test "a resumed run is lost if it begins further below the tare or a level than a fall may be" {
+test "a resumed run is lost if it begins further below the tare or a level than a drop may be" {
   // No level is reached in 20 readings. After 200, the last 20 were all 3040 or more.
   (count, held) = each((20, 120), (200, 3040))
-  (rebound, fall, is_lost) = each((0, 4, false), (0, 5, true), (10, 14, false), (10, 15, true))
+  (rebound, drop, is_lost) = each((0, 4, false), (0, 5, true), (10, 14, false), (10, 15, true))
   readings_between = each(0, 100)
   var controller = Controller.new(Settings { rebound }, after_plain_runs(5).material())
   var filler = start_bag(edit controller)
@@ -124,10 +124,10 @@ test "a resumed run is lost if it begins further below the tare or a level than 
 
   controller.resume()
   if readings_between == 0 {
-    for _ in 0..34 { expect controller.step(held - fall) == Step { drive: :off } }
+    for _ in 0..34 { expect controller.step(held - drop) == Step { drive: :off } }
   }
 
-  expect controller.step(held - fall)
+  expect controller.step(held - drop)
     == if is_lost { Step { drive: :off, ending: :aborted(:lost) } } else { Step { drive: :fast } }
 }
 
@@ -158,7 +158,7 @@ test "on a noisy machine, a bag that stays put is never lost, however often it's
   seed: Int,
 ) {
   var rng = random.new(seed)
-  build = Build { delay: rng.below(25), inertia: F64(rng.below(4)), force: F64(rng.below(5)) }
+  build = Build { fall: rng.below(25), inertia: F64(rng.below(4)), force: F64(rng.below(5)) }
   var controller = Controller.new(Settings { rebound: 100 })
   practice(edit controller, 2, build, pretend_bag)
   weight = between(edit rng, 101, 139)

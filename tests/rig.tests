@@ -41,9 +41,9 @@ pub fn Record.is_rightly_lost(self, settings: Settings = Settings {}) -> Bool {
   }
 
   filled = level - @readings[0]
-  falls = @readings.last_items(span).map(reading => level - reading)
-  falls.all(fall => fall > 2 * settings.noise + settings.rebound and 4 * fall > filled)
-    and falls.any(fall => 2 * fall > filled)
+  drops = @readings.last_items(span).map(reading => level - reading)
+  drops.all(drop => drop > 2 * settings.noise + settings.rebound and 4 * drop > filled)
+    and drops.any(drop => 2 * drop > filled)
 }
 
 // Makes one run, and lets `meddle` act before each tick's reading.
@@ -98,7 +98,7 @@ pub const cautious = Material {
 }
 
 // The README's pretend filler, which is perfectly steady, and its target.
-pub const pretend = Build { delay: 15, inertia: 0.0, flicker: 0, ripple: 0.0 }
+pub const pretend = Build { fall: 15, inertia: 0.0, flicker: 0, ripple: 0.0 }
 pub const pretend_bag = Target { value: 5000, minus: 5, plus: 5 }
 
 pub fn bag_of(value: Int) -> Target { Target { ..pretend_bag, value } }

@@ -26,7 +26,7 @@ fn any_build(edit rng: random.Rng) -> Build {
   Build {
     ..pretend,
     fast: F64(between(edit rng, 4, 60)),
-    delay: between(edit rng, 5, 50),
+    fall: between(edit rng, 5, 50),
     inertia: F64(rng.below(2) * rng.below(5)),
     sticking: rng.below(9),
   }
@@ -56,8 +56,8 @@ test "no target teaches a fast flow that's far below the real one" (seed: Int) {
 }
 
 test "a small fill doesn't make the next large one go over, though the fast feed falls for longer" {
-  (fast_delay, delay) = each((25, 15), (28, 5))
-  build = Build { ..pretend, fast: each(20.0, 40.0), fast_delay, delay }
+  (fast_fall, fall) = each((25, 15), (28, 5))
+  build = Build { ..pretend, fast: each(20.0, 40.0), fast_fall, fall }
   small_fills = each(0, 1, 30)
   var controller = Controller.new()
   practice(edit controller, 1, build, pretend_bag)
@@ -77,13 +77,13 @@ test "whatever the two falls, fills after a large first one are good in any orde
   build = Build {
     ..pretend,
     fast: F64(between(edit rng, 4, 60)),
-    fast_delay: rng.below(60),
-    delay: rng.below(60),
+    fast_fall: rng.below(60),
+    fall: rng.below(60),
     inertia: F64(rng.below(2) * rng.below(5)),
   }
 
   // The material is saved and restored between fills.
-  settings = Settings { lag_guess: F64(max(build.delay, build.fast_delay else 0)) + build.inertia }
+  settings = Settings { lag_guess: F64(max(build.fall, build.fast_fall else 0)) + build.inertia }
   var material = Material {}
   for run in 0..12 {
     value = if run == 0 {

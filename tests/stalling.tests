@@ -119,7 +119,7 @@ test "a knocked run isn't stalled if its product comes in lumps, or its scale sh
   expect record.ending is :finished(outcome) and outcome.grade == :good
 }
 
-// This covers every fall that's drawn here, so no run is lost.
+// This covers every drop that's drawn here, so no run is lost.
 const bouncy = Settings { rebound: 10_000 }
 
 test "a reading that goes flat stalls the run, whatever it read earlier" (seed: Int) {

@@ -32,14 +32,14 @@ fn expect_no_top_ups(edit controller: Controller, build: Build, target: Target) 
 
 // Its force is no more than what's in the air, or the reading would reach the target too soon.
 fn any_steady_build(edit rng: random.Rng) -> Build {
-  delay = rng.below(50)
+  fall = rng.below(50)
   inertia = rng.below(2) * rng.below(10)
   Build {
     ..pretend,
     fast: F64(between(edit rng, 4, 60)),
-    delay,
+    fall,
     inertia: F64(inertia),
-    force: F64(between(edit rng, 0, delay + inertia)),
+    force: F64(between(edit rng, 0, fall + inertia)),
   }
 }
 
@@ -154,8 +154,8 @@ test "on the pretend filler, fills need a top-up only from a force of 18, and ar
 }
 
 test "a small fill on a sluggish machine with a strong force is good, with one top-up at most" {
-  (delay, inertia, force) = each((23, 10.0, 28.0), (15, 14.0, 23.0), (34, 32.0, 59.0))
-  build = Build { ..pretend, delay, inertia, force }
+  (fall, inertia, force) = each((23, 10.0, 28.0), (15, 14.0, 23.0), (34, 32.0, 59.0))
+  build = Build { ..pretend, fall, inertia, force }
   for value in 60..=220 by 4 {
     var controller = Controller.new(Settings { rebound: covering(build), lag_guess: 100.0 })
     target = Target { ..pretend_bag, value }
@@ -166,7 +166,7 @@ test "a small fill on a sluggish machine with a strong force is good, with one t
 }
 
 test "the force is unknown until a fill is large enough to show it, and one before that can be under" {
-  build = Build { ..pretend, fast: 46.0, delay: 51, force: 32.0 }
+  build = Build { ..pretend, fast: 46.0, fall: 51, force: 32.0 }
   first = each(92, 5000)
   var controller = Controller.new(Settings { rebound: covering(build), lag_guess: 51.0 })
   practice(edit controller, 1, build, Target { ..pretend_bag, value: first })
@@ -175,7 +175,7 @@ test "the force is unknown until a fill is large enough to show it, and one befo
 }
 
 test "a force that fades faster than the slow feed fills needs a stall_ticks that outlasts it" {
-  build = Build { ..pretend, fast: 50.0, delay: 41, inertia: 37.0, force: 72.0 }
+  build = Build { ..pretend, fast: 50.0, fall: 41, inertia: 37.0, force: 72.0 }
   settings = Settings { rebound: covering(build), lag_guess: 100.0 }
 
   var hasty = Controller.new(settings)

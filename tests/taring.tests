@@ -141,7 +141,7 @@ test "net runs teach what plain ones do, and a plain run after them has no tare"
 
 test "from its tare on, a net run is a plain one whose target is that much higher" (seed: Int) {
   var rng = random.new(seed)
-  build = Build { delay: rng.below(30), inertia: F64(rng.below(5)), force: F64(rng.below(3)) }
+  build = Build { fall: rng.below(30), inertia: F64(rng.below(5)), force: F64(rng.below(3)) }
   settings = Settings { settle_ticks: between(edit rng, 5, 30), rebound: 50, max_rise: 100 }
   target = Target { ..pretend_bag, value: between(edit rng, -10, 2000) }
   var controller = Controller.new(settings), filler = Machine.new(build, seed)

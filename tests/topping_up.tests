@@ -69,7 +69,7 @@ test "nor is it in any round of five large fills and a small one" {
 }
 
 test "nor once many small fills have lowered the learned flow" {
-  build = Build { ..pretend, delay: 9, sticking: 12 }
+  build = Build { ..pretend, fall: 9, sticking: 12 }
   var controller = Controller.new()
   practice(edit controller, 3, build, pretend_bag)
   practice(edit controller, 20, build, bag_of(60))
@@ -78,17 +78,17 @@ test "nor once many small fills have lowered the learned flow" {
 
 test "whatever leaves a small fill short, its top-ups make it good" (seed: Int) {
   var rng = random.new(seed)
-  delay = between(edit rng, 5, 40)
+  fall = between(edit rng, 5, 40)
   taught_on = Build {
     ..pretend,
-    delay,
+    fall,
     inertia: F64(rng.below(2) * rng.below(5)),
     sticking: rng.below(11),
   }
 
   // With a guess that's right, no top-up has shown how long the valve takes to open.
   var controller =
-    Controller.new(Settings { lag_guess: F64(delay + each(0, 20)) + taught_on.inertia })
+    Controller.new(Settings { lag_guess: F64(fall + each(0, 20)) + taught_on.inertia })
   practice(edit controller, 3, taught_on, bag_of(2000))
 
   // The valve may have got worse since, or the flow may have fallen.
@@ -99,14 +99,14 @@ test "whatever leaves a small fill short, its top-ups make it good" (seed: Int) 
 
 test "a pulse is waited for, though it's in the air for longer than the settling time" {
   var controller = stopping_short(70.0, Settings { settle_ticks: 10 })
-  outcome = fill(edit controller, Build { delay: 60, inertia: 0.0 }).outcome()
+  outcome = fill(edit controller, Build { fall: 60, inertia: 0.0 }).outcome()
   expect outcome.grade == :good and outcome.top_ups == 1
 }
 
 // The last of the stream is missing, so the run sees almost no overrun.
 test "a pulse is waited for, though the hopper faltered just before the stop" {
   var controller = Controller.new(Settings { lag_guess: 60.0 })
-  build = Build { ..pretend, delay: 60 }
+  build = Build { ..pretend, fall: 60 }
   target = Target { ..pretend_bag, value: 1000 }
   record = fill_while(edit controller, build, target, (tick, _, filler) => {
     filler.build.slow = if 445 <= tick < 500 { 0.0 } else { build.slow }
@@ -158,7 +158,7 @@ test "on all sorts of steady machines, fills come to be good without top-ups" {
   build = Build {
     slow,
     fast: slow * each(3.0, 10.0, 40.0),
-    delay: each(0, 12, 40),
+    fall: each(0, 12, 40),
     inertia: each(0.0, 3.0, 15.0),
     sticking: each(0, 3),
   }
@@ -176,8 +176,8 @@ test "after the machine changes a great deal, it's learned again" {
   var controller = Controller.new()
   practice(edit controller, 5)
   changed = each(
-    Build { delay: 50 },
-    Build { delay: 0, inertia: 0.0 },
+    Build { fall: 50 },
+    Build { fall: 0, inertia: 0.0 },
     Build { fast: 60.0, slow: 5.0 },
     Build { fast: 6.0, slow: 0.6 },
   )

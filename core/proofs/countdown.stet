@@ -2,7 +2,7 @@
 // alone.
 
 pub spec data Countdown {
-  // How many spells of feeding and of waiting there can still be.
+  // How many stages of feeding and of waiting there can still be.
   stages: Int = 0,
   // How much longer a pulse or a wait can last.
   ticks: Int = 0,
