@@ -1,40 +1,17 @@
 // Refines a material from a settled result.
 
 import ./arrival { Arrival }
+import ./legs { Legs }
+import ./lowering
 import ./material { Material, PulseLag }
 import ./settings { Settings }
-import ./speed { Flow, Lag, Leg, Speed }
+import ./speed { Flow, Lag, Speed }
 import ./target { Grade, rise }
 import ./top_up { Pulse }
 
-// How a run was fed. `handover` is the first part of `slow`, in which the fast flow died away.
-internal data Legs {
-  fast: Leg = Leg {},
-  handover: Leg = Leg {},
-  slow: Leg = Leg {},
-  // This counts from the run's first reading.
-  arrival: Arrival = Arrival.new(0),
-  // Whether the target has been lowered since the first leg was last fed. If so, the slow leg may
-  // not have had the room that was planned for it.
-  is_lowered_late: Bool = false,
-}
-
-internal fn Legs.was_fed(self) -> Bool { @fast.ticks > 0 or @slow.ticks > 0 }
-
 // A rise is no sign of a lag if the run sent nothing, or if it came too late to be what was sent.
-internal fn Legs.can_show_lag(self, settings: Settings) -> Bool {
-  @was_fed() and @arrival.has_shown_in_time(settings)
-}
-
-// Whether the target was lowered, and the slow leg hasn't lasted long enough to show its own flow.
-// This goes by the learned lag, so that a longer one is still learned if every target is trimmed.
-internal fn Legs.is_cut_short(self, known: Material, settings: Settings) -> Bool {
-  @is_lowered_late and not speed.is_steady(@slow, known.longest_response(settings), settings)
-}
-
-// Whether the fast leg had barely begun to land when it ended, if it had at all.
-fn Legs.is_fast_rough(self, settings: Settings) -> Bool {
-  @fast.ticks < i128(@arrival.unseen_ticks) + settings.flow_ticks
+internal fn can_show_lag(legs: Legs, settings: Settings) -> Bool {
+  legs.was_fed() and legs.arrival.has_shown_in_time(settings)
 }
 
 // What one result showed about each speed.
@@ -70,7 +47,7 @@ internal fn lesson_of(known: Material, legs: Legs, settled: Int, settings: Setti
   var seen_slow = known_slow.observed(slow, slow_overrun, slow_flow, slow_delay, settings)
 
   // So would a slow leg that was cut short while the fast one was still landing.
-  if fast.ticks > 0 and legs.is_cut_short(known, settings) { seen_slow = none }
+  if fast.ticks > 0 and lowering.is_cut_short(known, legs, settings) { seen_slow = none }
 
   // On a sluggish machine the meter can still be short of the real flow, and a fill that's timed by
   // that goes over. With no fast leg, the mean is exact.
@@ -150,7 +127,7 @@ internal fn learn_longest_fast_lag(
   if lesson.fast is none or is_timed { return }
 
   known.longest_fast_lag = if legs.fast.ticks <= legs.arrival.unseen_ticks
-      or not legs.can_show_lag(settings) {
+      or not can_show_lag(legs, settings) {
     some(known.longest_fast_lag else settings.lag_guess)
   } else if legs.is_fast_rough(settings) {
     // The fall has shown, and what a sluggish machine adds to it is no more than the slow lag.
@@ -161,7 +138,7 @@ internal fn learn_longest_fast_lag(
 }
 
 internal fn learn_delay(edit known: Material, legs: Legs, settled: Int, settings: Settings) {
-  has_delivered = legs.can_show_lag(settings) and rise(legs.fast.from, settled) > settings.noise
+  has_delivered = can_show_lag(legs, settings) and rise(legs.fast.from, settled) > settings.noise
   if settings.rebound == 0 or not has_delivered { return }
   seen = Lag.of(F64(legs.arrival.unseen_ticks)) else return
   known.delay = blend(known.delay else seen, seen)
@@ -223,10 +200,10 @@ internal fn learn_from_grade(
   is_confirmed = known.was_over and grade == :over
   known.was_over = grade == :over
   slow = known.slow else return
-  if not is_confirmed or legs.is_cut_short(known, settings) { return }
+  if not is_confirmed or lowering.is_cut_short(known, legs, settings) { return }
 
   // If the first feed never showed, as when it's too short to open the valve, its delay is no lag.
-  if not legs.can_show_lag(settings) { return }
+  if not can_show_lag(legs, settings) { return }
 
   // A slow leg that ended before any of it had landed shows only the delay. What a sluggish machine
   // adds to that is unknown, but it's no more than the old lag.
@@ -245,7 +222,7 @@ internal fn learn_from_late_product(
   settled: Int,
   settings: Settings,
 ) {
-  if not legs.can_show_lag(settings) { return }
+  if not can_show_lag(legs, settings) { return }
   slow = known.slow else return
   delay = F64(legs.arrival.unseen_ticks)
   off_ticks = delay - F64(legs.fast.ticks) - F64(legs.slow.ticks)
@@ -253,7 +230,7 @@ internal fn learn_from_late_product(
 
   // On a sluggish machine, little more than the noise takes much longer than the lag to show.
   if rise(legs.fast.from, settled) <= 2 * i128(settings.noise) { return }
-  if legs.is_cut_short(known, settings) { return }
+  if lowering.is_cut_short(known, legs, settings) { return }
 
   // The lag has grown by as much as the delay. If the old delay is unknown, this errs long.
   believe_at_once(edit known, slow.lag + delay - (known.delay else 0.0), delay)

@@ -1,3 +1,5 @@
+import ./speed { Leg }
+
 const usual = Settings { flow_ticks: 10, lag_guess: 30.0 }
 const slowly = Speed { flow: 2.0, lag: 10.0 }
 const quickly = Speed { flow: 20.0, lag: 12.0 }

@@ -4,13 +4,16 @@ import ./arrival { Arrival }
 import ./container { BadRange, Container }
 import ./flow { FlowMeter }
 import ./history { History, has_no_longer_lag }
-import ./learning { Legs }
+import ./learning
+import ./legs { Legs }
 import ./load { Load }
+import ./lowering
 import ./material { Material }
 import ./proofs/countdown { Countdown }
 import ./settings { Settings }
 import ./settling { Settling }
 import ./speed { Leg, Speed }
+import ./switching
 import ./target { Grade, Target, rise }
 import ./top_up { Pulse }
 import ./watch { Watch }
@@ -91,7 +94,7 @@ pub fn Run.fill_into(edit self, container: Container) {
 pub fn Run.change_target(edit self, target: Target) fails BadRange {
   @container = @container?.with_target(target)
   gross = @container?.gross_target() else target
-  if gross.value < @target.value { @legs.is_lowered_late = true }
+  if gross.value < @target.value { @legs.lowered_at = @legs.first_leg_ticks() }
   @target = gross
 }
 
@@ -212,35 +215,32 @@ fn Run.fault(self) -> AbortReason? {
 
 fn Run.feed_fast(edit self, reading: Int, flow: F64) -> Stage {
   @legs.fast.observe(reading, @safe_flow(flow, @material.fast, @legs.fast, reading))
-  if @has_enough(reading) or @material.should_slow(@legs.fast, @remaining(reading), @settings) {
+  if @has_enough(reading)
+      or switching.should_slow(@material, @legs.fast, @remaining(reading), @settings) {
     return @feed_slowly(reading, flow)
   }
 
   @legs.fast.ticks += 1
-  @legs.is_lowered_late = false
   :fast
 }
 
 fn Run.feed_slowly(edit self, reading: Int, flow: F64) -> Stage {
   @legs.slow.observe(reading, @safe_flow(flow, @material.slow, @legs.slow, reading))
-  if F64(@legs.slow.ticks) <= @material.planned_slow_ticks(@settings) {
+  if F64(@legs.slow.ticks) <= switching.planned_slow_ticks(@material, @settings) {
     @legs.handover = @legs.slow
   }
 
-  remaining = @remaining(reading)
-  if @has_enough(reading)
-      or @material.should_stop(@legs.fast, @legs.slow, remaining, @settings)
-      or (@is_disturbed and remaining <= @material.least_overrun(@legs.slow, @settings))
-      or (@legs.is_cut_short(@material, @settings)
-        and @material.has_sent_enough(
-          @legs.fast, @legs.slow, @legs.arrival.unseen_ticks, remaining, @settings,
-        )) {
-    return :settling(@begin_first_wait())
-  }
-
+  if @should_stop(reading) { return :settling(@begin_first_wait()) }
   @legs.slow.ticks += 1
-  if @legs.fast.ticks == 0 { @legs.is_lowered_late = false }
   :slow
+}
+
+fn Run.should_stop(self, reading: Int) -> Bool {
+  remaining = @remaining(reading)
+  @has_enough(reading)
+    or switching.should_stop(@material, @legs.fast, @legs.slow, remaining, @settings)
+    or (@is_disturbed and remaining <= switching.least_overrun(@material, @legs.slow, @settings))
+    or lowering.has_sent_enough(@material, @legs, remaining, @settings)
 }
 
 // A knock can make the flow seem to have stopped, and believing that would overfill.
@@ -293,7 +293,10 @@ fn Run.settle(edit self, take wait: Settling, reading: Int) -> Stage {
 
   possible_flow = learning.possible_slow_flow(@material, @legs, reading, @settings)
   var lesson = learning.lesson_of(@material, @legs, reading, @settings)
-  if not @legs.can_show_lag(@settings) { lesson = lesson.with_no_longer_lags(@material, @settings) }
+  if not learning.can_show_lag(@legs, @settings) {
+    lesson = lesson.with_no_longer_lags(@material, @settings)
+  }
+
   if not @is_disturbed {
     learning.learn_longest_fast_lag(edit @material, @legs, lesson, @settings)
     learning.learn(edit @material, lesson)

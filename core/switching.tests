@@ -1,3 +1,5 @@
+import ./speed { Speed }
+
 const usual = Settings { flow_ticks: 10 }
 
 const rice = Material {
@@ -15,11 +17,11 @@ fn switch_point(switches: fn(F64) -> Bool) -> Int {
 }
 
 fn slow_point(fast: Leg) -> Int {
-  switch_point(remaining => rice.should_slow(fast, remaining, usual))
+  switch_point(remaining => should_slow(rice, fast, remaining, usual))
 }
 
 fn stop_point(fast: Leg, slow: Leg) -> Int {
-  switch_point(remaining => rice.should_stop(fast, slow, remaining, usual))
+  switch_point(remaining => should_stop(rice, fast, slow, remaining, usual))
 }
 
 test "the stop point follows the present flow" {
@@ -42,14 +44,14 @@ test "what's in the air counts before the reading has moved" {
   expect slow_point(Leg { ticks: 6 }) == 120 + 12 + 20 + 112
 }
 
-test "a new material isn't fed fast" { expect Material {}.should_slow(Leg {}, 1e9, usual) }
+test "a new material isn't fed fast" { expect should_slow(Material {}, Leg {}, 1e9, usual) }
 
 // The terms are the force, one more tick, and the room for the slow phase.
 test "a force that leaves a lag of under one tick may be the whole rebound" {
   (lag, force) = each((1.0, 280), (0.5, 600))
   felt = Material { fast: Speed { flow: 20.0, lag }, slow: Speed { flow: 2.0, lag }, delay: 15.0 }
   settings = Settings { ..usual, rebound: 600 }
-  expect switch_point(remaining => felt.should_slow(Leg {}, remaining, settings))
+  expect switch_point(remaining => should_slow(felt, Leg {}, remaining, settings))
     == force + 20 + 130
 }
 
@@ -58,5 +60,5 @@ test "a rebound that's far more than enough doesn't hide a flow that has gone up
   felt = Material { ..rice, delay: 10.0 }
   settings = Settings { ..usual, rebound: each(20, 1_000_000) }
   slow = Leg { ticks: 20, from: 0, to: 30, flow: 6.0 }
-  expect switch_point(remaining => felt.should_stop(Leg {}, slow, remaining, settings)) == 31
+  expect switch_point(remaining => should_stop(felt, Leg {}, slow, remaining, settings)) == 31
 }
