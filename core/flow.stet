@@ -21,3 +21,7 @@ pub fn FlowMeter.measure(edit self, reading: Int) -> F64 {
   for tick, past in @readings { moment += (F64(tick) - middle) * F64(rise(reading, past)) }
   12.0 * moment / (count * (count * count - 1.0))
 }
+
+// The most that one `jump` in the reading adds to the measured flow. A least-squares slope weighs
+// each tick's rise by a parabola that peaks midway through the window, at 1.5 times its mean.
+internal fn most_flow_from_jump(jump: F64, window: Int) -> F64 { 1.5 * jump / F64(window) }

@@ -13,3 +13,11 @@ test "huge readings lose no precision" {
   top = Int.max_value()
   expect flows([top - 6, top - 3, top], 2).last() == 3.0
 }
+
+test "a jump adds no more to the flow than its bound, and nearly that much" {
+  window = each(16, 17, 50)
+  readings = List.filled(window + 1, 0) + List.filled(window + 1, 100)
+  highest = flows(readings, window).max() else never
+  bound = most_flow_from_jump(100.0, window)
+  expect 0.9 * bound < highest <= bound
+}

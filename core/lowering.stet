@@ -39,7 +39,8 @@ fn expected_overrun(known: Material, legs: Legs, settings: Settings) -> F64 {
 
   // The guess at the fast speed is so high that stopping by it could leave too much to top up.
   known_fast = known.fast else known_slow
-  at_slowing = known_fast.forecast_from_rest(fast, known.delay else 0.0, settings).overrun
+  is_steady = speed.is_steady(fast, known.response(known_fast), settings)
+  at_slowing = known_fast.forecast_from_rest(fast, is_steady).overrun
   at_slowing + known_slow.flow * F64(slow.ticks) - F64(rise(slow.from, slow.to))
 }
 

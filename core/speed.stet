@@ -1,6 +1,7 @@
 // The model of one speed of the feed: its overrun is its flow times its lag.
 
 import ./arrival { Arrival }
+import ./flow { most_flow_from_jump }
 import ./settings { Settings, Ticks }
 import ./target { rise }
 
@@ -51,8 +52,8 @@ internal fn Leg.unlanded(self, flow: F64) -> F64 { flow * F64(@ticks) - F64(rise
 internal data Forecast { overrun: F64, flow: F64 }
 
 // The forecast for a leg that started with the feed off.
-internal fn Speed.forecast_from_rest(self, leg: Leg, delay: F64, settings: Settings) -> Forecast {
-  if is_steady(leg, max(@lag, delay), settings) { return @forecast_at(leg.flow) }
+internal fn Speed.forecast_from_rest(self, leg: Leg, is_leg_steady: Bool) -> Forecast {
+  if is_leg_steady { return @forecast_at(leg.flow) }
 
   // The measured flow is still building up, so count what was sent, less what has arrived.
   flow = max(@flow, leg.flow)
@@ -62,24 +63,15 @@ internal fn Speed.forecast_from_rest(self, leg: Leg, delay: F64, settings: Setti
 // The reading jumps by the stream's force as it first lands, which the meter takes for flow. This
 // takes off the most that the jump could have added, or a short fill would always stop short.
 internal fn Speed.without_impact(self, leg: Leg, delay: F64, settings: Settings) -> Leg {
-  response = max(@lag, delay)
-  if is_steady(leg, response, settings) { return leg }
-
   jump = min(@flow * delay, F64(settings.rebound))
-  window = leg.ticks.clamp(1, flow_window(response, settings))
-  Leg { ..leg, flow: leg.flow - 1.5 * jump / F64(window) }
+  window = leg.ticks.clamp(1, flow_window(max(@lag, delay), settings))
+  Leg { ..leg, flow: leg.flow - most_flow_from_jump(jump, window) }
 }
 
 // The forecast for a leg that followed a faster one. At first the measured flow is the faster
-// leg's, and going by that would stop far too early. The change of speed takes `response` ticks to
-// show.
-internal fn Speed.forecast_after_fast(
-  self,
-  leg: Leg,
-  response: F64,
-  settings: Settings,
-) -> Forecast {
-  @forecast_at(if is_steady(leg, response, settings) { leg.flow } else { @flow })
+// leg's, and going by that would stop far too early.
+internal fn Speed.forecast_after_fast(self, leg: Leg, is_leg_steady: Bool) -> Forecast {
+  @forecast_at(if is_leg_steady { leg.flow } else { @flow })
 }
 
 // How long such a leg should last, for the faster flow to die away with time to spare.
@@ -92,11 +84,7 @@ fn Speed.forecast_at(self, flow: F64) -> Forecast { Forecast { overrun: flow * @
 // Whether the measured flow is this leg's own. One lag would do for a pure delay, but a machine
 // with inertia is only two thirds of the way to its new speed by then.
 internal fn is_steady(leg: Leg, lag: F64, settings: Settings) -> Bool {
-  F64(leg.ticks) >= ticks_to_steady(lag, settings)
-}
-
-internal fn ticks_to_steady(lag: F64, settings: Settings) -> F64 {
-  2.0 * lag + F64(flow_window(lag, settings))
+  F64(leg.ticks) >= 2.0 * lag + F64(flow_window(lag, settings))
 }
 
 // Whether a finished leg was steady, going only by its `overrun` and by how long its own run's

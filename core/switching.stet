@@ -11,8 +11,8 @@ internal fn should_slow(known: Material, fast: Leg, remaining: F64, settings: Se
   slow = known.slow else return true
 
   usual = known.fast_or_guess(settings)
-  var forecast =
-    usual.forecast_from_rest(fast, max(known.delay else 0.0, untimed_response(known)), settings)
+  is_steady = is_surely_steady(known, fast, known.response(usual), settings)
+  var forecast = usual.forecast_from_rest(fast, is_steady)
 
   // If the fast lag hasn't been timed, what this leg has yet to land may show that it's longer.
   if known.longest_fast_lag is some(longest) {
@@ -41,12 +41,22 @@ fn stream_force(known: Material, fast: Leg, flow: F64, settings: Settings) -> F6
 
 internal fn planned_slow_ticks(known: Material, settings: Settings) -> F64 {
   usual = speed.ticks_after_fast(known.longest_response(settings), settings)
-  max(usual, speed.ticks_to_steady(untimed_response(known), settings))
+  max(usual, ticks_to_outlast_fast_lag(known, settings))
 }
 
-// A leg is steady after two responses, so by this one it outlasts the longest that the fast lag may
-// be. Going by all of that lag would slow every fill whose fast phase is short.
-fn untimed_response(known: Material) -> F64 { (known.longest_fast_lag else 0.0) / 2.0 }
+// Whether a leg's measured flow is its own, even if the fast lag is longer than was learned.
+fn is_surely_steady(known: Material, leg: Leg, response: F64, settings: Settings) -> Bool {
+  speed.is_steady(leg, response, settings)
+    and F64(leg.ticks) >= ticks_to_outlast_fast_lag(known, settings)
+}
+
+// Until the fast lag has been timed, a leg has to last the longest that it may be, and then long
+// enough to measure the flow. Treating that bound as a known lag would slow every fill whose fast
+// phase is short. So it's waited out only once, and the window is that of a lag halfway to it.
+fn ticks_to_outlast_fast_lag(known: Material, settings: Settings) -> F64 {
+  longest = known.longest_fast_lag else return 0.0
+  longest + F64(speed.flow_window(longest / 2.0, settings))
+}
 
 // Whether stopping now would land nearer the target than stopping a tick later.
 internal fn should_stop(
@@ -58,11 +68,12 @@ internal fn should_stop(
 ) -> Bool {
   usual = known.slow_or_guess(settings)
   forecast = if fast.ticks == 0 {
-    delay = known.delay else 0.0
-    usual.forecast_from_rest(usual.without_impact(slow, delay, settings), delay, settings)
+    is_steady = speed.is_steady(slow, known.response(usual), settings)
+    leg = if is_steady { slow } else { usual.without_impact(slow, known.delay else 0.0, settings) }
+    usual.forecast_from_rest(leg, is_steady)
   } else {
-    response = max(known.longest_response(settings), untimed_response(known))
-    usual.forecast_after_fast(slow, response, settings)
+    is_steady = is_surely_steady(known, slow, known.longest_response(settings), settings)
+    usual.forecast_after_fast(slow, is_steady)
   }
 
   remaining <= forecast.overrun + forecast.flow / 2.0
