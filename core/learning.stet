@@ -87,23 +87,6 @@ fn cautious_fast_flow(known: Material, legs: Legs, sent: F64, settings: Settings
   if known.fast is none and is_rough and 0.0 <= flow < guess { blend(guess, flow) } else { flow }
 }
 
-// How high the slow flow may be, if its leg was too short to show it, or else 0. Such a leg teaches
-// its mean, which a valve that's slow to open makes far too low.
-internal fn possible_slow_flow(
-  known: Material,
-  legs: Legs,
-  settled: Int,
-  settings: Settings,
-) -> F64 {
-  Legs { fast, slow, arrival, .. } = legs
-  if fast.ticks > 0 or slow.shows_own_flow(F64(rise(slow.to, settled)), arrival, settings) {
-    return 0.0
-  }
-
-  open_ticks = F64(slow.ticks) - known.opening_ticks()
-  max(known.slow?.flow else 0.0, F64(rise(slow.from, settled)) / max(open_ticks, 1.0))
-}
-
 internal fn learn(edit known: Material, lesson: Lesson) {
   if lesson.slow is some(seen) { known.slow = blended(known.slow else seen, seen) }
 
@@ -151,6 +134,8 @@ internal fn learn_from_pulse(
   settled: Int,
   settings: Settings,
 ) {
+  if pulse.sizing.is_flow_in_doubt { return }
+
   // A pulse that delivered nothing may have met a blockage, which says nothing about the next run.
   if rise(pulse.from, settled) <= settings.noise { return }
   seen = pulse.observed_lag(settled) else return

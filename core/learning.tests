@@ -1,4 +1,5 @@
 import ./speed { Leg }
+import ./top_up { Sizing }
 
 const usual = Settings { flow_ticks: 10, lag_guess: 30.0 }
 const slowly = Speed { flow: 2.0, lag: 10.0 }
@@ -66,7 +67,7 @@ test "a pulse or a delay is learned only from a rise of more than the noise" {
   var known = rice
   learn_from_pulse(
     edit known,
-    Pulse { from: 0, ticks: 1, flow: 2.0 },
+    Pulse { from: 0, ticks: 1, sizing: Sizing { flow: 2.0 } },
     shown_after(9),
     settled,
     usual,

@@ -15,7 +15,7 @@ import ./settling { Settling }
 import ./speed { Leg, Speed }
 import ./switching
 import ./target { Grade, Target, rise }
-import ./top_up { Pulse }
+import ./top_up { Pulse, Sizing }
 import ./watch { Watch }
 
 // What the feed should do until the next reading.
@@ -74,8 +74,6 @@ pub type Run {
   latest_arrival: Arrival? = none,
   // The lag that the result showed, before any top-up.
   shown_lag: F64 = 0.0,
-  // Whether the run was too short to tell a lower flow from a valve that's slow to open.
-  is_flow_in_doubt: Bool = false,
   pub readonly top_ups: Int = 0,
 }
 
@@ -285,13 +283,14 @@ fn Run.settle(edit self, take wait: Settling, reading: Int) -> Stage {
   @keep_waiting(edit wait, reading)
   if not wait.has_settled(@settings) { return :settling(wait) }
 
+  known = @material
+
   // The delay comes first, since the legs are judged by it.
   if not @is_disturbed {
     learning.learn_from_late_product(edit @material, @legs, reading, @settings)
     learning.learn_delay(edit @material, @legs, reading, @settings)
   }
 
-  possible_flow = learning.possible_slow_flow(@material, @legs, reading, @settings)
   var lesson = learning.lesson_of(@material, @legs, reading, @settings)
   if not learning.can_show_lag(@legs, @settings) {
     lesson = lesson.with_no_longer_lags(@material, @settings)
@@ -311,19 +310,16 @@ fn Run.settle(edit self, take wait: Settling, reading: Int) -> Stage {
     lesson.slow else @material.slow
   }
 
-  // Too low a flow makes a pulse go over, while too high a one only takes another pulse.
-  flow = best?.flow else 0.0
-  @is_flow_in_doubt = possible_flow > flow
-  @top_up_or_finish(reading, max(flow, possible_flow), @material.pulse_lag)
+  @top_up_or_finish(reading, Sizing.first(known, @legs, best?.flow else 0.0, reading, @settings))
 }
 
-fn Run.top_up_or_finish(edit self, settled: Int, flow: F64, pulse_lag: F64?) -> Stage {
+fn Run.top_up_or_finish(edit self, settled: Int, sizing: Sizing) -> Stage {
   if @target.grade(settled) != :under or @top_ups >= @settings.max_top_ups {
     learning.learn_from_grade(edit @material, @legs, @target.grade(settled), @shown_lag, @settings)
     return :ended(:finished(@outcome(settled)))
   }
 
-  pulse = Pulse.plan(settled, @remaining(settled), flow, pulse_lag else 0.0, @settings)
+  pulse = Pulse.plan(settled, @remaining(settled), sizing, @settings)
   @top_ups += 1
   :pulsing(pulse, 1)
 }
@@ -331,7 +327,7 @@ fn Run.top_up_or_finish(edit self, settled: Int, flow: F64, pulse_lag: F64?) -> 
 fn Run.continue_pulse(self, pulse: Pulse, ticks_on: Int, reading: Int) -> Stage {
   // The target may have changed since the pulse began. A disturbed run's flow is in doubt, so its
   // pulse gets no longer.
-  wanted = Pulse.plan(pulse.from, @remaining(pulse.from), pulse.flow, pulse.lag, @settings).ticks
+  wanted = Pulse.plan(pulse.from, @remaining(pulse.from), pulse.sizing, @settings).ticks
   ticks = if @is_disturbed { min(wanted, pulse.ticks) } else { wanted }
   if ticks_on < ticks and reading < @target.value { return :pulsing(pulse, ticks_on + 1) }
 
@@ -343,17 +339,11 @@ fn Run.settle_pulse(edit self, pulse: Pulse, take wait: Settling, reading: Int) 
   @keep_waiting(edit wait, reading)
   if not wait.has_settled(@settings) { return :pausing(pulse, wait) }
 
-  if not @is_flow_in_doubt and @latest_arrival is some(arrival) {
+  if @latest_arrival is some(arrival) {
     learning.learn_from_pulse(edit @material, pulse, arrival, reading, @settings)
   }
 
-  lag = if @is_disturbed or @is_flow_in_doubt {
-    pulse.cautious_lag(reading, @remaining(reading))
-  } else {
-    pulse.observed_lag(reading)
-  }
-
-  @top_up_or_finish(reading, pulse.flow, lag)
+  @top_up_or_finish(reading, pulse.next_sizing(reading, @remaining(reading), @is_disturbed))
 }
 
 fn Run.outcome(self, reading: Int) -> Outcome {
