@@ -72,8 +72,8 @@ pub type Run {
   legs: Legs = Legs {},
   // This counts from when the feed last came on, and is none until it has.
   latest_arrival: Arrival? = none,
-  // The lag that the result showed, before any top-up.
-  shown_lag: F64 = 0.0,
+  // The run's Lesson gives this, and its grade decides whether it's believed.
+  suspected_lag: F64? = none,
   pub readonly top_ups: Int = 0,
 }
 
@@ -283,39 +283,17 @@ fn Run.settle(edit self, take wait: Settling, reading: Int) -> Stage {
   @keep_waiting(edit wait, reading)
   if not wait.has_settled(@settings) { return :settling(wait) }
 
-  known = @material
-
-  // The delay comes first, since the legs are judged by it.
-  if not @is_disturbed {
-    learning.learn_from_late_product(edit @material, @legs, reading, @settings)
-    learning.learn_delay(edit @material, @legs, reading, @settings)
-  }
-
-  var lesson = learning.lesson_of(@material, @legs, reading, @settings)
-  if not learning.can_show_lag(@legs, @settings) {
-    lesson = lesson.with_no_longer_lags(@material, @settings)
-  }
-
-  if not @is_disturbed {
-    learning.learn_longest_fast_lag(edit @material, @legs, lesson, @settings)
-    learning.learn(edit @material, lesson)
-  }
-
-  @shown_lag = learning.full_lag(@material, @legs, lesson, reading, @settings)
-
-  // Pulses go by the flow that this run showed, unless a disturbance may have spoiled that.
-  best = if @is_disturbed {
-    @material.slow else lesson.slow
-  } else {
-    lesson.slow else @material.slow
-  }
-
-  @top_up_or_finish(reading, Sizing.first(known, @legs, best?.flow else 0.0, reading, @settings))
+  lesson = learning.lesson_of(@material, @legs, reading, @is_disturbed, @settings)
+  sizing = Sizing.first(@material, @legs, lesson.slow_flow, reading, @settings)
+  @material = lesson.material
+  @suspected_lag = lesson.suspected_lag
+  @top_up_or_finish(reading, sizing)
 }
 
 fn Run.top_up_or_finish(edit self, settled: Int, sizing: Sizing) -> Stage {
-  if @target.grade(settled) != :under or @top_ups >= @settings.max_top_ups {
-    learning.learn_from_grade(edit @material, @legs, @target.grade(settled), @shown_lag, @settings)
+  grade = @target.grade(settled)
+  if grade != :under or @top_ups >= @settings.max_top_ups {
+    learning.learn_from_grade(edit @material, @legs, grade, @suspected_lag, @settings)
     return :ended(:finished(@outcome(settled)))
   }
 

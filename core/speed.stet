@@ -131,3 +131,16 @@ internal fn Speed.observed(
 internal fn lag_of(leg: Leg, overrun: F64, flow: F64) -> F64 {
   min(max(overrun / flow, 0.0), F64(leg.ticks))
 }
+
+internal fn Speed.blended_with(self, seen: Speed) -> Speed {
+  Speed { flow: blend(@flow, seen.flow), lag: blend(@lag, seen.lag) }
+}
+
+// Moves a quarter of the way, so that one odd result can't throw the next fill far.
+internal fn blend(known: F64, seen: F64) -> F64 {
+  require known.is_finite(), seen.is_finite()
+  claim known <= result <= seen or seen <= result <= known
+
+  next = known + (seen - known) / 4.0
+  next.clamp(min(known, seen), max(known, seen))
+}
