@@ -304,6 +304,10 @@ export fn Controller.step(edit self, reading: Int) -> Step {
   spec packed = if before.phase() != :done { before.packing } else { none }
   spec is_missing = packed?.is_missing(reading, before.settings) == true
 
+  // Both a top-up and a class act on the reading as though everything had landed.
+  spec starts_top_up = past.quiet.size > 0 and result.drive != :off
+  spec is_taken_as_landed = starts_top_up or result.ending is some(:finished(_))
+
   // A run gets none of the readings of a wait, until the one that ends it.
   claim @history == if is_withheld(before, self) { past } else { past.after(reading, result.drive) }
   claim ends_once(before, self, result)
@@ -395,7 +399,7 @@ export fn Controller.step(edit self, reading: Int) -> Step {
   claim if past.readings.size == 0 and result.drive != :off { grade == :under }
 
   // Once the feed has been off, only a settled reading that's under tolerance turns it on again.
-  claim if past.quiet.size > 0 and result.drive != :off {
+  claim if starts_top_up {
     has_settled(past.quiet + [reading], @settings) and grade == :under
   }
 
@@ -417,9 +421,7 @@ export fn Controller.step(edit self, reading: Int) -> Step {
   }
 
   // Whatever lag was learned, no run is classed or topped up while its product has yet to show.
-  claim if result.ending is some(:finished(_)) or (past.quiet.size > 0 and result.drive != :off) {
-    not past.with_reading(reading).may_be_in_air(@settings)
-  }
+  claim if is_taken_as_landed { not past.with_reading(reading).may_be_in_air(@settings) }
 
   // A run is unsettled when a wait runs out of time, and no wait goes on past that.
   spec time_limit = before.settings.settle_ticks + before.settings.settle_timeout
@@ -442,9 +444,7 @@ export fn Controller.step(edit self, reading: Int) -> Step {
         or (is_lighter and @history.readings.size == 1)))
 
   // Whatever that rule says, no run is classed or starts a top-up with most of its fill gone.
-  claim if result.ending is some(:finished(_)) or (past.quiet.size > 0 and result.drive != :off) {
-    not is_mostly_gone(@history.readings, @settings)
-  } by {
+  claim if is_taken_as_landed { not is_mostly_gone(@history.readings, @settings) } by {
     prove @history.readings == past.readings + [reading]
     prove has_settled(past.quiet + [reading], @settings)
     prove past.quiet + [reading] == @history.readings[past.readings.size - past.quiet.size..]
@@ -511,52 +511,77 @@ export fn Controller.step(edit self, reading: Int) -> Step {
   claim if @phase() != :done { @is_disturbed() == is_upset }
   claim if result.ending is some(:finished(outcome)) { outcome.is_disturbed == is_upset }
 
+  if @wait_after_abort(reading) is some(step) { return step }
+  if @wait_for_tare(reading) is some(step) { return step }
+
+  // Between runs, the reading is only recorded.
+  if @current is none { @history = proof_only(past.after(reading, :off)) }
+  @advance(:reading(reading))
+}
+
+// Gives the reading to the wait after an abort. This is none if there's no such wait, or if the
+// reading has ended it.
+fn Controller.wait_after_abort(edit self, reading: Int) -> Step? {
+  var clearing = try @clearing
+
   // A resumed run has its tare while it waits, so a missing container ends it even then.
-  if @clearing is not none and @current?.container?.is_missing(reading, @settings) == true {
-    return @give_up(:lost)
-  }
+  if @current?.container?.is_missing(reading, @settings) == true { return @advance(:abort(:lost)) }
 
-  if edit @clearing is some(clearing) {
-    spec since = (@aftermath else never).after(reading, @current is not none)
-    clearing.observe(reading, @current is not none, @settings)
-    if not clearing.has_settled(@settings) {
-      @aftermath = proof_only(since)
-      if not clearing.is_overdue(@settings) { return Step { drive: :off } }
-
-      @clearing = clearing.again()
-      @aftermath = proof_only(since.again())
-      @leftover = @current?.leftover(:unsettled)
-      @packing = proof_only(@packing?.left_by(@history.readings, @settings))
-      @current = none
-      @taring = none
-      return @counts.report(:aborted(:unsettled))
-    }
-
+  clearing.observe(reading, @current is not none, @settings)
+  if clearing.has_settled(@settings) {
     @clearing = none
     @aftermath = proof_only(none)
+    return none
   }
 
-  if @taring is some(taring) and edit @current is some(current) {
-    spec earlier = @packing else never
-    match taring.after(reading, @settings, proof_only(earlier)) {
-      :waiting(next) => {
-        @taring = next
-        @packing = proof_only(earlier.after(reading))
-        return Step { drive: :off }
-      }
-      :found(container) => current.fill_into(container)
-      :gave_up(reason) => return @give_up(reason)
+  if clearing.is_overdue(@settings) { return @advance(:abort(:unsettled)) }
+  @clearing = clearing
+  @aftermath = proof_only(@aftermath?.after(reading, @current is not none))
+  Step { drive: :off }
+}
+
+// Gives the reading to a net run's wait for its tare. This is none if there's no such wait, or if
+// the reading is the tare.
+fn Controller.wait_for_tare(edit self, reading: Int) -> Step? {
+  proved require @clearing is none
+
+  taring = try @taring
+  spec earlier = @packing else never
+  match taring.after(reading, @settings, proof_only(earlier)) {
+    :waiting(next) => {
+      @taring = next
+      @packing = proof_only(earlier.after(reading))
+      Step { drive: :off }
     }
-
-    @packing = proof_only(Packing { ..earlier.after(reading), tare: reading })
-    @taring = none
+    :found(container) => {
+      edit current = @current else never
+      current.fill_into(container)
+      @taring = none
+      @packing = proof_only(Packing { ..earlier.after(reading), tare: reading })
+      none
+    }
+    :gave_up(reason) => @advance(:abort(reason))
   }
+}
 
-  @history = proof_only(past.after(reading, :off))
+// A run is given its next reading, or is aborted from outside.
+type Event = reading(Int) | abort(AbortReason)
+
+// Applies an event to the run in progress, if there is one. Every run ends here.
+fn Controller.advance(edit self, event: Event) -> Step {
+  spec past = old @history
+
+  proved require if event is :reading(_) { @clearing is none and @taring is none }
+
   edit current = @current else return Step { drive: :off }
-  current.step(reading, proof_only(past))
-  @history = proof_only(past.after(reading, current.drive()))
-  ending = current.ending() else return Step { drive: current.drive() }
+  ending: Ending = match event {
+    :abort(reason) => :aborted(reason)
+    :reading(reading) => {
+      current.step(reading, proof_only(past))
+      @history = proof_only(past.after(reading, current.drive()))
+      current.ending() else return Step { drive: current.drive() }
+    }
+  }
 
   match ending {
     :finished(outcome) => {
@@ -567,12 +592,17 @@ export fn Controller.step(edit self, reading: Int) -> Step {
     :aborted(reason) => {
       @leftover = current.leftover(reason)
       @packing = proof_only(left_to_resume(@packing, reason, @history, @settings))
-      @clearing = Clearing.new(current.begin_wait(@learned))
-      @aftermath = proof_only(Aftermath.of(@history, current.top_ups > 0, @learned, @settings))
+
+      // The next run has to wait. If this one was still waiting, that wait begins again.
+      @clearing = @clearing?.again() else Clearing.new(current.begin_wait(@learned))
+      @aftermath = proof_only(
+        @aftermath?.again() else Aftermath.of(@history, current.top_ups > 0, @learned, @settings),
+      )
     }
   }
 
   @current = none
+  @taring = none
   @counts.report(ending)
 }
 
@@ -611,21 +641,7 @@ export fn Controller.abort(edit self) -> Step {
       (old @packing)?.left_by(@history.readings, @settings)
     }
 
-  @give_up(:requested)
-}
-
-// Aborts any run in progress, and begins the wait that follows.
-fn Controller.give_up(edit self, reason: AbortReason) -> Step {
-  current = @current else return Step { drive: :off }
-  @clearing = @clearing?.again() else Clearing.new(current.begin_wait(@learned))
-  @aftermath = proof_only(
-    @aftermath?.again() else Aftermath.of(@history, @history.pulses > 0, @learned, @settings),
-  )
-  @leftover = current.leftover(reason)
-  @packing = proof_only(left_to_resume(@packing, reason, @history, @settings))
-  @current = none
-  @taring = none
-  @counts.report(:aborted(reason))
+  @advance(:abort(:requested))
 }
 
 // The phase of the run in progress, or `:done` if there isn't one.

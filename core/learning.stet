@@ -5,6 +5,7 @@
 // run finishes undisturbed, so one that's aborted or disturbed later teaches nothing after all.
 
 import ./arrival { Arrival }
+import ./history { has_no_longer_lag }
 import ./legs { Legs }
 import ./lowering
 import ./material { Material }
@@ -30,6 +31,11 @@ internal fn lesson_of(
   is_disturbed: Bool,
   settings: Settings,
 ) -> Lesson {
+  claim if is_disturbed or not legs.was_fed() { identical(result.material, known) }
+  claim if not legs.arrival.has_shown_in_time(settings) {
+    has_no_longer_lag(result.material, known, settings) and result.suspected_lag is none
+  }
+
   // The rise isn't the feed's doing, or not only that, so it teaches nothing.
   if is_disturbed or not legs.was_fed() {
     slow = known.slow else speeds_of(known, legs, settled, settings).slow

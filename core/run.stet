@@ -13,6 +13,7 @@ import ./proofs/countdown { Countdown }
 import ./settings { Settings }
 import ./settling { Settling }
 import ./speed { Leg, Speed }
+import ./stalls { may_stall }
 import ./switching
 import ./target { Grade, Target, rise }
 import ./top_up { Pulse, Sizing }
@@ -138,6 +139,8 @@ pub fn Run.step(edit self, reading: Int, past: ProofOnly<History>) {
   claim if @ending() is none {
     @agrees_with(past.after(reading, @drive())) and @countdown().is_below((old self).countdown())
   }
+
+  claim if @ending() == :aborted(:stalled) { may_stall(past.with_reading(reading), @settings) }
 
   claim if not past.with_reading(reading).has_shown_in_time(@settings) {
     if past.pulses == 0 {
@@ -340,6 +343,7 @@ fn Run.outcome(self, reading: Int) -> Outcome {
 // Whether the run's state fits what its caller has seen.
 pub spec fn Run.agrees_with(self, history: History) -> Bool {
   if not @legs_agree_with(history.readings) { return false }
+  if @suspected_lag is not none and not history.has_shown_in_time(@settings) { return false }
   if not @load.agrees_with(history.readings, @settings) { return false }
   watch = @watch
     else return history == History {}
