@@ -1,6 +1,6 @@
 import cutoff { Controller, Settings, Step, Tally }
 import ../demo/machine { Build, Machine }
-import ./rig { bag, cautious, fill, fill_while, practiced }
+import ./rig { after_noisy_runs, cautious, fill, fill_while, noisy, noisy_bag }
 
 test "an abort at any tick turns the feed off, and neither classes nor learns" {
   var rehearsal = Controller.new(material: cautious)
@@ -8,8 +8,8 @@ test "an abort at any tick turns the feed off, and neither classes nor learns" {
   expect whole.outcome().top_ups == 2 and rehearsal.material() != cautious
 
   for ticks in 0..whole.drives.size {
-    var controller = Controller.new(material: cautious), filler = Machine.new(Build {}, 0)
-    controller.start(bag)
+    var controller = Controller.new(material: cautious), filler = Machine.new(noisy, 0)
+    controller.start(noisy_bag)
     for _ in 0..ticks { filler.drive(controller.step(filler.read()).drive) }
 
     expect controller.abort() == Step { drive: :off, ending: :aborted(:requested) }
@@ -20,10 +20,10 @@ test "an abort at any tick turns the feed off, and neither classes nor learns" {
 }
 
 test "a hopper that runs dry in either phase stalls the run, and the next run is good" {
-  var controller = practiced()
+  var controller = after_noisy_runs(5)
   before = controller.material()
   dry_at = each(0.0, 2000.0, 4900.0, 4950.0)
-  record = fill_while(edit controller, Build {}, bag, (_, _, filler) => {
+  record = fill_while(edit controller, noisy, noisy_bag, (_, _, filler) => {
     if filler.level >= dry_at { filler.build = Build { fast: 0.0, slow: 0.0 } }
   })
 
@@ -34,22 +34,22 @@ test "a hopper that runs dry in either phase stalls the run, and the next run is
 
 test "with a stuck sensor, the feed is on for exactly stall_ticks" {
   var controller = Controller.new(Settings { stall_ticks: 40 })
-  controller.start(bag)
+  controller.start(noisy_bag)
   for _ in 0..40 { expect controller.step(7) == Step { drive: :slow } }
   expect controller.step(7) == Step { drive: :off, ending: :aborted(:stalled) }
 }
 
 test "a valve that leaks never lets the reading settle" {
-  var controller = practiced()
+  var controller = after_noisy_runs(5)
   before = controller.material()
-  record = fill_while(edit controller, Build {}, bag, (_, _, filler) => filler.level += 0.3)
+  record = fill_while(edit controller, noisy, noisy_bag, (_, _, filler) => filler.level += 0.3)
   expect record.ending == :aborted(:unsettled)
   expect controller.material() == before
 }
 
 test "a scale that starts shaking between top-ups gets no more of them" {
   var controller = Controller.new(material: cautious)
-  var record = fill_while(edit controller, Build {}, bag, (_, running, filler) => {
+  var record = fill_while(edit controller, noisy, noisy_bag, (_, running, filler) => {
     if running.phase() == :topping_up { filler.build.flicker = 5 }
   })
 

@@ -3,12 +3,12 @@
 import cutoff { BadRange, Controller, NotRunning, Speed, Tally, Target }
 import ../demo/machine { Machine }
 import ./rig {
-  after_plain_runs, bag_of, complete, fill, fill_changing, give_readings, pretend, pretend_bag,
+  after_pretend_runs, bag_of, complete, fill, fill_changing, give_readings, pretend, pretend_bag,
   start_bag,
 }
 
 test "a raised target is filled to, and the run is counted once" {
-  var controller = after_plain_runs(5)
+  var controller = after_pretend_runs(5)
   record = fill_changing(edit controller, [(100, bag_of(6000))])
   outcome = record.outcome()
   expect record.last_tick() == 425 and outcome.grade == :good and not outcome.is_disturbed
@@ -17,7 +17,7 @@ test "a raised target is filled to, and the run is counted once" {
 }
 
 test "a change doesn't clear a disturbance" {
-  var controller = after_plain_runs(5), filler = Machine.new(pretend)
+  var controller = after_pretend_runs(5), filler = Machine.new(pretend)
   controller.start(pretend_bag)
   give_readings(edit controller, edit filler, 50)
   controller.disturb()
@@ -29,7 +29,7 @@ test "a change doesn't clear a disturbance" {
 
 test "the last of several changes is the one that's filled to" {
   (value, last_tick) = each((4000, 325), (5000, 375))
-  var controller = after_plain_runs(5)
+  var controller = after_pretend_runs(5)
   record = fill_changing(edit controller, [(50, bag_of(6000)), (100, bag_of(value))])
   outcome = record.outcome()
   expect record.last_tick() == last_tick and outcome.grade == :good
@@ -38,7 +38,7 @@ test "the last of several changes is the one that's filled to" {
 
 test "the target that a run already has makes no difference, in any phase" {
   runs = each(0, 5)
-  var changed = after_plain_runs(runs), plain = after_plain_runs(runs)
+  var changed = after_pretend_runs(runs), plain = after_pretend_runs(runs)
   changes = List.filled_by(3000, tick => (tick, pretend_bag))
   expect fill_changing(edit changed, changes) == fill(edit plain, pretend, pretend_bag)
   expect changed.material() == plain.material()
@@ -62,7 +62,7 @@ test "a wider tolerance saves a top-up" {
 }
 
 test "a net run's target can be changed while it waits for its tare" {
-  var controller = after_plain_runs(5), filler = start_bag(edit controller)
+  var controller = after_pretend_runs(5), filler = start_bag(edit controller)
   give_readings(edit controller, edit filler, 10)
   controller.change_target(bag_of(3000))
   expect controller.target() == bag_of(3000)
@@ -78,7 +78,7 @@ test "a net run's target can be changed while it waits for its tare" {
 }
 
 test "a net run's new target is for the contents, and its tare stays" {
-  var controller = after_plain_runs(5), filler = start_bag(edit controller)
+  var controller = after_pretend_runs(5), filler = start_bag(edit controller)
   give_readings(edit controller, edit filler, 100)
   controller.change_target(bag_of(6000))
   expect controller.target() == bag_of(6000) and controller.tare() == 120
@@ -90,7 +90,7 @@ test "a net run's new target is for the contents, and its tare stays" {
 }
 
 test "a resumed run keeps the new target, which can't be changed between runs" {
-  var controller = after_plain_runs(5), filler = start_bag(edit controller)
+  var controller = after_pretend_runs(5), filler = start_bag(edit controller)
   give_readings(edit controller, edit filler, 100)
   controller.change_target(bag_of(6000))
   give_readings(edit controller, edit filler, 100)
@@ -104,7 +104,7 @@ test "a resumed run keeps the new target, which can't be changed between runs" {
 }
 
 test "a target can be changed during the wait after an abort" {
-  var controller = after_plain_runs(5), filler = start_bag(edit controller)
+  var controller = after_pretend_runs(5), filler = start_bag(edit controller)
   give_readings(edit controller, edit filler, 100)
   _ = controller.abort()
   is_resumed = each(false, true)
@@ -117,7 +117,7 @@ test "a target can be changed during the wait after an abort" {
 }
 
 test "a change is refused before the first run, and after one has finished" {
-  var controller = after_plain_runs(each(0, 1))
+  var controller = after_pretend_runs(each(0, 1))
   expect controller.change_target(pretend_bag) fails NotRunning {}
   expect controller.phase() == :done and controller.target() is none
 }
@@ -126,7 +126,7 @@ test "a net target that wouldn't fit with some container in the range is refused
   // The second would fit with this bag, but not with the heaviest.
   value = each(Int.max_value(), Int.max_value() - 139)
   tick = each(10, 100)
-  var controller = after_plain_runs(5), filler = start_bag(edit controller)
+  var controller = after_pretend_runs(5), filler = start_bag(edit controller)
   give_readings(edit controller, edit filler, tick)
   expect controller.change_target(bag_of(value)) fails BadRange.target_does_not_fit
   expect controller.target() == pretend_bag

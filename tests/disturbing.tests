@@ -2,13 +2,14 @@ import cutoff { Controller, Material, Settings, Speed, Tally, Target }
 import random
 import ../demo/machine { Build }
 import ./rig {
-  bag, between, cautious, fill, fill_misread, fill_while, practice, practiced, pretend, pretend_bag,
+  after_noisy_runs, after_pretend_runs, bag_of, between, cautious, fill, fill_misread, fill_while,
+  noisy, noisy_bag, practice, pretend, pretend_bag,
 }
 
 test "a run that's said to be disturbed, in any phase, is classed and teaches nothing" {
   var controller = Controller.new(material: cautious)
   phase: cutoff.Phase = each(:fast, :slow, :settling, :topping_up)
-  record = fill_while(edit controller, Build {}, bag, (_, running, _) => {
+  record = fill_while(edit controller, noisy, noisy_bag, (_, running, _) => {
     if running.phase() == phase { running.disturb() }
     expect running.is_disturbed() == (Int(running.phase()) >= Int(phase))
   })
@@ -25,9 +26,9 @@ test "a run that's said to be disturbed, in any phase, is classed and teaches no
 test "a knock at any time is noticed, teaches nothing, and doesn't overfill" {
   knock = each(-300.0, 300.0)
   for at in 1..310 {
-    var controller = practiced()
+    var controller = after_noisy_runs(5)
     before = controller.material()
-    record = fill_while(edit controller, Build {}, bag, (tick, _, filler) => {
+    record = fill_while(edit controller, noisy, noisy_bag, (tick, _, filler) => {
       if tick == at { filler.level += knock }
       if tick == at + 1 { filler.level -= knock }
     })
@@ -39,8 +40,8 @@ test "a knock at any time is noticed, teaches nothing, and doesn't overfill" {
 
 test "a lump is noticed if max_rise is set" {
   max_rise: Int? = each(none, some(40))
-  var controller = practiced(Settings { max_rise })
-  record = fill_while(edit controller, Build {}, bag, (tick, _, filler) => {
+  var controller = after_noisy_runs(5, Settings { max_rise })
+  record = fill_while(edit controller, noisy, noisy_bag, (tick, _, filler) => {
     if tick == 100 { filler.level += 50.0 }
   })
 
@@ -49,8 +50,7 @@ test "a lump is noticed if max_rise is set" {
 
 test "a dip at the first reading alone doesn't spoil the fill, and disturbs it only by max_rise" {
   max_rise: Int? = each(none, some(50))
-  var controller = Controller.new(Settings { max_rise })
-  practice(edit controller, 5, pretend, pretend_bag)
+  var controller = after_pretend_runs(5, Settings { max_rise })
   record = fill_misread(edit controller, pretend, pretend_bag, (tick, reading) => {
     if tick == 0 { -100 } else { reading }
   })
@@ -62,10 +62,10 @@ test "a dip at the first reading alone doesn't spoil the fill, and disturbs it o
 
 test "the reading may drop back by the rebound and twice the noise, and no more" {
   var controller = Controller.new(Settings { noise: 2, rebound: 10 })
-  controller.start(bag)
+  controller.start(noisy_bag)
   drop = each(14, 15)
-  var step = controller.step(bag.value + drop)
-  while step.ending is none { step = controller.step(bag.value) }
+  var step = controller.step(noisy_bag.value + drop)
+  while step.ending is none { step = controller.step(noisy_bag.value) }
   expect step.ending is some(:finished(outcome)) and outcome.is_disturbed == (drop == 15)
 }
 
@@ -74,17 +74,16 @@ test "a disturbed run's flow is taken to be at least the learned one" {
   (flow, is_disturbed, short_by) = each((1.0, false, 15), (1.0, true, 31), (4.0, true, 60))
   var controller = Controller.new(material: Material { slow: Speed { flow: 2.0, lag: 15.0 } })
   build = Build { ..pretend, fast: flow, slow: flow }
-  record = fill_while(edit controller, build, bag, (_, running, _) => {
+  record = fill_while(edit controller, build, noisy_bag, (_, running, _) => {
     if is_disturbed { running.disturb() }
   })
 
-  expect record.outcome().stopped_at == bag.value - short_by
+  expect record.outcome().stopped_at == noisy_bag.value - short_by
 }
 
 test "a lump that's noticed early in a small fill doesn't overfill it" {
-  var controller = Controller.new(Settings { max_rise: 25 })
-  practice(edit controller, each(5, 0), pretend, pretend_bag)
-  target = Target { ..pretend_bag, value: 100 }
+  var controller = after_pretend_runs(each(5, 0), Settings { max_rise: 25 })
+  target = bag_of(100)
   record = fill_misread(edit controller, pretend, target, (tick, reading) => {
     if tick >= 5 { reading + 30 } else { reading }
   })
@@ -95,7 +94,7 @@ test "a lump that's noticed early in a small fill doesn't overfill it" {
 test "a knock doesn't overfill a new material's first run" {
   (at, knock) = each((409, -300), (395, 300))
   var controller = Controller.new()
-  target = Target { ..pretend_bag, value: 1000 }
+  target = bag_of(1000)
   record = fill_misread(edit controller, pretend, target, (tick, reading) => {
     if tick == at { reading + knock } else { reading }
   })
@@ -108,9 +107,9 @@ test "no knock or lump that's noticed overfills, however much has been learned" 
   build = Build { ..pretend, fast: F64(between(edit rng, 4, 60)), fall: between(edit rng, 5, 30) }
   settings = Settings { max_rise: 60 }
   var teacher = Controller.new(settings)
-  practice(edit teacher, each(0, 1, 4), build, Target { ..pretend_bag, value: 2000 })
+  practice(edit teacher, each(0, 1, 4), build, bag_of(2000))
 
-  target = Target { ..pretend_bag, value: between(edit rng, 200, each(300, 8000)) }
+  target = bag_of(between(edit rng, 200, each(300, 8000)))
   var rehearsal = Controller.new(settings, teacher.material())
   whole = fill(edit rehearsal, build, target)
   stop = whole.drives.find(:off) else panic("the feed never stopped")
@@ -136,7 +135,7 @@ test "a disturbed run's top-ups don't overfill, though the flow is less than was
     Controller.new(material: Material { slow: Speed { flow: 2.0, lag: F64(each(15..=40)) } })
   flow = each(0.8, 1.2, 1.6)
   build = Build { ..pretend, fast: flow, slow: flow }
-  target = Target { ..pretend_bag, value: 300 }
+  target = bag_of(300)
   record = fill_while(edit controller, build, target, (_, running, _) => running.disturb())
   expect record.outcome().grade == :good
 }

@@ -1,7 +1,8 @@
 import cutoff { AlreadyRunning, Controller, Material, Settings, Step, Tally, Target }
 import ../demo/machine { Build }
 import ./rig {
-  after_plain_runs, bag, bag_of, fill, fill_misread, fill_while, practice, pretend, pretend_bag,
+  after_noisy_runs, after_pretend_runs, bag_of, cautious, fill, fill_misread, fill_while, noisy,
+  noisy_bag, practice, pretend, pretend_bag,
 }
 
 test "the first run is slow, and the next goes fast, then slow, then off" {
@@ -30,8 +31,7 @@ test "with a quiet sensor, what's learned is the machine's real flow and lag" {
 }
 
 test "fills stay good though the flow differs by a fifth from one to the next" {
-  var controller = Controller.new()
-  practice(edit controller, 5)
+  var controller = after_noisy_runs(5)
   for scale in [1.2, 1.0, 0.8, 1.0, 1.2, 0.8] {
     expect fill(edit controller, Build { fast: 20.0 * scale, slow: 2.0 * scale }).outcome().grade
       == :good
@@ -39,9 +39,8 @@ test "fills stay good though the flow differs by a fifth from one to the next" {
 }
 
 test "what was learned on one target serves for others, even those that are all in the air at once" {
-  var controller = Controller.new()
-  practice(edit controller, 5)
-  target = Target { ..bag, value: each(12, 25, 80, 200, 400, 1000, 100_000) }
+  var controller = after_noisy_runs(5)
+  target = Target { ..noisy_bag, value: each(12, 25, 80, 200, 400, 1000, 100_000) }
   expect fill(edit controller, target: target).outcome().grade == :good
 }
 
@@ -51,7 +50,7 @@ test "a run that begins with enough feeds nothing, and learns nothing" {
   record = fill_while(
     edit controller,
     Build { flicker: 0 },
-    bag,
+    noisy_bag,
     (_, _, filler) => filler.level = F64(level),
   )
   expect record.drives.all(drive => drive == :off)
@@ -61,7 +60,7 @@ test "a run that begins with enough feeds nothing, and learns nothing" {
 
 test "a run is classed by the last of its settled readings" {
   (earlier, last, grade) = each((5004, 5006, cutoff.Grade.over), (5006, 5004, :good))
-  var controller = after_plain_runs(5)
+  var controller = after_pretend_runs(5)
   record = fill_misread(edit controller, pretend, pretend_bag, (tick, _) => {
     if tick <= 34 { earlier } else { last }
   })
@@ -71,7 +70,7 @@ test "a run is classed by the last of its settled readings" {
 }
 
 test "a fill whose readings are all negative lands on its target" {
-  var controller = after_plain_runs(5)
+  var controller = after_pretend_runs(5)
   learned = controller.material()
   record = fill_misread(edit controller, pretend, bag_of(-1000), (_, reading) => reading - 6000)
   outcome = record.outcome()
@@ -81,8 +80,8 @@ test "a fill whose readings are all negative lands on its target" {
 }
 
 test "an outcome gives the readings at which the feed slowed and stopped" {
-  var controller = Controller.new(material: rig.cautious), readings = List<Int>()
-  record = fill_misread(edit controller, Build {}, bag, (_, reading) => {
+  var controller = Controller.new(material: cautious), readings = List<Int>()
+  record = fill_misread(edit controller, noisy, noisy_bag, (_, reading) => {
     readings.push(reading)
     reading
   })
@@ -104,15 +103,14 @@ test "a run's ending is reported and counted once" {
 
 test "a run can't be started over another" {
   var controller = Controller.new()
-  controller.start(bag)
+  controller.start(noisy_bag)
   expect controller.step(0).drive == :slow
-  expect controller.start(bag) fails AlreadyRunning {}
+  expect controller.start(noisy_bag) fails AlreadyRunning {}
   expect controller.phase() == :slow
 }
 
 test "a machine that drifts over a long shift is followed" {
-  var controller = Controller.new()
-  practice(edit controller, 5)
+  var controller = after_noisy_runs(5)
   for run in 0..1000 {
     wear = F64(run) / 1000.0
     build = Build { fast: 20.0 - 10.0 * wear, slow: 2.0 - wear, inertia: 3.0 + 12.0 * wear }
@@ -121,11 +119,10 @@ test "a machine that drifts over a long shift is followed" {
 }
 
 test "small and large targets can take turns" {
-  var controller = Controller.new()
-  practice(edit controller, 5)
+  var controller = after_noisy_runs(5)
   for _ in 0..30 {
     for value in [20, 5000, 150, 60, 300, 1000] {
-      expect fill(edit controller, target: Target { ..bag, value }).outcome().grade == :good
+      expect fill(edit controller, target: Target { ..noisy_bag, value }).outcome().grade == :good
     }
   }
 }
@@ -147,7 +144,7 @@ test "a small fill on a sluggish machine comes to be good without top-ups" {
   build = Build { ..pretend, fall, inertia }
   for value in 60..=220 by 4 {
     var controller = Controller.new()
-    target = Target { ..pretend_bag, value }
+    target = bag_of(value)
     practice(edit controller, 10, build, target)
     outcome = fill(edit controller, build, target).outcome()
     expect outcome.grade == :good and outcome.top_ups == 0

@@ -4,7 +4,7 @@ import cutoff { Controller, Settings, Tally }
 import random
 import ../demo/machine { Build, Machine }
 import ./rig {
-  Record, after_plain_runs, bag_of, between, complete, fill, fill_changing, practice, pretend,
+  Record, after_pretend_runs, bag_of, between, complete, fill, fill_changing, practice, pretend,
   pretend_bag,
 }
 
@@ -15,21 +15,21 @@ fn expect_to_come_right(records: [Record]) {
   expect records.all(record => record.outcome().grade != :under)
 }
 
-fn expect_no_top_ups(records: [Record]) {
+fn expect_all_good_without_top_ups(records: [Record]) {
   expect records.all(record => record.outcome().grade == :good and record.outcome().top_ups == 0)
 }
 
 test "after the fall gets much longer, small fills are classed by what they hold, and come right" {
   (fall, value) = each((80, 20), (70, 10), (95, 30))
-  var controller = after_plain_runs(5)
+  var controller = after_pretend_runs(5)
   build = Build { ..pretend, fall }
   records = List.filled_by(100, _ => fill(edit controller, build, bag_of(value)))
   expect_to_come_right(records)
-  expect_no_top_ups(records[80..])
+  expect_all_good_without_top_ups(records[80..])
 }
 
 test "so are small net runs" {
-  var controller = after_plain_runs(5)
+  var controller = after_pretend_runs(5)
   records = List.filled_by(100, _ => {
     var filler = Machine.new(Build { ..pretend, fall: 80 })
     filler.level = 120.0
@@ -39,12 +39,12 @@ test "so are small net runs" {
 
   expect records.all(record => record.outcome().net == i128(record.held) - 120)
   expect_to_come_right(records)
-  expect_no_top_ups(records[80..])
+  expect_all_good_without_top_ups(records[80..])
 }
 
 test "after the fall gets longer, two small targets that take turns both come right" {
   (fall, first, second) = each((50, 30, 10), (60, 50, 15))
-  var controller = after_plain_runs(5), firsts = List<Record>(), seconds = List<Record>()
+  var controller = after_pretend_runs(5), firsts = List<Record>(), seconds = List<Record>()
   for _ in 0..50 {
     firsts.push(fill(edit controller, Build { ..pretend, fall }, bag_of(first)))
     seconds.push(fill(edit controller, Build { ..pretend, fall }, bag_of(second)))
@@ -52,7 +52,7 @@ test "after the fall gets longer, two small targets that take turns both come ri
 
   for records in [firsts, seconds] {
     expect_to_come_right(records)
-    expect_no_top_ups(records[40..])
+    expect_all_good_without_top_ups(records[40..])
   }
 }
 
@@ -99,7 +99,7 @@ test "whatever the two falls, a lowered run is topped up or classed only once al
 
 test "a fill whose product shows on time waits only for the lag and settle_ticks" {
   (value, last_tick) = each((5000, 375), (20, 45), (6, 38))
-  var controller = after_plain_runs(4)
+  var controller = after_pretend_runs(4)
   record = fill(edit controller, pretend, bag_of(value))
   expect record.last_tick() == last_tick and record.outcome().top_ups == 0
   expect controller.tally() == Tally { good: 5 }
@@ -107,10 +107,10 @@ test "a fill whose product shows on time waits only for the lag and settle_ticks
 
 test "a run over a dry hopper ends by itself, though its product never shows" {
   dry = Build { ..pretend, fast: 0.0, slow: 0.0 }
-  var controller = after_plain_runs(5)
+  var controller = after_pretend_runs(5)
   large = fill(edit controller, dry, pretend_bag)
   expect large.ending == :aborted(:stalled) and large.last_tick() == 100
 
-  controller = after_plain_runs(5)
+  controller = after_pretend_runs(5)
   expect fill(edit controller, dry, bag_of(20)).ending == :aborted(:stalled)
 }

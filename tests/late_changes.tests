@@ -5,12 +5,12 @@ import cutoff { Controller, Settings, Tally }
 import random
 import ../demo/machine { Build }
 import ./rig {
-  after_plain_runs, bag_of, between, complete, fill, fill_changing, fill_while, give_readings,
+  after_pretend_runs, bag_of, between, complete, fill, fill_changing, fill_while, give_readings,
   practice, pretend, pretend_bag, start_bag,
 }
 
 test "a target that's lowered to what's been sent or more is met, however little room that leaves" {
-  var practiced = after_plain_runs(5)
+  var practiced = after_pretend_runs(5)
   taught = practiced.material()
   plain = fill(edit practiced, pretend, pretend_bag)
   for tick in [2, 10, 30, 100, 239, 240, 241, 250, 260, 320] {
@@ -24,14 +24,14 @@ test "a target that's lowered to what's been sent or more is met, however little
 }
 
 test "if less fast feed was sent than the slow feed's overrun, the run stops short and tops up" {
-  var controller = after_plain_runs(5)
+  var controller = after_pretend_runs(5)
   outcome = fill_changing(edit controller, [(1, bag_of(30))]).outcome()
   expect outcome.reading == 30 and outcome.top_ups == 1
 }
 
 test "a target that's lowered below what's been sent stops the feed at once, and is over" {
   value = each(0, 1700, 1990)
-  var controller = after_plain_runs(5)
+  var controller = after_pretend_runs(5)
   record = fill_changing(edit controller, [(100, bag_of(value))])
   expect record.ticks_at(:fast) == 100 and record.ticks_at(:slow) == 0
   expect record.outcome().reading == 2000 and not record.outcome().is_disturbed
@@ -40,13 +40,13 @@ test "a target that's lowered below what's been sent stops the feed at once, and
 
 test "a material's first fast run is stopped by the flow that it measures, and not by the guess" {
   value = each(2000, 2010, 2500)
-  var controller = after_plain_runs(1)
+  var controller = after_pretend_runs(1)
   outcome = fill_changing(edit controller, [(100, bag_of(value))]).outcome()
   expect outcome.reading == value and outcome.top_ups == 0
 }
 
 test "early in its first fast phase, a material can go over by what the slow feed has in the air" {
-  var controller = after_plain_runs(1)
+  var controller = after_pretend_runs(1)
   expect fill_changing(edit controller, [(10, bag_of(200))]).outcome().reading == 228
 }
 
@@ -131,7 +131,7 @@ test "whatever has been learned, a target that's lowered to well above what's se
 }
 
 test "a target that's raised in the slow phase is filled slowly" {
-  var controller = after_plain_runs(5)
+  var controller = after_pretend_runs(5)
   record = fill_changing(edit controller, [(300, bag_of(6000))])
   expect record.ticks_at(:fast) == 240 and record.ticks_at(:slow) == 600
   expect record.outcome().reading == 6000 and record.outcome().top_ups == 0
@@ -139,14 +139,14 @@ test "a target that's raised in the slow phase is filled slowly" {
 
 test "a target that's raised after the stop gets only top-ups" {
   (value, reading, top_ups) = each((5005, 5000, 0), (5100, 5100, 2), (6000, 5400, 8))
-  var controller = after_plain_runs(5)
+  var controller = after_pretend_runs(5)
   outcome = fill_changing(edit controller, [(each(341, 375), bag_of(value))]).outcome()
   expect outcome.reading == reading and outcome.top_ups == top_ups
   expect outcome.grade == if value == 6000 { :under } else { :good }
 }
 
 test "a net run that's raised too far for top-ups can be aborted and resumed" {
-  var controller = after_plain_runs(5), filler = start_bag(edit controller)
+  var controller = after_pretend_runs(5), filler = start_bag(edit controller)
   give_readings(edit controller, edit filler, 380)
   expect controller.phase() == :settling
   controller.change_target(bag_of(6000))
@@ -156,21 +156,21 @@ test "a net run that's raised too far for top-ups can be aborted and resumed" {
 }
 
 test "a target that's lowered just before the last reading is the one that's classed by" {
-  var controller = after_plain_runs(5)
+  var controller = after_pretend_runs(5)
   expect fill_changing(edit controller, [(375, bag_of(4994))]).outcome().grade == :over
 }
 
 test "a pulse that's under way is resized for the new target" {
   // The raise to 5030 begins a pulse of 15 ticks at tick 375, and 10 of it is sent by tick 380.
   (value, reading) = each((5000, 5010), (5016, 5016), (5030, 5030), (5050, 5050))
-  var controller = after_plain_runs(5)
+  var controller = after_pretend_runs(5)
   outcome = fill_changing(edit controller, [(350, bag_of(5030)), (380, bag_of(value))]).outcome()
   expect outcome.reading == reading and outcome.top_ups == 1
 }
 
 test "a disturbed run's pulse is made shorter, but no longer" {
   (value, top_ups) = each((5016, 1), (5050, 2))
-  var controller = after_plain_runs(5)
+  var controller = after_pretend_runs(5)
   outcome = fill_while(edit controller, pretend, pretend_bag, (tick, running, _) => {
     if tick == 350 { running.disturb() }
     if tick is 350 | 380 {
@@ -229,7 +229,7 @@ test "on a sluggish machine, the fast flow's tail isn't learned from a slow phas
 test "a longer lag puts at most two fills in a row over, even if every target is trimmed" {
   build = Build { ..pretend, fall: each(25, 60) }
   (first, tick) = each((5000, 50), (5000, 260), (200, 10), (160, 10))
-  taught = after_plain_runs(5).material()
+  taught = after_pretend_runs(5).material()
   for trim in [5, 20, 50, 100] {
     var controller = Controller.new(material: taught)
     grades = List.filled_by(6, _ => {

@@ -4,7 +4,7 @@
 import cutoff { Controller, Grade, Settings, Speed, Target }
 import ../demo/machine { Build }
 import ./rig {
-  after_plain_runs, bag_of, fill, fill_changing, fill_misread, practice, pretend, pretend_bag,
+  after_pretend_runs, bag_of, fill, fill_changing, fill_misread, practice, pretend, pretend_bag,
 }
 
 test "a flicker of 1 leaves no more than one fill in a hundred over or topped up" {
@@ -64,21 +64,21 @@ test "on a sluggish machine, a much longer fall can put a third fill over" {
 }
 
 test "a rise in the slow feed's fall alone can put a third fill over" {
-  var controller = after_plain_runs(5)
+  var controller = after_pretend_runs(5)
   after = Build { ..pretend, fast_fall: 15, fall: 75 }
   results = List.filled_by(4, _ => fill(edit controller, after, pretend_bag).outcome().reading)
   expect results == [5120, 5090, 5068, 5000]
 }
 
 test "until that rise is learned, a run that's cut short can be classed with product in the air" {
-  var controller = after_plain_runs(5)
+  var controller = after_pretend_runs(5)
   after = Build { ..pretend, fast_fall: 15, fall: 75 }
   record = fill_changing(edit controller, [(100, bag_of(2050))], after)
   expect record.outcome().reading == 2050 and record.held == 2100
 }
 
 test "so can a run whose fall is well beyond stall_ticks" {
-  var controller = after_plain_runs(5)
+  var controller = after_pretend_runs(5)
   record = fill(edit controller, Build { ..pretend, fall: 130 }, bag_of(20))
   expect record.outcome().reading == 20 and record.held == 40
 }
@@ -92,7 +92,7 @@ test "and so can one whose stream passes for rest, after the fall has grown" {
 }
 
 test "a rise in the fast feed's fall alone can put a third fill over, with mixed targets" {
-  var controller = after_plain_runs(5)
+  var controller = after_pretend_runs(5)
   after = Build { ..pretend, fast_fall: 40 }
   results = [300, 300, 5000, 5000].map(value => {
     fill(edit controller, after, bag_of(value)).outcome().reading
@@ -102,7 +102,7 @@ test "a rise in the fast feed's fall alone can put a third fill over, with mixed
 }
 
 test "what's added by hand within the stall time is taken for late product" {
-  var controller = after_plain_runs(5)
+  var controller = after_pretend_runs(5)
   _ = fill_misread(edit controller, pretend, bag_of(20), (tick, _) => if tick < 100 {
     0
   } else {
@@ -114,7 +114,7 @@ test "what's added by hand within the stall time is taken for late product" {
 }
 
 test "what's added after it teaches a flow, as any unnoticed lump does" {
-  var controller = after_plain_runs(5)
+  var controller = after_pretend_runs(5)
   _ = fill_misread(edit controller, pretend, bag_of(20), (tick, _) => if tick < 110 {
     0
   } else {

@@ -4,10 +4,12 @@ import cutoff { Controller, Material, Settings, Speed, Tally, Target }
 import json
 import random
 import ../demo/machine { Build }
-import ./rig { after_plain_runs, between, fill, fill_while, practice, pretend, pretend_bag }
+import ./rig {
+  after_pretend_runs, bag_of, between, fill, fill_while, practice, pretend, pretend_bag,
+}
 
 test "after the fall gets longer, fills are good from the third on" {
-  var controller = after_plain_runs(5)
+  var controller = after_pretend_runs(5)
   build = Build { ..pretend, fall: each(20, 30, 45, 60) }
   for run in 1..=14 {
     grade = fill(edit controller, build, pretend_bag).outcome().grade
@@ -24,7 +26,7 @@ fn fill_with_lump(edit controller: Controller) -> Int {
 }
 
 test "one fill that's over moves the lag only a quarter of the way" {
-  var controller = after_plain_runs(5)
+  var controller = after_pretend_runs(5)
   expect fill_with_lump(edit controller) == 5200
   for run in 1..=12 {
     outcome = fill(edit controller, pretend, pretend_bag).outcome()
@@ -42,7 +44,7 @@ test "on any steady machine, a longer fall puts at most two fills in a row over"
   after = Build { ..before, fall: between(edit rng, fall + 1, 90) }
   settings = Settings { rebound: force * fast, lag_guess: 50.0 }
   var controller = Controller.new(settings)
-  practice(edit controller, 4, before, Target { ..pretend_bag, value: 2000 })
+  practice(edit controller, 4, before, bag_of(2000))
 
   // The target may change from fill to fill, and the material is saved and restored between them.
   is_mixed = each(false, true)
@@ -78,7 +80,7 @@ fn Interlude.play(self, edit controller: Controller) {
 }
 
 test "a run that's aborted, disturbed or not fed neither counts toward the two nor breaks the row" {
-  var controller = after_plain_runs(5)
+  var controller = after_pretend_runs(5)
   interlude = each(Interlude.all)
   for lag in [16.25, 20.0] {
     interlude.play(edit controller)
@@ -88,7 +90,7 @@ test "a run that's aborted, disturbed or not fed neither counts toward the two n
 }
 
 test "a fill that isn't over breaks the row" {
-  var controller = after_plain_runs(5)
+  var controller = after_pretend_runs(5)
   for build in [longer, pretend, longer] { practice(edit controller, 1, build, pretend_bag) }
   expect controller.tally().over == 2 and slow_lag(controller) is some(lag) and lag < 17.0
 }
@@ -110,17 +112,17 @@ test "a small fill whose product is late teaches the longer lag, so no large one
   practice(edit controller, 5, before, pretend_bag)
 
   after = Build { ..before, fall: each(50, 60, 90) }
-  practice(edit controller, each(1, 10), after, Target { ..pretend_bag, value: 20 })
+  practice(edit controller, each(1, 10), after, bag_of(20))
   practice(edit controller, 3, after, pretend_bag)
   expect controller.tally() is Tally { under: 0, over: 0, aborted: 0, .. }
 }
 
 test "it does so right up to the stall time" {
-  var controller = after_plain_runs(5)
+  var controller = after_pretend_runs(5)
 
   // After a fall of 98, the slow feed first shows at tick 100.
   after = Build { ..pretend, fall: each(60, 80, 95, 98) }
-  small = fill(edit controller, after, Target { ..pretend_bag, value: 20 }).outcome()
+  small = fill(edit controller, after, bag_of(20)).outcome()
   expect small.grade == :good and small.top_ups == 0
   for _ in 0..3 {
     expect fill(edit controller, after, pretend_bag).outcome().grade == :good

@@ -4,8 +4,8 @@ import cutoff { Controller, NothingToResume, Settings, Tally, Target }
 import random
 import ../demo/machine { Build }
 import ./rig {
-  Record, after_plain_runs, between, complete_misread, fill, fill_misread, fill_while, practice,
-  pretend, pretend_bag, start_bag,
+  Record, after_pretend_runs, bag_of, between, complete_misread, fill, fill_misread, fill_while,
+  practice, pretend, pretend_bag, start_bag,
 }
 
 // What lands afterwards piles up on the bare scale.
@@ -16,7 +16,7 @@ fn fill_and_take_away(edit controller: Controller, at: Int) -> Record {
 }
 
 test "a bag that's taken away while it fills is lost, and is neither classed nor learned from" {
-  var controller = after_plain_runs(5)
+  var controller = after_pretend_runs(5)
   before = controller.material()
   at = each(100, 300)
   record = fill_and_take_away(edit controller, at)
@@ -25,14 +25,14 @@ test "a bag that's taken away while it fills is lost, and is neither classed nor
 }
 
 test "a full bag that's taken away while it settles gets no top-up" {
-  var controller = after_plain_runs(5)
+  var controller = after_pretend_runs(5)
   record = fill_and_take_away(edit controller, 360)
   expect record.ending == :aborted(:lost) and record.last_tick() <= 380
   expect record.drives[360..].all(drive => drive == :off)
 }
 
 test "a bag is lost, and not stalled, if the product misses the bare scale" {
-  var controller = after_plain_runs(5)
+  var controller = after_pretend_runs(5)
   before = controller.material()
   record = fill_misread(edit controller, pretend, pretend_bag, (tick, reading) => {
     if tick >= 100 { 0 } else { reading }
@@ -44,7 +44,7 @@ test "a bag is lost, and not stalled, if the product misses the bare scale" {
 
 test "a knock either way, a resting hand and a small spill are only disturbances" {
   (last, error) = each((152, 1000), (152, -2700), (199, 300), (Int.max_value(), -300))
-  var controller = after_plain_runs(5)
+  var controller = after_pretend_runs(5)
   record = fill_misread(edit controller, pretend, pretend_bag, (tick, reading) => {
     if 150 <= tick <= last { reading + error } else { reading }
   })
@@ -70,7 +70,7 @@ test "on any machine, a bag that's taken away once it's well begun is lost in ti
 
   // The scale needn't read 0 with an empty bag, and the bag's own weight goes with it.
   zero = between(edit rng, -10_000, 10_000)
-  target = Target { ..pretend_bag, value: zero + pretend_bag.value }
+  target = bag_of(zero + pretend_bag.value)
   for at in [between(edit rng, last_tick * 2 / 3, last_tick), last_tick - rng.below(100)] {
     var controller = Controller.new(settings, teacher.material())
     record = fill_while(edit controller, build, target, (tick, _, filler) => {
@@ -89,7 +89,7 @@ test "on any machine, a bag that's taken away once it's well begun is lost in ti
 test "a knock of any height is only a disturbance, unless it lasts for settle_ticks" {
   height = each(-100_000, -2700, 100_000)
   ticks = each(1, 19, 20)
-  var controller = after_plain_runs(5)
+  var controller = after_pretend_runs(5)
   record = fill_misread(edit controller, pretend, pretend_bag, (tick, reading) => {
     if 230 <= tick < 230 + ticks { reading + height } else { reading }
   })
@@ -99,7 +99,7 @@ test "a knock of any height is only a disturbance, unless it lasts for settle_ti
 
 test "a full bag is lost if over half of it is spilled, and else is topped up" {
   left = each(2490.0, 2500.0)
-  var controller = after_plain_runs(5)
+  var controller = after_pretend_runs(5)
   record = fill_while(edit controller, pretend, pretend_bag, (tick, _, filler) => {
     if tick == 370 { filler.level = left }
   })
@@ -108,7 +108,7 @@ test "a full bag is lost if over half of it is spilled, and else is topped up" {
 }
 
 test "a net run is lost at once, however early or late its bag is taken" {
-  taught = after_plain_runs(5).material()
+  taught = after_pretend_runs(5).material()
   for at in 20..=394 {
     var controller = Controller.new(material: taught), filler = start_bag(edit controller)
     record = complete_misread(edit controller, edit filler, (tick, reading) => {
@@ -123,7 +123,7 @@ test "a net run is lost at once, however early or late its bag is taken" {
 
 test "a knock ends a net run only if it's further below the lightest bag than a drop may be" {
   (rebound, low, is_lost) = each((0, 95, true), (0, 96, false), (10, 85, true), (10, 86, false))
-  var controller = Controller.new(Settings { rebound }, after_plain_runs(5).material())
+  var controller = Controller.new(Settings { rebound }, after_pretend_runs(5).material())
   var filler = start_bag(edit controller)
   record = complete_misread(edit controller, edit filler, (tick, reading) => {
     if tick == 150 { low } else { reading }
@@ -138,7 +138,7 @@ test "a knock ends a net run only if it's further below the lightest bag than a 
 }
 
 test "a net run is also lost if most of its fill is spilled, though the bag stays" {
-  var controller = after_plain_runs(5), filler = start_bag(edit controller)
+  var controller = after_pretend_runs(5), filler = start_bag(edit controller)
   record = complete_misread(edit controller, edit filler, (tick, reading) => {
     if tick >= 300 { 500 } else { reading }
   })
@@ -150,7 +150,7 @@ test "a net run is also lost if most of its fill is spilled, though the bag stay
 
 test "a bag is missed only if it's taken away so early that the bare scale soon holds as much" {
   (runs, at) = each((5, each(1..=375)), (0, each(1..=100)))
-  var controller = after_plain_runs(runs)
+  var controller = after_pretend_runs(runs)
   expect (fill_and_take_away(edit controller, at).ending == :aborted(:lost)) == (at > 60)
 }
 

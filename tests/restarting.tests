@@ -4,13 +4,13 @@ import cutoff { AbortReason, Controller, Drive, Material, Settings, Speed, Step,
 import random
 import ../demo/machine { Build, Machine }
 import ./rig {
-  Record, after_plain_runs, between, complete, give_readings, practice, pretend, pretend_bag,
+  Record, abort_after, after_pretend_runs, between, complete, give_readings, practice, pretend,
+  pretend_bag,
 }
 
-fn abort_after(edit controller: Controller, edit filler: Machine, count: Int) {
+fn start_and_abort(edit controller: Controller, edit filler: Machine, count: Int) {
   controller.start(pretend_bag)
-  give_readings(edit controller, edit filler, count)
-  expect controller.abort().ending == :aborted(:requested)
+  abort_after(edit controller, edit filler, count)
 }
 
 fn restart(edit controller: Controller, edit filler: Machine) -> Record {
@@ -19,10 +19,10 @@ fn restart(edit controller: Controller, edit filler: Machine) -> Record {
 }
 
 test "whenever a run is aborted, the next is good, and leaves a material that was right alone" {
-  taught = after_plain_runs(5).material()
+  taught = after_pretend_runs(5).material()
   for count in 1..=375 {
     var controller = Controller.new(material: taught), filler = Machine.new(pretend)
-    abort_after(edit controller, edit filler, count)
+    start_and_abort(edit controller, edit filler, count)
     record = restart(edit controller, edit filler)
     expect record.outcome().grade == :good and not record.outcome().is_disturbed
     expect controller.material().fast == Speed { flow: 20.0, lag: 15.0 }
@@ -32,8 +32,8 @@ test "whenever a run is aborted, the next is good, and leaves a material that wa
 }
 
 test "readings between the runs count toward the wait" {
-  var controller = after_plain_runs(5), filler = Machine.new(pretend)
-  abort_after(edit controller, edit filler, 240)
+  var controller = after_pretend_runs(5), filler = Machine.new(pretend)
+  start_and_abort(edit controller, edit filler, 240)
   give_readings(edit controller, edit filler, 100)
   record = restart(edit controller, edit filler)
   expect record.drives[0] != :off
@@ -41,18 +41,18 @@ test "readings between the runs count toward the wait" {
 }
 
 test "aborting a run that's waiting doesn't let the next one skip the wait" {
-  var controller = after_plain_runs(5), filler = Machine.new(pretend)
-  abort_after(edit controller, edit filler, 100)
-  abort_after(edit controller, edit filler, 3)
+  var controller = after_pretend_runs(5), filler = Machine.new(pretend)
+  start_and_abort(edit controller, edit filler, 100)
+  start_and_abort(edit controller, edit filler, 3)
   record = restart(edit controller, edit filler)
-  expect record.drives.find_where(drive => drive != :off) == 34
+  expect record.first_fed() == 34
   expect record.readings[15..35].all(reading => reading == 2000)
   expect record.outcome().grade == :good
 }
 
 test "a run whose wait never ends feeds nothing, and is aborted as unsettled" {
-  var controller = after_plain_runs(5), filler = Machine.new(pretend)
-  abort_after(edit controller, edit filler, 100)
+  var controller = after_pretend_runs(5), filler = Machine.new(pretend)
+  start_and_abort(edit controller, edit filler, 100)
   controller.start(pretend_bag)
   for tick in 0..1034 {
     expect controller.step(2000 + tick % 2 * 10) == Step { drive: :off }
@@ -95,12 +95,12 @@ test "after any abort, the next run waits for what's falling, and then is a fres
   reason = each(AbortReason.requested, :stalled, :unsettled, :lost)
   count = between(edit rng, if reason == :requested { 0 } else { 150 }, 250)
   spoil(edit controller, edit filler, count, reason)
-  for _ in 0..rng.below(3) { abort_after(edit controller, edit filler, rng.below(5)) }
+  for _ in 0..rng.below(3) { start_and_abort(edit controller, edit filler, rng.below(5)) }
   give_readings(edit controller, edit filler, rng.below(2) * rng.below(100))
   record = restart(edit controller, edit filler)
 
   // Nothing more lands until this run's own product does.
-  began = record.drives.find_where(drive => drive != :off) else panic("it never fed")
+  began = record.first_fed() else panic("it never fed")
   expect record.readings[began + build.fall] == record.readings[began]
 
   fresh.start(pretend_bag)
@@ -113,8 +113,8 @@ test "after any abort, the next run waits for what's falling, and then is a fres
 }
 
 test "a waiting run can be disturbed by its caller, but not by its readings" {
-  var controller = after_plain_runs(5), filler = Machine.new(pretend)
-  abort_after(edit controller, edit filler, 100)
+  var controller = after_pretend_runs(5), filler = Machine.new(pretend)
+  start_and_abort(edit controller, edit filler, 100)
   controller.start(pretend_bag)
   give_readings(edit controller, edit filler, 25)
   expect controller.phase() == :waiting
@@ -128,16 +128,16 @@ test "a waiting run can be disturbed by its caller, but not by its readings" {
 }
 
 test "a wait that ended between runs stays over, though the bag is then changed" {
-  var controller = after_plain_runs(5), filler = Machine.new(pretend)
-  abort_after(edit controller, edit filler, 100)
+  var controller = after_pretend_runs(5), filler = Machine.new(pretend)
+  start_and_abort(edit controller, edit filler, 100)
   give_readings(edit controller, edit filler, 35)
   filler.level = 0.0
   expect restart(edit controller, edit filler).drives[0] == :fast
 }
 
 test "restless readings between runs don't use up a run's time to wait" {
-  var controller = after_plain_runs(5), filler = Machine.new(pretend)
-  abort_after(edit controller, edit filler, 0)
+  var controller = after_pretend_runs(5), filler = Machine.new(pretend)
+  start_and_abort(edit controller, edit filler, 0)
   for tick in 0..2000 {
     expect controller.step(10 + tick % 2 * 10) == Step { drive: :off }
   }
@@ -147,7 +147,7 @@ test "restless readings between runs don't use up a run's time to wait" {
 }
 
 test "an abort with no run in progress begins no wait" {
-  var controller = after_plain_runs(5), filler = Machine.new(pretend)
+  var controller = after_pretend_runs(5), filler = Machine.new(pretend)
   expect controller.abort() == Step { drive: :off }
   expect restart(edit controller, edit filler).drives[0] == :fast
 }

@@ -4,13 +4,8 @@ import cutoff { AlreadyRunning, Controller, NothingToResume, Settings, Step, Tal
 import random
 import ../demo/machine { Build, Machine }
 import ./rig {
-  after_plain_runs, between, complete, complete_misread, give_readings, practice, pretend,
-  pretend_bag, start_bag,
-}
-
-fn abort_after(edit controller: Controller, edit filler: Machine, count: Int) {
-  give_readings(edit controller, edit filler, count)
-  expect controller.abort().ending == :aborted(:requested)
+  abort_after, after_pretend_runs, between, complete, complete_misread, give_readings, practice,
+  pretend, pretend_bag, start_bag,
 }
 
 // Leaves the bag at 1740, and the hopper refilled.
@@ -25,7 +20,7 @@ fn run_dry(edit controller: Controller) -> Machine {
 }
 
 test "a bag whose hopper ran dry is finished with the tare that it had" {
-  var controller = after_plain_runs(5), filler = run_dry(edit controller)
+  var controller = after_pretend_runs(5), filler = run_dry(edit controller)
   controller.resume()
   expect controller.phase() == :waiting
   expect controller.tare() == 120 and controller.target() == pretend_bag
@@ -38,7 +33,7 @@ test "a bag whose hopper ran dry is finished with the tare that it had" {
 }
 
 test "a new net run doesn't take a part-filled bag for an empty one, and gives that bag up" {
-  var controller = after_plain_runs(5), filler = run_dry(edit controller)
+  var controller = after_pretend_runs(5), filler = run_dry(edit controller)
   controller.start_net(pretend_bag, 100, 140)
   record = complete(edit controller, edit filler)
   expect record.ending == :aborted(:not_empty) and record.first_fed() is none
@@ -46,7 +41,7 @@ test "a new net run doesn't take a part-filled bag for an empty one, and gives t
 }
 
 test "whenever a run with a tare is aborted, resuming it is good and leaves the material alone" {
-  taught = after_plain_runs(5).material()
+  taught = after_pretend_runs(5).material()
   for count in 20..=394 {
     var controller = Controller.new(material: taught), filler = start_bag(edit controller)
     abort_after(edit controller, edit filler, count)
@@ -58,13 +53,13 @@ test "whenever a run with a tare is aborted, resuming it is good and leaves the 
 }
 
 test "a run can't be resumed if it had no tare" {
-  var controller = after_plain_runs(5), filler = start_bag(edit controller)
+  var controller = after_pretend_runs(5), filler = start_bag(edit controller)
   abort_after(edit controller, edit filler, 19)
   expect controller.resume() fails NothingToResume {}
 }
 
 test "a plain run gives the bag up, and can't be resumed itself" {
-  var controller = after_plain_runs(5), filler = run_dry(edit controller)
+  var controller = after_pretend_runs(5), filler = run_dry(edit controller)
   controller.start(pretend_bag)
   expect controller.resume() fails AlreadyRunning {}
   abort_after(edit controller, edit filler, each(0, 100))
@@ -73,7 +68,7 @@ test "a plain run gives the bag up, and can't be resumed itself" {
 }
 
 test "a refused start, or an abort with no run in progress, doesn't give the bag up" {
-  var controller = after_plain_runs(5), filler = run_dry(edit controller)
+  var controller = after_pretend_runs(5), filler = run_dry(edit controller)
   expect controller.start_net(pretend_bag, 140, 100) fails
   expect controller.abort() == Step { drive: :off }
   controller.resume()
@@ -82,7 +77,7 @@ test "a refused start, or an abort with no run in progress, doesn't give the bag
 
 test "a resumed run that's aborted while it waits can be resumed, but not into another bag" {
   is_swapped = each(false, true)
-  var controller = after_plain_runs(5), filler = start_bag(edit controller)
+  var controller = after_pretend_runs(5), filler = start_bag(edit controller)
   abort_after(edit controller, edit filler, 200)
   controller.resume()
   abort_after(edit controller, edit filler, 3)
@@ -101,7 +96,7 @@ test "a resumed run that's aborted while it waits can be resumed, but not into a
 }
 
 test "a resumed run whose wait never ends can be resumed, and forgets a disturbance" {
-  var controller = after_plain_runs(5), filler = run_dry(edit controller)
+  var controller = after_pretend_runs(5), filler = run_dry(edit controller)
   controller.resume()
   controller.disturb()
   record = complete_misread(edit controller, edit filler, (tick, reading) => reading + tick % 2 * 9)
@@ -117,7 +112,7 @@ test "a resumed run is lost if it begins further below the tare or a level than 
   (count, held) = each((20, 120), (200, 3040))
   (rebound, drop, is_lost) = each((0, 4, false), (0, 5, true), (10, 14, false), (10, 15, true))
   readings_between = each(0, 100)
-  var controller = Controller.new(Settings { rebound }, after_plain_runs(5).material())
+  var controller = Controller.new(Settings { rebound }, after_pretend_runs(5).material())
   var filler = start_bag(edit controller)
   abort_after(edit controller, edit filler, count)
   give_readings(edit controller, edit filler, readings_between)
@@ -132,7 +127,7 @@ test "a resumed run is lost if it begins further below the tare or a level than 
 }
 
 test "a level still counts after a later run that stayed below it" {
-  var controller = after_plain_runs(5), filler = run_dry(edit controller)
+  var controller = after_pretend_runs(5), filler = run_dry(edit controller)
   controller.resume()
   for _ in 0..70 { expect controller.step(1736).ending is none }
   _ = controller.abort()
@@ -143,7 +138,7 @@ test "a level still counts after a later run that stayed below it" {
 }
 
 test "a bag that's lifted while a resumed run waits is lost at once, but not between runs" {
-  var controller = after_plain_runs(5), filler = run_dry(edit controller)
+  var controller = after_pretend_runs(5), filler = run_dry(edit controller)
   expect controller.step(0) == Step { drive: :off }
   controller.resume()
   expect controller.step(96) == Step { drive: :off }

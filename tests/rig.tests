@@ -4,7 +4,22 @@ import cutoff { Controller, Drive, Ending, Material, Outcome, Settings, Speed, T
 import random
 import ../demo/machine { Build, Machine }
 
-pub const bag = Target { value: 5000, minus: 6, plus: 6 }
+// The README's pretend filler, which is perfectly steady, and its targets.
+pub const pretend = Build { fall: 15, inertia: 0.0, flicker: 0, ripple: 0.0 }
+pub const pretend_bag = bag_of(5000)
+
+pub fn bag_of(value: Int) -> Target { Target { value, minus: 5, plus: 5 } }
+
+// A filler whose sensor flickers and whose flow ripples, and a target with room for that. A fill
+// uses these unless it's given others.
+pub const noisy = Build {}
+pub const noisy_bag = Target { value: 5000, minus: 6, plus: 6 }
+
+// On the noisy filler this stops short, so its run goes through every phase.
+pub const cautious = Material {
+  fast: Speed { flow: 20.0, lag: 15.0 },
+  slow: Speed { flow: 2.0, lag: 50.0 },
+}
 
 // `held` includes whatever lands after the run has ended.
 pub data Record { readings: List<Int>, drives: List<Drive>, ending: Ending, held: Int }
@@ -46,20 +61,16 @@ pub fn Record.is_rightly_lost(self, settings: Settings = Settings {}) -> Bool {
     and drops.any(drop => 2 * drop > filled)
 }
 
-// Makes one run, and lets `meddle` act before each tick's reading.
-pub fn fill_while(
+// Takes the run that has been started to its end. `read` gives each tick's reading, and may act on
+// the controller or the filler first.
+fn record_run(
   edit controller: Controller,
-  build: Build,
-  target: Target,
-  meddle: fn(Int, edit Controller, edit Machine),
+  edit filler: Machine,
+  read: fn(Int, edit Controller, edit Machine) -> Int,
 ) -> Record {
-  tally = controller.tally()
-  var filler = Machine.new(build, tally.under + tally.good + tally.over)
   var readings = List<Int>(), drives = List<Drive>()
-  controller.start(target)
   for tick in 0..100_000 {
-    meddle(tick, edit controller, edit filler)
-    readings.push(filler.read())
+    readings.push(read(tick, edit controller, edit filler))
     step = controller.step(readings[tick])
     filler.drive(step.drive)
     drives.push(step.drive)
@@ -71,42 +82,42 @@ pub fn fill_while(
   panic("the run didn't end")
 }
 
-pub fn fill(edit controller: Controller, build: Build = Build {}, target: Target = bag) -> Record {
-  fill_while(edit controller, build, target, (_, _, _) => {})
+// Takes the run that has been started to its end.
+pub fn complete(edit controller: Controller, edit filler: Machine) -> Record {
+  record_run(edit controller, edit filler, (_, _, machine) => machine.read())
 }
 
-pub fn practice(
+// Does the same, but `misread` turns each tick and its true reading into the one that's given.
+pub fn complete_misread(
   edit controller: Controller,
-  runs: Int,
-  build: Build = Build {},
-  target: Target = bag,
-) {
-  for _ in 0..runs { _ = fill(edit controller, build, target) }
+  edit filler: Machine,
+  misread: fn(Int, Int) -> Int,
+) -> Record {
+  record_run(edit controller, edit filler, (tick, _, machine) => misread(tick, machine.read()))
 }
 
-// A controller that knows the default machine.
-pub fn practiced(settings: Settings = Settings {}) -> Controller {
-  var controller = Controller.new(settings)
-  practice(edit controller, 5)
-  controller
+// Makes one run, and lets `meddle` act before each tick's reading.
+pub fn fill_while(
+  edit controller: Controller,
+  build: Build,
+  target: Target,
+  meddle: fn(Int, edit Controller, edit Machine),
+) -> Record {
+  tally = controller.tally()
+  var filler = Machine.new(build, tally.under + tally.good + tally.over)
+  controller.start(target)
+  record_run(edit controller, edit filler, (tick, running, machine) => {
+    meddle(tick, edit running, edit machine)
+    machine.read()
+  })
 }
 
-// On the default machine this stops short, so its run goes through every phase.
-pub const cautious = Material {
-  fast: Speed { flow: 20.0, lag: 15.0 },
-  slow: Speed { flow: 2.0, lag: 50.0 },
-}
-
-// The README's pretend filler, which is perfectly steady, and its target.
-pub const pretend = Build { fall: 15, inertia: 0.0, flicker: 0, ripple: 0.0 }
-pub const pretend_bag = Target { value: 5000, minus: 5, plus: 5 }
-
-pub fn bag_of(value: Int) -> Target { Target { ..pretend_bag, value } }
-
-pub fn after_plain_runs(runs: Int) -> Controller {
-  var controller = Controller.new()
-  practice(edit controller, runs, pretend, pretend_bag)
-  controller
+pub fn fill(
+  edit controller: Controller,
+  build: Build = noisy,
+  target: Target = noisy_bag,
+) -> Record {
+  fill_while(edit controller, build, target, (_, _, _) => {})
 }
 
 // Makes one run, and changes its target just before the reading of each tick that's listed.
@@ -138,33 +149,43 @@ pub fn fill_misread(
   complete_misread(edit controller, edit filler, misread)
 }
 
-// Does the same for a run that has been started.
-pub fn complete_misread(
+pub fn practice(
   edit controller: Controller,
-  edit filler: Machine,
-  misread: fn(Int, Int) -> Int,
-) -> Record {
-  var readings = List<Int>(), drives = List<Drive>()
-  for tick in 0..100_000 {
-    readings.push(misread(tick, filler.read()))
-    step = controller.step(readings[tick])
-    filler.drive(step.drive)
-    drives.push(step.drive)
-    if step.ending is some(ending) {
-      return Record { readings, drives, ending, held: filler.held() }
-    }
-  }
-
-  panic("the run didn't end")
+  runs: Int,
+  build: Build = noisy,
+  target: Target = noisy_bag,
+) {
+  for _ in 0..runs { _ = fill(edit controller, build, target) }
 }
 
-// Runs the fill that has been started to its end.
-pub fn complete(edit controller: Controller, edit filler: Machine) -> Record {
-  complete_misread(edit controller, edit filler, (_, reading) => reading)
+// A new controller that has made so many plain `runs`.
+fn after_runs(
+  runs: Int,
+  build: Build,
+  target: Target,
+  settings: Settings = Settings {},
+) -> Controller {
+  var controller = Controller.new(settings)
+  practice(edit controller, runs, build, target)
+  controller
+}
+
+pub fn after_pretend_runs(runs: Int, settings: Settings = Settings {}) -> Controller {
+  after_runs(runs, pretend, pretend_bag, settings)
+}
+
+pub fn after_noisy_runs(runs: Int, settings: Settings = Settings {}) -> Controller {
+  after_runs(runs, noisy, noisy_bag, settings)
 }
 
 pub fn give_readings(edit controller: Controller, edit filler: Machine, count: Int) {
   for _ in 0..count { filler.drive(controller.step(filler.read()).drive) }
+}
+
+// Aborts the run in progress once it has had `count` more readings.
+pub fn abort_after(edit controller: Controller, edit filler: Machine, count: Int) {
+  give_readings(edit controller, edit filler, count)
+  expect controller.abort().ending == :aborted(:requested)
 }
 
 // Puts an empty bag on a filler, and starts a net run that takes bags of 100 to 140.

@@ -1,9 +1,9 @@
 import cutoff { Controller, Material }
 import json
-import ./rig { fill, practiced }
+import ./rig { after_noisy_runs, fill }
 
 test "a material that's saved and restored needs no teaching run" {
-  saved = json.encode(practiced().material())
+  saved = json.encode(after_noisy_runs(5).material())
   var controller = Controller.new(material: json.decode<Material>(saved))
   record = fill(edit controller)
   expect record.ticks_at(:fast) > 0

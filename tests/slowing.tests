@@ -4,12 +4,12 @@ import cutoff { Controller, Material, Settings, Tally, Target }
 import json
 import random
 import ../demo/machine { Build }
-import ./rig { after_plain_runs, bag_of, between, fill, practice, pretend, pretend_bag }
+import ./rig { after_pretend_runs, bag_of, between, fill, practice, pretend, pretend_bag }
 
 test "a first fast phase of a few ticks doesn't make the next fill go over" {
   var controller = Controller.new()
   build = Build { ..pretend, fast: 40.0, sticking: 2 }
-  practice(edit controller, 6, build, Target { ..pretend_bag, value: 500 })
+  practice(edit controller, 6, build, bag_of(500))
   expect controller.tally() == Tally { good: 6 }
 }
 
@@ -17,8 +17,8 @@ test "short fast phases through a sticking valve don't make a larger fill go ove
   var controller = Controller.new()
   build = Build { ..pretend, fast: 40.0, sticking: 5 }
   practice(edit controller, 3, build, pretend_bag)
-  practice(edit controller, 20, build, Target { ..pretend_bag, value: 420 })
-  practice(edit controller, 1, build, Target { ..pretend_bag, value: 800 })
+  practice(edit controller, 20, build, bag_of(420))
+  practice(edit controller, 1, build, bag_of(800))
   expect controller.tally() == Tally { good: 24 }
 }
 
@@ -46,10 +46,7 @@ test "no target teaches a fast flow that's far below the real one" (seed: Int) {
   build = any_build(edit rng)
   practice(edit controller, 3, build, pretend_bag)
   for _ in 0..20 {
-    practice(edit controller, 1, build, Target {
-      ..pretend_bag,
-      value: between(edit rng, 400, 2500),
-    })
+    practice(edit controller, 1, build, bag_of(between(edit rng, 400, 2500)))
 
     expect controller.material().fast is some(fast) and fast.flow > 0.9 * build.fast
   }
@@ -67,7 +64,7 @@ test "a small fill doesn't make the next large one go over, though the fast feed
 }
 
 test "nor does it make the next large one slower, if the two falls are the same" {
-  var controller = after_plain_runs(1)
+  var controller = after_pretend_runs(1)
   practice(edit controller, each(1, 30), pretend, bag_of(500))
   expect fill(edit controller, pretend, pretend_bag).last_tick() == 375
 }

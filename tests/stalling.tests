@@ -3,7 +3,7 @@ import math { tau }
 import random
 import ../demo/machine { Build }
 import ./rig {
-  after_plain_runs, between, cautious, fill, fill_misread, practice, pretend, pretend_bag,
+  after_pretend_runs, bag_of, between, cautious, fill, fill_misread, practice, pretend, pretend_bag,
 }
 
 test "a run finishes and teaches, though the reading drops as the fast stream ends" {
@@ -27,7 +27,7 @@ test "one high reading doesn't stall a new material's run" {
 }
 
 test "a knock that ends the fast phase doesn't stall the slow one" {
-  var controller = after_plain_runs(5)
+  var controller = after_pretend_runs(5)
   before = controller.material()
   record = fill_misread(edit controller, pretend, pretend_bag, (tick, reading) => {
     if 150 <= tick <= 152 { reading + 1000 } else { reading }
@@ -78,7 +78,7 @@ test "a run whose product keeps arriving isn't stalled, whatever it read earlier
   build = Build { slow, fast: 10.0 * slow, force: F64(rng.below(30)), flicker: rng.below(2) }
   settings = Settings { rebound: 700 }
   var controller = Controller.new(settings)
-  practice(edit controller, rng.below(4), build, Target { ..pretend_bag, value: 1000 })
+  practice(edit controller, rng.below(4), build, bag_of(1000))
 
   // One knock goes down or rings, and the others only go up. Someone may lean on the scale too.
   var knocks = List.filled_by(rng.below(5), _ => Knock.draw(edit rng, 1, 1000))
@@ -93,7 +93,7 @@ test "a run whose product keeps arriving isn't stalled, whatever it read earlier
 }
 
 // A knock that seems about to reach the target rightly stops the feed. None here comes near this.
-const far = Target { ..pretend_bag, value: 40_000 }
+const far = bag_of(40_000)
 
 test "a run isn't stalled by a weight that stays on the scale for any time" (seed: Int) {
   var rng = random.new(seed), controller = Controller.new()
@@ -219,7 +219,7 @@ test "random shaking over a dry hopper stalls the run" {
 test "top-ups from a dry hopper add up to a stall, unless they run out first" {
   max_top_ups = each(2, 8)
   var controller = Controller.new(Settings { max_top_ups }, cautious)
-  record = fill_misread(edit controller, pretend, Target { ..pretend_bag, value: 8 }, (_, _) => 0)
+  record = fill_misread(edit controller, pretend, bag_of(8), (_, _) => 0)
   expect controller.material() == cautious
   if max_top_ups == 8 {
     expect record.ending == :aborted(:stalled) and record.ticks_at(:slow) == 100

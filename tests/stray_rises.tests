@@ -4,7 +4,7 @@ import cutoff { Controller, Drive, Material, Settings }
 import random
 import ../demo/machine { Machine }
 import ./rig {
-  Record, after_plain_runs, bag_of, between, complete_misread, fill, fill_misread, fill_while,
+  Record, after_pretend_runs, bag_of, between, complete_misread, fill, fill_misread, fill_while,
   practice, pretend, pretend_bag,
 }
 
@@ -32,7 +32,7 @@ fn expect_usual_fill(edit controller: Controller) {
 
 test "a run that starts on a full bag teaches nothing, though the reading sways and then rises" {
   (until, last_tick) = each((300, 319), (60, 79))
-  var controller = after_plain_runs(5)
+  var controller = after_pretend_runs(5)
   learned = controller.material()
   record = sway_then_rest(edit controller, 5000, 5000, until, 5005)
   expect record.first_fed() is none and record.last_tick() == last_tick
@@ -42,7 +42,7 @@ test "a run that starts on a full bag teaches nothing, though the reading sways 
 }
 
 test "nor does one that starts over" {
-  var controller = after_plain_runs(5)
+  var controller = after_pretend_runs(5)
   learned = controller.material()
   record = sway_then_rest(edit controller, 5000, 5020, 300, 5030)
   expect record.first_fed() is none and record.outcome().grade == :over
@@ -50,8 +50,7 @@ test "nor does one that starts over" {
 }
 
 test "nor one whose material has a delay" {
-  var controller = Controller.new(Settings { rebound: 200 })
-  practice(edit controller, 5, pretend, pretend_bag)
+  var controller = after_pretend_runs(5, Settings { rebound: 200 })
   learned = controller.material()
   _ = sway_then_rest(edit controller, 5000, 5000, 60, 5005)
   expect controller.material() == learned
@@ -61,7 +60,7 @@ test "nor one whose material has a delay" {
 }
 
 test "nor a net run to 0" {
-  var controller = after_plain_runs(5), filler = Machine.new(pretend)
+  var controller = after_pretend_runs(5), filler = Machine.new(pretend)
   learned = controller.material()
   controller.start_net(bag_of(0), 100, 140)
   record = complete_misread(edit controller, edit filler, (tick, _) => {
@@ -75,7 +74,7 @@ test "nor a net run to 0" {
 }
 
 test "a rise before the feed first comes on is no lag, though the run is then topped up" {
-  var controller = after_plain_runs(5)
+  var controller = after_pretend_runs(5)
   learned = controller.material()
   record = fill_while(edit controller, pretend, bag_of(0), (tick, running, filler) => {
     if tick < 60 { filler.level = F64(sway(0, tick)) }
@@ -103,7 +102,7 @@ fn lags(controller: Controller) -> (F64?, F64?) {
 
 test "what's added by hand after the stall time is classed, and teaches no lag" {
   (until, last_tick) = each((900, 919), (300, 319))
-  var controller = after_plain_runs(5)
+  var controller = after_pretend_runs(5)
   record = sway_then_rest(edit controller, 20, 0, until, 20)
   expect record.outcome().grade == :good and record.outcome().top_ups == 0
   expect record.last_tick() == last_tick and lags(controller) == (15.0, 15.0)
@@ -111,14 +110,14 @@ test "what's added by hand after the stall time is classed, and teaches no lag" 
 }
 
 test "nor does it on a still scale, however soon after the stall time it comes" {
-  var controller = after_plain_runs(5)
+  var controller = after_pretend_runs(5)
   outcome = still_then_rest(edit controller, 20, each(110, 101), 20).outcome()
   expect outcome.grade == :good and outcome.top_ups == 0 and lags(controller) == (15.0, 15.0)
   expect_usual_fill(edit controller)
 }
 
 test "a rise after the stall time that's over teaches a flow, and counts toward two in a row" {
-  var controller = after_plain_runs(5)
+  var controller = after_pretend_runs(5)
   record = still_then_rest(edit controller, 20, 110, 30)
   expect record.outcome().grade == :over and record.outcome().top_ups == 0
   expect record.last_tick() == 129 and lags(controller) == (15.0, 15.0)
@@ -126,14 +125,14 @@ test "a rise after the stall time that's over teaches a flow, and counts toward 
 }
 
 test "nor if the feed was on for longer than the lag" {
-  var controller = after_plain_runs(5)
+  var controller = after_pretend_runs(5)
   expect sway_then_rest(edit controller, 80, 0, 900, 80).outcome().grade == :good
   expect lags(controller) == (15.0, 15.0)
   expect_usual_fill(edit controller)
 }
 
 test "nor if it puts two runs in a row over" {
-  var controller = after_plain_runs(5)
+  var controller = after_pretend_runs(5)
   until = each(110, 101)
   for _ in 0..2 {
     expect still_then_rest(edit controller, 20, until, 30).outcome().grade == :over
@@ -143,15 +142,14 @@ test "nor if it puts two runs in a row over" {
 }
 
 test "nor does it teach a delay" {
-  var controller = Controller.new(Settings { rebound: 200 })
-  practice(edit controller, 5, pretend, pretend_bag)
+  var controller = after_pretend_runs(5, Settings { rebound: 200 })
   learned = controller.material()
   expect sway_then_rest(edit controller, 20, 0, 900, 20).outcome().grade == :good
   expect controller.material() == learned
 }
 
 test "nor a lag for pulses, if it comes that long after a top-up" {
-  var controller = after_plain_runs(5)
+  var controller = after_pretend_runs(5)
   learned = controller.material()
   record = fill_misread(edit controller, pretend, bag_of(20), (tick, _) => {
     if tick <= 120 { 0 } else if tick < 900 { sway(0, tick) } else { 200 }

@@ -4,7 +4,7 @@ import cutoff { Controller, Material, Settings, Target }
 import json
 import random
 import ../demo/machine { Build }
-import ./rig { between, fill, fill_misread, practice, pretend, pretend_bag }
+import ./rig { bag_of, between, fill, fill_misread, noisy_bag, practice, pretend, pretend_bag }
 
 test "with rebound set to cover the force, fills come to be fast and good without top-ups" {
   (fast, force, rebound) = each((20.0, 12.0, 240), (20.0, 10.0, 200), (50.0, 10.0, 500))
@@ -23,7 +23,8 @@ fn covering(build: Build) -> Int {
   (build.force * build.fast * (1.0 + build.ripple)).ceil().to_int_clamped(0)
 }
 
-fn expect_no_top_ups(edit controller: Controller, build: Build, target: Target) {
+// Makes three more fills, which have to be good and undisturbed, with no top-ups.
+fn expect_next_fills_clean(edit controller: Controller, build: Build, target: Target) {
   for _ in 0..3 {
     outcome = fill(edit controller, build, target).outcome()
     expect outcome.grade == :good and outcome.top_ups == 0 and not outcome.is_disturbed
@@ -46,10 +47,10 @@ fn any_steady_build(edit rng: random.Rng) -> Build {
 test "whatever the force and the target, fills come to be good without top-ups" (seed: Int) {
   var rng = random.new(seed)
   build = any_steady_build(edit rng)
-  target = Target { ..pretend_bag, value: between(edit rng, 20, each(400, 6000)) }
+  target = bag_of(between(edit rng, 20, each(400, 6000)))
   var controller = Controller.new(Settings { rebound: covering(build), lag_guess: 60.0 })
   practice(edit controller, 20, build, target)
-  expect_no_top_ups(edit controller, build, target)
+  expect_next_fills_clean(edit controller, build, target)
 }
 
 test "whatever the force, what was learned on one target serves for others" (seed: Int) {
@@ -59,7 +60,7 @@ test "whatever the force, what was learned on one target serves for others" (see
   practice(edit controller, 5, build, pretend_bag)
   expect controller.tally().good == 5
 
-  target = Target { ..pretend_bag, value: between(edit rng, 10, each(100, 2000)) }
+  target = bag_of(between(edit rng, 10, each(100, 2000)))
   expect fill(edit controller, build, target).outcome().grade == :good
 }
 
@@ -67,9 +68,9 @@ test "small fills don't make the next large one stop short" {
   build = Build { ..pretend, fast: 40.0, force: 12.0 }
   var controller = Controller.new(Settings { rebound: covering(build) })
   practice(edit controller, 4, build, pretend_bag)
-  practice(edit controller, 6, build, Target { ..pretend_bag, value: 30 })
-  practice(edit controller, 1, build, Target { ..pretend_bag, value: 600 })
-  expect_no_top_ups(edit controller, build, pretend_bag)
+  practice(edit controller, 6, build, bag_of(30))
+  practice(edit controller, 1, build, bag_of(600))
+  expect_next_fills_clean(edit controller, build, pretend_bag)
 }
 
 test "whatever the force, no other targets spoil what was learned for a large one" (seed: Int) {
@@ -79,18 +80,18 @@ test "whatever the force, no other targets spoil what was learned for a large on
   practice(edit controller, 10, build, pretend_bag)
   largest = each(100, 2000)
   for _ in 0..10 {
-    target = Target { ..pretend_bag, value: between(edit rng, 10, largest) }
+    target = bag_of(between(edit rng, 10, largest))
     expect fill(edit controller, build, target).outcome().grade == :good
   }
 
-  expect_no_top_ups(edit controller, build, pretend_bag)
+  expect_next_fills_clean(edit controller, build, pretend_bag)
 }
 
 test "a scale that feels the stream may flicker too" {
   build = Build { force: F64(each(1..=15)) }
   var controller = Controller.new(Settings { rebound: covering(build) })
   practice(edit controller, 9, build)
-  expect_no_top_ups(edit controller, build, rig.bag)
+  expect_next_fills_clean(edit controller, build, noisy_bag)
 }
 
 test "a rebound that's far more than enough costs no time" {
@@ -102,7 +103,7 @@ test "a rebound that's far more than enough costs no time" {
 
 test "nor does it change a small fill" {
   build = Build { ..pretend, force: each(0.0, 12.0) }
-  target = Target { ..pretend_bag, value: each(40, 60, 100) }
+  target = bag_of(each(40, 60, 100))
   var enough = Controller.new(Settings { rebound: 240 })
   var ample = Controller.new(Settings { rebound: 1_000_000 })
   for _ in 0..5 {
@@ -115,7 +116,7 @@ test "a material that was saved with only its flows and lags comes right" {
   var controller = Controller.new(Settings { rebound: 200 }, json.decode<Material>(saved))
   build = Build { ..pretend, force: 10.0 }
   practice(edit controller, 5, build, pretend_bag)
-  expect_no_top_ups(edit controller, build, pretend_bag)
+  expect_next_fills_clean(edit controller, build, pretend_bag)
 }
 
 // The feed has to be off once the reading is at the target, so these stop short by 30.
@@ -124,7 +125,7 @@ test "a force of twice what's in the air needs a tolerance to match" {
   target = Target { value: each(300, 600, 700, 900, 5000), minus: 30, plus: 5 }
   var controller = Controller.new(Settings { rebound: covering(build) })
   practice(edit controller, 9, build, target)
-  expect_no_top_ups(edit controller, build, target)
+  expect_next_fills_clean(edit controller, build, target)
 }
 
 test "the delay is learned only if rebound is set" {
@@ -158,7 +159,7 @@ test "a small fill on a sluggish machine with a strong force is good, with one t
   build = Build { ..pretend, fall, inertia, force }
   for value in 60..=220 by 4 {
     var controller = Controller.new(Settings { rebound: covering(build), lag_guess: 100.0 })
-    target = Target { ..pretend_bag, value }
+    target = bag_of(value)
     practice(edit controller, 20, build, target)
     outcome = fill(edit controller, build, target).outcome()
     expect outcome.grade == :good and outcome.top_ups <= 1
@@ -169,8 +170,8 @@ test "the force is unknown until a fill is large enough to show it, and one befo
   build = Build { ..pretend, fast: 46.0, fall: 51, force: 32.0 }
   first = each(92, 5000)
   var controller = Controller.new(Settings { rebound: covering(build), lag_guess: 51.0 })
-  practice(edit controller, 1, build, Target { ..pretend_bag, value: first })
-  outcome = fill(edit controller, build, Target { ..pretend_bag, value: 1000 }).outcome()
+  practice(edit controller, 1, build, bag_of(first))
+  outcome = fill(edit controller, build, bag_of(1000)).outcome()
   expect outcome.grade == if first == 92 { :under } else { :good }
 }
 
@@ -185,5 +186,5 @@ test "a force that fades faster than the slow feed fills needs a stall_ticks tha
   var patient = Controller.new(Settings { ..settings, stall_ticks: 400 })
   practice(edit patient, 20, build, pretend_bag)
   expect patient.tally().good == 20
-  expect_no_top_ups(edit patient, build, pretend_bag)
+  expect_next_fills_clean(edit patient, build, pretend_bag)
 }

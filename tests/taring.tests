@@ -6,12 +6,12 @@ import cutoff {
 import random
 import ../demo/machine { Build, Machine }
 import ./rig {
-  after_plain_runs, between, complete, complete_misread, fill, give_readings, practice, pretend,
-  pretend_bag, start_bag,
+  abort_after, after_pretend_runs, bag_of, between, complete, complete_misread, fill, give_readings,
+  practice, pretend, pretend_bag, start_bag,
 }
 
 test "a net run waits for its tare, and then feeds at once" {
-  var controller = after_plain_runs(5)
+  var controller = after_pretend_runs(5)
   controller.start_net(pretend_bag, 100, 140)
   for _ in 0..=18 {
     expect controller.step(120) == Step { drive: :off }
@@ -25,7 +25,7 @@ test "a net run waits for its tare, and then feeds at once" {
 
 test "any bag in the range gets the same contents" {
   weight = each(100, 120, 140)
-  var controller = after_plain_runs(5), filler = start_bag(edit controller, weight)
+  var controller = after_pretend_runs(5), filler = start_bag(edit controller, weight)
   record = complete(edit controller, edit filler)
   outcome = record.outcome()
   expect record.last_tick() == 394 and outcome.grade == :good and not outcome.is_disturbed
@@ -34,7 +34,7 @@ test "any bag in the range gets the same contents" {
 }
 
 test "the last full bag, the bare scale and the new bag's bounce are all waited out" {
-  var controller = after_plain_runs(5), filler = start_bag(edit controller)
+  var controller = after_pretend_runs(5), filler = start_bag(edit controller)
   record = complete_misread(edit controller, edit filler, (tick, reading) => match tick {
     0..=39 => 5120
     40..=49 => 0
@@ -57,7 +57,7 @@ test "a run that gets no tare feeds nothing, says why, and makes the next one wa
     (120, 130, :unsettled),
   )
 
-  var controller = after_plain_runs(5)
+  var controller = after_pretend_runs(5)
   controller.start_net(pretend_bag, 100, 140)
   for tick in 0..1019 {
     expect controller.step(if tick % 2 == 0 { even } else { odd }) == Step { drive: :off }
@@ -74,7 +74,7 @@ test "a run that gets no tare feeds nothing, says why, and makes the next one wa
 test "the reason goes by where the reading has come to rest when the time is up" {
   (first, last, reason) =
     each<(Int, Int, AbortReason)>((5120, 0, :no_container), (0, 500, :not_empty))
-  var controller = after_plain_runs(5), filler = start_bag(edit controller)
+  var controller = after_pretend_runs(5), filler = start_bag(edit controller)
   record = complete_misread(edit controller, edit filler, (tick, _) => {
     if tick < 1000 { first } else { last }
   })
@@ -85,7 +85,7 @@ test "the reason goes by where the reading has come to rest when the time is up"
 test "a tare can come at the last reading, and the time for it begins as an abort's wait ends" {
   (is_after_abort, last) = each((false, 1019), (true, 34 + 1019))
   lateness = each(0, 1)
-  var controller = after_plain_runs(5)
+  var controller = after_pretend_runs(5)
   if is_after_abort {
     controller.start(pretend_bag)
     _ = controller.abort()
@@ -104,16 +104,15 @@ test "a tare can come at the last reading, and the time for it begins as an abor
 }
 
 test "readings from before the start don't count toward the tare" {
-  var controller = after_plain_runs(5), filler = start_bag(edit controller)
-  give_readings(edit controller, edit filler, 19)
-  expect controller.abort().ending == :aborted(:requested)
+  var controller = after_pretend_runs(5), filler = start_bag(edit controller)
+  abort_after(edit controller, edit filler, 19)
   give_readings(edit controller, edit filler, 100)
   controller.start_net(pretend_bag, 100, 140)
   expect complete(edit controller, edit filler).first_fed() == 19
 }
 
 test "a reading that has settled just outside the range is a tare once it flickers into it" {
-  var controller = after_plain_runs(5)
+  var controller = after_pretend_runs(5)
   controller.start_net(pretend_bag, 100, 140)
   for _ in 0..50 { expect controller.step(99).drive == :off }
   expect controller.step(100).drive == :fast and controller.tare() == 100
@@ -134,7 +133,7 @@ test "net runs teach what plain ones do, and a plain run after them has no tare"
     expect complete(edit controller, edit filler).outcome().net == 5000
   }
 
-  expect controller.material() == after_plain_runs(5).material()
+  expect controller.material() == after_pretend_runs(5).material()
   outcome = fill(edit controller, pretend, pretend_bag).outcome()
   expect outcome.reading == 5000 and outcome.tare is none and outcome.net is none
 }
@@ -143,7 +142,7 @@ test "from its tare on, a net run is a plain one whose target is that much highe
   var rng = random.new(seed)
   build = Build { fall: rng.below(30), inertia: F64(rng.below(5)), force: F64(rng.below(3)) }
   settings = Settings { settle_ticks: between(edit rng, 5, 30), rebound: 50, max_rise: 100 }
-  target = Target { ..pretend_bag, value: between(edit rng, -10, 2000) }
+  target = bag_of(between(edit rng, -10, 2000))
   var controller = Controller.new(settings), filler = Machine.new(build, seed)
   practice(edit controller, rng.below(3), build, target)
   var plain = Controller.new(settings, controller.material())
@@ -168,7 +167,7 @@ test "from its tare on, a net run is a plain one whose target is that much highe
 }
 
 test "a start with a backwards range is refused" {
-  var controller = after_plain_runs(5)
+  var controller = after_pretend_runs(5)
   expect controller.start_net(pretend_bag, 140, 100) fails BadRange.backwards
   expect controller.phase() == :done and controller.tally() == Tally { good: 5 }
 }
@@ -176,14 +175,14 @@ test "a start with a backwards range is refused" {
 test "a start is refused if the target plus either end of the range wouldn't fit" {
   value = each(Int.max_value(), Int.max_value() - 139, Int.min_value() + 99)
   lightest = if value > 0 { 100 } else { -100 }
-  target = Target { ..pretend_bag, value }
-  var controller = after_plain_runs(5)
+  target = bag_of(value)
+  var controller = after_pretend_runs(5)
   expect controller.start_net(target, lightest, 140) fails BadRange.target_does_not_fit
   expect controller.phase() == :done and controller.tally() == Tally { good: 5 }
 }
 
 test "no run can start while a net run waits for its tare" {
-  var controller = after_plain_runs(5), filler = start_bag(edit controller)
+  var controller = after_pretend_runs(5), filler = start_bag(edit controller)
   give_readings(edit controller, edit filler, 10)
   expect controller.start(pretend_bag) fails AlreadyRunning {}
   expect controller.start_net(pretend_bag, 0, 50) fails AlreadyRunning {}
@@ -191,7 +190,7 @@ test "no run can start while a net run waits for its tare" {
 }
 
 test "a net that's too large for a reading is still exact" {
-  var controller = after_plain_runs(5), filler = Machine.new(pretend)
+  var controller = after_pretend_runs(5), filler = Machine.new(pretend)
   controller.start_net(pretend_bag, -100, -100)
   record = complete_misread(edit controller, edit filler, (tick, _) => {
     if tick < 20 { -100 } else { Int.max_value() }

@@ -2,7 +2,8 @@ import cutoff { Controller, Drive, Material, Settings, Speed, Tally, Target }
 import random
 import ../demo/machine { Build }
 import ./rig {
-  bag, bag_of, between, fill, fill_misread, fill_while, practice, pretend, pretend_bag,
+  after_noisy_runs, bag_of, between, fill, fill_misread, fill_while, noisy_bag, practice, pretend,
+  pretend_bag,
 }
 
 // The lengths of the pulses that followed the first stop.
@@ -107,7 +108,7 @@ test "a pulse is waited for, though it's in the air for longer than the settling
 test "a pulse is waited for, though the hopper faltered just before the stop" {
   var controller = Controller.new(Settings { lag_guess: 60.0 })
   build = Build { ..pretend, fall: 60 }
-  target = Target { ..pretend_bag, value: 1000 }
+  target = bag_of(1000)
   record = fill_while(edit controller, build, target, (tick, _, filler) => {
     filler.build.slow = if 445 <= tick < 500 { 0.0 } else { build.slow }
   })
@@ -118,8 +119,8 @@ test "a pulse is waited for, though the hopper faltered just before the stop" {
 
 test "a pulse is cut short when the reading reaches the target" {
   var controller = stopping_short(25.0)
-  controller.start(bag)
-  _ = controller.step(bag.value)
+  controller.start(noisy_bag)
+  _ = controller.step(noisy_bag.value)
   while controller.step(4900).drive == :off {}
   expect controller.step(4999).drive == :slow
   expect controller.step(5000).drive == :off
@@ -173,8 +174,7 @@ test "on all sorts of steady machines, fills come to be good without top-ups" {
 }
 
 test "after the machine changes a great deal, it's learned again" {
-  var controller = Controller.new()
-  practice(edit controller, 5)
+  var controller = after_noisy_runs(5)
   changed = each(
     Build { fall: 50 },
     Build { fall: 0, inertia: 0.0 },
