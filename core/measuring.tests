@@ -19,7 +19,7 @@ test "a slow run's flow is at least its mean, though the meter is still short of
   expect speeds_from(Material {}, Leg {}, slow, 200).slow == Speed { flow: 2.0, lag: 12.0 }
 }
 
-test "a run at two speeds shows both" {
+test "a run at two speeds shows the flow and the lag of each" {
   fast = Leg { ticks: 50, from: 0, to: 760, flow: 20.0 }
   slow = Leg { ticks: 50, from: 760, to: 1080, flow: 2.0 }
   seen = speeds_from(Material { slow: slowly }, fast, slow, 1100)
@@ -49,7 +49,7 @@ test "a slow leg that fast flow swamped doesn't teach that flow, and lengthens t
   expect seen.fast == Speed { flow: 20.0, lag: 60.0 }
 }
 
-test "a rise within the noise shows nothing" {
+test "a rise within the noise shows neither speed" {
   seen = speeds_from(rice, Leg {}, Leg { ticks: each(0, 1, 50) }, each(-5..=2))
   expect seen == Speeds { fast: none, slow: none }
 }

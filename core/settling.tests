@@ -13,7 +13,9 @@ fn settles_at(readings: [Int], lag: F64 = 0.0) -> Int? {
 
 test "flicker within the noise counts as rest" { expect settles_at([50, 52, 51, 50, 52]) == 3 }
 
-test "a movement starts the count again" { expect settles_at([50, 50, 50, 53, 53, 53, 53]) == 6 }
+test "a movement starts the count toward settling again" {
+  expect settles_at([50, 50, 50, 53, 53, 53, 53]) == 6
+}
 
 test "a creep isn't rest, though each step of it is within the noise" {
   expect settles_at(List.filled_by(100, tick => tick)) is none

@@ -16,7 +16,7 @@ test "a raised target is filled to, and the run is counted once" {
   expect controller.tally() == Tally { good: 6 }
 }
 
-test "a change doesn't clear a disturbance" {
+test "a change of target doesn't clear a disturbance" {
   var controller = after_pretend_runs(5), filler = Machine.new(pretend)
   controller.start(pretend_bag)
   give_readings(edit controller, edit filler, 50)
@@ -27,7 +27,7 @@ test "a change doesn't clear a disturbance" {
   expect outcome.grade == :good and outcome.is_disturbed and outcome.reading == 6000
 }
 
-test "the last of several changes is the one that's filled to" {
+test "after several changes of target, a run fills to the last" {
   (value, last_tick) = each((4000, 325), (5000, 375))
   var controller = after_pretend_runs(5)
   record = fill_changing(edit controller, [(50, bag_of(6000)), (100, bag_of(value))])
@@ -116,7 +116,7 @@ test "a target can be changed during the wait after an abort" {
     == if is_resumed { 3120 } else { 3000 }
 }
 
-test "a change is refused before the first run, and after one has finished" {
+test "a change of target is refused before the first run, and after one has finished" {
   var controller = after_pretend_runs(each(0, 1))
   expect controller.change_target(pretend_bag) fails NotRunning {}
   expect controller.phase() == :done and controller.target() is none
@@ -137,7 +137,7 @@ test "a net target that wouldn't fit with some container in the range is refused
   expect not outcome.is_disturbed and outcome.net == 5000
 }
 
-test "any target that fits is accepted, at either end" {
+test "a change to any target that fits is accepted, at either end of an Int" {
   var controller = Controller.new()
   controller.start_net(pretend_bag, -10, 140)
   controller.change_target(bag_of(Int.max_value() - 140))

@@ -127,7 +127,7 @@ test "small and large targets can take turns" {
   }
 }
 
-test "a coarse sensor and a noisy one both do, given tolerances to match" {
+test "fills are good with a coarse sensor or a noisy one, given tolerances to match" {
   (build, target) = each(
     (Build { fast: 0.5, slow: 0.05 }, Target { value: 200, minus: 3, plus: 3 }),
     (Build { flicker: 10 }, Target { value: 5000, minus: 30, plus: 30 }),

@@ -28,7 +28,7 @@ test "after the fall gets much longer, small fills are classed by what they hold
   expect_all_good_without_top_ups(records[80..])
 }
 
-test "so are small net runs" {
+test "after the fall gets much longer, small net runs are classed by what they hold, and come right" {
   var controller = after_pretend_runs(5)
   records = List.filled_by(100, _ => {
     var filler = Machine.new(Build { ..pretend, fall: 80 })

@@ -45,12 +45,12 @@ test "a material's first fast run is stopped by the flow that it measures, and n
   expect outcome.reading == value and outcome.top_ups == 0
 }
 
-test "early in its first fast phase, a material can go over by what the slow feed has in the air" {
+test "a target lowered early in a first fast phase can go over by what the slow feed has in the air" {
   var controller = after_pretend_runs(1)
   expect fill_changing(edit controller, [(10, bag_of(200))]).outcome().reading == 228
 }
 
-test "so can any material, if more than top-ups could make up has been sent and hasn't landed" {
+test "a lowered target can go over if more is in the air than top-ups could make up" {
   build = Build { ..pretend, fast: 40.0 }
   var controller = Controller.new()
   practice(edit controller, 5, build, pretend_bag)
@@ -65,7 +65,7 @@ test "a lowered target that's still far off is met, while the learned fast flow 
   expect outcome.grade == :good and not outcome.is_disturbed
 }
 
-test "so it is after more runs, or if the scale feels the stream, and the next run is good" {
+test "a far-off lowered target is met after more runs or with a force, and the next run is good" {
   (force, runs, first, tick, value) = each((0, 5, 2000, 45, 1500), (10, 2, 3000, 44, 2200))
   build = Build { ..pretend, force: F64(force) }
   var controller = Controller.new(Settings { rebound: 20 * force })
@@ -183,7 +183,7 @@ test "a disturbed run's pulse is made shorter, but no longer" {
   expect outcome.reading == value and outcome.top_ups == top_ups
 }
 
-test "a change that comes before either run would slow makes it a run to the new target" (
+test "a run whose target is changed early goes just as one that began with the new target" (
   seed: Int,
 ) {
   var rng = random.new(seed), changed = Controller.new()

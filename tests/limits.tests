@@ -70,20 +70,20 @@ test "a rise in the slow feed's fall alone can put a third fill over" {
   expect results == [5120, 5090, 5068, 5000]
 }
 
-test "until that rise is learned, a run that's cut short can be classed with product in the air" {
+test "until a longer slow fall is learned, a cut-short run can be classed with product in the air" {
   var controller = after_pretend_runs(5)
   after = Build { ..pretend, fast_fall: 15, fall: 75 }
   record = fill_changing(edit controller, [(100, bag_of(2050))], after)
   expect record.outcome().reading == 2050 and record.held == 2100
 }
 
-test "so can a run whose fall is well beyond stall_ticks" {
+test "a run whose fall is well beyond stall_ticks can be classed with product in the air" {
   var controller = after_pretend_runs(5)
   record = fill(edit controller, Build { ..pretend, fall: 130 }, bag_of(20))
   expect record.outcome().reading == 20 and record.held == 40
 }
 
-test "and so can one whose stream passes for rest, after the fall has grown" {
+test "after the fall grows, a run whose stream passes for rest can be classed with product in the air" {
   before = Build { ..pretend, fast: 0.8, slow: 0.08 }
   var controller = Controller.new(Settings { flow_ticks: 100 })
   practice(edit controller, 5, before, bag_of(300))
@@ -113,7 +113,7 @@ test "what's added by hand within the stall time is taken for late product" {
   expect fill(edit controller, pretend, pretend_bag).outcome().top_ups > 0
 }
 
-test "what's added after it teaches a flow, as any unnoticed lump does" {
+test "what's added by hand after the stall time teaches a flow, as any unnoticed lump does" {
   var controller = after_pretend_runs(5)
   _ = fill_misread(edit controller, pretend, bag_of(20), (tick, _) => if tick < 110 {
     0

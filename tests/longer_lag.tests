@@ -79,7 +79,7 @@ fn Interlude.play(self, edit controller: Controller) {
   })
 }
 
-test "a run that's aborted, disturbed or not fed neither counts toward the two nor breaks the row" {
+test "a run that's aborted, disturbed or not fed neither adds to a row of overs nor breaks it" {
   var controller = after_pretend_runs(5)
   interlude = each(Interlude.all)
   for lag in [16.25, 20.0] {
@@ -89,7 +89,7 @@ test "a run that's aborted, disturbed or not fed neither counts toward the two n
   }
 }
 
-test "a fill that isn't over breaks the row" {
+test "a fill that isn't over breaks a row of overs, so a longer lag isn't believed at once" {
   var controller = after_pretend_runs(5)
   for build in [longer, pretend, longer] { practice(edit controller, 1, build, pretend_bag) }
   expect controller.tally().over == 2 and slow_lag(controller) is some(lag) and lag < 17.0
@@ -117,7 +117,7 @@ test "a small fill whose product is late teaches the longer lag, so no large one
   expect controller.tally() is Tally { under: 0, over: 0, aborted: 0, .. }
 }
 
-test "it does so right up to the stall time" {
+test "a small fill whose product is late teaches the longer lag right up to the stall time" {
   var controller = after_pretend_runs(5)
 
   // After a fall of 98, the slow feed first shows at tick 100.

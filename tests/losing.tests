@@ -148,13 +148,13 @@ test "a net run is also lost if most of its fill is spilled, though the bag stay
 
 // The rest pin down the limit that the README gives.
 
-test "a bag is missed only if it's taken away so early that the bare scale soon holds as much" {
+test "a bag's loss is missed only if it's taken so early that the bare scale soon holds as much" {
   (runs, at) = each((5, each(1..=375)), (0, each(1..=100)))
   var controller = after_pretend_runs(runs)
   expect (fill_and_take_away(edit controller, at).ending == :aborted(:lost)) == (at > 60)
 }
 
-test "a hand that's lifted is taken for the bag, if it outweighs what had been filled" {
+test "a hand that's lifted is taken for a lost bag, if it outweighs what had been filled" {
   (hand, is_lost) = each((300, false), (600, true))
   var controller = Controller.new()
   record = fill_misread(edit controller, pretend, pretend_bag, (tick, reading) => {

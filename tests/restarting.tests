@@ -31,7 +31,7 @@ test "whenever a run is aborted, the next is good, and leaves a material that wa
   }
 }
 
-test "readings between the runs count toward the wait" {
+test "readings between runs count toward the wait after an abort" {
   var controller = after_pretend_runs(5), filler = Machine.new(pretend)
   start_and_abort(edit controller, edit filler, 240)
   give_readings(edit controller, edit filler, 100)
@@ -50,7 +50,7 @@ test "aborting a run that's waiting doesn't let the next one skip the wait" {
   expect record.outcome().grade == :good
 }
 
-test "a run whose wait never ends feeds nothing, and is aborted as unsettled" {
+test "a run whose wait after an abort never ends feeds nothing, and is aborted as unsettled" {
   var controller = after_pretend_runs(5), filler = Machine.new(pretend)
   start_and_abort(edit controller, edit filler, 100)
   controller.start(pretend_bag)

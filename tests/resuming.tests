@@ -126,7 +126,7 @@ test "a resumed run is lost if it begins further below the tare or a level than 
     == if is_lost { Step { drive: :off, ending: :aborted(:lost) } } else { Step { drive: :fast } }
 }
 
-test "a level still counts after a later run that stayed below it" {
+test "a resumed run is lost below an earlier run's level, though a run in between stayed below it" {
   var controller = after_pretend_runs(5), filler = run_dry(edit controller)
   controller.resume()
   for _ in 0..70 { expect controller.step(1736).ending is none }

@@ -15,7 +15,7 @@ test "any material reads back exactly" (material: Material) {
 }
 
 // Callers keep this text, so its names mustn't change.
-test "the saved form" {
+test "a material is saved under the same JSON names as ever" {
   saved = each(
     `{"fast":{"flow":20.5,"lag":15.25},"slow":{"flow":0.5,"lag":14.5},"pulse_lag":-1.5}`,
     `{"slow":{"flow":0.5,"lag":2.5},"delay":15.25}`,

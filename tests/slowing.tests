@@ -63,7 +63,7 @@ test "a small fill doesn't make the next large one go over, though the fast feed
   expect controller.tally() == Tally { good: small_fills + 4 }
 }
 
-test "nor does it make the next large one slower, if the two falls are the same" {
+test "a small fill doesn't make the next large one slower, if the two falls are the same" {
   var controller = after_pretend_runs(1)
   practice(edit controller, each(1, 30), pretend, bag_of(500))
   expect fill(edit controller, pretend, pretend_bag).last_tick() == 375

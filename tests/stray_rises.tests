@@ -41,7 +41,7 @@ test "a run that starts on a full bag teaches nothing, though the reading sways 
   expect_usual_fill(edit controller)
 }
 
-test "nor does one that starts over" {
+test "a run that starts on an overfull bag teaches nothing, though the reading sways and then rises" {
   var controller = after_pretend_runs(5)
   learned = controller.material()
   record = sway_then_rest(edit controller, 5000, 5020, 300, 5030)
@@ -49,7 +49,7 @@ test "nor does one that starts over" {
   expect controller.material() == learned
 }
 
-test "nor one whose material has a delay" {
+test "a run that starts on a full bag leaves a learned delay alone, though the reading rises" {
   var controller = after_pretend_runs(5, Settings { rebound: 200 })
   learned = controller.material()
   _ = sway_then_rest(edit controller, 5000, 5000, 60, 5005)
@@ -59,7 +59,7 @@ test "nor one whose material has a delay" {
   expect next.grade == :good and next.top_ups == 0
 }
 
-test "nor a net run to 0" {
+test "a net run to 0 teaches nothing, though the reading sways and then rises" {
   var controller = after_pretend_runs(5), filler = Machine.new(pretend)
   learned = controller.material()
   controller.start_net(bag_of(0), 100, 140)
@@ -109,7 +109,7 @@ test "what's added by hand after the stall time is classed, and teaches no lag" 
   expect_usual_fill(edit controller)
 }
 
-test "nor does it on a still scale, however soon after the stall time it comes" {
+test "a rise on a still scale teaches no lag, however soon after the stall time it comes" {
   var controller = after_pretend_runs(5)
   outcome = still_then_rest(edit controller, 20, each(110, 101), 20).outcome()
   expect outcome.grade == :good and outcome.top_ups == 0 and lags(controller) == (15.0, 15.0)
@@ -124,14 +124,14 @@ test "a rise after the stall time that's over teaches a flow, and counts toward 
   expect controller.material().slow?.flow == 2.25 and controller.material().was_over
 }
 
-test "nor if the feed was on for longer than the lag" {
+test "a rise after the stall time teaches no lag, though the feed was on for longer than the lag" {
   var controller = after_pretend_runs(5)
   expect sway_then_rest(edit controller, 80, 0, 900, 80).outcome().grade == :good
   expect lags(controller) == (15.0, 15.0)
   expect_usual_fill(edit controller)
 }
 
-test "nor if it puts two runs in a row over" {
+test "a rise after the stall time teaches no lag, though it puts two runs in a row over" {
   var controller = after_pretend_runs(5)
   until = each(110, 101)
   for _ in 0..2 {
@@ -141,14 +141,14 @@ test "nor if it puts two runs in a row over" {
   expect lags(controller) == (15.0, 15.0)
 }
 
-test "nor does it teach a delay" {
+test "a rise after the stall time teaches no delay" {
   var controller = after_pretend_runs(5, Settings { rebound: 200 })
   learned = controller.material()
   expect sway_then_rest(edit controller, 20, 0, 900, 20).outcome().grade == :good
   expect controller.material() == learned
 }
 
-test "nor a lag for pulses, if it comes that long after a top-up" {
+test "a rise that comes more than the stall time after a top-up teaches no lag for pulses" {
   var controller = after_pretend_runs(5)
   learned = controller.material()
   record = fill_misread(edit controller, pretend, bag_of(20), (tick, _) => {

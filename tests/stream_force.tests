@@ -87,7 +87,7 @@ test "whatever the force, no other targets spoil what was learned for a large on
   expect_next_fills_clean(edit controller, build, pretend_bag)
 }
 
-test "a scale that feels the stream may flicker too" {
+test "fills come to be good without top-ups on a scale that both feels the stream and flickers" {
   build = Build { force: F64(each(1..=15)) }
   var controller = Controller.new(Settings { rebound: covering(build) })
   practice(edit controller, 9, build)
@@ -101,7 +101,7 @@ test "a rebound that's far more than enough costs no time" {
   for _ in 0..5 { expect fill(edit ample, build) == fill(edit enough, build) }
 }
 
-test "nor does it change a small fill" {
+test "a rebound that's far more than enough doesn't change a small fill" {
   build = Build { ..pretend, force: each(0.0, 12.0) }
   target = bag_of(each(40, 60, 100))
   var enough = Controller.new(Settings { rebound: 240 })

@@ -71,7 +71,7 @@ test "a run that gets no tare feeds nothing, says why, and makes the next one wa
   expect complete(edit controller, edit filler).first_fed() == 53
 }
 
-test "the reason goes by where the reading has come to rest when the time is up" {
+test "why a run got no tare goes by where the reading has come to rest when the time is up" {
   (first, last, reason) =
     each<(Int, Int, AbortReason)>((5120, 0, :no_container), (0, 500, :not_empty))
   var controller = after_pretend_runs(5), filler = start_bag(edit controller)

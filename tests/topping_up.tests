@@ -58,7 +58,7 @@ test "through a valve that's slow to open, a small fill after large ones isn't t
   }
 }
 
-test "nor is it in any round of five large fills and a small one" {
+test "through a valve that's slow to open, every round of five large fills and a small one is good" {
   build = Build { ..pretend, sticking: 5 }
   var controller = Controller.new()
   for _ in 0..30 {
@@ -69,7 +69,7 @@ test "nor is it in any round of five large fills and a small one" {
   expect controller.tally() == Tally { good: 180 }
 }
 
-test "nor once many small fills have lowered the learned flow" {
+test "through a valve that's slow to open, small fills stay good as they lower the learned flow" {
   build = Build { ..pretend, fall: 9, sticking: 12 }
   var controller = Controller.new()
   practice(edit controller, 3, build, pretend_bag)
