@@ -1,5 +1,5 @@
 // Pins down the limits that the README gives, and what happens beyond them. Those of a scale that
-// feels the stream are in stream_force.tests.
+// feels the stream are in stream_force.tests, and those of faults and mistakes in mishaps.tests.
 
 import cutoff { Controller, Grade, Settings, Speed, Target }
 import ../demo/machine { Build }
@@ -140,4 +140,22 @@ test "a first run that's lowered to a small target teaches no more than a small 
   _ = fill(edit small, build, bag_of(90))
   expect lowered.material() == small.material()
   expect fill(edit lowered, build, bag_of(1000)).outcome().grade == :under
+}
+
+test "good small fills between large ones hide a longer fall, so many large ones are over" {
+  var controller = after_pretend_runs(5)
+  after = Build { ..pretend, fall: 60 }
+  for _ in 0..15 {
+    practice(edit controller, 1, after, pretend_bag)
+    practice(edit controller, 1, after, bag_of(50))
+  }
+
+  expect controller.tally().over == 11
+}
+
+test "with no tolerance above the target, scatter puts many fills over" {
+  var controller = after_pretend_runs(5)
+  build = Build { ..pretend, flicker: 1, ripple: 0.05 }
+  practice(edit controller, 100, build, Target { value: 5000, minus: 10, plus: 0 })
+  expect controller.tally().over == 45
 }

@@ -188,3 +188,10 @@ test "a force that fades faster than the slow feed fills needs a stall_ticks tha
   expect patient.tally().good == 20
   expect_next_fills_clean(edit patient, build, pretend_bag)
 }
+
+test "a strong force with almost no fall leaves every fill under, after all its top-ups" {
+  build = Build { ..pretend, fall: 1, force: 20.0 }
+  var controller = Controller.new(Settings { rebound: covering(build) })
+  practice(edit controller, 30, build, pretend_bag)
+  expect controller.tally().under == 30
+}
